@@ -1,0 +1,98 @@
+// Decides which card goes where on which sheet. A card is a slip or a divider, and is known here
+// only by its position in the finished stack, counting from 0 at the top.
+
+// The card in each cell, in reading order. A cell that has none is left blank.
+pub data Sheet { cells: List<Int?> }
+
+// Sheets that are cut together, from the top one down.
+pub data Pile { sheets: List<Sheet> }
+
+pub fn Sheet.card_in(self, cell: Int) -> Int? { try @cells.get(cell) }
+
+// What the cutter leaves at one cell of the pile, from the top down and without the blanks.
+pub fn Pile.stack(self, cell: Int) -> List<Int> { @sheets.filter_map(sheet => sheet.card_in(cell)) }
+
+// The result of putting the first stack on the second, both on the third, and so on.
+pub spec fn gathered(pile: Pile, stacks: Int) -> [Int] {
+  range_list(0, stacks).flat_map(cell => pile.stack(cell))
+}
+
+// Lays out `count` cards, so that they run down through each pile before they run across it.
+pub fn impose(count: Size, per_sheet: Size, cutter_limit: Size) -> List<Pile> {
+  require per_sheet >= 1 and cutter_limit >= 1
+
+  // Gathering each pile, and putting it under those before it, gives every card once and in order.
+  claim result.flat_map(pile => gathered(pile, per_sheet)) == range_list(0, count)
+  claim every pile in result { 1 <= pile.sheets.size <= cutter_limit }
+
+  claim every pile in result { pile.sheets.all(sheet => sheet.cells.size == per_sheet) }
+
+  // Less than one sheet's worth of cells is wasted.
+  claim result.sum(pile => pile.sheets.size) * per_sheet < count + per_sheet
+
+  var piles = List<Pile>(), start = 0
+  while start < count {
+    invariant start == piles.sum(pile => pile.sheets.size) * per_sheet
+    invariant 0 <= start < count + per_sheet
+    invariant piles.flat_map(pile => gathered(pile, per_sheet)) == range_list(0, min(start, count))
+
+    depth = min(cutter_limit, (count - start).ceil_div(per_sheet))
+    piles.push(fill_pile(start, count, depth, per_sheet))
+    proof range_list_join(0, start, min(count, start + depth * per_sheet))
+    start += depth * per_sheet
+  }
+
+  piles
+}
+
+// Makes a pile whose top card is `start`.
+fn fill_pile(start: Size, count: Size, depth: Size, per_sheet: Size) -> Pile {
+  require start <= count
+  claim result.sheets.size == depth and result.sheets.all(sheet => sheet.cells.size == per_sheet)
+  claim gathered(result, per_sheet) == range_list(start, min(count, start + depth * per_sheet))
+
+  sheets = List.filled_by(depth, level => Sheet {
+    cells: List.filled_by(per_sheet, cell => card_or_blank(start + cell * depth + level, count)),
+  })
+
+  pile = Pile { sheets }
+  proof stacks_join_up(pile, per_sheet, start, count)
+  pile
+}
+
+fn card_or_blank(position: Int, count: Int) -> Int? {
+  if position < count { position } else { none }
+}
+
+// Each stack carries on from the one before it, so together they make one run of cards.
+proof fn stacks_join_up(pile: Pile, stacks: Size, start: Size, count: Size) {
+  require start <= count
+  require every cell in 0..stacks {
+    runs_down(pile.sheets, cell, start + cell * pile.sheets.size, count)
+  }
+
+  claim gathered(pile, stacks) == range_list(start, min(count, start + pile.sheets.size * stacks))
+
+  if stacks > 0 {
+    top = start + (stacks - 1) * pile.sheets.size
+    stacks_join_up(pile, stacks - 1, start, count)
+    stack_is_a_run(pile.sheets, stacks - 1, top, count)
+    range_list_join(start, min(count, top), min(count, top + pile.sheets.size))
+  }
+}
+
+proof fn stack_is_a_run(sheets: [Sheet], cell: Size, top: Int, count: Int) {
+  require runs_down(sheets, cell, top, count)
+  claim sheets.filter_map(sheet => sheet.card_in(cell))
+    == range_list(min(count, top), min(count, top + sheets.size))
+
+  if sheets.size > 0 { stack_is_a_run(sheets[..sheets.size - 1], cell, top, count) }
+}
+
+// Whether the cell holds the cards from `top` on, a sheet at a time, until they run out.
+spec fn runs_down(sheets: [Sheet], cell: Size, top: Int, count: Int) -> Bool {
+  every level in 0..sheets.size {
+    card = sheets[level].card_in(cell)
+    if top + level < count { card is some(at) and at == top + level } else { card is none }
+  }
+}
