@@ -23,7 +23,7 @@ pub fn children_in(list: Str, order: NameOrder) -> List<Child> {
   claim is_permutation(result, listed(list))
   claim if order is :as_listed { result == listed(list) }
   claim every at in 1..result.size {
-    sort_key(result[at - 1], order) <= sort_key(result[at], order)
+    if may_follow(result[at - 1], result[at], order) returns is_right { is_right }
   }
 
   var children = listed(list)
@@ -39,6 +39,10 @@ fn sort_key(child: Child, order: NameOrder) -> (Text, Text) {
     :last_name | :first_name => (first, last)
     :as_listed => ("", "")
   }
+}
+
+fn may_follow(earlier: Child, later: Child, order: NameOrder) -> Bool {
+  sort_key(earlier, order) <= sort_key(later, order)
 }
 
 pub fn listed(list: Str) -> List<Child> { list.lines().filter_map(line => read_child(line)) }

@@ -1,0 +1,51 @@
+// The classes and the trips, as the secretary enters them.
+import unicode
+
+import ./names { Child }
+
+// `list` is kept as it was pasted, so that it can be edited as text.
+pub data Class { key id: Int, name: Text = "", teacher: Text = "", list: Text = "" }
+
+// A class with its children, in the order that their slips come in.
+pub data Roster { class: Class, children: List<Child> }
+
+// Which children of a trip's classes are going.
+pub table Audience | label: Str {
+  everyone         | "Every child"
+  only_group       | "Only a group"
+  except_group     | "All but a group"
+}
+
+// The date and the deadline are plain text, so that they can say "3 to 5 May".
+pub data Trip {
+  key id: Int,
+  title: Text = "",
+  date: Text = "",
+  cost: Text = "",
+  deadline: Text = "",
+  front: Text = "",
+  back: Text = "",
+  class_ids: List<Int> = [],
+  audience: Audience = :everyone,
+  group: Text = "",
+}
+
+pub fn Class.label(self) -> Text {
+  if @name.is_blank() { "Unnamed class" } else { @name.trim() }
+}
+
+pub fn Trip.label(self) -> Text {
+  if @title.is_blank() { "Unnamed trip" } else { @title.trim() }
+}
+
+// The trip's group as a child's `groups` would have it.
+pub fn Trip.group_key(self) -> Text { unicode.name_key(@group.replace("#", "")) }
+
+pub fn Trip.applies_to(self, class: Class, child: Child) -> Bool {
+  if not @class_ids.has(class.id) { return false }
+  match @audience {
+    :everyone => true
+    :only_group => child.groups.has(@group_key())
+    :except_group => not child.groups.has(@group_key())
+  }
+}
