@@ -1,0 +1,28 @@
+import ./job { Job, Setup }
+import ./run { Run }
+import ./school { Class, Trip }
+
+// Ten cards at four to a sheet, which make a pile of two sheets and a pile of one. In order,
+// they're Oak's divider, Cy, Bea and Ann for the zoo and the pool each, Elm's divider, and Dev and
+// Eli for the zoo.
+pub fn small_job() -> Job {
+  zoo = Trip {
+    id: 3,
+    title: "Zoo",
+    front: `{child} to {trip}`,
+    back: `{trip} reply for {child}`,
+    class_ids: [1, 2],
+  }
+
+  Job {
+    classes: [
+      Class { id: 1, name: "Oak", teacher: "Mr Bell", list: "Bea Moss\nAnn Young\nCy Adams" },
+      Class { id: 2, name: "Elm", list: "Eli Shaw\nDev Rao" },
+    ],
+    trips: [zoo, Trip { ..zoo, id: 4, title: "Pool", class_ids: [1] }],
+    setup: Setup { slip_width: 90_000, slip_height: 120_000, cutter_limit: 2 },
+    next_id: 5,
+  }
+}
+
+pub fn planned(job: Job) -> Run { run.plan(job) else panic("the job has something to print") }

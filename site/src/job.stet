@@ -1,0 +1,44 @@
+// All that the secretary has entered about what to print.
+import ./names { NameOrder }
+import ./paper { Extent, Grid, Paper }
+import ./school { Class, Roster, Trip }
+
+// Lengths are in micrometers. A slip under 40 mm would have no room for the line at its foot.
+pub type SlipLength = Int where 40_000 <= it <= 420_000
+pub type Margin = Int where 0 <= it <= 50_000
+pub type CutterLimit = Int where 1 <= it <= 1000, "Enter a number from 1 to 1000."
+
+pub data Setup {
+  paper: Paper = :a4,
+  is_landscape: Bool = false,
+  slip_width: SlipLength = 95_000,
+  slip_height: SlipLength = 85_000,
+  margin: Margin = 8_000,
+  cutter_limit: CutterLimit = 10,
+}
+
+// `next_id` is for the next class or trip that's added, so that no id is used twice.
+pub data Job {
+  classes: List<Class> = [],
+  name_order: NameOrder = :last_name,
+  trips: List<Trip> = [],
+  setup: Setup = Setup {},
+  next_id: Int = 1,
+}
+
+pub fn Setup.sheet(self) -> Extent {
+  (short, long) = (@paper.short_side, @paper.long_side)
+  if @is_landscape {
+    Extent { width: long, height: short }
+  } else {
+    Extent { width: short, height: long }
+  }
+}
+
+pub fn Setup.slip(self) -> Extent { Extent { width: @slip_width, height: @slip_height } }
+
+pub fn Setup.grid(self) -> Grid? { paper.fit(@sheet(), @slip(), @margin) }
+
+pub fn Job.rosters(self) -> List<Roster> {
+  @classes.map(class => Roster { class, children: names.children_in(class.list, @name_order) })
+}
