@@ -1,3 +1,6 @@
+import json
+import test_tabs { BrowserTab, open_tab }
+
 import ./job { Job, Setup }
 import ./run { Run }
 import ./school { Class, Trip }
@@ -26,3 +29,9 @@ pub fn small_job() -> Job {
 }
 
 pub fn planned(job: Job) -> Run { run.plan(job) else panic("the job has something to print") }
+
+pub fn open_with(job: Job) -> BrowserTab {
+  tab = open_tab("/")
+  tab.store(:local, "job", json.encode(job))
+  tab
+}

@@ -1,4 +1,6 @@
 // All that the secretary has entered about what to print.
+import json { Json }
+
 import ./names { NameOrder }
 import ./paper { Extent, Grid, Paper }
 import ./school { Class, Roster, Trip }
@@ -25,6 +27,9 @@ pub data Job {
   setup: Setup = Setup {},
   next_id: Int = 1,
 }
+
+pub Setup is Json
+pub Job is Json
 
 pub fn Setup.sheet(self) -> Extent {
   (short, long) = (@paper.short_side, @paper.long_side)

@@ -1,4 +1,5 @@
 // The classes and the trips, as the secretary enters them.
+import json { Json }
 import unicode
 
 import ./names { Child }
@@ -29,6 +30,9 @@ pub data Trip {
   audience: Audience = :everyone,
   group: Text = "",
 }
+
+pub Class is Json
+pub Trip is Json
 
 pub fn Class.label(self) -> Text {
   if @name.is_blank() { "Unnamed class" } else { @name.trim() }
