@@ -1,16 +1,53 @@
+// The page's frame, with a tab for each step of the work.
+import icons { Icon }
+import widgets/tabs
+import widgets/toasts
+
 import ./state
-import ./views/sheet { SheetSide }
+import ./views/classes { ClassesStep }
+import ./views/printing { PrintStep }
+
+table Step | label: Str {
+  classes  | "Classes"
+  print    | "Print"
+}
+
+var step = Step.classes
 
 view Page() {
-  <main class="flow">
-    <h1>"Cut and Stack Slips"</h1>
-    if state.planned is some(run) {
-      for sheet in run.sheets() {
-        <div class="columns">
-          <SheetSide run={run} sheet={sheet} side={:front}/>
-          <SheetSide run={run} sheet={sheet} side={:back}/>
-        </div>
-      }
-    }
-  </main>
+  <div class="app">
+    <header class="masthead">
+      <h1><Icon name={icons.scissors}/>"Cut and Stack Slips"</h1>
+      <Totals/>
+    </header>
+    <tabs.Tabs
+      id="steps"
+      aria-label="Steps"
+      items={Step.all}
+      selected={@step}
+      on.select={@step = value}
+    >
+      view label(shown) { {shown.label} }
+    </tabs.Tabs>
+    <main>
+      <tabs.Panel id="steps">
+        match @step {
+          :classes => <ClassesStep/>
+          :print => <PrintStep/>
+        }
+      </tabs.Panel>
+    </main>
+    <toasts.ToastList/>
+  </div>
+}
+
+view Totals() {
+  run = state.planned else return
+
+  <ul class="totals" aria-label="Totals">
+    <li>{run.slip_count().with_noun("slip", "slips")}</li>
+    <li>{(run.cards.size - run.slip_count()).with_noun("divider", "dividers")}</li>
+    <li>{run.sheet_count().with_noun("sheet", "sheets")}</li>
+    <li>{run.piles.size.with_noun("pile", "piles")}</li>
+  </ul>
 }

@@ -4,6 +4,7 @@ import ./fixtures { open_with, small_job }
 
 test "a sheet has the merged wording of every other card" with test_tabs {
   tab = open_with(small_job())
+  tab.click("Print")
   expect tab.texts(css(`[aria-label="Sheet 1, front"] .wording text`)) == [
     "6 slips for Mr Bell",
     "3 × Zoo",

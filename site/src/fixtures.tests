@@ -1,5 +1,5 @@
 import json
-import test_tabs { BrowserTab, open_tab }
+import test_tabs { BrowserTab, css, open_tab }
 
 import ./job { Job, Setup }
 import ./run { Run }
@@ -35,3 +35,5 @@ pub fn open_with(job: Job) -> BrowserTab {
   tab.store(:local, "job", json.encode(job))
   tab
 }
+
+pub fn totals(tab: BrowserTab) -> Text { tab.texts(css(".totals li")).join(", ") }

@@ -47,3 +47,15 @@ pub fn Setup.grid(self) -> Grid? { paper.fit(@sheet(), @slip(), @margin) }
 pub fn Job.rosters(self) -> List<Roster> {
   @classes.map(class => Roster { class, children: names.children_in(class.list, @name_order) })
 }
+
+// Adds a class that has no children yet, and returns its id.
+pub fn Job.add_class(edit self, name: Str) -> Int {
+  id = @new_id()
+  @classes.push(Class { id, name })
+  id
+}
+
+fn Job.new_id(edit self) -> Int {
+  @next_id += 1
+  @next_id - 1
+}

@@ -1,10 +1,41 @@
 // The job that's kept in this browser, and each change that can be made to it.
 import storage
+import extra/sortable { Move }
+import widgets/toasts
 
+import ./names { NameOrder }
 import ./run
 import ./sample
+import ./school { Class }
 
 live saved = storage.slot("job", sample.sample_job())
 
 pub live job = @saved.value
 pub live planned = run.plan(@job)
+
+// Returns the new class's id.
+pub fn add_class() -> Int { @saved.change(it => it.add_class("")) }
+
+pub fn update_class(class: Class) {
+  @saved.change(it => if it.classes.find_where(other => other.id == class.id) is some(at) {
+    it.classes[at] = class
+  })
+}
+
+pub fn move_class(move: Move<Int>) {
+  @saved.change(it => move.apply(edit it.classes, class => class.id))
+}
+
+pub fn set_name_order(order: NameOrder) { @saved.change(it => it.name_order = order) }
+
+// Trips keep the id of a class that's removed, so Undo puts it back on them too.
+pub action remove_class(id: Int) {
+  overlap if running
+
+  at = @job.classes.find_where(class => class.id == id) else return
+  removed = copy @job.classes[at]
+  @saved.change(it => it.classes.retain(class => class.id != id))
+  if await toasts.show_with_button("{removed.label()} was removed.", "Undo") {
+    @saved.change(it => it.classes.insert(min(at, it.classes.size), removed))
+  }
+}

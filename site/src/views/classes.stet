@@ -1,0 +1,118 @@
+// The step where class lists are entered and put in order.
+import icons { Icon }
+import extra/sortable { Sortable }
+
+import ../names { NameOrder }
+import ../school { Class }
+import ../state
+import ./parts { Swatch }
+
+pub view ClassesStep() {
+  var chosen_id = 0
+  live classes = state.job.classes
+  live chosen = @classes.first_where(class => class.id == @chosen_id) else @classes.first()
+
+  fn add_class() {
+    @chosen_id = state.add_class()
+    Window.focus("class-name")
+  }
+
+  <div class="step three-up">
+    <section class="stack">
+      <hgroup>
+        <h2>"Classes"</h2>
+        <p>"Drag them into the order that you hand the bundles out."</p>
+      </hgroup>
+      <Sortable
+        class="picker"
+        items={@classes}
+        id={class => class.id}
+        name={class => class.label()}
+        label="Class order"
+        on.move={state.move_class(value)}
+      >
+        view row(class) {
+          <button
+            class="plain"
+            aria-label="Edit {class.label()}"
+            aria-pressed={@chosen?.id == class.id}
+            on.click={@chosen_id = class.id}
+          >
+            <Swatch class_at={@classes.find_where(other => other.id == class.id) else 0}/>
+            <strong>{class.label()}</strong>
+            <small>{names.listed(class.list).size.with_noun("child", "children")}</small>
+          </button>
+        }
+      </Sortable>
+      <button on.click={add_class()}><Icon name={icons.plus}/>"Add a class"</button>
+    </section>
+    if @chosen is some(class) {
+      <ClassForm key={class.id} shown={class}/>
+      <NameList list={class.list}/>
+    } else {
+      <p class="empty">"There are no classes yet. Add one, and paste its list."</p>
+    }
+  </div>
+}
+
+view ClassForm(shown: Class) {
+  <section class="card stack">
+    <div class="pair">
+      <label>
+        "Class name"
+        <input
+          id="class-name"
+          value={shown.name}
+          on.input={state.update_class(Class { ..shown, name: value })}
+        />
+      </label>
+      <label>
+        "Teacher"
+        <input
+          value={shown.teacher}
+          on.input={state.update_class(Class { ..shown, teacher: value })}
+        />
+      </label>
+    </div>
+    <label>
+      "Children, one on each line"
+      <textarea
+        class="class-list"
+        spellcheck="false"
+        value={shown.list}
+        on.input={state.update_class(Class { ..shown, list: value })}
+      ></textarea>
+    </label>
+    <small class="muted">
+      "Write “Ada Okafor”, or “García Ruiz, Inés” to show where a last name ends. "
+      "Add a group such as #choir for trips that only some children go on."
+    </small>
+    <button class="ghost danger remove" on.click={state.remove_class(shown.id)}>
+      <Icon name={icons.trash_2}/>"Remove this class"
+    </button>
+  </section>
+}
+
+view NameList(list: Str) {
+  children = names.children_in(list, state.job.name_order)
+
+  <section class="card stack">
+    <label>
+      "Name order, in every class"
+      <select value={state.job.name_order} on.change={state.set_name_order(value)}>
+        for order in NameOrder.all { <option value={order.name}>{order.label}</option> }
+      </select>
+    </label>
+    if children.is_empty() {
+      <p class="muted">"The names will show here, in the order of their slips."</p>
+    }
+    <ol class="names">
+      for at, child in children key at {
+        <li>
+          "{child.first} "<strong>{child.last}</strong>
+          for index, group in child.groups key index { " "<span class="badge">{group}</span> }
+        </li>
+      }
+    </ol>
+  </section>
+}
