@@ -58,8 +58,9 @@
 /* What the steps share */
 
 .step { display: grid; gap: 1.5rem; align-items: start; grid-template-columns: minmax(0, 1fr) }
-.step h2 { font-size: 1.5rem }
+.step h2 { font-family: var(--font-heading); font-size: 1.6rem }
 .pair { display: grid; gap: 1rem; grid-template-columns: repeat(2, minmax(0, 1fr)); align-items: end }
+.choices { display: flex; flex-flow: row wrap; gap: 0.4rem 1.2rem }
 .remove { align-self: start; justify-self: start }
 
 .swatch {
@@ -82,12 +83,13 @@
 }
 
 .picker > li:has(.plain[aria-pressed="true"]) { border-color: var(--primary-text); box-shadow: 0 0 0 1px var(--primary-text) }
-.picker .plain { display: flex; gap: 0.5rem; align-items: center; width: 100%; padding: 0.65rem 0.4rem; text-align: start }
+.picker .plain { display: flex; gap: 0.5rem; align-items: center; flex: 1; min-width: 0; padding: 0.65rem 0.4rem; text-align: start }
 .picker strong { overflow-wrap: anywhere }
 .picker small { margin-inline-start: auto; color: var(--muted-foreground); white-space: nowrap }
 
 @media (min-width: 62rem) {
   .three-up { grid-template-columns: 16.5rem minmax(0, 1.25fr) minmax(0, 1fr) }
+  .preview { position: sticky; top: 1rem }
   .three-up > .empty { grid-column: span 2 }
 }
 

@@ -6,9 +6,11 @@ import widgets/toasts
 import ./state
 import ./views/classes { ClassesStep }
 import ./views/printing { PrintStep }
+import ./views/trips { TripsStep }
 
 table Step | label: Str {
   classes  | "Classes"
+  trips    | "Trips"
   print    | "Print"
 }
 
@@ -33,6 +35,7 @@ view Page() {
       <tabs.Panel id="steps">
         match @step {
           :classes => <ClassesStep/>
+          :trips => <TripsStep/>
           :print => <PrintStep/>
         }
       </tabs.Panel>

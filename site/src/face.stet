@@ -64,7 +64,7 @@ fn contents(run: Run, class: Size) -> List<Paragraph> {
   roster = run.rosters[class]
   var by_trip = List<Text>(), total = 0
   for trip in run.trips {
-    count = roster.children.count(child => trip.applies_to(roster.class, child))
+    count = roster.count_on(trip)
     if count > 0 { by_trip.push("{count} × {trip.label()}") }
     total += count
   }

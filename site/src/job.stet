@@ -55,7 +55,7 @@ pub fn Job.add_class(edit self, name: Str) -> Int {
   id
 }
 
-fn Job.new_id(edit self) -> Int {
+pub fn Job.new_id(edit self) -> Int {
   @next_id += 1
   @next_id - 1
 }

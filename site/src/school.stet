@@ -53,3 +53,12 @@ pub fn Trip.applies_to(self, class: Class, child: Child) -> Bool {
     :except_group => not child.groups.has(@group_key())
   }
 }
+
+pub fn Trip.with_class(self, id: Int, is_going: Bool) -> Trip {
+  others = @class_ids.filter(other => other != id)
+  Trip { ..self, class_ids: if is_going { others + [id] } else { others } }
+}
+
+pub fn Roster.count_on(self, trip: Trip) -> Int {
+  @children.count(child => trip.applies_to(@class, child))
+}

@@ -6,7 +6,7 @@ import widgets/toasts
 import ./names { NameOrder }
 import ./run
 import ./sample
-import ./school { Class }
+import ./school { Class, Trip }
 
 live saved = storage.slot("job", sample.sample_job())
 
@@ -37,5 +37,35 @@ pub action remove_class(id: Int) {
   @saved.change(it => it.classes.retain(class => class.id != id))
   if await toasts.show_with_button("{removed.label()} was removed.", "Undo") {
     @saved.change(it => it.classes.insert(min(at, it.classes.size), removed))
+  }
+}
+
+// Returns the new trip's id. Every class is on it to begin with.
+pub fn add_trip() -> Int {
+  @saved.change(it => {
+    id = it.new_id()
+    it.trips.push(Trip { ..sample.new_trip(id), class_ids: it.classes.map(class => class.id) })
+    id
+  })
+}
+
+pub fn update_trip(trip: Trip) {
+  @saved.change(it => if it.trips.find_where(other => other.id == trip.id) is some(at) {
+    it.trips[at] = trip
+  })
+}
+
+pub fn move_trip(move: Move<Int>) {
+  @saved.change(it => move.apply(edit it.trips, trip => trip.id))
+}
+
+pub action remove_trip(id: Int) {
+  overlap if running
+
+  at = @job.trips.find_where(trip => trip.id == id) else return
+  removed = copy @job.trips[at]
+  @saved.change(it => it.trips.retain(trip => trip.id != id))
+  if await toasts.show_with_button("{removed.label()} was removed.", "Undo") {
+    @saved.change(it => it.trips.insert(min(at, it.trips.size), removed))
   }
 }

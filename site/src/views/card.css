@@ -12,3 +12,4 @@
 .band { font-weight: 700; fill: white }
 .owner, .place { fill: #555 }
 .blank, .tick-box { fill: none; stroke: #111; stroke-width: 0.2 }
+.loose { display: block; width: 100%; height: auto; background: white; box-shadow: var(--paper-shadow) }

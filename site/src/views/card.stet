@@ -4,6 +4,20 @@ import ../paper { millimeters }
 import ../run { Run, Spot, stack_name }
 import ../typeset { Line }
 
+// A card by itself, as it looks once it's cut.
+pub view LooseCard(run: Run, spot: Spot, side: Side) {
+  slip = run.grid.slip
+
+  <svg
+    class="loose"
+    viewBox="0 0 {millimeters(slip.width)} {millimeters(slip.height)}"
+    role="group"
+    aria-label="The {side.name}"
+  >
+    <CardFace run={run} spot={spot} side={side}/>
+  </svg>
+}
+
 pub view CardFace(run: Run, spot: Spot, side: Side) {
   card = run.cards.get(spot.position) else return
 
