@@ -59,6 +59,7 @@
 
 .step { display: grid; gap: 1.5rem; align-items: start; grid-template-columns: minmax(0, 1fr) }
 .step h2 { font-family: var(--font-heading); font-size: 1.6rem }
+.step .card h2 { font-size: 1.3rem }
 .pair { display: grid; gap: 1rem; grid-template-columns: repeat(2, minmax(0, 1fr)); align-items: end }
 .choices { display: flex; flex-flow: row wrap; gap: 0.4rem 1.2rem }
 .remove { align-self: start; justify-self: start }
@@ -89,6 +90,7 @@
 
 @media (min-width: 62rem) {
   .three-up { grid-template-columns: 16.5rem minmax(0, 1.25fr) minmax(0, 1fr) }
+  .two-up { grid-template-columns: minmax(0, 1.3fr) minmax(0, 1fr); gap: 2.5rem }
   .preview { position: sticky; top: 1rem }
   .three-up > .empty { grid-column: span 2 }
 }

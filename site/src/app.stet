@@ -6,11 +6,13 @@ import widgets/toasts
 import ./state
 import ./views/classes { ClassesStep }
 import ./views/printing { PrintStep }
+import ./views/setup { SetupStep }
 import ./views/trips { TripsStep }
 
 table Step | label: Str {
   classes  | "Classes"
   trips    | "Trips"
+  setup    | "Paper and cutter"
   print    | "Print"
 }
 
@@ -36,6 +38,7 @@ view Page() {
         match @step {
           :classes => <ClassesStep/>
           :trips => <TripsStep/>
+          :setup => <SetupStep/>
           :print => <PrintStep/>
         }
       </tabs.Panel>

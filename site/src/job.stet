@@ -5,9 +5,13 @@ import ./names { NameOrder }
 import ./paper { Extent, Grid, Paper }
 import ./school { Class, Roster, Trip }
 
-// Lengths are in micrometers. A slip under 40 mm would have no room for the line at its foot.
-pub type SlipLength = Int where 40_000 <= it <= 420_000
-pub type Margin = Int where 0 <= it <= 50_000
+// Lengths are in micrometers. A smaller slip would have no room for the line at its foot.
+pub const shortest_slip = 38_100
+pub const longest_slip = 419_100
+pub const widest_margin = 50_800
+
+pub type SlipLength = Int where shortest_slip <= it <= longest_slip
+pub type Margin = Int where 0 <= it <= widest_margin
 pub type CutterLimit = Int where 1 <= it <= 1000, "Enter a number from 1 to 1000."
 
 pub data Setup {

@@ -3,6 +3,7 @@ import storage
 import extra/sortable { Move }
 import widgets/toasts
 
+import ./job { Setup }
 import ./names { NameOrder }
 import ./run
 import ./sample
@@ -69,3 +70,5 @@ pub action remove_trip(id: Int) {
     @saved.change(it => it.trips.insert(min(at, it.trips.size), removed))
   }
 }
+
+pub fn set_setup(setup: Setup) { @saved.change(it => it.setup = setup) }

@@ -1,0 +1,50 @@
+import test_tabs { BrowserTab, css }
+
+import ../fixtures { open_with, small_job, totals }
+
+with test_tabs
+
+fn open_setup() -> BrowserTab {
+  tab = open_with(small_job())
+  tab.click("Paper and cutter")
+  tab
+}
+
+fn enter(tab: BrowserTab, field: Str, text: Str) {
+  tab.type(field, text)
+  tab.press("enter")
+}
+
+test "the slip's size and the cutter decide the piles" {
+  tab = open_setup()
+  tab.click("2 up")
+  expect tab.value("Width (mm)") == "194" and tab.value("Height (mm)") == "140.5"
+  expect tab.texts(css(".piles li")) == ["Pile A: 2 sheets", "Pile B: 2 sheets", "Pile C: 1 sheet"]
+  enter(tab, "Sheets that it cuts at once", "4")
+  expect tab.texts(css(".piles li")) == ["Pile A: 4 sheets", "Pile B: 1 sheet"]
+  enter(tab, "Sheets that it cuts at once", "0")
+  expect totals(tab) == "8 slips, 2 dividers, 5 sheets, 2 piles"
+}
+
+test "inches are exact, so slips that just fit a sheet do fit" {
+  tab = open_setup()
+  tab.click("in")
+  tab.type("Paper size", "US Letter")
+  enter(tab, "Least margin (in)", "0.25")
+  enter(tab, "Width (in)", "4")
+  enter(tab, "Height (in)", "3.5")
+  expect tab.is_visible("6 to a sheet, 2 across and 3 down")
+  tab.click("Landscape")
+  expect tab.is_visible("4 to a sheet, 2 across and 2 down")
+  tab.click("mm")
+  expect tab.value("Width (mm)") == "101.6"
+}
+
+test "a size that can't be used is explained" {
+  tab = open_setup()
+  enter(tab, "Width (mm)", "9")
+  expect tab.is_visible("A slip's side has to be from 38.1 to 419.1 mm.")
+  expect tab.value("Width (mm)") == "90"
+  enter(tab, "Width (mm)", "195")
+  expect tab.is_visible("A slip of this size doesn't fit inside the margins.")
+}
