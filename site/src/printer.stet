@@ -1,0 +1,60 @@
+// Decides the order in which pages go to the printer, so that they come out ready to cut.
+import json { Json }
+
+import ./face { Side }
+import ./paper { Flip }
+
+// - `is_manual` says that the backs are printed in a second pass, after the paper is reloaded.
+// - `stacks_backward` says that with the fronts up, the last sheet to be printed is on top.
+// - `refeeds_backward` says that the second pass starts with the last sheet of the first.
+pub data Printer {
+  flip: Flip = :long_edge,
+  is_manual: Bool = false,
+  stacks_backward: Bool = false,
+  refeeds_backward: Bool = false,
+}
+
+pub Printer is Json
+
+pub type Pass = one_sided | two_sided | fronts | backs
+
+pub data Page { sheet_number: Int, side: Side }
+
+pub fn Printer.pages(self, sheets: [Int], pass: Pass) -> List<Page> {
+  claim result.size == (if pass is :two_sided { 2 * sheets.size } else { sheets.size })
+
+  last_pass = reversed_if(@stacks_backward, sheets)
+  match pass {
+    :one_sided => sides(last_pass, :front)
+    :fronts => sides(reversed_if(@refeeds_backward, last_pass), :front)
+    :backs => sides(last_pass, :back)
+    :two_sided => List.filled_by(2 * sheets.size, at => Page {
+      sheet_number: last_pass[at / 2],
+      side: if at % 2 == 0 { :front } else { :back },
+    })
+  }
+}
+
+fn sides(sheets: [Int], side: Side) -> List<Page> {
+  sheets.map(sheet_number => Page { sheet_number, side })
+}
+
+fn reversed_if(is_reversed: Bool, sheets: [Int]) -> List<Int> {
+  if is_reversed { sheets.reversed() } else { sheets }
+}
+
+// However the printer works, the sheet that ends up `depth` from the top is the one that was asked
+// for there, and both of its sides are its own.
+pub proof fn comes_out_in_order(printer: Printer, sheets: [Int], depth: Size) {
+  require depth < sheets.size
+
+  spec turn = if printer.stacks_backward { sheets.size - 1 - depth } else { depth }
+  spec first_turn = if printer.refeeds_backward { sheets.size - 1 - turn } else { turn }
+  spec front = Page { sheet_number: sheets[depth], side: :front }
+  spec back = Page { sheet_number: sheets[depth], side: :back }
+  claim printer.pages(sheets, :one_sided)[turn] == front
+  claim printer.pages(sheets, :two_sided)[2 * turn] == front
+  claim printer.pages(sheets, :two_sided)[2 * turn + 1] == back
+  claim printer.pages(sheets, :fronts)[first_turn] == front
+  claim printer.pages(sheets, :backs)[turn] == back
+}
