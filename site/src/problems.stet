@@ -1,0 +1,76 @@
+// Finds what's worth knowing before any paper is used.
+import unicode
+
+import ./face { Side }
+import ./run { Run }
+import ./school { Roster, Trip }
+import ./wording { Details, Field }
+
+// Wording that would be cut off. Nothing is printed until these are mended.
+pub fn overflows(run: Run) -> List<Text> {
+  var found = List<Text>()
+  for at, trip in run.trips {
+    slips = run.cards.filter(card => card is :slip(_, _, its_trip) and its_trip == at)
+    for side in Side.all {
+      count = slips.count(slip => not face.fits(run, slip, side))
+      if count == 0 { continue }
+      found.push(
+        "The {side.name} of {trip.label()} is too long for {count.with_noun("slip", "slips")}."
+      )
+    }
+  }
+
+  found
+}
+
+// Things that are probably mistakes, but may be meant.
+pub fn warnings(run: Run) -> List<Text> {
+  about_classes = run.rosters.flat_map(roster => class_warnings(roster, run.trips))
+  about_classes + run.trips.flat_map(trip => trip_warnings(trip, run.rosters))
+}
+
+fn class_warnings(roster: Roster, trips: [Trip]) -> List<Text> {
+  var found = List<Text>(), seen = Map<Text, Int>()
+  if trips.all(trip => roster.count_on(trip) == 0) {
+    found.push("Nobody in {roster.class.label()} gets a slip.")
+  }
+
+  for child in roster.children {
+    edit times = seen.get_or_insert(unicode.name_key(child.name()), 0)
+    times += 1
+    if times == 2 {
+      found.push("{roster.class.label()} lists {child.name()} more than once.")
+    }
+  }
+
+  found
+}
+
+fn trip_warnings(trip: Trip, rosters: [Roster]) -> List<Text> {
+  going = rosters.filter(roster => roster.count_on(trip) > 0)
+  if going.is_empty() { return ["Nobody is going on {trip.label()}."] }
+
+  var found = List<Text>()
+  group = trip.group_key()
+  has_members = rosters.any(roster => roster.children.any(child => child.groups.has(group)))
+  if trip.audience is :except_group and not has_members {
+    found.push("{trip.label()} leaves nobody out, since no child is marked #{group}.")
+  }
+
+  both_sides = "{trip.front}\n{trip.back}"
+  for unknown in wording.unknown_fields(both_sides) {
+    found.push("{trip.label()} has {unknown} in its wording, which isn't a field.")
+  }
+
+  for field in wording.fields_in(both_sides) {
+    if going.any(roster => is_missing(field, roster, trip)) {
+      found.push("{trip.label()} uses {field.placeholder()}, which hasn't been filled in.")
+    }
+  }
+
+  found
+}
+
+fn is_missing(field: Field, roster: Roster, trip: Trip) -> Bool {
+  roster.children.any(child => Details { child, class: roster.class, trip }.value(field).is_blank())
+}
