@@ -62,6 +62,7 @@
 .step .card h2 { font-size: 1.3rem }
 .pair { display: grid; gap: 1rem; grid-template-columns: repeat(2, minmax(0, 1fr)); align-items: end }
 .choices { display: flex; flex-flow: row wrap; gap: 0.4rem 1.2rem }
+.both-sides { padding: 1.25rem 1.25rem 3.5rem; border-radius: var(--radius); background: var(--mat) }
 .remove { align-self: start; justify-self: start }
 
 .swatch {
@@ -91,6 +92,7 @@
 @media (min-width: 62rem) {
   .three-up { grid-template-columns: 16.5rem minmax(0, 1.25fr) minmax(0, 1fr) }
   .two-up { grid-template-columns: minmax(0, 1.3fr) minmax(0, 1fr); gap: 2.5rem }
+  .side-by-stage { grid-template-columns: minmax(0, 1fr) minmax(0, 1.9fr) }
   .preview { position: sticky; top: 1rem }
   .three-up > .empty { grid-column: span 2 }
 }
@@ -99,3 +101,35 @@
   .app [role="tablist"] { flex-wrap: wrap; padding-bottom: 0.6rem }
   .app [role="tab"] { padding: 0.5rem 0.8rem; border-radius: 0.5rem }
 }
+
+/* Paper */
+
+.printout { display: none }
+
+@media print {
+  .app { display: none }
+  html, body { margin: 0; padding: 0; background: white }
+  .printout { display: block; print-color-adjust: exact }
+
+  /* A page is a little short of the paper, since one that spilled over would shift every back. */
+  .page { width: var(--width); height: calc(var(--height) - 1mm); overflow: hidden; contain: strict }
+  .page + .page { break-before: page }
+
+  .paper-a4 { page: a4-portrait }
+  .paper-a4.landscape { page: a4-landscape }
+  .paper-letter { page: letter-portrait }
+  .paper-letter.landscape { page: letter-landscape }
+  .paper-legal { page: legal-portrait }
+  .paper-legal.landscape { page: legal-landscape }
+  .paper-a3 { page: a3-portrait }
+  .paper-a3.landscape { page: a3-landscape }
+}
+
+@page a4-portrait { size: a4 portrait; margin: 0 }
+@page a4-landscape { size: a4 landscape; margin: 0 }
+@page letter-portrait { size: letter portrait; margin: 0 }
+@page letter-landscape { size: letter landscape; margin: 0 }
+@page legal-portrait { size: legal portrait; margin: 0 }
+@page legal-landscape { size: legal landscape; margin: 0 }
+@page a3-portrait { size: a3 portrait; margin: 0 }
+@page a3-landscape { size: a3 landscape; margin: 0 }

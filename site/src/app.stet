@@ -6,6 +6,7 @@ import widgets/toasts
 import ./state
 import ./views/classes { ClassesStep }
 import ./views/printing { PrintStep }
+import ./views/printout { Printout }
 import ./views/setup { SetupStep }
 import ./views/trips { TripsStep }
 
@@ -45,6 +46,7 @@ view Page() {
     </main>
     <toasts.ToastList/>
   </div>
+  <Printout/>
 }
 
 view Totals() {

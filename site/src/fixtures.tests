@@ -37,3 +37,15 @@ pub fn open_with(job: Job) -> BrowserTab {
 }
 
 pub fn totals(tab: BrowserTab) -> Text { tab.texts(css(".totals li")).join(", ") }
+
+// Whose cards are on each page that has been sent to the printer.
+pub fn printed_pages(tab: BrowserTab) -> List<Text> {
+  tab.set_printing(true)
+  pages = List.filled_by(tab.count(css(".page")), at => {
+    owners = tab.texts(css(".page:nth-child({at + 1}) .owner"))
+    owners.map(owner => owner.cut(' ').0).join(" ")
+  })
+
+  tab.set_printing(false)
+  pages
+}

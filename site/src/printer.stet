@@ -20,6 +20,11 @@ pub type Pass = one_sided | two_sided | fronts | backs
 
 pub data Page { sheet_number: Int, side: Side }
 
+pub fn Printer.passes(self, has_backs: Bool) -> List<Pass> {
+  if not has_backs { return [:one_sided] }
+  if @is_manual { [:fronts, :backs] } else { [:two_sided] }
+}
+
 pub fn Printer.pages(self, sheets: [Int], pass: Pass) -> List<Page> {
   claim result.size == (if pass is :two_sided { 2 * sheets.size } else { sheets.size })
 

@@ -1,6 +1,77 @@
 // Small pieces that several steps share.
+import icons { Icon }
+import extra/zoomable { Zoomable }
+
 import ../face
+import ../preferences
+import ../printer { Pass }
+import ../problems
+import ../run { NumberedSheet, Run }
+import ../state
+import ./sheet { SheetSide }
 
 pub view Swatch(class_at: Size) {
   <span class="swatch" style.--hue={face.class_hue(class_at)}></span>
+}
+
+pub view NothingToPrint() {
+  <p class="empty">
+    if state.job.setup.grid() is none {
+      "The slip is too big for the paper. Make it smaller under Paper and cutter."
+    } else {
+      "There are no slips yet. Add a class list, and a trip that the class is going on."
+    }
+  </p>
+}
+
+pub view Overflows(run: Run) {
+  for at, overflow in problems.overflows(run) key at {
+    <p class="alert danger">"{overflow} Shorten it, or make the slips bigger."</p>
+  }
+}
+
+pub view PrintButtons(run: Run, what: Str, on.print: Pass, is_main: Bool = true) {
+  live is_blocked = not problems.overflows(run).is_empty()
+  live passes = preferences.office_printer.passes(run.has_backs())
+
+  <div class="row">
+    for pass in @passes {
+      <button class.primary={is_main} disabled={@is_blocked} on.click={on.print(pass)}>
+        <Icon name={icons.printer}/>
+        if @passes.size == 1 { "Print {what}" } else { "Print {what}: {pass.name}" }
+      </button>
+    }
+  </div>
+}
+
+pub view BothSides(run: Run, sheet: NumberedSheet) {
+  <Zoomable label="Sheet {sheet.number}">
+    <div class="pair both-sides">
+      <SheetSide run={run} sheet={sheet} side={:front}/>
+      if run.has_backs() {
+        <SheetSide run={run} sheet={sheet} side={:back} flip={preferences.office_printer.flip}/>
+      }
+    </div>
+  </Zoomable>
+}
+
+// Steps through `count` things, and goes round at the ends.
+pub view Pager(noun: Str, at: Int, count: Int, on.turn: Int) {
+  <div class="row">
+    <span role="status">"{noun} {at + 1} of {count}"</span>
+    <button
+      class="icon end"
+      aria-label="Previous {noun.lower_ascii()}"
+      on.click={on.turn((at - 1).floor_mod(count))}
+    >
+      <Icon name={icons.chevron_left}/>
+    </button>
+    <button
+      class="icon"
+      aria-label="Next {noun.lower_ascii()}"
+      on.click={on.turn((at + 1) % count)}
+    >
+      <Icon name={icons.chevron_right}/>
+    </button>
+  </div>
 }

@@ -1,14 +1,117 @@
-// The step where the sheets are checked and printed.
+// The step where the printer is described, and the sheets are checked and printed.
+import ../preferences { set_printer }
+import ../press
+import ../printer { Printer }
+import ../problems
+import ../run { Run }
 import ../state
-import ./sheet { SheetSide }
+import ./parts { BothSides, NothingToPrint, Overflows, Pager, PrintButtons }
 
 pub view PrintStep() {
-  run = state.planned else return
-
-  for sheet in run.sheets() {
-    <div class="pair">
-      <SheetSide run={run} sheet={sheet} side={:front}/>
-      <SheetSide run={run} sheet={sheet} side={:back}/>
+  if state.planned is some(run) {
+    <div class="step side-by-stage">
+      <div class="stack">
+        <PrinterFields run={run} chosen={preferences.office_printer}/>
+        <PrintAll run={run} chosen={preferences.office_printer}/>
+      </div>
+      <section class="stack" aria-label="Preview">
+        <Overflows run={run}/>
+        for at, warning in problems.warnings(run) key at { <p class="alert warning">{warning}</p> }
+        <Sheets run={run}/>
+      </section>
     </div>
+  } else {
+    <NothingToPrint/>
   }
+}
+
+view PrinterFields(run: Run, chosen: Printer) {
+  test_sheets: List<Int> = if run.sheet_count() > 1 { [1, 2] } else { [1] }
+
+  <section class="card stack">
+    <h2>"Your printer"</h2>
+    if run.has_backs() { <BackFields chosen={chosen}/> }
+    <label>
+      <input
+        type="checkbox"
+        checked={chosen.stacks_backward}
+        on.change={set_printer(Printer { ..chosen, stacks_backward: checked })}
+      />
+      "With the fronts up, its last sheet is on top"
+    </label>
+    <PrintButtons
+      run={run}
+      what="a test"
+      is_main={false}
+      on.print={press.print_sheets(state.job, test_sheets, value)}
+    />
+    <small class="muted">
+      "A test takes {test_sheets.size.with_noun("sheet", "sheets")}. Sheet 1 should end up on top."
+      if run.has_backs() { " Each slip should have the same number on both sides." }
+    </small>
+  </section>
+}
+
+view BackFields(chosen: Printer) {
+  <label>
+    "The paper is flipped on its"
+    <select value={chosen.flip} on.change={set_printer(Printer { ..chosen, flip: value })}>
+      <option value="long_edge">"Long edge"</option>
+      <option value="short_edge">"Short edge"</option>
+    </select>
+  </label>
+  <label>
+    <input
+      type="checkbox"
+      checked={chosen.is_manual}
+      on.change={set_printer(Printer { ..chosen, is_manual: checked })}
+    />
+    "I reload the paper to print the backs"
+  </label>
+  if chosen.is_manual {
+    <label>
+      <input
+        type="checkbox"
+        checked={chosen.refeeds_backward}
+        on.change={set_printer(Printer { ..chosen, refeeds_backward: checked })}
+      />
+      "Once reloaded, the last sheet feeds first"
+    </label>
+  }
+}
+
+view PrintAll(run: Run, chosen: Printer) {
+  <section class="card stack">
+    <h2>"In the print window, choose"</h2>
+    <ul class="dialog-settings">
+      <li>"{state.job.setup.paper.label} paper, at 100% scale"</li>
+      <li>
+        if run.has_backs() and not chosen.is_manual {
+          "Two-sided, flipped on the {chosen.flip.name.replace("_", " ")}"
+        } else {
+          "One-sided"
+        }
+      </li>
+    </ul>
+    <PrintButtons
+      run={run}
+      what={run.sheet_count().with_noun("sheet", "sheets")}
+      on.print={press.print_all(value)}
+    />
+    if run.has_backs() and chosen.is_manual and press.has_changed {
+      <p class="alert warning">
+        "You've made changes since the fronts were printed. The backs will match those fronts, and leave the changes out."
+      </p>
+    }
+  </section>
+}
+
+view Sheets(run: Run) {
+  var shown = 0
+  live sheets = run.sheets()
+
+  at = min(@shown, @sheets.size - 1)
+
+  <Pager noun="Sheet" at={at} count={@sheets.size} on.turn={@shown = value}/>
+  <BothSides run={run} sheet={@sheets[at]}/>
 }

@@ -5,6 +5,7 @@ import extra/sortable { Sortable }
 import ../run { Run }
 import ../state
 import ./card { LooseCard }
+import ./parts { Overflows, Pager }
 import ./trip_form { TripForm }
 
 pub view TripsStep() {
@@ -62,24 +63,17 @@ pub view TripsStep() {
 }
 
 view SlipPreview(run: Run, trip_id: Int) {
-  var turns = 0
+  var shown = 0
   live spots = run.spots()
     .filter(spot => run.cards[spot.position] is :slip(_, _, trip) and run.trips[trip].id == trip_id)
 
   if @spots.is_empty() { return }
 
-  at = @turns.floor_mod(@spots.size)
+  at = min(@shown, @spots.size - 1)
 
   <section class="stack preview" aria-label="Preview">
-    <div class="row">
-      <span role="status">"Slip {at + 1} of {@spots.size}"</span>
-      <button class="icon end" aria-label="Previous slip" on.click={@turns = at - 1}>
-        <Icon name={icons.chevron_left}/>
-      </button>
-      <button class="icon" aria-label="Next slip" on.click={@turns = at + 1}>
-        <Icon name={icons.chevron_right}/>
-      </button>
-    </div>
+    <Overflows run={run}/>
+    <Pager noun="Slip" at={at} count={@spots.size} on.turn={@shown = value}/>
     <LooseCard run={run} spot={@spots[at]} side={:front}/>
     if run.has_backs() { <LooseCard run={run} spot={@spots[at]} side={:back}/> }
   </section>

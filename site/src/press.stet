@@ -1,0 +1,41 @@
+// Sends sheets to the printer, and remembers the job that was last printed.
+import storage
+
+import ./job { Job }
+import ./paper { Flip }
+import ./preferences
+import ./printer { Page, Pass }
+import ./run
+import ./state
+
+pub data Request { job: Job, pages: List<Page>, flip: Flip }
+
+// What the page has drawn for the printer.
+pub var request: Request? = none
+
+// Adding one child moves nearly every card. So backs and reprints, which have to match paper that's
+// already on the desk, are made from this copy of the job.
+live saved = storage.slot("printed", Job {})
+
+pub live printed: Job? = @saved.found
+pub live has_changed = @printed is some(earlier) and earlier != state.job
+
+pub fn print_all(pass: Pass) {
+  source = copy (if pass is :backs { @printed else state.job } else { state.job })
+  planned = run.plan(source) else return
+  @saved.set(source)
+  print_sheets(source, planned.sheets().map(sheet => sheet.number), pass)
+}
+
+pub action print_sheets(source: Job, numbers: List<Int>, pass: Pass) {
+  restart if running
+
+  chosen = copy preferences.office_printer
+  @request = Request { job: source, pages: chosen.pages(numbers, pass), flip: chosen.flip }
+  await next_draw()
+  Window.print()
+
+  // Some browsers return from `print` before they've read the page, so it stays until she's back.
+  _ = await Window.wait_for_input(false)
+  @request = none
+}
