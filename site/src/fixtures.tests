@@ -49,3 +49,20 @@ pub fn printed_pages(tab: BrowserTab) -> List<Text> {
   tab.set_printing(false)
   pages
 }
+
+pub type Few = Int where 1 <= it <= 4
+pub type Several = Int where 1 <= it <= 30
+pub data Shape { columns: Few, rows: Few, cutter_limit: Few, children: Several }
+
+// The small job, with another grid, another cutter and another number of children in Oak.
+pub fn shaped_job(shape: Shape) -> Job {
+  var job = small_job()
+  job.classes[0].list = "Sam\n".repeat(shape.children)
+  job.setup = Setup {
+    slip_width: 190_000 / shape.columns,
+    slip_height: 280_000 / shape.rows,
+    cutter_limit: shape.cutter_limit,
+  }
+
+  job
+}
