@@ -5,6 +5,7 @@ import widgets/toasts
 
 import ./state
 import ./views/classes { ClassesStep }
+import ./views/cutting { CuttingStep }
 import ./views/printing { PrintStep }
 import ./views/printout { Printout }
 import ./views/setup { SetupStep }
@@ -15,6 +16,7 @@ table Step | label: Str {
   trips    | "Trips"
   setup    | "Paper and cutter"
   print    | "Print"
+  cutting  | "Cut and stack"
 }
 
 var step = Step.classes
@@ -41,6 +43,7 @@ view Page() {
           :trips => <TripsStep/>
           :setup => <SetupStep/>
           :print => <PrintStep/>
+          :cutting => <CuttingStep/>
         }
       </tabs.Panel>
     </main>

@@ -1,0 +1,53 @@
+// Looks at the cutting mat from above and a little to one side.
+import ./instructions { Instruction }
+import ./run { Run }
+import ./scene { Point, between }
+
+// How far a point moves right and down on the screen, for each millimeter across or down the sheet.
+pub const across = (0.96, 0.16)
+pub const down = (-0.34, 0.64)
+
+const border = 24.0
+
+// The part of the picture that's in view.
+pub data Frame { left: F64, top: F64, right: F64, bottom: F64 }
+
+pub fn project(point: Point) -> (F64, F64) {
+  (point.x * across.0 + point.y * down.0, point.x * across.1 + point.y * down.1 - point.z)
+}
+
+// Takes in the pile, cut or whole, and the finished stack at its tallest.
+pub fn working_frame(run: Run) -> Frame {
+  whole = scene.during(run, Instruction { pile: 0, move: :count_off }, 1.0)
+  cut = scene.during(run, Instruction { pile: 0, move: :cut_rows }, 1.0)
+  finished = scene.during(run, Instruction { pile: 0, move: :split }, 0.0)
+  around(run, whole.blocks + cut.blocks + finished.blocks)
+}
+
+pub fn bundles_frame(run: Run) -> Frame {
+  around(run, scene.during(run, Instruction { pile: 0, move: :split }, 1.0).blocks)
+}
+
+pub fn Frame.toward(self, to: Frame, share: F64) -> Frame {
+  Frame {
+    left: between(@left, to.left, share),
+    top: between(@top, to.top, share),
+    right: between(@right, to.right, share),
+    bottom: between(@bottom, to.bottom, share),
+  }
+}
+
+fn around(run: Run, blocks: [scene.Block]) -> Frame {
+  (x, y) = project(blocks[0].corner)
+  var frame = Frame { left: x, top: y, right: x, bottom: y }
+  for block in blocks {
+    corner = block.corner
+    frame.left = min(frame.left, project(corner.shifted(0.0, block.length, 0.0)).0 - border)
+    frame.right = max(frame.right, project(corner.shifted(block.width, 0.0, 0.0)).0 + border)
+    frame.top = min(frame.top, project(corner.shifted(0.0, 0.0, block.height(run))).1 - border)
+    frame.bottom =
+      max(frame.bottom, project(corner.shifted(block.width, block.length, 0.0)).1 + border)
+  }
+
+  frame
+}

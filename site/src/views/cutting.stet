@@ -1,0 +1,37 @@
+// The step that shows how to cut the printed sheets and stack the pieces.
+import ../instructions
+import ../playback { Playback }
+import ../run { Run }
+import ../state
+import ./parts { NothingToPrint }
+import ./player { Player }
+
+pub view CuttingStep() {
+  if state.planned is some(run) { <Guide run={run}/> } else { <NothingToPrint/> }
+}
+
+view Guide(run: Run) {
+  var playback = Playback {}
+  live all = instructions.for_run(run)
+  live current = @playback.place_in(@all)
+
+  <div class="step side-by-stage">
+    <div class="preview stage"><Player run={run} playback={edit @playback}/></div>
+    <ol class="instructions" aria-label="Instructions">
+      for index, instruction in @all key index {
+        <li
+          class.starts-pile={instruction.move is :count_off | :split}
+          class.done={index < @current}
+        >
+          <button
+            class="plain"
+            aria-current={index == @current}
+            on.click={@playback = Playback { index, progress: 0.0, mode: :stepping }}
+          >
+            {instruction.title(run)}
+          </button>
+        </li>
+      }
+    </ol>
+  </div>
+}

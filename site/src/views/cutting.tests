@@ -1,0 +1,49 @@
+import test_tabs { BrowserTab, css, wait }
+
+import ../fixtures { open_with, small_job }
+
+with test_tabs
+
+fn open_cutting() -> BrowserTab {
+  tab = open_with(small_job())
+  tab.set_frame_rate(4)
+  tab.click("Cut and stack")
+  tab
+}
+
+test "the mat shows each stack's name and its top card" {
+  tab = open_cutting()
+  expect tab.is_disabled("Previous step")
+  expect tab.texts(css(".tag")) == ["A1", "A2", "A3", "A4"]
+  expect tab.texts(css(".mat .owner"))
+    == ["Oak divider", "Cy Adams, Oak", "Bea Moss, Oak", "Ann Young, Oak"]
+  tab.click("Put B1 on top of B2")
+  wait(5s)
+  expect tab.is_visible("Step 13 of 15") and tab.is_visible("B2 starts with No. 10: Eli Shaw, Elm.")
+  expect tab.texts(css(".tag")) == ["B2", "B1", "Finished"]
+}
+
+test "it plays through to the bundles, can be paused, and then starts over" {
+  tab = open_cutting()
+  tab.click("Play")
+  wait(2s)
+  tab.click("Pause")
+  wait(10s)
+  expect tab.is_visible("Step 2 of 15")
+  tab.click("Play")
+  wait(40s)
+  expect tab.is_disabled("Next step")
+  expect tab.texts(css(".mat .owner")) == ["Oak divider", "Elm divider"]
+  tab.click("Play")
+  expect tab.is_visible("Step 1 of 15")
+}
+
+test "it carries on if another tab shortens the job" {
+  tab = open_cutting()
+  tab.click("Put B1 on top of B2")
+  var job = small_job()
+  job.trips.truncate(1)
+  _ = open_with(job)
+  wait(1s)
+  expect tab.is_visible("Step 9 of 9")
+}
