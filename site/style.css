@@ -62,7 +62,8 @@
 .step .card h2 { font-size: 1.3rem }
 .pair { display: grid; gap: 1rem; grid-template-columns: repeat(2, minmax(0, 1fr)); align-items: end }
 .choices { display: flex; flex-flow: row wrap; gap: 0.4rem 1.2rem }
-.both-sides { padding: 1.25rem 1.25rem 3.5rem; border-radius: var(--radius); background: var(--mat) }
+.light-table { container-type: inline-size }
+.both-sides { width: 100cqw; padding: 1.25rem 1.25rem 3.5rem; border-radius: var(--radius); background: var(--mat) }
 .remove { align-self: start; justify-self: start }
 
 .swatch {

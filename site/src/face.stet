@@ -45,7 +45,7 @@ pub fn owner(run: Run, card: Card) -> Text {
 }
 
 // Each class has a hue, and this step keeps neighbors far apart however many there are.
-pub fn class_hue(class: Size) -> Int { (150 + class % 360 * 227) % 360 }
+pub fn class_hue(class: Size) -> Int { (208 + class % 360 * 139) % 360 }
 
 fn paragraphs(run: Run, card: Card, side: Side) -> List<Paragraph> {
   roster = run.rosters[card.class_at()]

@@ -4,7 +4,7 @@
 .starts-pile button { font-weight: 700 }
 .done { color: var(--muted-foreground) }
 
-button { display: flex; gap: 0.6rem; width: 100%; padding: 0.25rem 0.5rem; border-radius: 0.4rem; text-align: start }
+button { display: flex; justify-content: start; gap: 0.6rem; width: 100%; padding: 0.25rem 0.5rem; border-radius: 0.4rem; text-align: start }
 button::before { content: counter(step) / ""; min-width: 1.4rem; opacity: 0.7; font-weight: 400; text-align: end }
 button[aria-current="true"] { background: var(--marking); color: #33280a }
 

@@ -45,7 +45,7 @@ pub view PrintButtons(run: Run, what: Str, on.print: Pass, is_main: Bool = true)
 }
 
 pub view BothSides(run: Run, sheet: NumberedSheet) {
-  <Zoomable label="Sheet {sheet.number}">
+  <Zoomable class="light-table" label="Sheet {sheet.number}">
     <div class="pair both-sides">
       <SheetSide run={run} sheet={sheet} side={:front}/>
       if run.has_backs() {
