@@ -66,6 +66,13 @@
 .both-sides { width: 100cqw; padding: 1.25rem 1.25rem 3.5rem; border-radius: var(--radius); background: var(--mat) }
 .remove { align-self: start; justify-self: start }
 
+.version {
+  margin-bottom: 1.25rem;
+  padding: 0.5rem 0.5rem 0.5rem 1rem;
+  border-radius: var(--radius);
+  background: color-mix(in srgb, var(--marking) 30%, var(--card));
+}
+
 .swatch {
   display: inline-block;
   flex: none;

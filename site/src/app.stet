@@ -8,6 +8,7 @@ import ./views/classes { ClassesStep }
 import ./views/cutting { CuttingStep }
 import ./views/printing { PrintStep }
 import ./views/printout { Printout }
+import ./views/reprint { ReprintStep }
 import ./views/setup { SetupStep }
 import ./views/trips { TripsStep }
 
@@ -17,6 +18,7 @@ table Step | label: Str {
   setup    | "Paper and cutter"
   print    | "Print"
   cutting  | "Cut and stack"
+  reprint  | "Reprint"
 }
 
 var step = Step.classes
@@ -44,6 +46,7 @@ view Page() {
           :setup => <SetupStep/>
           :print => <PrintStep/>
           :cutting => <CuttingStep/>
+          :reprint => <ReprintStep/>
         }
       </tabs.Panel>
     </main>

@@ -20,10 +20,18 @@ live saved = storage.slot("printed", Job {})
 pub live printed: Job? = @saved.found
 pub live has_changed = @printed is some(earlier) and earlier != state.job
 
+// Cutting and reprinting go by what was printed, unless she asks to see her later changes.
+pub var shows_changes = false
+pub live desk_job = if @shows_changes { state.job } else { @printed else state.job }
+pub live desk_run = run.plan(@desk_job)
+
+pub fn show_changes(is_shown: Bool) { @shows_changes = is_shown }
+
 pub fn print_all(pass: Pass) {
   source = copy (if pass is :backs { @printed else state.job } else { state.job })
   planned = run.plan(source) else return
   @saved.set(source)
+  @shows_changes = false
   print_sheets(source, planned.sheets().map(sheet => sheet.number), pass)
 }
 

@@ -1,13 +1,14 @@
 // The step that shows how to cut the printed sheets and stack the pieces.
 import ../instructions
 import ../playback { Playback }
+import ../press
 import ../run { Run }
-import ../state
-import ./parts { NothingToPrint }
+import ./parts { NothingToPrint, VersionChoice }
 import ./player { Player }
 
 pub view CuttingStep() {
-  if state.planned is some(run) { <Guide run={run}/> } else { <NothingToPrint/> }
+  <VersionChoice/>
+  if press.desk_run is some(run) { <Guide run={run}/> } else { <NothingToPrint/> }
 }
 
 view Guide(run: Run) {

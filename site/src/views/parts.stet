@@ -4,6 +4,7 @@ import extra/zoomable { Zoomable }
 
 import ../face
 import ../preferences
+import ../press
 import ../printer { Pass }
 import ../problems
 import ../run { NumberedSheet, Run }
@@ -22,6 +23,28 @@ pub view NothingToPrint() {
       "There are no slips yet. Add a class list, and a trip that the class is going on."
     }
   </p>
+}
+
+pub view VersionChoice() {
+  if not press.has_changed { return }
+
+  <div class="version row">
+    <span>
+      if press.shows_changes {
+        "These sheets have your changes, so they may not match the ones that you printed."
+      } else {
+        "You've made changes since you printed. These are the sheets as they were printed."
+      }
+    </span>
+    <div class="segmented end" role="group" aria-label="Version">
+      <button aria-pressed={not press.shows_changes} on.click={press.show_changes(false)}>
+        "As printed"
+      </button>
+      <button aria-pressed={press.shows_changes} on.click={press.show_changes(true)}>
+        "With my changes"
+      </button>
+    </div>
+  </div>
 }
 
 pub view Overflows(run: Run) {

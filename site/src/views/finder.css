@@ -1,0 +1,1 @@
+button[aria-pressed="true"] { background: var(--marking); color: #33280a }

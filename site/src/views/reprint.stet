@@ -1,0 +1,69 @@
+// The step where spoiled sheets are picked out and printed again.
+import ../press
+import ../run { NumberedSheet, Run, pile_name }
+import ./finder { Finder }
+import ./parts { NothingToPrint, Overflows, PrintButtons, VersionChoice }
+import ./sheet { SheetSide }
+
+pub view ReprintStep() {
+  <VersionChoice/>
+  if press.desk_run is some(run) {
+    <Reprint key={press.shows_changes} run={run}/>
+  } else {
+    <NothingToPrint/>
+  }
+}
+
+view Reprint(run: Run) {
+  var picked = List<Int>()
+  live sheets = run.sheets()
+  live spoiled = @sheets.filter(sheet => @picked.has(sheet.number))
+
+  fn toggle(number: Int) {
+    if @picked.has(number) {
+      @picked.retain(other => other != number)
+    } else {
+      @picked.push(number)
+    }
+  }
+
+  <div class="step side-by-stage">
+    <section class="card stack">
+      <hgroup>
+        <h2>"Which sheets were spoiled?"</h2>
+        <p>"Every slip has its sheet's number at its foot. You can also look a child up."</p>
+      </hgroup>
+      for pile in 0..run.piles.size {
+        <div class="sheet-numbers" role="group" aria-label="Pile {pile_name(pile)}">
+          <strong>"Pile {pile_name(pile)}"</strong>
+          for sheet in @sheets.filter(other => other.pile == pile) {
+            <button
+              aria-label="Sheet {sheet.number}"
+              aria-pressed={@picked.has(sheet.number)}
+              on.click={toggle(sheet.number)}
+            >
+              {sheet.number}
+            </button>
+          }
+        </div>
+      }
+      if not @spoiled.is_empty() { <Replacements run={run} spoiled={@spoiled}/> }
+    </section>
+    <section class="card"><Finder run={run} picked={@picked} on.pick={toggle(value)}/></section>
+  </div>
+}
+
+view Replacements(run: Run, spoiled: [NumberedSheet]) {
+  <Overflows run={run}/>
+  <PrintButtons
+    run={run}
+    what="{spoiled.size.with_noun("sheet", "sheets")} again"
+    on.print={press.print_sheets(press.desk_job, spoiled.map(sheet => sheet.number), value)}
+  />
+  <small class="muted">
+    "Swap each for the spoiled sheet in its pile. If you've cut that already, swap just the spoiled slips, by their numbers."
+  </small>
+  <div class="pair">
+    for sheet in spoiled { <SheetSide run={run} sheet={sheet} side={:front}/> }
+  </div>
+}
