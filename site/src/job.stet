@@ -59,6 +59,14 @@ pub fn Job.add_class(edit self, name: Str) -> Int {
   id
 }
 
+// A class that's already there gets the new list, and keeps its place and its trips.
+pub fn Job.paste_class(edit self, pasted: Class) {
+  at = @classes.find_where(class => class.is_named(pasted.name)) else @classes.size
+  if at == @classes.size { _ = @add_class(pasted.name) }
+  @classes[at].list = pasted.list
+  if pasted.teacher != "" { @classes[at].teacher = pasted.teacher }
+}
+
 pub fn Job.new_id(edit self) -> Int {
   @next_id += 1
   @next_id - 1

@@ -38,6 +38,8 @@ pub fn Class.label(self) -> Text {
   if @name.is_blank() { "Unnamed class" } else { @name.trim() }
 }
 
+pub fn Class.is_named(self, name: Str) -> Bool { unicode.name_key(@name) == unicode.name_key(name) }
+
 pub fn Trip.label(self) -> Text {
   if @title.is_blank() { "Unnamed trip" } else { @title.trim() }
 }

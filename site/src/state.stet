@@ -17,6 +17,12 @@ pub live planned = run.plan(@job)
 // Returns the new class's id.
 pub fn add_class() -> Int { @saved.change(it => it.add_class("")) }
 
+pub fn paste_classes(take classes: List<Class>) {
+  @saved.change(it => {
+    for class in classes { it.paste_class(class) }
+  })
+}
+
 pub fn update_class(class: Class) {
   @saved.change(it => if it.classes.find_where(other => other.id == class.id) is some(at) {
     it.classes[at] = class

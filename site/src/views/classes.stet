@@ -6,9 +6,11 @@ import ../names { NameOrder }
 import ../school { Class }
 import ../state
 import ./parts { Swatch }
+import ./paste { PasteDialog }
 
 pub view ClassesStep() {
   var chosen_id = 0
+  var is_pasting = false
   live classes = state.job.classes
   live chosen = @classes.first_where(class => class.id == @chosen_id) else @classes.first()
 
@@ -44,13 +46,21 @@ pub view ClassesStep() {
           </button>
         }
       </Sortable>
-      <button on.click={add_class()}><Icon name={icons.plus}/>"Add a class"</button>
+      <div class="row">
+        <button on.click={add_class()}><Icon name={icons.plus}/>"Add a class"</button>
+        <button on.click={@is_pasting = true}>
+          <Icon name={icons.clipboard_paste}/>"Paste a spreadsheet…"
+        </button>
+      </div>
+      if @is_pasting { <PasteDialog on.close={@is_pasting = false}/> }
     </section>
     if @chosen is some(class) {
       <ClassForm key={class.id} shown={class}/>
       <NameList list={class.list}/>
     } else {
-      <p class="empty">"There are no classes yet. Add one, and paste its list."</p>
+      <p class="empty">
+        "There are no classes yet. Add them one at a time, or paste a spreadsheet that has them all."
+      </p>
     }
   </div>
 }

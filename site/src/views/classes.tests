@@ -30,3 +30,34 @@ test "Undo puts a class back in its place and on its trips, even after another i
   expect tab.texts(css(".picker strong")) == ["Oak", "Elm", "Ash"]
   expect totals(tab) == "8 slips, 2 dividers, 3 sheets, 2 piles"
 }
+
+const rows_field = "A row for each child, with their name and class"
+
+test "a pasted spreadsheet adds one class, and replaces the list of another" {
+  tab = open_with(small_job())
+  tab.click("Classes")
+  tab.click("Paste a spreadsheet…")
+  expect tab.is_disabled("Use these lists")
+  tab.type(rows_field, "Ash\tJo Kim\nelm\tAda Lee")
+  tab.type("Column 1", "Class")
+  tab.type("Column 2", "Full name")
+  tab.type(rows_field, "Ash\tJo Kim\nelm\tAda Lee\nAsh\tMo Day")
+  expect tab.texts(css(".found .badge")) == ["New class", "Replaces its list"]
+  tab.click("Use these lists")
+  expect tab.texts(css(".picker strong")) == ["Oak", "Elm", "Ash"]
+  expect tab.texts(css(".picker small")) == ["3 children", "1 child", "2 children"]
+  expect totals(tab) == "7 slips, 2 dividers, 3 sheets, 2 piles"
+  tab.click("Print")
+  expect tab.is_visible("Nobody in Ash gets a slip.")
+}
+
+test "a class that's moved is printed in its new place" {
+  tab = open_with(small_job())
+  tab.click("Classes")
+  tab.press_in("Move Elm", "space")
+  tab.press("up")
+  tab.press("space")
+  tab.click("Print")
+  expect tab.texts(css(`[aria-label="Sheet 1, front"] .owner`))
+    == ["Elm divider", "Eli Shaw, Elm", "Cy Adams, Oak", "Bea Moss, Oak"]
+}

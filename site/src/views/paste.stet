@@ -1,0 +1,86 @@
+// The dialog for pasting a whole school's lists at once.
+import widgets/dialog
+
+import ../names
+import ../school { Class }
+import ../spreadsheet { Columns, Role }
+import ../state
+
+pub view PasteDialog(on.close) {
+  var text = ""
+  var chosen = Columns {}
+  live rows = spreadsheet.rows_in(@text)
+  live guess = spreadsheet.guess_columns(@rows)
+
+  // Her own choice of columns outlasts corrections to the text, but not a paste of another shape.
+  live columns = if @chosen.roles.size == @guess.roles.size { @chosen } else { @guess }
+  live classes = @columns.classes_in(@rows)
+
+  fn finish() {
+    state.paste_classes(@classes)
+    on.close()
+  }
+
+  <dialog.AlertDialog class="paste" aria-label="Paste a spreadsheet" on.close={on.close()}>
+    <form on.submit={finish()}>
+      <h2>"Paste a spreadsheet"</h2>
+      <label>
+        "A row for each child, with their name and class"
+        <textarea autofocus spellcheck="false" value={edit @text}></textarea>
+      </label>
+      if not @rows.is_empty() {
+        <ColumnFields columns={@columns} on.choose={@chosen = value}/>
+      }
+      <ul class="list found">
+        for class in @classes { <Found pasted={class}/> }
+      </ul>
+      <footer>
+        <button type="button" on.click={on.close()}>"Cancel"</button>
+        <button class="primary" disabled={@classes.is_empty()}>"Use these lists"</button>
+      </footer>
+    </form>
+  </dialog.AlertDialog>
+}
+
+view ColumnFields(columns: Columns, on.choose: Columns) {
+  fn set_role(at: Size, role: Role) {
+    var changed = columns
+    changed.roles[at] = role
+    on.choose(changed)
+  }
+
+  <div class="roles">
+    for at, current in columns.roles key at {
+      <label>
+        "Column {at + 1}"
+        <select value={current} on.change={set_role(at, value)}>
+          for role in Role.all { <option value={role.name}>{role.label}</option> }
+        </select>
+      </label>
+    }
+  </div>
+  <label>
+    <input
+      type="checkbox"
+      checked={columns.has_headings}
+      on.change={on.choose(Columns { ..columns, has_headings: checked })}
+    />
+    "The first row is headings"
+  </label>
+}
+
+view Found(pasted: Class) {
+  children = names.listed(pasted.list)
+
+  <li>
+    <div>
+      "{pasted.label()}: {children.size.with_noun("child", "children")}"
+      if children.first() is some(child) { <small>"The first is {child.name()}."</small> }
+    </div>
+    if state.job.classes.any(class => class.is_named(pasted.name)) {
+      <span class="badge warning">"Replaces its list"</span>
+    } else {
+      <span class="badge">"New class"</span>
+    }
+  </li>
+}
