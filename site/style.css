@@ -17,6 +17,8 @@
 .app { min-height: 100dvh; background: var(--desk) }
 .app main { padding: 1.5rem var(--gutter) 3rem }
 
+.onward { display: flex; margin: 1.5rem 0 0 auto }
+
 .masthead {
   display: flex;
   flex-wrap: wrap;

@@ -1,5 +1,6 @@
 // The page's frame, with a tab for each step of the work.
 import icons { Icon }
+import widgets/dialog
 import widgets/tabs
 import widgets/toasts
 
@@ -11,8 +12,10 @@ import ./views/printout { Printout }
 import ./views/reprint { ReprintStep }
 import ./views/setup { SetupStep }
 import ./views/trips { TripsStep }
+import ./views/welcome { Welcome }
 
 table Step | label: Str {
+  welcome  | "Start"
   classes  | "Classes"
   trips    | "Trips"
   setup    | "Paper and cutter"
@@ -21,7 +24,12 @@ table Step | label: Str {
   reprint  | "Reprint"
 }
 
-var step = Step.classes
+var step = Step.welcome
+
+fn go_to(next: Step) {
+  @step = next
+  Window.scroll("html", 0, 0)
+}
 
 view Page() {
   <div class="app">
@@ -41,6 +49,7 @@ view Page() {
     <main>
       <tabs.Panel id="steps">
         match @step {
+          :welcome => <Welcome on.begin={go_to(:classes)}/>
           :classes => <ClassesStep/>
           :trips => <TripsStep/>
           :setup => <SetupStep/>
@@ -49,8 +58,14 @@ view Page() {
           :reprint => <ReprintStep/>
         }
       </tabs.Panel>
+      if @step is not :welcome and Step.all.get(Int(@step) + 1) is some(next) {
+        <button class="onward" on.click={go_to(next)}>
+          "Next: {next.label}"<Icon name={icons.arrow_right}/>
+        </button>
+      }
     </main>
     <toasts.ToastList/>
+    <dialog.ConfirmDialog/>
   </div>
   <Printout/>
 }

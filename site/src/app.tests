@@ -1,8 +1,10 @@
-import test_tabs { css }
+import test_tabs { css, open_tab, wait }
 
-import ./fixtures { open_with, small_job }
+import ./fixtures { open_with, printed_pages, small_job, totals }
 
-test "a sheet has the merged wording of every other card" with test_tabs {
+with test_tabs
+
+test "a sheet has the merged wording of every other card" {
   tab = open_with(small_job())
   tab.click("Print")
   expect tab.texts(css(`[aria-label="Sheet 1, front"] .wording text`)) == [
@@ -13,4 +15,59 @@ test "a sheet has the merged wording of every other card" with test_tabs {
     "Bea Moss to Pool",
     "Ann Young to Pool",
   ]
+}
+
+test "a first visit plays the sample, and leads from an empty list to printed slips" {
+  tab = open_tab("/")
+  expect totals(tab) == "106 slips, 4 dividers, 19 sheets, 2 piles"
+  wait(1s)
+  expect tab.is_visible("Step 2 of 21")
+  tab.click("Start with my own lists")
+  tab.click("Add a class")
+  tab.type("Class name", "Fir")
+  tab.type("Children, one on each line", "Jo Wu\nAl Fox")
+  tab.click("Next: Trips")
+  tab.click("Add a trip")
+  tab.click("Next: Paper and cutter")
+  tab.click("Next: Print")
+  tab.click("Print 1 sheet")
+  expect printed_pages(tab) == ["Fir Al Jo", "Fir Al Jo"]
+}
+
+test "clearing asks first, and leaves no name behind, even in the copy that was printed" {
+  tab = open_with(small_job())
+  for button in ["Print", "Print 3 sheets", "Start", "Clear everything…", "Cancel"] {
+    tab.click(button)
+  }
+
+  for slot in ["job", "printed"] {
+    expect (tab.stored(:local, slot) else "").contains("Bea Moss")
+  }
+
+  for button in ["Clear everything…", "Clear"] { tab.click(button) }
+  for slot in ["job", "printed"] {
+    expect not (tab.stored(:local, slot) else "").contains("Bea Moss")
+  }
+
+  for label in ["Print", "Cut and stack", "Reprint"] {
+    tab.click(label)
+    expect tab.has_text(css(".empty"), "There are no slips yet.")
+  }
+}
+
+test "every step fits a phone" {
+  tab = open_tab("/")
+  tab.resize(390, 800)
+  for shown in Step.all {
+    tab.click(shown.label)
+    expect not tab.overflows_horizontally(css("html"))
+  }
+}
+
+test "no step breaks when it's used at random" {
+  set_time_limit(3m)
+  tab = open_with(small_job())
+  tab.set_frame_rate(4)
+  tab.click(Step.all[each(0..Step.all.size)].label)
+  tab.run_random_steps(40)
 }

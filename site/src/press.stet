@@ -17,7 +17,7 @@ pub var request: Request? = none
 // already on the desk, are made from this copy of the job.
 live saved = storage.slot("printed", Job {})
 
-pub live printed: Job? = @saved.found
+pub live printed: Job? = if @saved.value.classes.is_empty() { none } else { @saved.value }
 pub live has_changed = @printed is some(earlier) and earlier != state.job
 
 // Cutting and reprinting go by what was printed, unless she asks to see her later changes.
@@ -26,6 +26,8 @@ pub live desk_job = if @shows_changes { state.job } else { @printed else state.j
 pub live desk_run = run.plan(@desk_job)
 
 pub fn show_changes(is_shown: Bool) { @shows_changes = is_shown }
+
+pub fn forget() { @saved.set(Job {}) }
 
 pub fn print_all(pass: Pass) {
   source = copy (if pass is :backs { @printed else state.job } else { state.job })

@@ -78,3 +78,11 @@ pub action remove_trip(id: Int) {
 }
 
 pub fn set_setup(setup: Setup) { @saved.change(it => it.setup = setup) }
+
+// The paper and the cutter are kept, since they're the same for the next job.
+pub fn clear() {
+  @saved.change(it => {
+    it.classes.clear()
+    it.trips.clear()
+  })
+}
