@@ -1,0 +1,116 @@
+#!/usr/bin/env node
+// Prints a large school from the built site, and checks the PDF's pages. Page tests don't split a
+// printout into sheets, and one stray page would put every later back behind the wrong front.
+import assert from "node:assert/strict";
+import { spawn } from "node:child_process";
+import { once } from "node:events";
+import { mkdtemp, readFile, rm } from "node:fs/promises";
+import { createServer } from "node:http";
+import { tmpdir } from "node:os";
+import { join } from "node:path";
+
+// 900 children on two trips, and 30 dividers, make 1,830 cards.
+const ids = Array.from({ length: 30 }, (_, at) => at + 1);
+const school = {
+  classes: ids.map(id => ({ id, name: `Room ${id}`, list: ids.map(n => `Sam Lee${n}`).join("\n") })),
+  trips: [31, 32].map(id => ({
+    id,
+    title: `Trip ${id}`,
+    front: "# {trip}\n" + "{child} is invited, and should bring a coat and a lunch. ".repeat(5),
+    back: "[ ] {child} may go.\nSigned ___",
+    class_ids: ids,
+  })),
+  next_id: 33,
+};
+
+// The slips are 95 by 85 mm, and each size is in points.
+const cases = [
+  { setup: { paper: "a4" }, sheets: 305, size: [595, 842] },
+  { setup: { paper: "letter", is_landscape: true }, sheets: 458, size: [792, 612] },
+];
+
+function serveSite() {
+  return createServer(async (request, response) => {
+    const name = request.url === "/" ? "index.html" : request.url;
+    response.setHeader("content-type", name.endsWith("js") ? "text/javascript" : "text/html");
+    response.end(await readFile(join(process.env.SITE, name)).catch(() => ""));
+  }).listen(process.env.PORT, "127.0.0.1");
+}
+
+// Returns a function that sends Chromium a DevTools command, and waits for its result.
+function connect(chromium) {
+  const waiting = [];
+  let unread = "";
+  chromium.stdio[4].setEncoding("utf8").on("data", chunk => {
+    const messages = chunk.split("\0");
+    messages[0] = unread + messages[0];
+    unread = messages.pop();
+    for (const message of messages.map(text => JSON.parse(text))) waiting[message.id]?.(message);
+  });
+
+  return async (method, params, sessionId) => {
+    const id = waiting.length;
+    chromium.stdio[3].write(JSON.stringify({ id, method, params, sessionId }) + "\0");
+    const { result, error } = await new Promise(resolve => waiting.push(resolve));
+    assert.equal(error ?? result.exceptionDetails, undefined);
+    return result;
+  };
+}
+
+// This runs in the page.
+async function pressPrint(sheets) {
+  const find = async (selector, text) => {
+    for (let tries = 0; tries < 1200; tries++) {
+      const all = [...document.querySelectorAll(selector)];
+      const found = all.find(element => element.textContent.includes(text));
+      if (found) return found;
+      await new Promise(resolve => setTimeout(resolve, 50));
+    }
+    throw new Error(`Nothing says "${text}".`);
+  };
+
+  window.print = () => {};
+  (await find("[role=tab]", "Print")).click();
+  (await find("button", `Print ${sheets} sheets`)).click();
+  await find(".page", `sheet ${sheets} of ${sheets}`);
+}
+
+async function printToPdf(send, { setup, sheets }) {
+  const { targetId } = await send("Target.createTarget", { url: "about:blank" });
+  const { sessionId } = await send("Target.attachToTarget", { targetId, flatten: true });
+  const tab = (method, params) => send(method, params, sessionId);
+  const saved = JSON.stringify(JSON.stringify({ ...school, setup }));
+  await tab("Page.enable");
+  await tab("Page.addScriptToEvaluateOnNewDocument", { source: `localStorage.job = ${saved}` });
+  await tab("Page.navigate", { url: process.env.URL });
+  await tab("Runtime.evaluate", { expression: `(${pressPrint})(${sheets})`, awaitPromise: true });
+  const { data } = await tab("Page.printToPDF", { preferCSSPageSize: true });
+  await send("Target.closeTarget", { targetId });
+  return atob(data);
+}
+
+function checkPages(pdf, { sheets, size }) {
+  const boxes = [...pdf.matchAll(/\/MediaBox \[0 0 ([\d.]+) ([\d.]+)\]/g)];
+  assert.equal(boxes.length, 2 * sheets);
+  for (const box of boxes) assert.deepEqual(box.slice(1).map(Math.round), size);
+}
+
+const server = serveSite();
+const profile = await mkdtemp(join(tmpdir(), "slips-"));
+
+// Chromium's sandbox won't start in a container, and it's shown nothing but this site.
+const chromium = spawn(
+  process.env.CHROME_PATH || "chromium",
+  ["--headless", "--no-sandbox", "--remote-debugging-pipe", `--user-data-dir=${profile}`],
+  { stdio: ["ignore", "ignore", "ignore", "pipe", "pipe"], timeout: 300_000 },
+);
+const exited = once(chromium, "exit").then(() => server.close());
+
+try {
+  const send = connect(chromium);
+  for (const each of cases) checkPages(await printToPdf(send, each), each);
+} finally {
+  chromium.kill();
+  await exited;
+  await rm(profile, { recursive: true, force: true, maxRetries: 10 });
+}
