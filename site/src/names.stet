@@ -52,7 +52,8 @@ pub fn listed(list: Str) -> List<Child> { list.lines().filter_map(line => read_c
 fn read_child(line: Str) -> Child? {
   unnumbered = line.trim().strip_prefix("#") else line
   parts = unnumbered.split('#').list()
-  groups = parts[1..].map(part => unicode.name_key(part)).filter(group => group != "")
+  marked = parts[1..].flat_map(part => part.split(',').list().map(group => unicode.name_key(group)))
+  groups = marked.filter(group => group != "")
   (first, last) = split_name(parts[0])
   if first == "" and last == "" { return none }
   if first == "" { Child { first: last, last: "", groups } } else { Child { first, last, groups } }
@@ -60,15 +61,18 @@ fn read_child(line: Str) -> Child? {
 
 fn split_name(name: Str) -> (Text, Text) {
   (before_comma, after_comma) = name.cut(',')
-  words = name_words(before_comma)
-  given = name_words(after_comma else "")
-  if not given.is_empty() { return (given.join(" "), words.join(" ")) }
-  if words.size < 2 { return (words.join(" "), "") }
+  var words = name_words(before_comma)
+  rest = name_words(after_comma else "")
+  if not rest.all(word => is_suffix(word)) { return (rest.join(" "), words.join(" ")) }
 
+  words.append(rest)
+  if words.size < 2 { return (words.join(" "), "") }
   particle = words[1..].find_where(word => particles.has(word.lower_ascii()))
-  start = particle.map(at => at + 1) else words.size - 1
+  start = 1 + (particle else words[1..].find_last_where(word => not is_suffix(word)) else 0)
   (words[..start].join(" "), words[start..].join(" "))
 }
+
+fn is_suffix(word: Str) -> Bool { word is "Jr" | "Jr." | "II" | "III" | "IV" }
 
 fn name_words(text: Str) -> List<Text> {
   var words = List<Text>()

@@ -12,6 +12,8 @@ expect read_child("#4 Ada Okafor") == Child { first: "Ada", last: "Okafor" }
 expect read_child("Bo #Choir #chess club")
   == Child { first: "Bo", last: "", groups: ["choir", "chess club"] }
 
+expect read_child("Sam King, Jr.") == Child { first: "Sam", last: "King Jr." }
+expect read_child("Bo #choir, #band, chess")?.groups == ["choir", "band", "chess"]
 expect listed("\n  \r\n3.\n").is_empty()
 
 test "each order is followed, and two children may share a name" {

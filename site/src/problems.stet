@@ -36,6 +36,10 @@ fn class_warnings(roster: Roster, trips: [Trip]) -> List<Text> {
   }
 
   for child in roster.children {
+    if child.first.has(',') or child.first.has(';') {
+      found.push("{roster.class.label()} has “{child.name()}” as one child. Give each a line.")
+    }
+
     edit times = seen.get_or_insert(unicode.name_key(child.name()), 0)
     times += 1
     if times == 2 {

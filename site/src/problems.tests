@@ -18,7 +18,7 @@ test "wording may be too long for every slip, or for just one child's" {
 
 test "likely mistakes are pointed out" {
   var job = small_job()
-  job.classes[0].list += "\nmoss, bea"
+  job.classes[0].list += "\nmoss, bea\nJo Wu; Al Fox"
   job.trips[0] = Trip {
     ..job.trips[0],
     class_ids: [1],
@@ -29,6 +29,7 @@ test "likely mistakes are pointed out" {
 
   job.trips[1].class_ids = []
   expect warnings(planned(job)) == [
+    "Oak has “Jo Wu; Al Fox” as one child. Give each a line.",
     "Oak lists bea moss more than once.",
     "Nobody in Elm gets a slip.",
     "Zoo leaves nobody out, since no child is marked #band.",
