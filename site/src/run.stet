@@ -1,6 +1,7 @@
 // A job worked out into cards, sheets and piles. Everything that's shown or printed comes from one.
 import ./cards { Card }
 import ./job { Job }
+import ./names
 import ./paper { Grid }
 import ./piles { Pile, Sheet }
 import ./school { Roster, Trip }
@@ -25,6 +26,18 @@ pub fn plan(job: Job) -> Run? {
     run.piles.all(pile => pile.sheets.size <= job.setup.cutter_limit)
       and run.piles.flat_map(pile => piles.gathered(pile, run.grid.per_sheet()))
         == range_list(0, run.cards.size)
+  }
+
+  // The cards are those of the job's own classes, trips and name order.
+  claim if result is some(run) {
+    run.rosters.map(roster => roster.class) == job.classes
+      and run.rosters.all(it => it.children == names.children_in(it.class.list, job.name_order))
+      and run.trips == job.trips
+      and run.cards == cards.in_order(run.rosters, run.trips)
+  }
+
+  claim if result is none {
+    job.setup.grid() is none or cards.in_order(job.rosters(), job.trips).is_empty()
   }
 
   grid = try job.setup.grid()
