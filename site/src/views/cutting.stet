@@ -6,13 +6,15 @@ import ../run { Run }
 import ./parts { NothingToPrint, VersionChoice }
 import ./player { Player }
 
+// This outlasts the view, so that she keeps her place while she reprints a sheet.
+var playback = Playback {}
+
 pub view CuttingStep() {
   <VersionChoice/>
   if press.desk_run is some(run) { <Guide run={run}/> } else { <NothingToPrint/> }
 }
 
 view Guide(run: Run) {
-  var playback = Playback {}
   live all = instructions.for_run(run)
   live current = @playback.place_in(@all)
 

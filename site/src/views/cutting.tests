@@ -11,7 +11,7 @@ fn open_cutting() -> BrowserTab {
   tab
 }
 
-test "the mat shows each stack's name and its top card" {
+test "the mat shows each stack's name and its top card, and keeps its place" {
   tab = open_cutting()
   expect tab.is_disabled("Previous step")
   expect tab.texts(css(".tag")) == ["A1", "A2", "A3", "A4"]
@@ -21,6 +21,9 @@ test "the mat shows each stack's name and its top card" {
   wait(5s)
   expect tab.is_visible("Step 13 of 15") and tab.is_visible("B2 starts with No. 10: Eli Shaw, Elm.")
   expect tab.texts(css(".tag")) == ["B2", "B1", "Finished"]
+  tab.click("Reprint")
+  tab.click("Cut and stack")
+  expect tab.is_visible("Step 13 of 15")
 }
 
 test "it plays through to the bundles, can be paused, and then starts over" {

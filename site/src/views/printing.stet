@@ -81,6 +81,9 @@ view BackFields(chosen: Printer) {
 }
 
 view PrintAll(run: Run, chosen: Printer) {
+  // The fronts and the backs would then be of different jobs, so no one count is right for both.
+  has_two_versions = run.has_backs() and chosen.is_manual and press.has_changed
+
   <section class="card stack">
     <h2>"In the print window, choose"</h2>
     <ul class="dialog-settings">
@@ -95,10 +98,10 @@ view PrintAll(run: Run, chosen: Printer) {
     </ul>
     <PrintButtons
       run={run}
-      what={run.sheet_count().with_noun("sheet", "sheets")}
+      what={if has_two_versions { "all" } else { run.sheet_count().with_noun("sheet", "sheets") }}
       on.print={press.print_all(value)}
     />
-    if run.has_backs() and chosen.is_manual and press.has_changed {
+    if has_two_versions {
       <p class="alert warning">
         "You've made changes since the fronts were printed. The backs will match those fronts, and leave the changes out."
       </p>

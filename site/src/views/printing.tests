@@ -56,7 +56,7 @@ test "backs match the fronts that were printed, though a child was added in betw
   tab.reload()
   tab.click("Print")
   expect tab.has_text(css(".alert"), "The backs will match those fronts")
-  tab.click("Print 3 sheets: backs")
+  tab.click("Print all: backs")
   expect printed_pages(tab) == [first, second, third]
 }
 

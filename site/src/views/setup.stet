@@ -6,6 +6,7 @@ import ../preferences
 import ../run { Run, pile_name }
 import ../sizing { Unit }
 import ../state
+import ./parts { Overflows }
 import ./sheet { SheetSide }
 
 pub view SetupStep() {
@@ -141,6 +142,7 @@ fn refuse(what: Str, least: Int, most: Int) {
 }
 
 view Piles(run: Run) {
+  <Overflows run={run}/>
   <ul class="piles" aria-label="Piles">
     for at, pile in run.piles key at {
       <li class="badge">"Pile {pile_name(at)}: {pile.sheets.size.with_noun("sheet", "sheets")}"</li>

@@ -48,3 +48,13 @@ test "a size that can't be used is explained" {
   enter(tab, "Width (mm)", "195")
   expect tab.is_visible("A slip of this size doesn't fit inside the margins.")
 }
+
+test "it says at once when the slips are too small for their wording" {
+  var job = small_job()
+  job.trips[1].back = "A line\n".repeat(20)
+  tab = open_with(job)
+  tab.click("Paper and cutter")
+  expect tab.count(css(".alert")) == 0
+  tab.click("10 up")
+  expect tab.has_text(css(".alert"), "The back of Pool is too long for 3 slips.")
+}
