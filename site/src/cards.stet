@@ -19,7 +19,6 @@ pub fn in_order(rosters: [Roster], trips: [Trip]) -> List<Card> {
 
   var cards = List<Card>()
   for class, roster in rosters {
-    invariant is_ordered(cards) and cards.all(card => card.class_at() < class)
     invariant every card: Card {
       cards.has(card) == (card.class_at() < class and is_due(card, rosters, trips))
     }
@@ -39,8 +38,6 @@ fn class_slips(class: Size, roster: Roster, trips: [Trip]) -> List<Card> {
 
   var slips = List<Card>()
   for child in 0..roster.children.size {
-    invariant has_slips_before(slips, :slip(class, child, 0), roster, trips)
-
     for trip in 0..trips.size {
       invariant has_slips_before(slips, :slip(class, child, trip), roster, trips)
 

@@ -33,12 +33,10 @@ pub fn impose(count: Size, per_sheet: Size, cutter_limit: Size) -> List<Pile> {
   var piles = List<Pile>(), start = 0
   while start < count {
     invariant start == piles.sum(pile => pile.sheets.size) * per_sheet
-    invariant 0 <= start < count + per_sheet
     invariant piles.flat_map(pile => gathered(pile, per_sheet)) == range_list(0, min(start, count))
 
     depth = min(cutter_limit, (count - start).ceil_div(per_sheet))
     piles.push(fill_pile(start, count, depth, per_sheet))
-    proof range_list_join(0, start, min(count, start + depth * per_sheet))
     start += depth * per_sheet
   }
 
@@ -77,7 +75,6 @@ proof fn stacks_join_up(pile: Pile, stacks: Size, start: Size, count: Size) {
     top = start + (stacks - 1) * pile.sheets.size
     stacks_join_up(pile, stacks - 1, start, count)
     stack_is_a_run(pile.sheets, stacks - 1, top, count)
-    range_list_join(start, min(count, top), min(count, top + pile.sheets.size))
   }
 }
 
