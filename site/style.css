@@ -8,6 +8,7 @@
   --marking: #ffd666;
   --desk: light-dark(#f6f2e9, #0f1110);
   --secondary: light-dark(#e7e2d6, #2e2b27);
+  --primary-text: light-dark(#17614f, #7cc4ad);
   --paper-shadow: 0 1px 2px #0003, 0 4px 14px #0002;
   --font-heading: Georgia, "Liberation Serif", serif;
   --gutter: max(1rem, (100vw - 76rem) / 2);
