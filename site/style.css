@@ -7,7 +7,7 @@
   --mat: #164a3f;
   --marking: #ffd666;
   --desk: light-dark(#f6f2e9, #0f1110);
-  --secondary: light-dark(#e7e2d6, #2e2b27);
+  --secondary: light-dark(#ebe7dc, #2e2b27);
   --primary-text: light-dark(#17614f, #7cc4ad);
   --paper-shadow: 0 1px 2px #0003, 0 4px 14px #0002;
   --font-heading: Georgia, "Liberation Serif", serif;
@@ -68,6 +68,7 @@
 .choices { display: flex; flex-flow: row wrap; gap: 0.4rem 1.2rem }
 .light-table { container-type: inline-size }
 .both-sides { width: 100cqw; padding: 1.25rem 1.25rem 3.5rem; border-radius: var(--radius); background: var(--mat) }
+p.empty { padding: 5rem 2rem; border: 2px dashed var(--border); border-radius: 0.75rem; background: var(--card); font-size: 1.05rem }
 .remove { align-self: start; justify-self: start }
 
 .version {
@@ -87,6 +88,8 @@
 }
 
 .picker { display: grid; gap: 0.4rem; grid-template-columns: minmax(0, 1fr); margin: 0; padding: 0; list-style: none }
+
+.picker:not(:has(.plain)) { display: none }
 
 .picker > li {
   margin: 0;
