@@ -25,3 +25,11 @@ test "no card is ever lost or shown twice, and the bundles end up in order" (sha
     }
   }
 }
+
+test "a later pile goes under the finished stack" {
+  run = planned(small_job())
+  blocks = during(run, Instruction { pile: 1, move: :set_aside }, 1.0).blocks
+  [under, over] = blocks.filter(block => block.opacity > 0.0) else panic("the blanks have gone")
+  expect under.cards == [8, 9] and over.cards == [0, 1, 2, 3, 4, 5, 6, 7]
+  expect over.corner == under.corner.shifted(0.0, 0.0, 4.0)
+}

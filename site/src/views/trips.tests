@@ -62,3 +62,13 @@ test "a new trip is for every class, and a removed one can be brought back" {
   tab.click("Undo")
   expect tab.texts(css(".picker strong")) == ["Zoo", "Pool", "Unnamed trip"]
 }
+
+test "a trip that's moved up comes first for each child" {
+  tab = open_trips()
+  tab.press_in("Move Pool", "space")
+  tab.press("up")
+  tab.press("space")
+  tab.click("Edit Pool")
+  expect previewed(tab)[0] == "Cy Adams to Pool"
+  expect tab.texts(css(".preview .place"))[0] == "No. 2 · sheet 2 · A1"
+}
