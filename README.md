@@ -33,8 +33,9 @@ It opens with a sample school. Go through the tabs from left to right.
 | No pile is thicker than the cutter's limit. | All of it, and that less than one sheet's worth of slips is left blank (`piles`, `run`). | That the page shows those piles. |
 
 The names in brackets are files in site/src. The proofs take it that the printer works as it was
-described, and say nothing about a call that panics. The page has been tried in Chromium only, and
-never on a real printer, so print the test first.
+described, and say nothing about a call that panics. A script in test/ prints 1,800 slips to PDF,
+and checks the number and size of the pages. The page has been tried in Chromium only, and never on
+a real printer, so print the test first.
 
 ## Where the brief was silent
 

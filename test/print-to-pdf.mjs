@@ -34,7 +34,7 @@ function serveSite() {
     const name = request.url === "/" ? "index.html" : request.url;
     response.setHeader("content-type", name.endsWith("js") ? "text/javascript" : "text/html");
     response.end(await readFile(join(process.env.SITE, name)).catch(() => ""));
-  }).listen(process.env.PORT, "127.0.0.1");
+  }).listen(0, "127.0.0.1");
 }
 
 // Returns a function that sends Chromium a DevTools command, and waits for its result.
@@ -82,7 +82,7 @@ async function printToPdf(send, { setup, sheets }) {
   const saved = JSON.stringify(JSON.stringify({ ...school, setup }));
   await tab("Page.enable");
   await tab("Page.addScriptToEvaluateOnNewDocument", { source: `localStorage.job = ${saved}` });
-  await tab("Page.navigate", { url: process.env.URL });
+  await tab("Page.navigate", { url: `http://127.0.0.1:${server.address().port}/` });
   await tab("Runtime.evaluate", { expression: `(${pressPrint})(${sheets})`, awaitPromise: true });
   const { data } = await tab("Page.printToPDF", { preferCSSPageSize: true });
   await send("Target.closeTarget", { targetId });
