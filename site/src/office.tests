@@ -134,6 +134,15 @@ pub fn Piece.cut_across(self, lines: [F64]) -> List<Piece> {
   List.filled_by(lines.size - 1, at => @part(Patch { ..@edges, top: lines[at], bottom: lines[at + 1] }))
 }
 
+pub fn Piece.trimmed(self) -> Piece {
+  @part(Patch {
+    left: @lines_down[0],
+    top: @lines_across[0],
+    right: @lines_down[@lines_down.size - 1],
+    bottom: @lines_across[@lines_across.size - 1],
+  })
+}
+
 // Writing that the blade goes through is lost.
 fn Piece.part(self, edges: Patch) -> Piece {
   Piece {
@@ -148,6 +157,8 @@ fn Piece.part(self, edges: Patch) -> Piece {
 pub fn Piece.slips(self) -> List<Piece> {
   @cut_across(@lines_across).flat_map(row => row.cut_down(@lines_down))
 }
+
+pub fn Piece.is_blank(self) -> Bool { @front.is_empty() and @back.is_empty() }
 
 // These read from the top down, and then from left to right. The back is read by turning the piece
 // like a page, so writing that's upside down comes out in the wrong order.

@@ -19,7 +19,7 @@ test "cutting on the lines leaves whole slips, each with its own back the right 
   expect slips.size == if is_landscape { 9 } else { 8 }
   expect slips.all(slip => is_near(slip.edges.width(), 90.0) and is_near(slip.edges.height(), 60.0))
 
-  printed = slips.filter(slip => not (slip.front + slip.back).is_empty())
+  printed = slips.filter(slip => not slip.is_blank())
   expect printed.map(slip => slip.read_front().join(" | ")) == [
     "Cy Adams to Zoo | Cy Adams, Oak | No. 2 · sheet 2 · A1",
     "Bea Moss to Zoo | Bea Moss, Oak | No. 4 · sheet 2 · A2",

@@ -1,0 +1,103 @@
+// These go all the way from a job to the bundles, through the printed pages and the written words.
+import test_tabs { BrowserTab, css }
+
+import ./desk
+import ./fixtures { open_with, small_job }
+import ./job { Job, Setup }
+import ./office { Piece, describe_printer, print_on }
+import ./paper { Flip }
+import ./printer { Printer }
+import ./school { Class, Trip }
+
+with test_tabs
+
+// Twenty-one cards. Fir isn't going anywhere, and the classes aren't in the order of their ids.
+fn school_job(setup: Setup) -> Job {
+  var job = Job { ..small_job(), setup, next_id: 8 }
+  job.classes.insert(0, Class {
+    id: 5,
+    name: "Yew",
+    list: "Jo Wu #choir\nAl Fox\nKit Dale\nMo Day",
+  })
+
+  job.classes.insert(2, Class { id: 6, name: "Fir", list: "Ned Ash #choir" })
+  job.classes[3].list += " #choir"
+  job.trips[0].class_ids.push(5)
+  job.trips[1].class_ids.push(5)
+  job.trips.push(Trip {
+    ..job.trips[0],
+    id: 7,
+    title: "Gala",
+    audience: :only_group,
+    group: "choir",
+  })
+
+  job
+}
+
+// Each class, and then the children and trips of its slips, worked out by hand.
+const expected: List<(Text, List<(Text, Text)>)> = [
+  (
+    "Yew",
+    [
+      ("Kit Dale", "Zoo"), ("Kit Dale", "Pool"), ("Mo Day", "Zoo"), ("Mo Day", "Pool"),
+      ("Al Fox", "Zoo"), ("Al Fox", "Pool"), ("Jo Wu", "Zoo"), ("Jo Wu", "Pool"), ("Jo Wu", "Gala"),
+    ],
+  ),
+  (
+    "Oak",
+    [
+      ("Cy Adams", "Zoo"), ("Cy Adams", "Pool"), ("Bea Moss", "Zoo"), ("Bea Moss", "Pool"),
+      ("Ann Young", "Zoo"), ("Ann Young", "Pool"),
+    ],
+  ),
+  ("Elm", [("Dev Rao", "Zoo"), ("Dev Rao", "Gala"), ("Eli Shaw", "Zoo")]),
+]
+
+fn expect_bundles(tab: BrowserTab, sheets: [Piece], cutter_limit: Int) {
+  tab.click("Cut and stack")
+  bundles = desk.follow(tab.texts(css(".instructions li")), sheets, cutter_limit)
+  expect bundles.size == expected.size
+  for at, (class, slips) in expected {
+    (divider, pieces) = (bundles[at][0], bundles[at][1..])
+    expect divider.read_front()[0] == class and divider.read_back()[0] == class
+    expect divider.read_front()[1].starts_with("{slips.size} slips")
+    expect pieces.map(piece => piece.read_front()[..2].join(" | "))
+      == slips.map(((child, trip)) => "{child} to {trip} | {child}, {class}")
+    expect pieces.map(piece => piece.read_back()[..2].join(" | "))
+      == slips.map(((child, trip)) => "{trip} reply for {child} | {child}, {class}")
+  }
+}
+
+test "the written instructions turn the printed sheets into ordered bundles, on any grid" {
+  set_time_limit(120s)
+  (is_landscape, slip_width, slip_height, cutter_limit, sheet_count) = each(
+    (false, 190_000, 280_000, 5, 21),  // One to a sheet.
+    (false, 190_000, 70_000, 1, 6),    // One column, with a pile for each sheet.
+    (true, 90_000, 190_000, 2, 7),     // One row.
+    (true, 90_000, 95_000, 3, 4),      // Three across and two down.
+    (false, 60_000, 70_000, 10, 2),    // One pile, with a blank stack and a half-blank one.
+  )
+
+  tab = open_with(school_job(Setup { is_landscape, slip_width, slip_height, cutter_limit }))
+  tab.click("Print")
+  sheets = print_on(tab, Printer {}, "Print {sheet_count} sheets", true)
+  expect_bundles(tab, sheets, cutter_limit)
+}
+
+test "the bundles are the same from every kind of printer" {
+  set_time_limit(120s)
+  (is_manual, refeeds_backward) = each((false, false), (true, false), (true, true))
+  printer = Printer {
+    flip: each(Flip.long_edge, :short_edge),
+    is_manual,
+    stacks_backward: each(false, true),
+    refeeds_backward,
+  }
+
+  setup = Setup { is_landscape: true, slip_width: 70_000, slip_height: 95_000, cutter_limit: 2 }
+  tab = open_with(school_job(setup))
+  tab.click("Print")
+  describe_printer(tab, printer)
+  expect_bundles(tab, print_on(tab, printer, "Print 3 sheets", true), 2)
+}
