@@ -1,6 +1,8 @@
 import test_tabs { css }
 
 import ../fixtures { open_with, printed_pages, small_job }
+import ../office { Piece, describe_printer, print_on }
+import ../printer { Printer }
 
 with test_tabs
 
@@ -40,4 +42,44 @@ test "a reprint and the instructions match what was printed, unless she asks for
   tab.click("Sheet 2")
   tab.click("Print 1 sheet again")
   expect printed_pages(tab) == ["Bea Ann Elm Eli", "Bea Ann Elm Eli"]
+}
+
+// All that's on a sheet once it's cut.
+fn slips_on(sheet: Piece) -> List<(List<Text>, List<Text>)> {
+  sheet.slips().map(slip => (slip.read_front(), slip.read_back()))
+}
+
+test "a reprinted sheet is the same on both sides as the one that it replaces, on any printer" {
+  set_time_limit(120s)
+  (has_backs, printer) = each(
+    (false, Printer {}),
+    (false, Printer { stacks_backward: true }),
+    (true, Printer { flip: :short_edge, stacks_backward: true }),
+    (true, Printer { is_manual: true }),
+    (true, Printer { is_manual: true, refeeds_backward: true, flip: :short_edge }),
+    (true, Printer { is_manual: true, refeeds_backward: true, stacks_backward: true }),
+  )
+
+  var job = small_job()
+  if not has_backs {
+    for edit trip in job.trips { trip.back = "" }
+  }
+
+  tab = open_with(job)
+  tab.click("Print")
+  describe_printer(tab, printer)
+  originals = print_on(tab, printer, "Print 3 sheets", has_backs)
+  tab.click("Classes")
+  tab.type("Children, one on each line", "Bea Moss")
+  for button in ["Reprint", "Sheet 3", "Sheet 1"] { tab.click(button) }
+  expect print_on(tab, printer, "Print 2 sheets again", has_backs).map(sheet => slips_on(sheet))
+    == [slips_on(originals[0]), slips_on(originals[2])]
+}
+
+test "a reprint whose wording would be cut off is refused" {
+  var job = small_job()
+  job.trips[1].back = "A line\n".repeat(60)
+  tab = open_with(job)
+  for button in ["Reprint", "Sheet 1"] { tab.click(button) }
+  expect tab.is_disabled("Print 1 sheet again")
 }
