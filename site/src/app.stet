@@ -4,6 +4,7 @@ import widgets/dialog
 import widgets/tabs
 import widgets/toasts
 
+import ./press
 import ./state
 import ./views/classes { ClassesStep }
 import ./views/cutting { CuttingStep }
@@ -32,7 +33,7 @@ fn go_to(next: Step) {
 }
 
 view Page() {
-  <div class="app">
+  <div class="app" on.pointerdown={press.put_away()} on.keydown={press.put_away()}>
     <header class="masthead">
       <h1><Icon name={icons.scissors}/>"Cut and Stack Slips"</h1>
       <Totals/>

@@ -127,11 +127,19 @@ fn patches_of(tab: BrowserTab, selector: Str, page: BoundingBox) -> List<Patch> 
 
 // The pieces between each of the lines and the next. Whatever is outside them all is thrown away.
 pub fn Piece.cut_down(self, lines: [F64]) -> List<Piece> {
-  List.filled_by(lines.size - 1, at => @part(Patch { ..@edges, left: lines[at], right: lines[at + 1] }))
+  List.filled_by(lines.size - 1, at => @part(Patch {
+    ..@edges,
+    left: lines[at],
+    right: lines[at + 1],
+  }))
 }
 
 pub fn Piece.cut_across(self, lines: [F64]) -> List<Piece> {
-  List.filled_by(lines.size - 1, at => @part(Patch { ..@edges, top: lines[at], bottom: lines[at + 1] }))
+  List.filled_by(lines.size - 1, at => @part(Patch {
+    ..@edges,
+    top: lines[at],
+    bottom: lines[at + 1],
+  }))
 }
 
 pub fn Piece.trimmed(self) -> Piece {

@@ -18,6 +18,7 @@ pub var request: Request? = none
 live saved = storage.slot("printed", Job {})
 
 pub live printed: Job? = if @saved.value.classes.is_empty() { none } else { @saved.value }
+pub live printed_run = if @printed is some(earlier) { run.plan(earlier) } else { none }
 pub live has_changed = @printed is some(earlier) and earlier != state.job
 
 // Cutting and reprinting go by what was printed, unless she asks to see her later changes.
@@ -29,8 +30,7 @@ pub fn show_changes(is_shown: Bool) { @shows_changes = is_shown }
 
 pub fn forget() { @saved.set(Job {}) }
 
-pub fn print_all(pass: Pass) {
-  source = copy (if pass is :backs { @printed else state.job } else { state.job })
+pub fn print_all(take source: Job, pass: Pass) {
   planned = run.plan(source) else return
   @saved.set(source)
   @shows_changes = false
@@ -44,8 +44,8 @@ pub action print_sheets(source: Job, numbers: List<Int>, pass: Pass) {
   @request = Request { job: source, pages: chosen.pages(numbers, pass), flip: chosen.flip }
   await next_draw()
   Window.print()
-
-  // Some browsers return from `print` before they've read the page, so it stays until she's back.
-  _ = await Window.wait_for_input(false)
-  @request = none
 }
+
+// Some browsers return from `print` before they've read the page, so it stays until she's back.
+// Only a press shows that she is, since the page scrolls by itself when it gets shorter.
+pub fn put_away() { @request = none }

@@ -3,6 +3,7 @@ import icons { Icon }
 import extra/zoomable { Zoomable }
 
 import ../face
+import ../paper { Paper }
 import ../preferences
 import ../press
 import ../printer { Pass }
@@ -53,12 +54,35 @@ pub view Overflows(run: Run) {
   }
 }
 
-pub view PrintButtons(run: Run, what: Str, on.print: Pass, is_main: Bool = true) {
+// What to choose in the browser's print window.
+pub view DialogSettings(run: Run, paper: Paper) {
+  chosen = preferences.office_printer
+
+  <ul class="dialog-settings">
+    <li>"{paper.label} paper, at 100% scale"</li>
+    <li>
+      if chosen.passes(run.has_backs()).has(:two_sided) {
+        "Two-sided, flipped on the {chosen.flip.name.replace("_", " ")}"
+      } else {
+        "One-sided"
+      }
+    </li>
+  </ul>
+}
+
+// A button for each pass that the run takes, apart from `left_out`.
+pub view PrintButtons(
+  run: Run,
+  what: Str,
+  on.print: Pass,
+  is_main: Bool = true,
+  left_out: Pass? = none,
+) {
   live is_blocked = not problems.overflows(run).is_empty()
   live passes = preferences.office_printer.passes(run.has_backs())
 
   <div class="row">
-    for pass in @passes {
+    for pass in @passes.filter(other => other != left_out) {
       <button class.primary={is_main} disabled={@is_blocked} on.click={on.print(pass)}>
         <Icon name={icons.printer}/>
         if @passes.size == 1 { "Print {what}" } else { "Print {what}: {pass.name}" }

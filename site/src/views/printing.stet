@@ -5,14 +5,15 @@ import ../printer { Printer }
 import ../problems
 import ../run { Run }
 import ../state
-import ./parts { BothSides, NothingToPrint, Overflows, Pager, PrintButtons }
+import ./parts { BothSides, DialogSettings, NothingToPrint, Overflows, Pager, PrintButtons }
 
 pub view PrintStep() {
   if state.planned is some(run) {
     <div class="step side-by-stage">
       <div class="stack">
         <PrinterFields run={run} chosen={preferences.office_printer}/>
-        <PrintAll run={run} chosen={preferences.office_printer}/>
+        <PrintAll run={run}/>
+        <EarlierBacks/>
       </div>
       <section class="stack" aria-label="Preview">
         <Overflows run={run}/>
@@ -21,7 +22,7 @@ pub view PrintStep() {
       </section>
     </div>
   } else {
-    <NothingToPrint/>
+    <div class="stack"><NothingToPrint/><EarlierBacks/></div>
   }
 }
 
@@ -30,7 +31,7 @@ view PrinterFields(run: Run, chosen: Printer) {
 
   <section class="card stack">
     <h2>"Your printer"</h2>
-    if run.has_backs() { <BackFields chosen={chosen}/> }
+    if run.has_backs() or press.printed_run?.has_backs() == true { <BackFields chosen={chosen}/> }
     <label>
       <input
         type="checkbox"
@@ -80,32 +81,38 @@ view BackFields(chosen: Printer) {
   }
 }
 
-view PrintAll(run: Run, chosen: Printer) {
-  // The fronts and the backs would then be of different jobs, so no one count is right for both.
-  has_two_versions = run.has_backs() and chosen.is_manual and press.has_changed
-
-  <section class="card stack">
+// Once the job has changed, its backs would match no fronts, so they aren't offered here.
+view PrintAll(run: Run) {
+  <section class="card stack" aria-label="All sheets">
     <h2>"In the print window, choose"</h2>
-    <ul class="dialog-settings">
-      <li>"{state.job.setup.paper.label} paper, at 100% scale"</li>
-      <li>
-        if run.has_backs() and not chosen.is_manual {
-          "Two-sided, flipped on the {chosen.flip.name.replace("_", " ")}"
-        } else {
-          "One-sided"
-        }
-      </li>
-    </ul>
+    <DialogSettings run={run} paper={state.job.setup.paper}/>
     <PrintButtons
       run={run}
-      what={if has_two_versions { "all" } else { run.sheet_count().with_noun("sheet", "sheets") }}
-      on.print={press.print_all(value)}
+      what={run.sheet_count().with_noun("sheet", "sheets")}
+      left_out={if press.has_changed { :backs } else { none }}
+      on.print={press.print_all(state.job, value)}
     />
-    if has_two_versions {
-      <p class="alert warning">
-        "You've made changes since the fronts were printed. The backs will match those fronts, and leave the changes out."
-      </p>
-    }
+  </section>
+}
+
+// The second pass for a job that has changed since its first. All of it goes by the printed copy.
+view EarlierBacks() {
+  if not (press.has_changed and preferences.office_printer.is_manual) { return }
+
+  (some(job), some(run)) = (press.printed, press.printed_run) else return
+
+  if not run.has_backs() { return }
+
+  <section class="card stack" aria-label="Earlier backs">
+    <hgroup>
+      <h2>"For the backs, choose"</h2>
+      <p>"Reload the {run.sheet_count().with_noun("sheet", "sheets")} that you printed."</p>
+    </hgroup>
+    <DialogSettings run={run} paper={job.setup.paper}/>
+    <PrintButtons run={run} what="all" left_out={:fronts} on.print={press.print_all(job, value)}/>
+    <p class="alert warning">
+      "You've made changes since the fronts were printed. The backs will match those fronts, and leave the changes out."
+    </p>
   </section>
 }
 

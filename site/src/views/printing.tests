@@ -2,6 +2,7 @@ import test_tabs { BrowserTab, css }
 
 import ../fixtures { open_with, printed_pages, small_job }
 import ../job { Job }
+import ../office { is_near, print_fronts }
 
 with test_tabs
 
@@ -75,4 +76,85 @@ test "wording that would be cut off can't be printed" {
   tab = open_print(job)
   expect tab.is_disabled("Print 3 sheets")
   expect tab.has_text(css(".alert"), "The front of Pool is too long for 3 slips.")
+}
+
+// Prints the fronts of the small job, for a printer that's reloaded by hand.
+fn open_between_passes() -> BrowserTab {
+  tab = open_print(small_job())
+  tab.click("I reload the paper to print the backs")
+  tab.click("Print 3 sheets: fronts")
+  tab
+}
+
+fn advice_beside(tab: BrowserTab, card: Str) -> List<Text> {
+  tab.texts(css(`[aria-label="` + card + `"] .dialog-settings li`))
+}
+
+test "each pass names the paper that it's sent for, though the paper was changed in between" {
+  tab = open_between_passes()
+  tab.click("Paper and cutter")
+  tab.type("Paper size", "US Letter")
+  tab.click("Print")
+  expect advice_beside(tab, "Earlier backs") == ["A4 paper, at 100% scale", "One-sided"]
+  expect advice_beside(tab, "All sheets") == ["US Letter paper, at 100% scale", "One-sided"]
+  expect is_near(print_fronts(tab, "Print all: backs")[0].edges.width(), 210.0)
+  expect is_near(print_fronts(tab, "Print 3 sheets: fronts")[0].edges.width(), 215.9)
+  expect advice_beside(tab, "Earlier backs").is_empty()
+}
+
+type Change = too_wordy | too_small | too_big | one_sided | no_trips
+
+test "the backs can still be printed, whatever another tab has done to the job since" {
+  set_time_limit(120s)
+  tab = open_between_passes()
+  var job = small_job()
+  job.trips[1].front = "A line\n".repeat(12)
+  match Change.all[each(0..Change.all.size)] {
+    :too_wordy => job.trips[1].back = "A line\n".repeat(60)
+    :too_small => job.setup.slip_height = 40_000
+    :too_big => job.setup.slip_width = 400_000
+    :one_sided => for edit trip in job.trips { trip.back = "" }
+    :no_trips => job.trips = []
+  }
+
+  _ = open_with(job)
+  expect tab.is_visible("Reload the 3 sheets that you printed.")
+  tab.click("Print all: backs")
+  expect printed_pages(tab) == [first, second, third]
+  tab.set_printing(true)
+  expect tab.texts(css(".page:nth-child(3) .wording text"))
+    == ["Zoo reply for Dev Rao", "Zoo reply for Eli Shaw"]
+}
+
+test "backs that were added since the sheets were printed wait for their own fronts" {
+  var job = small_job()
+  for edit trip in job.trips { trip.back = "" }
+  tab = open_print(job)
+  tab.click("Print 3 sheets")
+  _ = open_with(small_job())
+  tab.click("I reload the paper to print the backs")
+  expect tab.texts(css("button.primary")) == ["Print 3 sheets: fronts"]
+  tab.click("Print 3 sheets: fronts")
+  expect tab.texts(css("button.primary")) == ["Print 3 sheets: fronts", "Print 3 sheets: backs"]
+}
+
+test "backs match the latest fronts, even if the browser had no room to save their copy" {
+  tab = open_between_passes()
+  tab.click("Classes")
+  tab.type("Children, one on each line", "Bea Moss")
+  tab.click("Print")
+  tab.set_storage_full(true)
+  tab.click("Print 2 sheets: fronts")
+  fronts = printed_pages(tab)
+  tab.click("Print 2 sheets: backs")
+  expect fronts == ["Oak Bea Dev", "Bea Elm Eli"] and printed_pages(tab) == fronts
+}
+
+test "the printout outlasts a scroll, and is put away at her next press" {
+  tab = open_print(small_job())
+  tab.click("Print 3 sheets")
+  tab.scroll_by(css(".masthead"), 0.0, 100.0)
+  expect printed_pages(tab).size == 6
+  if each(false, true) { tab.press("a") } else { tab.click(css(".masthead h1")) }
+  expect printed_pages(tab).is_empty()
 }

@@ -2,7 +2,7 @@
 import ../press
 import ../run { NumberedSheet, Run, pile_name }
 import ./finder { Finder }
-import ./parts { NothingToPrint, Overflows, PrintButtons, VersionChoice }
+import ./parts { DialogSettings, NothingToPrint, Overflows, PrintButtons, VersionChoice }
 import ./sheet { SheetSide }
 
 pub view ReprintStep() {
@@ -55,6 +55,8 @@ view Reprint(run: Run) {
 
 view Replacements(run: Run, spoiled: [NumberedSheet]) {
   <Overflows run={run}/>
+  <h3>"In the print window, choose"</h3>
+  <DialogSettings run={run} paper={press.desk_job.setup.paper}/>
   <PrintButtons
     run={run}
     what="{spoiled.size.with_noun("sheet", "sheets")} again"

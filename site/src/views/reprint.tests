@@ -76,6 +76,17 @@ test "a reprinted sheet is the same on both sides as the one that it replaces, o
     == [slips_on(originals[0]), slips_on(originals[2])]
 }
 
+test "a reprint names the paper that its sheets were printed on" {
+  tab = open_with(small_job())
+  for button in ["Print", "Print 3 sheets", "Paper and cutter"] { tab.click(button) }
+  tab.type("Paper size", "US Letter")
+  for button in ["Reprint", "Sheet 1"] { tab.click(button) }
+  expect tab.texts(css(".dialog-settings li"))
+    == ["A4 paper, at 100% scale", "Two-sided, flipped on the long edge"]
+  for button in ["With my changes", "Sheet 1"] { tab.click(button) }
+  expect tab.texts(css(".dialog-settings li"))[0] == "US Letter paper, at 100% scale"
+}
+
 test "a reprint whose wording would be cut off is refused" {
   var job = small_job()
   job.trips[1].back = "A line\n".repeat(60)
