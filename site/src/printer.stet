@@ -21,6 +21,11 @@ pub type Pass = one_sided | two_sided | fronts | backs
 pub data Page { sheet_number: Int, side: Side }
 
 pub fn Printer.passes(self, has_backs: Bool) -> List<Pass> {
+  // Backs are printed only if there are any, and never by a printer that can't turn paper over.
+  claim if not has_backs { result == [:one_sided] }
+  claim if has_backs and @is_manual { result == [:fronts, :backs] }
+  claim if has_backs and not @is_manual { result == [:two_sided] }
+
   if not has_backs { return [:one_sided] }
   if @is_manual { [:fronts, :backs] } else { [:two_sided] }
 }
@@ -38,6 +43,16 @@ pub fn Printer.pages(self, sheets: [Int], pass: Pass) -> List<Page> {
       side: if at % 2 == 0 { :front } else { :back },
     })
   }
+}
+
+// The settings for the backs of fronts that were sent by `earlier`, which she may have corrected
+// since. It's too late to reorder those fronts, so `stacks_backward` gives way.
+pub fn Printer.after_fronts(self, earlier: Printer) -> Printer {
+  claim result == Printer { ..self, stacks_backward: result.stacks_backward }
+  claim if earlier == self { result == self }
+
+  were_reversed = earlier.stacks_backward != earlier.refeeds_backward
+  Printer { ..self, stacks_backward: were_reversed != @refeeds_backward }
 }
 
 fn sides(sheets: [Int], side: Side) -> List<Page> {
@@ -62,4 +77,13 @@ pub proof fn comes_out_in_order(printer: Printer, sheets: [Int], depth: Size) {
   claim printer.pages(sheets, :two_sided)[2 * turn + 1] == back
   claim printer.pages(sheets, :fronts)[first_turn] == front
   claim printer.pages(sheets, :backs)[turn] == back
+}
+
+// Whatever the settings were for the fronts, each sheet that's reloaded is sent its own back.
+pub proof fn backs_follow_fronts(earlier: Printer, printer: Printer, sheets: [Int], turn: Size) {
+  require turn < sheets.size
+
+  spec first_turn = if printer.refeeds_backward { sheets.size - 1 - turn } else { turn }
+  spec fed = earlier.pages(sheets, :fronts)[first_turn]
+  claim printer.after_fronts(earlier).pages(sheets, :backs)[turn] == Page { ..fed, side: :back }
 }

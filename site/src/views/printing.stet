@@ -78,6 +78,11 @@ view BackFields(chosen: Printer) {
       />
       "Once reloaded, the last sheet feeds first"
     </label>
+    if press.backs_printer != chosen {
+      <p class="alert warning">
+        "The fronts were printed with other settings. Their backs will match, but the sheets will end up in reverse order, so sort them before you cut."
+      </p>
+    }
   }
 }
 

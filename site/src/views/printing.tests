@@ -2,7 +2,8 @@ import test_tabs { BrowserTab, css }
 
 import ../fixtures { open_with, printed_pages, small_job }
 import ../job { Job }
-import ../office { is_near, print_fronts }
+import ../office { describe_printer, is_near, print_backs, print_fronts }
+import ../printer { Printer }
 
 with test_tabs
 
@@ -157,4 +158,24 @@ test "the printout outlasts a scroll, and is put away at her next press" {
   expect printed_pages(tab).size == 6
   if each(false, true) { tab.press("a") } else { tab.click(css(".masthead h1")) }
   expect printed_pages(tab).is_empty()
+}
+
+test "backs match their fronts, though she corrected the printer's settings in between" {
+  set_time_limit(120s)
+  (stacks_backward, refeeds_backward) = each((true, false), (false, true), (true, true))
+  printer = Printer { is_manual: true, stacks_backward, refeeds_backward }
+  tab = open_print(small_job())
+  tab.click("I reload the paper to print the backs")
+  fronts = print_fronts(tab, "Print 3 sheets: fronts")
+  tab.reload()
+  tab.click("Print")
+  describe_printer(tab, Printer { ..printer, is_manual: false })
+  sheets = print_backs(tab, printer, "Print 3 sheets: backs", fronts)
+  for slip in sheets.flat_map(sheet => sheet.slips()) {
+    expect slip.read_front().last() == slip.read_back().last()
+  }
+
+  top = if stacks_backward { sheets[2] } else { sheets[0] }
+  is_in_order = top.read_front()[0] == "Pile A · sheet 1 of 3"
+  expect tab.has_text(css("main"), "the sheets will end up in reverse order") == not is_in_order
 }
