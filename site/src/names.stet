@@ -45,27 +45,44 @@ fn may_follow(earlier: Child, later: Child, order: NameOrder) -> Bool {
   sort_key(earlier, order) <= sort_key(later, order)
 }
 
-pub fn listed(list: Str) -> List<Child> { list.lines().filter_map(line => read_child(line)) }
+pub fn listed(list: Str) -> List<Child> {
+  // No line gives two children, and no child is dropped, moved or merged with a namesake.
+  claim result == lines_in(list).filter_map(line => read_child(line))
+
+  lines_in(list).filter_map(line => read_child(line))
+}
+
+// Text from a word processor has other line breaks than the usual ones.
+pub fn lines_in(text: Str) -> List<Str> {
+  unicode.split_where(text, char => char is '\n'..='\r' | '\u{85}' | '\u{2028}' | '\u{2029}')
+}
+
+// Leaves one plain space between words, and none at the ends.
+pub fn tidied(text: Str) -> Text { visible_words(text).join(" ") }
+
+// A group's name in the form that it's compared in.
+pub fn group_key(group: Str) -> Text { unicode.name_key(tidied(group)) }
 
 // Reads "Ada Okafor" or "Okafor, Ada". There may be a number or a bullet before it, and groups
 // such as "#choir" after it.
 fn read_child(line: Str) -> Child? {
-  unnumbered = line.trim().strip_prefix("#") else line
+  unnumbered = unicode.trim(line).strip_prefix("#") else line
   parts = unnumbered.split('#').list()
-  marked = parts[1..].flat_map(part => part.split(',').list().map(group => unicode.name_key(group)))
-  groups = marked.filter(group => group != "")
-  (first, last) = split_name(parts[0])
-  if first == "" and last == "" { return none }
-  if first == "" { Child { first: last, last: "", groups } } else { Child { first, last, groups } }
+  marked = parts[1..].flat_map(part => unicode.split_where(part, char => char is ',' | ';'))
+  groups = marked.map(group => group_key(group)).filter(group => group != "")
+  (first, last) = try split_name(parts[0])
+  Child { first, last, groups }
 }
 
-fn split_name(name: Str) -> (Text, Text) {
-  (before_comma, after_comma) = name.cut(',')
-  var words = name_words(before_comma)
-  rest = name_words(after_comma else "")
-  if not rest.all(word => is_suffix(word)) { return (rest.join(" "), words.join(" ")) }
+fn split_name(name: Str) -> (Text, Text)? {
+  parts = name.split(',').list().map(part => name_words(part)).filter(part => not part.is_empty())
+  var words = copy (try parts.first())
+  var given = List<Text>()
+  for part in parts[1..] {
+    if part.all(word => is_suffix(word)) { words.extend(part) } else { given.push(part.join(" ")) }
+  }
 
-  words.append(rest)
+  if not given.is_empty() { return (given.join(", "), words.join(" ")) }
   if words.size < 2 { return (words.join(" "), "") }
   particle = words[1..].find_where(word => particles.has(word.lower_ascii()))
   start = 1 + (particle else words[1..].find_last_where(word => not is_suffix(word)) else 0)
@@ -74,15 +91,20 @@ fn split_name(name: Str) -> (Text, Text) {
 
 fn is_suffix(word: Str) -> Bool { word is "Jr" | "Jr." | "II" | "III" | "IV" }
 
+// A number or a bullet is left out, unless it's part of a word, as in "3B".
 fn name_words(text: Str) -> List<Text> {
-  var words = List<Text>()
-  for word in text.replace("\u{a0}", " ").words() {
-    if not (words.is_empty() and is_list_marker(word)) { words.push(word) }
-  }
-
-  words
+  words = tidied(text)
+  (marker, rest) = unicode.split_prefix_where(words, char => is_list_marker(char))
+  is_mid_word = rest != "" and marker.bytes.last() is some('0'..='9')
+  visible_words(if is_mid_word { words } else { rest })
 }
 
-fn is_list_marker(word: Str) -> Bool {
-  word == "•" or word.bytes.all(byte => byte is '0'..='9' | '.' | ')' | '-' | '*')
+fn visible_words(text: Str) -> List<Text> {
+  unicode.words(text).filter(word => not word.is_blank()).map(word => "{word}")
+}
+
+// U+F0B7 is the bullet that Word puts on the clipboard.
+fn is_list_marker(char: Char) -> Bool {
+  char is '0'..='9' | ' ' | '.' | ')' | ';' | '-' | '–' | '—' | '*' | '•' | '◦' | '▪' | '·'
+    | '\u{f0b7}'
 }

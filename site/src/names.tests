@@ -1,3 +1,5 @@
+import ./pupils { Pupil }
+
 fn names(list: Str, order: NameOrder) -> List<Text> {
   children_in(list, order).map(child => child.name())
 }
@@ -21,4 +23,99 @@ test "each order is followed, and two children may share a name" {
   expect names(list, :last_name) == ["Fay Adams", "Fay Adams", "Zoe Adams", "Bo", "Émile Young"]
   expect names(list, :first_name) == ["Bo", "Émile Young", "Fay Adams", "Fay Adams", "Zoe Adams"]
   expect names(list, :as_listed) == ["Zoe Adams", "Émile Young", "Fay Adams", "Bo", "Fay Adams"]
+}
+
+test "a line that only looks blank isn't a child" {
+  expect listed("\u{200b}\n\u{3000}\n\u{feff}\n\u{2003}\n,,\n;\n–").is_empty()
+}
+
+test "a word processor's line breaks part two children" {
+  expect names("Ada Lee\u{2028}Bo Kim\u{b}Cy Day", :as_listed) == ["Ada Lee", "Bo Kim", "Cy Day"]
+}
+
+expect read_child("1.Ada Lee") == Child { first: "Ada", last: "Lee" }
+expect read_child("– Di Fox") == Child { first: "Di", last: "Fox" }
+expect read_child("3B Ada")?.first == "3B"
+expect read_child("King, Jr., Sam") == Child { first: "Sam", last: "King Jr." }
+expect read_child("Bo #choir; chess  club")?.groups == ["choir", "chess club"]
+
+table Marker | text: Str {
+  plain      | ""
+  number     | "12. "
+  bracket    | "3)"
+  tabbed     | "7\t"
+  hash       | "#4 "
+  bullet     | "•"
+  dash       | " – "
+}
+
+table Space | text: Str {
+  one       | " "
+  two       | "  "
+  tab       | "\t"
+  no_break  | "\u{a0}"
+  wide      | "\u{3000}"
+}
+
+table Ending | text: Str {
+  unix       | "\n"
+  windows    | "\r\n"
+  soft       | "\u{2028}"
+  gap        | "\n \u{200b}\n"
+}
+
+table Joiner | text: Str {
+  hash       | " #"
+  tight      | "#"
+  comma      | ", "
+  both       | ", #"
+  semicolon  | "; "
+}
+
+data Written {
+  pupil: Pupil,
+  is_last_first: Bool,
+  marker: Marker,
+  space: Space,
+  joiner: Joiner,
+  ending: Ending,
+}
+
+fn Written.line(self) -> Text {
+  (first, last) = (@pupil.given.text, @pupil.family.text)
+  name = if @is_last_first or @pupil.family.needs_comma {
+    "{last}, {first}"
+  } else {
+    "{first} {last}"
+  }
+
+  clubs = @pupil.clubs.map(club => club.text).join(@joiner.text)
+  words = if clubs == "" { name } else { "{name} #{clubs}" }
+  "{@marker.text}{words.replace(" ", @space.text)}{@ending.text}"
+}
+
+test "each line becomes exactly one child in the right groups, however it's written" (
+  lines: List<Written>,
+) {
+  expect listed(lines.map(written => written.line()).join(""))
+    == lines.map(written => written.pupil.child())
+}
+
+test "any line that has a letter before its groups is one child, whatever is round it" (
+  before: Text,
+  after: Text,
+) {
+  line = "{before.replace("#", "")}x{after}"
+  if line.chars.any(char => char is '\n'..='\r' | '\u{85}' | '\u{2028}' | '\u{2029}') { return }
+  children = listed("Ada Lee\n{line}\nBo Kim")
+  expect children.size == 3 and children[1].name().has('x')
+  expect children[0].name() == "Ada Lee" and children[2].name() == "Bo Kim"
+}
+
+test "names go in a register's order, whatever their case and accents" (pupils: List<Pupil>) {
+  list = pupils.map(pupil => "{pupil.family.text}, {pupil.given.text}\n").join("")
+  by_last = pupils.sorted_by(pupil => (Int(pupil.family), Int(pupil.given)))
+  by_first = pupils.sorted_by(pupil => (Int(pupil.given), Int(pupil.family)))
+  expect names(list, :last_name) == by_last.map(pupil => pupil.child().name())
+  expect names(list, :first_name) == by_first.map(pupil => pupil.child().name())
 }

@@ -45,7 +45,7 @@ pub fn Trip.label(self) -> Text {
 }
 
 // The trip's group as a child's `groups` would have it.
-pub fn Trip.group_key(self) -> Text { unicode.name_key(@group.replace("#", "")) }
+pub fn Trip.group_key(self) -> Text { names.group_key(@group.replace("#", "")) }
 
 pub fn Trip.applies_to(self, class: Class, child: Child) -> Bool {
   if not @class_ids.has(class.id) { return false }
