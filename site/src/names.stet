@@ -45,15 +45,10 @@ fn may_follow(earlier: Child, later: Child, order: NameOrder) -> Bool {
   sort_key(earlier, order) <= sort_key(later, order)
 }
 
-pub fn listed(list: Str) -> List<Child> {
-  // No line gives two children, and no child is dropped, moved or merged with a namesake.
-  claim result == lines_in(list).filter_map(line => read_child(line))
-
-  lines_in(list).filter_map(line => read_child(line))
-}
+pub fn listed(list: Str) -> List<Child> { lines_in(list).filter_map(line => read_child(line)) }
 
 // Text from a word processor has other line breaks than the usual ones.
-pub fn lines_in(text: Str) -> List<Str> {
+fn lines_in(text: Str) -> List<Str> {
   unicode.split_where(text, char => char is '\n'..='\r' | '\u{85}' | '\u{2028}' | '\u{2029}')
 }
 
@@ -66,12 +61,20 @@ pub fn group_key(group: Str) -> Text { unicode.name_key(tidied(group)) }
 // Reads "Ada Okafor" or "Okafor, Ada". There may be a number or a bullet before it, and groups
 // such as "#choir" after it.
 fn read_child(line: Str) -> Child? {
-  unnumbered = unicode.trim(line).strip_prefix("#") else line
-  parts = unnumbered.split('#').list()
-  marked = parts[1..].flat_map(part => unicode.split_where(part, char => char is ',' | ';'))
-  groups = marked.map(group => group_key(group)).filter(group => group != "")
-  (first, last) = try split_name(parts[0])
-  Child { first, last, groups }
+  (name, marked) = cut_at_groups(line)
+  (first, last) = try split_name(name)
+  Child { first, last, groups: groups_in(marked).map(group => group_key(group)) }
+}
+
+// Parts a name from the groups after it. A # at the very start belongs to a number, as in "#4".
+pub fn cut_at_groups(line: Str) -> (Text, Text) {
+  (name, marked) = (unicode.trim(line).strip_prefix("#") else line).cut('#')
+  (tidied(name), marked else "")
+}
+
+pub fn groups_in(text: Str) -> List<Text> {
+  parts = unicode.split_where(text, char => char is '#' | ',' | ';' | '\n')
+  parts.map(part => tidied(part)).filter(group => group != "")
 }
 
 fn split_name(name: Str) -> (Text, Text)? {

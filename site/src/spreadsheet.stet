@@ -1,6 +1,8 @@
 // Reads many classes at once, from rows that were copied out of a spreadsheet or a CSV file.
 import csv
+import unicode
 
+import ./names
 import ./school { Class }
 
 // What a column holds.
@@ -19,9 +21,11 @@ pub data Columns { roles: List<Role> = [], has_headings: Bool = false }
 pub fn rows_in(text: Str) -> List<List<Text>> {
   separator: csv.Separator = if text.has('\t') { '\t' } else { csv.guess_separator(text) }
 
-  // A stray quote, as in a nickname, isn't proper CSV. The quotes are then taken as they stand.
+  // A stray quote, as in a nickname, isn't proper CSV. That line's quotes are taken as they stand.
   rows = csv.rows(text, separator) catch _ {
-    text.lines().map(line => line.split(separator).list().map(cell => "{cell}"))
+    text.lines().flat_map(line => csv.rows(line, separator) catch _ {
+      [line.split(separator).list().map(cell => "{cell}")]
+    })
   }
 
   rows.filter(row => row.any(cell => not cell.is_blank()))
@@ -56,44 +60,93 @@ fn role_for_heading(heading: Str) -> Role {
   }
 }
 
+// What a row says about its child. Rows of one class share a `class_key`, and `line` is for its
+// list.
+data Entry { class_key: Text, class_name: Text, teacher: Text, line: Text }
+
 // The classes come in the order that they're first named. Their ids are only their positions.
 pub fn Columns.classes_in(self, rows: [List<Text>]) -> List<Class> {
-  var classes = List<Class>()
-  for index, row in rows {
-    if (index == 0 and @has_headings) or @name_in(row) == "" { continue }
-    name = @cell(row, :class_name)
-    at = classes.find_where(class => class.is_named(name)) else classes.size
-    if at == classes.size { classes.push(Class { id: at, name }) }
-    if classes[at].teacher == "" { classes[at].teacher = @cell(row, :teacher) }
-    classes[at].list += "{@name_in(row)}{@groups_in(row)}\n"
+  body = if @has_headings and rows.size > 0 { rows[1..] } else { rows }
+  by_class(body.filter_map(row => @entry_for(row))).values()
+}
+
+fn by_class(entries: [Entry]) -> Map<Text, Class> {
+  // Each entry's class is there, under a name that one of its own entries gave it.
+  claim every entry in entries { result.has(entry.class_key) }
+  claim every key, class in result {
+    any entry in entries { entry.class_key == key and entry.class_name == class.name }
+  }
+
+  // A class's list has the line of each of its own entries, in order, and nothing else.
+  claim every key, class in result { class.list.bytes == lines_for(entries, key) }
+
+  var classes = Map<Text, Class>()
+  for done, entry in entries {
+    invariant every key: Text {
+      if classes.get(key) is some(class) {
+        class.list.bytes == lines_for(entries[..done], key)
+      } else {
+        lines_for(entries[..done], key).size == 0
+      }
+    }
+
+    added = Class { id: classes.size, name: entry.class_name }
+    edit class = classes.get_or_insert(entry.class_key, added)
+    if class.teacher == "" { class.teacher = entry.teacher }
+    class.list += entry.line
   }
 
   classes
 }
 
-fn Columns.name_in(self, row: [Text]) -> Text {
-  (full, first, last) = (@cell(row, :full_name), @cell(row, :first_name), @cell(row, :last_name))
-  if first != "" and last != "" { return "{last}, {first}" }
+spec fn lines_for(entries: [Entry], class_key: Str) -> [u8] {
+  entries.flat_map(entry => if entry.class_key == class_key { entry.line.bytes } else { [] })
+}
 
-  // Beside a column of last names, one that's headed "Name" often has just the first.
-  if full != "" and last != "" and not " {full.replace(",", "")} ".contains(" {last} ") {
-    return "{last}, {full}"
+fn Columns.entry_for(self, row: [Text]) -> Entry? {
+  name = @name_in(row)
+  if names.listed(name).is_empty() { return none }
+  class_name = @cell(row, :class_name)
+  Entry {
+    class_key: unicode.name_key(class_name),
+    class_name,
+    teacher: @cell(row, :teacher),
+    line: "{name}{@groups_in(row)}\n",
+  }
+}
+
+fn Columns.name_in(self, row: [Text]) -> Text {
+  (full, first, last) = (@name(row, :full_name), @name(row, :first_name), @name(row, :last_name))
+  if first != "" and last != "" { return "{last}, {first}" }
+  if full == "" or last == "" {
+    return if full != "" { full } else { first + last }
   }
 
-  if full != "" { full } else { first + last }
+  if full.strip_suffix(" {last}") is some(given) { return "{last}, {given}" }
+
+  // Beside a column of last names, one that's headed "Name" often has just the first.
+  if " {full.replace(",", "")} ".contains(" {last} ") { full } else { "{last}, {full}" }
 }
 
+// Groups may have several columns, and may also be marked after a name.
 fn Columns.groups_in(self, row: [Text]) -> Text {
-  groups = @cell(row, :groups).replace(";", ",")
-  groups.split(',')
-    .list()
-    .filter(group => not group.is_blank())
-    .map(group => " #{group.trim()}")
-    .join("")
+  var groups = List<Text>()
+  for at, cell in row {
+    match @roles.get(at) else Role.unused {
+      :groups => groups.append(names.groups_in(cell))
+      :full_name | :first_name | :last_name =>
+        groups.append(names.groups_in(names.cut_at_groups(cell).1))
+      else => {}
+    }
+  }
+
+  groups.map(group => " #{group}").join("")
 }
+
+fn Columns.name(self, row: [Text], role: Role) -> Text { names.cut_at_groups(@cell(row, role)).0 }
 
 // A cell may have line breaks in it, which mustn't turn one child into two.
 fn Columns.cell(self, row: [Text], role: Role) -> Text {
   at = @roles.find(role) else return ""
-  (row.get(at) else "").words().list().join(" ")
+  names.tidied(row.get(at) else "")
 }

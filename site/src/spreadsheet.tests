@@ -1,3 +1,6 @@
+import ./names { Child }
+import ./pupils { Pupil }
+
 fn classes(text: Str) -> List<Text> {
   rows = rows_in(text)
   guess_columns(rows).classes_in(rows).map(class => "{class.name}/{class.teacher}/{class.list}")
@@ -12,6 +15,96 @@ expect classes("\"Lee, Ada\",Oak\n\"Jo\nKim\",Oak") == ["Oak//Lee, Ada\nJo Kim\n
 expect classes("\"Bo\" Lee\tOak") == ["Oak//\"Bo\" Lee\n"]
 
 expect classes("Name\tSurname\nAda\tLee\nJo Kim\tKim\nLily\tLi")
-  == ["//Lee, Ada\nJo Kim\nLi, Lily\n"]
+  == ["//Lee, Ada\nKim, Jo\nLi, Lily\n"]
 
 expect classes(" \n").is_empty()
+
+test "groups are read from every column that has them, and from each line of a cell" {
+  expect classes("Name\tClub\tClub\nAda Lee\t\"choir\nchess\"\tband")
+    == ["//Ada Lee #choir #chess #band\n"]
+}
+
+test "a group that's written after a last name doesn't swallow the first name" {
+  expect classes("Ada\tLee #choir\tOak") == ["Oak//Lee, Ada #choir\n"]
+}
+
+test "a stray quote spoils no other row" {
+  expect classes("\"Bo\" Lee,Oak\n\"Lee, Ada\",Oak") == ["Oak//\"Bo\" Lee\nLee, Ada\n"]
+}
+
+test "a row that has no name makes no class" {
+  expect classes("Ada Lee\tOak\n-\tElm\n\u{a0}\tFir") == ["Oak//Ada Lee\n"]
+}
+
+table Room   | text: Str      | class: Str {
+  oak        | "3 Oak"        | "3 oak"
+  sloppy_oak | " 3\u{a0}OAK " | "3 oak"
+  elm        | "Elm, upper"   | "elm, upper"
+  unnamed    | ""             | ""
+}
+
+type Layout = full_name | first_and_last | first_under_name | full_and_last
+
+table Format | separator: csv.Separator {
+  tabs       | '\t'
+  commas     | ','
+  semicolons | ';'
+}
+
+data Row { pupil: Pupil, room: Room, has_gap_after: Bool }
+
+fn Layout.headings(self) -> List<Text> {
+  match self {
+    :full_name => ["Pupil", "Age"]
+    :first_and_last => ["Forename", "Surname"]
+    :first_under_name | :full_and_last => ["Name", "Surname"]
+  }
+}
+
+fn Layout.cells(self, pupil: Pupil) -> List<Text> {
+  (first, last) = (pupil.given.text, pupil.family.text)
+  match self {
+    :full_name => ["{last}, {first}", "7"]
+    :first_and_last | :first_under_name => [first, last]
+    :full_and_last => ["{first} {last}", last]
+  }
+}
+
+// Writes a row as a spreadsheet would, with its cells in either direction.
+fn written(cells: [Text], format: Format, is_mirrored: Bool) -> Text {
+  quoted = cells.map(cell => if cell.has(format.separator) { "\"{cell}\"" } else { "{cell}" })
+  (if is_mirrored { quoted.reversed() } else { quoted }).join("{Char(format.separator)}") + "\r\n"
+}
+
+test "each row becomes exactly one child, in the right class and groups" (
+  rows: List<Row>,
+  layout: Layout,
+  format: Format,
+  is_mirrored: Bool,
+) {
+  var text = written(layout.headings() + ["Class", "Clubs"], format, is_mirrored)
+  var expected = Map<Text, List<Child>>()
+  for row in rows {
+    clubs = row.pupil.clubs.map(club => club.text).join("; ")
+    text += written(layout.cells(row.pupil) + [row.room.text, clubs], format, is_mirrored)
+    if row.has_gap_after { text += written(["", "", "", ""], format, false) }
+    expected.get_or_insert(row.room.class, []).push(row.pupil.child())
+  }
+
+  pasted = rows_in(text)
+  found = guess_columns(pasted).classes_in(pasted)
+  expect found.map(class => class.name.lower_ascii()) == expected.keys()
+  expect found.map(class => names.listed(class.list)) == expected.values()
+}
+
+test "whatever else is in its cells, a row that has a name is one child" (
+  before: Text,
+  after: Text,
+  last: Text,
+  groups: Text,
+) {
+  columns = Columns { roles: [:first_name, :last_name, :groups] }
+  found = columns.classes_in([["{before.replace("#", "")}x{after}", last, groups]])
+  [child] = names.listed(found[0].list) else panic("there's one child")
+  expect child.name().has('x')
+}
