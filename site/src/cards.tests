@@ -1,5 +1,7 @@
+import ./job { Job }
 import ./names
-import ./school { Class }
+import ./pupils { Club, Pupil }
+import ./school { Audience, Class }
 
 fn roster(id: Int, list: Str) -> Roster {
   Roster { class: Class { id, list }, children: names.listed(list) }
@@ -23,3 +25,47 @@ test "a trip can be for a group, or for all but a group" {
 }
 
 expect in_order([], []).is_empty()
+
+type Room = oak | elm | fir
+data Outing { rooms: List<Room>, audience: Audience, club: Club }
+
+test "typed lists and trips give the slips that a plain reading of them does" (
+  pupils: List<(Room, Pupil)>,
+  outings: List<Outing>,
+) {
+  var job = Job {}, expected = List<Text>()
+  for outing in outings {
+    class_ids = outing.rooms.map(room => 9 - Int(room))
+    job.trips.push(Trip {
+      id: job.new_id(),
+      class_ids,
+      audience: outing.audience,
+      group: "#{outing.club.text} ",
+    })
+  }
+
+  for room in Room.all {
+    members = pupils.filter(((its_room, _)) => its_room == room).map(((_, pupil)) => pupil)
+    lines = members.map(
+      it => "{it.family.text}, {it.given.text} {it.clubs.map(club => "#{club.text}").join(" ")}"
+    )
+    job.classes.push(Class { id: 9 - Int(room), name: room.name, list: lines.join("\n") })
+    for pupil in members.sorted_by(it => (Int(it.family), Int(it.given))) {
+      for at, outing in outings {
+        is_member = pupil.clubs.any(club => club.group == outing.club.group)
+        is_left_out = outing.audience == (if is_member { :except_group } else { :only_group })
+        if is_left_out or not outing.rooms.has(room) { continue }
+        expected.push("{room.name}: {pupil.given.text} {pupil.family.text}, trip {at}")
+      }
+    }
+  }
+
+  rosters = job.rosters()
+  var found = List<Text>()
+  for card in in_order(rosters, job.trips) {
+    :slip(class, child, trip) = card else continue
+    found.push("{rosters[class].class.name}: {rosters[class].children[child].name()}, trip {trip}")
+  }
+
+  expect found == expected
+}

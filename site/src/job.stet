@@ -61,6 +61,18 @@ pub fn Job.add_class(edit self, name: Str) -> Int {
 
 // A class that's already there gets the new list, and keeps its place and its trips.
 pub fn Job.paste_class(edit self, pasted: Class) {
+  claim @trips == old @trips and @classes.size >= old @classes.size
+  claim every at, earlier in old @classes {
+    @classes[at].id == earlier.id and @classes[at].name == earlier.name
+  }
+
+  // No other class loses its children.
+  claim every at, earlier in old @classes {
+    if earlier.is_named(pasted.name) returns is_same { is_same or @classes[at] == earlier }
+  }
+
+  claim any class in @classes { class.list == pasted.list }
+
   at = @classes.find_where(class => class.is_named(pasted.name)) else @classes.size
   if at == @classes.size { _ = @add_class(pasted.name) }
   @classes[at].list = pasted.list

@@ -41,8 +41,20 @@ fn sort_key(child: Child, order: NameOrder) -> (Text, Text) {
   }
 }
 
+// The order as a register has it, kept apart from `sort_key` so that it checks that too. A child
+// who has only one name is filed under it.
 fn may_follow(earlier: Child, later: Child, order: NameOrder) -> Bool {
-  sort_key(earlier, order) <= sort_key(later, order)
+  (first, last) = (text_search.fold(earlier.first), text_search.fold(earlier.last))
+  (next_first, next_last) = (text_search.fold(later.first), text_search.fold(later.last))
+  match order {
+    :as_listed => true
+    :first_name => first < next_first or (first == next_first and last <= next_last)
+    :last_name => {
+      filed = if last == "" { (first, last) } else { (last, first) }
+      next_filed = if next_last == "" { (next_first, next_last) } else { (next_last, next_first) }
+      filed <= next_filed
+    }
+  }
 }
 
 pub fn listed(list: Str) -> List<Child> { lines_in(list).filter_map(line => read_child(line)) }

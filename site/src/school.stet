@@ -48,6 +48,14 @@ pub fn Trip.label(self) -> Text {
 pub fn Trip.group_key(self) -> Text { names.group_key(@group.replace("#", "")) }
 
 pub fn Trip.applies_to(self, class: Class, child: Child) -> Bool {
+  // Nobody is invited from a class that isn't going, or from the wrong side of a group.
+  spec is_going = any id in @class_ids { id == class.id }
+  spec is_member = any group in child.groups { group == @group_key() }
+  claim if result { is_going }
+  claim if is_going and @audience is :everyone { result }
+  claim if is_going and @audience is :only_group { result == is_member }
+  claim if is_going and @audience is :except_group { result != is_member }
+
   if not @class_ids.has(class.id) { return false }
   match @audience {
     :everyone => true
@@ -56,7 +64,22 @@ pub fn Trip.applies_to(self, class: Class, child: Child) -> Bool {
   }
 }
 
+// With one trip for a group and another for the rest, no child gets both slips or neither.
+pub proof fn nobody_stays_behind(trip: Trip, class: Class, child: Child) {
+  require trip.class_ids.has(class.id)
+
+  spec members = Trip { ..trip, audience: :only_group }
+  spec others = Trip { ..trip, audience: :except_group }
+  claim members.applies_to(class, child) != others.applies_to(class, child)
+}
+
 pub fn Trip.with_class(self, id: Int, is_going: Bool) -> Trip {
+  claim every other: Int {
+    result.class_ids.has(other) == (if other == id { is_going } else { @class_ids.has(other) })
+  }
+
+  claim result == Trip { ..self, class_ids: result.class_ids }
+
   others = @class_ids.filter(other => other != id)
   Trip { ..self, class_ids: if is_going { others + [id] } else { others } }
 }
