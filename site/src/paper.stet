@@ -52,6 +52,7 @@ pub fn Grid.trimmed(self) -> Area {
 
 // Where the front of a cell's card is printed. Cells count from 0, in reading order.
 pub fn Grid.front(self, cell: Size) -> Area {
+  claim result.width == @slip.width and result.height == @slip.height
   claim if cell < @per_sheet() {
     result.left >= @margin
       and result.left + result.width <= @sheet.width - @margin
@@ -67,9 +68,39 @@ pub fn Grid.front(self, cell: Size) -> Area {
   }
 }
 
+// How far from the sheet's left edge each cut down it is. The first and the last trim the margins.
+pub fn Grid.column_cuts(self) -> List<Int> {
+  claim result.size == @columns + 1
+
+  List.filled_by(@columns + 1, column => @trimmed().left + column * @slip.width)
+}
+
+// The same for the cuts across the sheet, from its top edge.
+pub fn Grid.row_cuts(self) -> List<Int> {
+  claim result.size == @rows + 1
+
+  List.filled_by(@rows + 1, row => @trimmed().top + row * @slip.height)
+}
+
+// No cut goes through a slip, and there's one along each of its four edges.
+pub proof fn cuts_free_each_slip(grid: Grid, cell: Size) {
+  require cell < grid.per_sheet()
+
+  spec slip = grid.front(cell)
+  claim every x in grid.column_cuts() { x <= slip.left or x >= slip.left + slip.width }
+  claim every y in grid.row_cuts() { y <= slip.top or y >= slip.top + slip.height }
+  claim grid.column_cuts()[cell % grid.columns] == slip.left
+    and grid.column_cuts()[cell % grid.columns + 1] == slip.left + slip.width
+  claim grid.row_cuts()[cell / grid.columns] == slip.top
+    and grid.row_cuts()[cell / grid.columns + 1] == slip.top + slip.height
+}
+
 // Whether the flip turns a sheet head over heels, and not like the page of a book. The backs are
 // then printed upside down, so that each cut slip still turns like a page.
 pub fn Grid.tumbles(self, flip: Flip) -> Bool {
+  // That's just when the top edge comes out at the bottom.
+  claim result == (comes_out(@sheet, flip, 0, 0).1 == @sheet.height)
+
   (@sheet.width > @sheet.height) == (flip is :long_edge)
 }
 

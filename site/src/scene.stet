@@ -127,15 +127,15 @@ fn cuts_for(run: Run, instruction: Instruction) -> List<Cut> {
   (grid, move) = (run.grid, instruction.move)
   z = F64(run.piles[instruction.pile].sheets.size) * thickness(run)
   var cuts = List<Cut>()
-  for column in 0..=grid.columns {
+  for column, cut in grid.column_cuts() {
     if move != (if 0 < column < grid.columns { :cut_columns } else { :trim }) { continue }
-    from = Point { x: millimeters(grid.trimmed().left + column * grid.slip.width), y: -gap, z }
+    from = Point { x: millimeters(cut), y: -gap, z }
     cuts.push(Cut { from, to: Point { ..from, y: millimeters(grid.sheet.height) + gap } })
   }
 
-  for row in 0..=grid.rows {
+  for row, cut in grid.row_cuts() {
     if move != (if 0 < row < grid.rows { :cut_rows } else { :trim }) { continue }
-    from = Point { x: -gap, y: millimeters(grid.trimmed().top + row * grid.slip.height), z }
+    from = Point { x: -gap, y: millimeters(cut), z }
     cuts.push(Cut { from, to: Point { ..from, x: millimeters(grid.sheet.width) + gap } })
   }
 

@@ -1,4 +1,5 @@
 import ./fixtures { Shape, planned, shaped_job, small_job }
+import ./instructions { Move }
 
 test "a stack that's put on another lands squarely on top of it" {
   run = planned(small_job())
@@ -32,4 +33,16 @@ test "a later pile goes under the finished stack" {
   [under, over] = blocks.filter(block => block.opacity > 0.0) else panic("the blanks have gone")
   expect under.cards == [8, 9] and over.cards == [0, 1, 2, 3, 4, 5, 6, 7]
   expect over.corner == under.corner.shifted(0.0, 0.0, 4.0)
+}
+
+test "the blade follows the printed lines, the outer ones first" {
+  run = planned(small_job())
+  (move, expected) = each(
+    (Move.trim, "15 -16, 195 -16, -16 28.5, -16 268.5"),
+    (Move.cut_columns, "105 -16"),
+    (Move.cut_rows, "-16 148.5"),
+  )
+
+  cuts = during(run, Instruction { pile: 0, move }, 0.5).cuts
+  expect cuts.map(cut => "{cut.from.x} {cut.from.y}").join(", ") == expected
 }

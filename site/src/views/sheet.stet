@@ -34,14 +34,12 @@ pub view SheetSide(run: Run, sheet: NumberedSheet, side: Side, flip: Flip = :lon
 
 // The lines run to the sheet's edges, where they can be set against the cutter's blade.
 view CutLines(grid: Grid) {
-  trimmed = grid.trimmed()
-
-  for column in 0..=grid.columns {
-    x = millimeters(trimmed.left + column * grid.slip.width)
+  for cut in grid.column_cuts() {
+    x = millimeters(cut)
     <line class="cut-line" x1={x} x2={x} y1="0" y2={millimeters(grid.sheet.height)}/>
   }
-  for row in 0..=grid.rows {
-    y = millimeters(trimmed.top + row * grid.slip.height)
+  for cut in grid.row_cuts() {
+    y = millimeters(cut)
     <line class="cut-line" x1="0" x2={millimeters(grid.sheet.width)} y1={y} y2={y}/>
   }
 }
