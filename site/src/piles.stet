@@ -10,11 +10,19 @@ pub data Pile { sheets: List<Sheet> }
 pub fn Sheet.card_in(self, cell: Int) -> Int? { try @cells.get(cell) }
 
 // What the cutter leaves at one cell of the pile, from the top down and without the blanks.
-pub fn Pile.stack(self, cell: Int) -> List<Int> { @sheets.filter_map(sheet => sheet.card_in(cell)) }
+pub spec fn cut_at(pile: Pile, cell: Int) -> [Int] {
+  pile.sheets.filter_map(sheet => sheet.card_in(cell))
+}
+
+pub fn Pile.stack(self, cell: Int) -> List<Int> {
+  claim result == cut_at(self, cell)
+
+  @sheets.filter_map(sheet => sheet.card_in(cell))
+}
 
 // The result of putting the first stack on the second, both on the third, and so on.
 pub spec fn gathered(pile: Pile, stacks: Int) -> [Int] {
-  range_list(0, stacks).flat_map(cell => pile.stack(cell))
+  range_list(0, stacks).flat_map(cell => cut_at(pile, cell))
 }
 
 // Lays out `count` cards, so that they run down through each pile before they run across it.

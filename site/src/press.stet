@@ -44,7 +44,10 @@ pub fn forget() {
 pub fn print_all(take source: Job, pass: Pass) {
   planned = run.plan(source) else return
   chosen = copy (if pass is :backs { @backs_printer } else { preferences.office_printer })
-  if pass is not :backs { @saved_first_pass.set(if pass is :fronts { chosen } else { none }) }
+  if pass is not :backs {
+    @saved_first_pass.set(if pass is :fronts { chosen } else { none })
+  }
+
   @saved.set(source)
   @shows_changes = false
   send(source, planned.sheets().map(sheet => sheet.number), pass, chosen)

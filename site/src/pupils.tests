@@ -3,30 +3,30 @@ import ./names { Child }
 
 // These two are in alphabetical order.
 pub table Given | text: Str {
-  ada | "Ada"
-  al | "Al"
-  emile | "Émile"
-  eve | "eve"
-  lukasz | "Łukasz"
-  mary_jo | "Mary Jo"
-  zoe | "Zoe"
+  ada           | "Ada"
+  al            | "Al"
+  emile         | "Émile"
+  eve           | "eve"
+  lukasz        | "Łukasz"
+  mary_jo       | "Mary Jo"
+  zoe           | "Zoe"
 }
 
-pub table Family | text: Str | needs_comma: Bool {
-  cruz | "de la Cruz" | false
-  garcia | "García Ruiz" | true
-  king | "King Jr." | false
-  lee | "Lee" | false
-  neill | "O'Neill" | false
-  ostby | "Østby" | false
-  smith | "Smith-Jones" | false
+pub table Family | text: Str     | needs_comma: Bool {
+  cruz           | "de la Cruz"  | false
+  garcia         | "García Ruiz" | true
+  king           | "King Jr."    | false
+  lee            | "Lee"         | false
+  neill          | "O'Neill"     | false
+  ostby          | "Østby"       | false
+  smith          | "Smith-Jones" | false
 }
 
-pub table Club | text: Str | group: Str {
-  choir | "choir" | "choir"
-  loud_choir | "CHOIR" | "choir"
-  chess | "Chess club" | "chess club"
-  year | "5" | "5"
+pub table Club | text: Str    | group: Str {
+  choir        | "choir"      | "choir"
+  loud_choir   | "CHOIR"      | "choir"
+  chess        | "Chess club" | "chess club"
+  year         | "5"          | "5"
 }
 
 pub data Pupil { given: Given, family: Family, clubs: List<Club> }

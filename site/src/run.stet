@@ -13,6 +13,11 @@ pub type Run {
   pub readonly grid: Grid,
   pub readonly piles: List<Pile>,
 }
+  claim @grid.columns * @grid.rows <= Size.largest()
+
+  // Gathering the piles gives every card once and in order.
+  claim @piles.flat_map(pile => piles.gathered(pile, @grid.columns * @grid.rows))
+    == range_list(0, @cards.size)
 
 // A sheet with its number in the whole run, which counts from 1.
 pub data NumberedSheet { key number: Int, pile: Size, sheet: Sheet }
@@ -27,6 +32,9 @@ pub fn plan(job: Job) -> Run? {
       and run.piles.flat_map(pile => piles.gathered(pile, run.grid.per_sheet()))
         == range_list(0, run.cards.size)
   }
+
+  // The slips are the size that she chose, on the paper that she chose.
+  claim if result is some(run) { job.setup.grid() == run.grid }
 
   // The cards are those of the job's own classes, trips and name order.
   claim if result is some(run) {
@@ -57,9 +65,20 @@ pub fn pile_name(pile: Size) -> Text {
 pub fn stack_name(pile: Size, cell: Size) -> Text { "{pile_name(pile)}{cell + 1}" }
 
 pub fn Run.sheets(self) -> List<NumberedSheet> {
+  // They're the piles' own sheets, in order, and are numbered from 1.
+  claim result.map(it => it.sheet) == @piles.flat_map(pile => pile.sheets)
+  claim every at, it in result { it.number == at + 1 and is_in_pile(@piles, it) }
+
   var numbered = List<NumberedSheet>()
   for at, pile in @piles {
-    for sheet in pile.sheets {
+    invariant numbered.size == sheets_before(@piles, at)
+    invariant numbered.map(it => it.sheet) == @piles[..at].flat_map(done => done.sheets)
+
+    for level, sheet in pile.sheets {
+      invariant numbered.size == sheets_before(@piles, at) + level
+      invariant numbered.map(it => it.sheet)
+        == @piles[..at].flat_map(done => done.sheets) + pile.sheets[..level]
+
       numbered.push(NumberedSheet { number: numbered.size + 1, pile: at, sheet })
     }
   }
@@ -68,8 +87,24 @@ pub fn Run.sheets(self) -> List<NumberedSheet> {
 }
 
 pub fn NumberedSheet.spots(self) -> List<Spot> {
+  // There's a spot for each card on the sheet, and for nothing else.
+  claim every spot: Spot {
+    result.has(spot)
+      == (spot.pile == @pile
+        and spot.sheet_number == @number
+        and @sheet.card_in(spot.cell) == spot.position)
+  }
+
   var found = List<Spot>()
   for cell, card in @sheet.cells {
+    invariant every spot: Spot {
+      found.has(spot)
+        == (spot.cell < cell
+          and spot.pile == @pile
+          and spot.sheet_number == @number
+          and @sheet.card_in(spot.cell) == spot.position)
+    }
+
     if card is some(position) {
       found.push(Spot { position, pile: @pile, sheet_number: @number, cell })
     }
@@ -78,9 +113,49 @@ pub fn NumberedSheet.spots(self) -> List<Spot> {
   found
 }
 
-// Each card's spot, in the order of the cards.
 pub fn Run.spots(self) -> List<Spot> {
-  @sheets().flat_map(sheet => sheet.spots()).sorted_by(spot => spot.position)
+  // Each card has one spot, in the order of the cards, and that's where it's printed.
+  claim result.map(spot => spot.position) == range_list(0, @cards.size)
+  claim every spot in result { is_printed_at(@piles, spot) }
+
+  var found = List<Spot>()
+  for at, pile in @piles {
+    invariant found.map(spot => spot.position)
+      == @piles[..at].flat_map(done => piles.gathered(done, @grid.columns * @grid.rows))
+
+    spec earlier = found.map(spot => spot.position)
+    first = @first_sheet(at)
+    for cell in 0..@grid.per_sheet() {
+      invariant found.map(spot => spot.position) == earlier + piles.gathered(pile, cell)
+
+      found.append(stack_spots(pile, at, first, cell))
+    }
+  }
+
+  found
+}
+
+// The spots in one stack, from the top down. `first` is the number of the pile's top sheet.
+fn stack_spots(pile: Pile, at: Size, first: Int, cell: Size) -> List<Spot> {
+  claim result.map(spot => spot.position) == piles.cut_at(pile, cell)
+  claim every spot in result {
+    spot.pile == at
+      and spot.cell == cell
+      and 0 <= spot.sheet_number - first < pile.sheets.size
+      and pile.sheets[spot.sheet_number - first].card_in(cell) == spot.position
+  }
+
+  var found = List<Spot>()
+  for level, sheet in pile.sheets {
+    invariant found.map(spot => spot.position)
+      == pile.sheets[..level].filter_map(it => it.card_in(cell))
+
+    if sheet.card_in(cell) is some(position) {
+      found.push(Spot { position, pile: at, sheet_number: first + level, cell })
+    }
+  }
+
+  found
 }
 
 pub fn Run.slip_count(self) -> Int { @cards.count(card => card is :slip(_, _, _)) }
@@ -89,11 +164,41 @@ pub fn Run.sheet_count(self) -> Int { @piles.sum(pile => pile.sheets.size) }
 
 // Names the sheets that make up a pile, as in "sheets 11–20".
 pub fn Run.sheets_in(self, pile: Size) -> Text {
-  first = @piles[..pile].sum(earlier => earlier.sheets.size) + 1
+  spec above = sheets_before(@piles, pile)
+  spec depth = @piles[pile].sheets.size
+  claim result
+    == if depth == 1 { "sheet {above + 1}" } else { "sheets {above + 1}–{above + depth}" }
+
+  first = @first_sheet(pile)
   last = first + @piles[pile].sheets.size - 1
   if first == last { "sheet {first}" } else { "sheets {first}–{last}" }
 }
 
+fn Run.first_sheet(self, pile: Size) -> Int {
+  @piles[..pile].sum(earlier => earlier.sheets.size) + 1
+}
+
 pub fn Run.has_backs(self) -> Bool {
   @cards.any(card => card is :slip(_, _, trip) and not @trips[trip].back.is_blank())
+}
+
+// How many sheets lie above a pile's own, as they come from the printer.
+spec fn sheets_before(all: [Pile], pile: Int) -> Int {
+  all[..pile].sum(earlier => earlier.sheets.size)
+}
+
+// The sheet that has this number, if it's one of that pile's.
+spec fn sheet_numbered(all: [Pile], pile: Size, number: Int) -> Sheet? {
+  sheets = (try all.get(pile)).sheets
+  level = number - 1 - sheets_before(all, pile)
+  if 0 <= level < sheets.size { sheets[level] } else { none }
+}
+
+spec fn is_in_pile(all: [Pile], numbered: NumberedSheet) -> Bool {
+  sheet_numbered(all, numbered.pile, numbered.number) == numbered.sheet
+}
+
+spec fn is_printed_at(all: [Pile], spot: Spot) -> Bool {
+  sheet_numbered(all, spot.pile, spot.sheet_number) is some(sheet)
+    and sheet.card_in(spot.cell) == spot.position
 }
