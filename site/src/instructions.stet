@@ -1,5 +1,6 @@
 // The instructions for cutting and stacking a run, a move at a time.
 import ./face
+import ./piles { Pile }
 import ./run { Run, pile_name, stack_name }
 
 // `put_on` moves all that's been gathered from the pile so far onto the stack at that cell.
@@ -8,15 +9,40 @@ pub type Move = count_off | trim | cut_columns | cut_rows | put_on(cell: Size) |
 pub data Instruction { pile: Size, move: Move }
 
 pub fn for_run(run: Run) -> List<Instruction> {
+  // Each move can be made when it comes, and they end with every card once and in order.
+  claim desk_after(run, result) is some(desk)
+    and desk.piles_done == run.piles.size
+    and desk.stage is :clear
+    and desk.finished == range_list(0, run.cards.size)
+    and desk.is_split == (run.piles.size > 0)
+
   var found = List<Instruction>()
   for pile in 0..run.piles.size {
-    var moves: List<Move> = [:count_off, :trim]
-    if run.grid.columns > 1 { moves.push(:cut_columns) }
-    if run.grid.rows > 1 { moves.push(:cut_rows) }
-    for cell in 1..stacks_in(run, pile) { moves.push(:put_on(cell)) }
-    moves.push(:set_aside)
-    if pile == run.piles.size - 1 { moves.push(:split) }
-    found.append(moves.map(move => Instruction { pile, move }))
+    invariant desk_after(run, found) == Desk {
+      piles_done: pile,
+      finished: gathered_before(run, pile),
+      is_split: pile > 0 and pile == run.piles.size,
+    }
+
+    found.push(Instruction { pile, move: :count_off })
+    found.push(Instruction { pile, move: :trim })
+    if run.grid.columns > 1 { found.push(Instruction { pile, move: :cut_columns }) }
+    if run.grid.rows > 1 { found.push(Instruction { pile, move: :cut_rows }) }
+    stacks = stacks_in(run, pile)
+    for cell in 1..stacks {
+      invariant desk_after(run, found) == Desk {
+        piles_done: pile,
+        finished: gathered_before(run, pile),
+        stage: :cut(run.grid.columns, run.grid.rows),
+        gathered_to: cell - 1,
+      }
+
+      found.push(Instruction { pile, move: :put_on(cell) })
+    }
+
+    proof blank_stacks_add_nothing(run.piles[pile], stacks, run.grid.columns * run.grid.rows)
+    found.push(Instruction { pile, move: :set_aside })
+    if pile == run.piles.size - 1 { found.push(Instruction { pile, move: :split }) }
   }
 
   found
@@ -24,7 +50,12 @@ pub fn for_run(run: Run) -> List<Instruction> {
 
 // How many of a pile's stacks have anything printed on them. Those always come first.
 pub fn stacks_in(run: Run, pile: Size) -> Size {
-  run.piles[pile].sheets[0].cells.count(card => card is not none)
+  claim 1 <= result <= run.grid.columns * run.grid.rows
+  claim every cell in 0..result { piles.is_printed(run.piles[pile], cell, 0) }
+  claim is_blank_from(run.piles[pile], result)
+
+  cells = run.piles[pile].sheets[0].cells
+  cells.find_where(card => card is none) else cells.size
 }
 
 // Names the stack that a pile's stacks make once they're gathered up to `last`, as in "A1–A3".
@@ -66,4 +97,71 @@ pub fn Instruction.hint(self, run: Run) -> Text {
 fn top_card(run: Run, pile: Size, cell: Size) -> Text {
   top = run.piles[pile].stack(cell)[0]
   "{stack_name(pile, cell)} starts with No. {top + 1}: {face.owner(run, run.cards[top])}."
+}
+
+// How far the pile on the mat has been cut. Once it's trimmed, it's in so many columns and rows.
+spec type Stage = clear | uncut | cut(columns: Int, rows: Int)
+
+// The state of the desk. The pile's stacks up to `gathered_to` lie each on top of the next.
+spec data Desk {
+  piles_done: Int = 0,
+  stage: Stage = :clear,
+  gathered_to: Size = 0,
+  finished: List<Int> = [],
+  is_split: Bool = false,
+}
+
+// It's none if some move couldn't be made.
+spec fn desk_after(run: Run, instructions: [Instruction]) -> Desk? {
+  last = instructions.last() else return Desk {}
+  after_move(run, try desk_after(run, instructions[..instructions.size - 1]), last)
+}
+
+spec fn after_move(run: Run, desk: Desk, instruction: Instruction) -> Desk? {
+  if desk.is_split { return none }
+  if instruction.move is :split {
+    return if desk.stage is :clear { Desk { ..desk, is_split: true } } else { none }
+  }
+
+  if instruction.pile != desk.piles_done { return none }
+  pile = try run.piles.get(instruction.pile)
+  is_cut_up = desk.stage == :cut(run.grid.columns, run.grid.rows)
+  match (instruction.move, desk.stage) {
+    (:count_off, :clear) => Desk { ..desk, stage: :uncut }
+    (:trim, :uncut) => Desk { ..desk, stage: :cut(1, 1) }
+    (:cut_columns, :cut(1, 1)) => Desk { ..desk, stage: :cut(run.grid.columns, 1) }
+    (:cut_rows, :cut(columns, 1)) => Desk { ..desk, stage: :cut(columns, run.grid.rows) }
+    // She finds a stack by the name on its top slip, so that can't be blank.
+    (:put_on(cell), _)
+      if is_cut_up and cell == desk.gathered_to + 1 and piles.is_printed(pile, cell, 0) => Desk {
+        ..desk,
+        gathered_to: cell,
+      }
+    (:set_aside, _) if is_cut_up => Desk {
+      piles_done: desk.piles_done + 1,
+      finished: desk.finished + piles.gathered(pile, desk.gathered_to + 1),
+    }
+    else => none
+  }
+}
+
+spec fn gathered_before(run: Run, pile: Int) -> [Int] {
+  run.piles[..pile].flat_map(done => piles.gathered(done, run.grid.columns * run.grid.rows))
+}
+
+spec fn is_blank_from(pile: Pile, first: Int) -> Bool {
+  every cell: Size {
+    every level in 0..pile.sheets.size { cell < first or not piles.is_printed(pile, cell, level) }
+  }
+}
+
+proof fn blank_stacks_add_nothing(pile: Pile, used: Size, stacks: Size) {
+  require used <= stacks and is_blank_from(pile, used)
+  claim piles.gathered(pile, stacks) == piles.gathered(pile, used)
+
+  if stacks > used {
+    blank_stacks_add_nothing(pile, used, stacks - 1)
+    prove every level in 0..pile.sheets.size { not piles.is_printed(pile, stacks - 1, level) }
+    prove piles.cut_at(pile, stacks - 1).size == 0
+  }
 }

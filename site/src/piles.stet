@@ -25,6 +25,31 @@ pub spec fn gathered(pile: Pile, stacks: Int) -> [Int] {
   range_list(0, stacks).flat_map(cell => cut_at(pile, cell))
 }
 
+// Whether the pile starts with a card, and has nothing but blanks after its first blank.
+pub spec fn has_blanks_last(pile: Pile) -> Bool {
+  is_printed(pile, 0, 0) and every cell: Size {
+    every level in 0..pile.sheets.size {
+      if is_printed(pile, cell, level) {
+        every earlier in 0..=cell {
+          every other in 0..pile.sheets.size {
+            if earlier < cell or other < level { is_printed(pile, earlier, other) }
+          }
+        }
+      }
+    }
+  }
+}
+
+spec fn is_full(pile: Pile) -> Bool {
+  every sheet in pile.sheets {
+    every card in sheet.cells { card is not none }
+  }
+}
+
+pub spec fn is_printed(pile: Pile, cell: Int, level: Int) -> Bool {
+  pile.sheets.get(level) is some(sheet) and sheet.cells.get(cell) is some(some(_))
+}
+
 // Lays out `count` cards, so that they run down through each pile before they run across it.
 pub fn impose(count: Size, per_sheet: Size, cutter_limit: Size) -> List<Pile> {
   require per_sheet >= 1 and cutter_limit >= 1
@@ -35,6 +60,10 @@ pub fn impose(count: Size, per_sheet: Size, cutter_limit: Size) -> List<Pile> {
 
   claim every pile in result { pile.sheets.all(sheet => sheet.cells.size == per_sheet) }
 
+  // Blanks come only after the very last card, so nobody has to pick them out.
+  claim every pile in result { has_blanks_last(pile) }
+  claim every at in 0..result.size - 1 { is_full(result[at]) }
+
   // Less than one sheet's worth of cells is wasted.
   claim result.sum(pile => pile.sheets.size) * per_sheet < count + per_sheet
 
@@ -42,6 +71,8 @@ pub fn impose(count: Size, per_sheet: Size, cutter_limit: Size) -> List<Pile> {
   while start < count {
     invariant start == piles.sum(pile => pile.sheets.size) * per_sheet
     invariant piles.flat_map(pile => gathered(pile, per_sheet)) == range_list(0, min(start, count))
+
+    invariant every at, pile in piles { is_full(pile) or (at == piles.size - 1 and start > count) }
 
     depth = min(cutter_limit, (count - start).ceil_div(per_sheet))
     piles.push(fill_pile(start, count, depth, per_sheet))
@@ -56,6 +87,8 @@ fn fill_pile(start: Size, count: Size, depth: Size, per_sheet: Size) -> Pile {
   require start <= count
   claim result.sheets.size == depth and result.sheets.all(sheet => sheet.cells.size == per_sheet)
   claim gathered(result, per_sheet) == range_list(start, min(count, start + depth * per_sheet))
+  claim if start < count and depth > 0 and per_sheet > 0 { has_blanks_last(result) }
+  claim if start + depth * per_sheet <= count { is_full(result) }
 
   sheets = List.filled_by(depth, level => Sheet {
     cells: List.filled_by(per_sheet, cell => card_or_blank(start + cell * depth + level, count)),

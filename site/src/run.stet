@@ -18,6 +18,10 @@ pub type Run {
   // Gathering the piles gives every card once and in order.
   claim @piles.flat_map(pile => piles.gathered(pile, @grid.columns * @grid.rows))
     == range_list(0, @cards.size)
+  claim every pile in @piles { piles.has_blanks_last(pile) }
+  claim every pile in @piles {
+    every sheet in pile.sheets { sheet.cells.size == @grid.columns * @grid.rows }
+  }
 
 // A sheet with its number in the whole run, which counts from 1.
 pub data NumberedSheet { key number: Int, pile: Size, sheet: Sheet }
