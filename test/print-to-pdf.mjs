@@ -1,6 +1,7 @@
 #!/usr/bin/env node
-// Prints a large school from the built site, and checks the PDF's pages. Page tests don't split a
-// printout into sheets, and one stray page would put every later back behind the wrong front.
+// Prints a large school, and one class on every paper, from the built site, and checks the PDF's
+// pages. Page tests don't split a printout into sheets, and one stray page would put every later
+// back behind the wrong front.
 import assert from "node:assert/strict";
 import { spawn } from "node:child_process";
 import { once } from "node:events";
@@ -27,6 +28,14 @@ const school = {
 const cases = [
   { setup: { paper: "a4" }, sheets: 305, size: [595, 842] },
   { setup: { paper: "letter", is_landscape: true }, sheets: 458, size: [792, 612] },
+  ...[
+    { setup: { paper: "a4", is_landscape: true }, sheets: 16, size: [842, 595] },
+    { setup: { paper: "letter" }, sheets: 11, size: [612, 792] },
+    { setup: { paper: "legal" }, sheets: 11, size: [612, 1008] },
+    { setup: { paper: "legal", is_landscape: true }, sheets: 11, size: [1008, 612] },
+    { setup: { paper: "a3" }, sheets: 8, size: [842, 1191] },
+    { setup: { paper: "a3", is_landscape: true }, sheets: 6, size: [1191, 842] },
+  ].map(small => ({ ...small, classes: school.classes.slice(0, 1) })),
 ];
 
 function serveSite() {
@@ -69,21 +78,27 @@ async function pressPrint(sheets) {
     throw new Error(`Nothing says "${text}".`);
   };
 
-  window.print = () => {};
+  // A browser may read the page as soon as it's asked to print, so it all has to be there by then.
+  const pagesAtEachPrint = [];
+  window.print = () => pagesAtEachPrint.push(document.querySelectorAll(".page").length);
   (await find("[role=tab]", "Print")).click();
   (await find("button", `Print ${sheets} sheets`)).click();
   await find(".page", `sheet ${sheets} of ${sheets}`);
+  await new Promise(resolve => requestAnimationFrame(() => setTimeout(resolve)));
+  return pagesAtEachPrint;
 }
 
-async function printToPdf(send, { setup, sheets }) {
+async function printToPdf(send, { setup, sheets, classes = school.classes }) {
   const { targetId } = await send("Target.createTarget", { url: "about:blank" });
   const { sessionId } = await send("Target.attachToTarget", { targetId, flatten: true });
   const tab = (method, params) => send(method, params, sessionId);
-  const saved = JSON.stringify(JSON.stringify({ ...school, setup }));
+  const saved = JSON.stringify(JSON.stringify({ ...school, classes, setup }));
   await tab("Page.enable");
   await tab("Page.addScriptToEvaluateOnNewDocument", { source: `localStorage.job = ${saved}` });
   await tab("Page.navigate", { url: `http://127.0.0.1:${server.address().port}/` });
-  await tab("Runtime.evaluate", { expression: `(${pressPrint})(${sheets})`, awaitPromise: true });
+  const expression = `(${pressPrint})(${sheets})`;
+  const { result } = await tab("Runtime.evaluate", { expression, awaitPromise: true, returnByValue: true });
+  assert.deepEqual(result.value, [2 * sheets]);
   const { data } = await tab("Page.printToPDF", { preferCSSPageSize: true });
   await send("Target.closeTarget", { targetId });
   return atob(data);

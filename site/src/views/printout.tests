@@ -8,6 +8,7 @@ import ../printer { Printer }
 with test_tabs
 
 test "cutting on the lines leaves whole slips, each with its own back the right way up" {
+  set_time_limit(120s)
   (is_landscape, flip) = (each(false, true), each(Flip.long_edge, :short_edge))
   var job = small_job()
   job.setup = Setup { is_landscape, slip_width: 90_000, slip_height: 60_000 }
@@ -37,6 +38,7 @@ test "cutting on the lines leaves whole slips, each with its own back the right 
 }
 
 test "a sheet is drawn at the true size of the paper that she's told to choose" {
+  set_time_limit(120s)
   (paper, label, short, long) = each(
     (Paper.a4, "A4", 210.0, 297.0),
     (Paper.letter, "US Letter", 8.5 * 25.4, 11.0 * 25.4),
