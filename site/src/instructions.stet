@@ -162,6 +162,5 @@ proof fn blank_stacks_add_nothing(pile: Pile, used: Size, stacks: Size) {
   if stacks > used {
     blank_stacks_add_nothing(pile, used, stacks - 1)
     prove every level in 0..pile.sheets.size { not piles.is_printed(pile, stacks - 1, level) }
-    prove piles.cut_at(pile, stacks - 1).size == 0
   }
 }

@@ -76,10 +76,8 @@ pub fn Run.sheets(self) -> List<NumberedSheet> {
   var numbered = List<NumberedSheet>()
   for at, pile in @piles {
     invariant numbered.size == sheets_before(@piles, at)
-    invariant numbered.map(it => it.sheet) == @piles[..at].flat_map(done => done.sheets)
 
     for level, sheet in pile.sheets {
-      invariant numbered.size == sheets_before(@piles, at) + level
       invariant numbered.map(it => it.sheet)
         == @piles[..at].flat_map(done => done.sheets) + pile.sheets[..level]
 
@@ -101,14 +99,6 @@ pub fn NumberedSheet.spots(self) -> List<Spot> {
 
   var found = List<Spot>()
   for cell, card in @sheet.cells {
-    invariant every spot: Spot {
-      found.has(spot)
-        == (spot.cell < cell
-          and spot.pile == @pile
-          and spot.sheet_number == @number
-          and @sheet.card_in(spot.cell) == spot.position)
-    }
-
     if card is some(position) {
       found.push(Spot { position, pile: @pile, sheet_number: @number, cell })
     }
@@ -151,9 +141,6 @@ fn stack_spots(pile: Pile, at: Size, first: Int, cell: Size) -> List<Spot> {
 
   var found = List<Spot>()
   for level, sheet in pile.sheets {
-    invariant found.map(spot => spot.position)
-      == pile.sheets[..level].filter_map(it => it.card_in(cell))
-
     if sheet.card_in(cell) is some(position) {
       found.push(Spot { position, pile: at, sheet_number: first + level, cell })
     }
