@@ -50,3 +50,18 @@ test "it carries on if another tab shortens the job" {
   wait(1s)
   expect tab.is_visible("Step 9 of 9")
 }
+
+test "once she prints again, the instructions go back to following the paper" {
+  tab = open_with(small_job())
+  var job = small_job()
+  job.trips.truncate(1)
+  for button in ["Print", "Print 3 sheets"] { tab.click(button) }
+  _ = open_with(job)
+  for button in ["Cut and stack", "With my changes", "Print", "Print 2 sheets"] {
+    tab.click(button)
+  }
+
+  _ = open_with(small_job())
+  tab.click("Cut and stack")
+  expect tab.is_visible("Step 1 of 9")
+}

@@ -179,3 +179,26 @@ test "backs match their fronts, though she corrected the printer's settings in b
   is_in_order = top.read_front()[0] == "Pile A · sheet 1 of 3"
   expect tab.has_text(css("main"), "the sheets will end up in reverse order") == not is_in_order
 }
+
+test "a test is printed in the same passes as the job, and isn't taken for it" {
+  tab = open_print(small_job())
+  for box in [
+    "I reload the paper to print the backs",
+    "Once reloaded, the last sheet feeds first",
+  ] {
+    tab.click(box)
+  }
+
+  tab.click("Print a test: fronts")
+  expect printed_pages(tab) == [second, first]
+  tab.click("Print a test: backs")
+  expect printed_pages(tab) == [first, second]
+  expect tab.stored(:local, "printed") is none
+}
+
+test "the preview shows the backs where the chosen flip puts them" {
+  tab = open_print(small_job())
+  tab.type("The paper is flipped on its", "Short edge")
+  expect tab.attribute(css(`[aria-label="Sheet 1, back"] .cell:first-child`), "transform")
+    == "translate(15 148.5) rotate(180 45 60)"
+}
