@@ -25,28 +25,73 @@ It opens with a sample school. Go through the tabs from left to right.
 
 ## Its rules
 
-| Rule | Proved, for every input | Only tested |
-|-|-|-|
-| Following the instructions gives the chosen class and name order. | Putting each stack on the next, and each pile under those before it, gives every slip and divider once and in order (`piles`, `run`). That order is by class, with the divider first, then by child and then by trip (`cards`). Sorting a class loses nobody, and follows its sort key (`names`). Pages are sent so that the sheets come out in order (`printer`). | That the written instructions and the animation make those moves, and that blank pieces come last. Reading names from pasted text, and making the sort key. Numbering the sheets. |
-| Every child gets one slip for each trip that applies. | Each such slip is there exactly once, and there's no other (`cards`). | Deciding whether a trip applies, and merging its wording. |
-| The matching back is behind each slip. | A pin through any point of a slip's front comes out in the place given to its back, for either flip and either way up. Fronts don't overlap, and stay inside the margins (`paper`). Each sheet gets its own back, in one pass or two (`printer`). | That the right words are drawn in those places, and the right way up. |
-| No pile is thicker than the cutter's limit. | All of it, and that less than one sheet's worth of slips is left blank (`piles`, `run`). | That the page shows those piles. |
+The names in brackets are files in site/src.
 
-The names in brackets are files in site/src. The proofs take it that the printer works as it was
-described, and say nothing about a call that panics. A script in test/ prints 1,800 slips to PDF,
-and checks the number and size of the pages. The page has been tried in Chromium only, and never on
-a real printer, so print the test first.
+**Following the instructions gives the chosen class and name order.**
+
+- Proved: each of the instructions' moves can be made when it comes, no cut is left out, and they end
+  with every slip and divider once and in order (`instructions`, `piles`). Blank pieces come only
+  after the last slip (`piles`). The order is by class, with the divider first, then by child and
+  then by trip (`cards`). Sorting a class loses nobody, and goes by the chosen name (`names`).
+- Proved: sheets are numbered from 1 through the piles, a pile's instruction is given the numbers of
+  its own sheets, and a slip's place is the one that it's printed at (`run`). Pages are sent so that
+  the sheets come out in order (`printer`). Cut lines are placed along every slip's edges, and through
+  none (`paper`).
+- Only tested: the rest of the instructions' words, the names of piles and stacks, the animation, and
+  that the lines are drawn at those places. So are telling a first name from a last, and ignoring
+  case and accents.
+
+**Every child gets one slip for each trip that applies.**
+
+- Proved: each child that was read has each such slip exactly once, and there's no other (`cards`).
+  A trip applies just to its classes, and within them to everyone, a group or all but that group
+  (`school`). Each row that was read from a spreadsheet goes once into its own class's list
+  (`spreadsheet`), and pasting that list leaves classes of other names alone (`job`).
+- Only tested: that each pasted line or row is read as exactly one child, with the right name, class
+  and groups, and that two spellings of a class or a group match. These are tried on generated lists
+  and spreadsheets. Merging the wording is tested by examples.
+
+**The matching back is behind each slip.**
+
+- Proved: a pin through any point of a slip's front comes out in the place given to its back, for
+  either flip and either way up. Fronts don't overlap, and stay inside the margins (`paper`). Each
+  sheet gets its own back, in one pass or two, even if the backs' settings differ from the fronts'
+  (`printer`).
+- Only tested: that the right words are drawn in those places, and the right way up. So is that each
+  Print button sends the right job, pass and settings, and names the right paper.
+
+**No pile is thicker than the cutter's limit.**
+
+- Proved: all of it, and that less than one sheet's worth of slips is left blank (`piles`, `run`).
+- Only tested: that the page shows those piles.
+
+The proofs stop where the page begins to draw. They take it that the printer works as it was
+described, and say nothing about a call that panics. From there on, the tests have a model office
+(office.tests and desk.tests). It reads the printout from Chromium, turns and stacks the paper as each
+kind of printer would, cuts on the printed lines and does what each written instruction says. The
+bundles are compared with a list that was made by hand, and a reprint with the sheet that it replaces.
+
+A script in test/ prints 1,800 slips to PDF, and one class on the other papers, and checks the number
+and size of the pages. The page has been tried in Chromium only, and never on a real printer, so print
+the test first.
 
 ## Where the brief was silent
 
 - Adding one child moves nearly every slip. So pressing the main Print button keeps a copy of the
   job, and the second pass, the cutting instructions and reprints go by that copy. The last two can
   be switched to the changed job. A page can't tell if printing was canceled, so that counts too.
+  The copy includes the paper and the cutter's limit, so a new limit applies from the next print.
+- If the job changes between two passes, the backs get their own button and their own advice, which
+  go by the copy. If the printer's settings change, the backs still match their fronts, and the page
+  says if the sheets will end up in reverse order. A test or a reprint keeps no such record, so leave
+  things as they are between its passes.
 - Wording shrinks from 12 to 6.5 points to fit. If it still doesn't, printing is refused. It's
   measured as Arial, with generous guesses for characters outside ASCII.
 - Two children may share a name. Each gets a slip, and the Print tab points it out.
 - Names sort without regard to case or accents. The last name is the last word, or starts at a word
   such as "van" or "de". A comma, as in "García Ruiz, Inés", overrides that.
+- A line or a row that has only a number, a bullet or spaces for a name isn't a child. Groups are
+  parted by `#`, commas or semicolons, and a spreadsheet may have several columns of them.
 - A class that has no slips gets no divider.
 
 ## Stet's parts
