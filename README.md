@@ -33,13 +33,13 @@ The names in brackets are files in site/src.
   with every slip and divider once and in order (`instructions`, `piles`). Blank pieces come only
   after the last slip (`piles`). The order is by class, with the divider first, then by child and
   then by trip (`cards`). Sorting a class loses nobody, and goes by the chosen name (`names`).
-- Proved: sheets are numbered from 1 through the piles, a pile's instruction is given the numbers of
-  its own sheets, and a slip's place is the one that it's printed at (`run`). Pages are sent so that
-  the sheets come out in order (`printer`). Cut lines are placed along every slip's edges, and through
-  none (`paper`).
-- Only tested: the rest of the instructions' words, the names of piles and stacks, the animation, and
-  that the lines are drawn at those places. So are telling a first name from a last, and ignoring
-  case and accents.
+- Proved: sheets are numbered from 1 through the piles, the range of sheets that's worked out for a
+  pile is its own, and the place that's listed for a slip is the one it has on its sheet (`run`).
+  Pages are put in the order that brings the sheets out in order (`printer`). Cuts are placed along
+  every slip's edges, and through none (`paper`).
+- Only tested: that the written instructions and the animation give those moves and ranges, the names
+  of piles and stacks, and that the lines are drawn at those cuts. So are telling a first name from a
+  last, and ignoring case and accents.
 
 **Every child gets one slip for each trip that applies.**
 
