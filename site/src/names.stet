@@ -79,9 +79,9 @@ fn read_child(line: Str) -> Child? {
 }
 
 // Parts a name from the groups after it. A # at the very start belongs to a number, as in "#4".
-pub fn cut_at_groups(line: Str) -> (Text, Text) {
+pub fn cut_at_groups(line: Str) -> (Str, Str) {
   (name, marked) = (unicode.trim(line).strip_prefix("#") else line).cut('#')
-  (tidied(name), marked else "")
+  (unicode.trim(name), marked else "")
 }
 
 pub fn groups_in(text: Str) -> List<Text> {
@@ -108,10 +108,9 @@ fn is_suffix(word: Str) -> Bool { word is "Jr" | "Jr." | "II" | "III" | "IV" }
 
 // A number or a bullet is left out, unless it's part of a word, as in "3B".
 fn name_words(text: Str) -> List<Text> {
-  words = tidied(text)
-  (marker, rest) = unicode.split_prefix_where(words, char => is_list_marker(char))
+  (marker, rest) = unicode.split_prefix_where(text, char => char.is_space() or is_list_marker(char))
   is_mid_word = rest != "" and marker.bytes.last() is some('0'..='9')
-  visible_words(if is_mid_word { words } else { rest })
+  visible_words(if is_mid_word { text } else { rest })
 }
 
 fn visible_words(text: Str) -> List<Text> {
@@ -120,6 +119,5 @@ fn visible_words(text: Str) -> List<Text> {
 
 // U+F0B7 is the bullet that Word puts on the clipboard.
 fn is_list_marker(char: Char) -> Bool {
-  char is '0'..='9' | ' ' | '.' | ')' | ';' | '-' | '–' | '—' | '*' | '•' | '◦' | '▪' | '·'
-    | '\u{f0b7}'
+  char is '0'..='9' | '.' | ')' | ';' | '-' | '–' | '—' | '*' | '•' | '◦' | '▪' | '·' | '\u{f0b7}'
 }

@@ -143,7 +143,10 @@ fn Columns.groups_in(self, row: [Text]) -> Text {
   groups.map(group => " #{group}").join("")
 }
 
-fn Columns.name(self, row: [Text], role: Role) -> Text { names.cut_at_groups(@cell(row, role)).0 }
+fn Columns.name(self, row: [Text], role: Role) -> Text {
+  cell = @cell(row, role)
+  names.cut_at_groups(cell).0
+}
 
 // A cell may have line breaks in it, which mustn't turn one child into two.
 fn Columns.cell(self, row: [Text], role: Role) -> Text {
