@@ -202,3 +202,12 @@ test "the preview shows the backs where the chosen flip puts them" {
   expect tab.attribute(css(`[aria-label="Sheet 1, back"] .cell:first-child`), "transform")
     == "translate(15 148.5) rotate(180 45 60)"
 }
+
+test "a test's backs match its fronts, though she corrected the printer's settings in between" {
+  tab = open_print(small_job())
+  tab.click("I reload the paper to print the backs")
+  tab.click("Print a test: fronts")
+  tab.click("With the fronts up, its last sheet is on top")
+  tab.click("Print a test: backs")
+  expect printed_pages(tab) == [first, second]
+}

@@ -94,3 +94,27 @@ test "a reprint whose wording would be cut off is refused" {
   for button in ["Reprint", "Sheet 1"] { tab.click(button) }
   expect tab.is_disabled("Print 1 sheet again")
 }
+
+test "a reprint's backs match its fronts, though she picked other sheets in between" {
+  tab = open_with(small_job())
+  for button in ["Print", "I reload the paper to print the backs", "Reprint", "Sheet 1"] {
+    tab.click(button)
+  }
+
+  for button in ["Print 1 sheet again: fronts", "Sheet 1", "Sheet 3"] { tab.click(button) }
+  tab.click("Print 1 sheet again: backs")
+  expect printed_pages(tab) == ["Oak Cy Bea Ann"]
+}
+
+test "the backs that a jam left out match their fronts, after the settings were corrected" {
+  tab = open_with(small_job())
+  for button in ["Print", "I reload the paper to print the backs", "Print 3 sheets: fronts"] {
+    tab.click(button)
+  }
+
+  // Sheet 3 feeds first and gets its back, and then the printer stops.
+  tab.click("Once reloaded, the last sheet feeds first")
+  for button in ["Print 3 sheets: backs", "Reprint", "Sheet 1", "Sheet 2"] { tab.click(button) }
+  tab.click("Print 2 sheets again: backs")
+  expect printed_pages(tab) == ["Cy Bea Ann Elm", "Oak Cy Bea Ann"]
+}
