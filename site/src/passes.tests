@@ -1,0 +1,95 @@
+// Whatever she does between two passes, every back that the page offers goes behind its own front.
+import json
+import test_tabs { BrowserTab, css }
+
+import ./fixtures { open_with, small_job }
+
+with test_tabs
+
+table Batch | step: Str {
+  whole     | "Print"
+  trial     | "Print"
+  again     | "Reprint"
+}
+
+table Setting | label: Str {
+  stacking    | "With the fronts up, its last sheet is on top"
+  feeding     | "Once reloaded, the last sheet feeds first"
+}
+
+type Pick = Int where 1 <= it <= 3
+type Deed = fronts(Batch) | reword | toggle(Setting) | pick(Pick) | show_changes | reload
+type Deeds = List<Deed> where it.size <= 8
+
+// Each rewording adds a tick box to both sides, which tells the versions of a sheet apart.
+data Sent { sheet: Text, boxes: Int }
+
+fn sent(tab: BrowserTab) -> List<Sent> {
+  List.filled_by(tab.count(css(".page")), at => {
+    page = ".page:nth-child({at + 1})"
+    label = tab.attribute(css("{page} .sheet"), "aria-label") else panic("a sheet has a label")
+    Sent { sheet: label.cut(',').0, boxes: tab.count(css("{page} .tick-box")) }
+  })
+}
+
+fn buttons(tab: BrowserTab, batch: Batch, pass: Str) -> List<Text> {
+  tab.click(batch.step)
+  tab.texts(css("button"))
+    .filter(label => label.ends_with(": {pass}") and label.contains("a test") == (batch is :trial))
+}
+
+test "backs go behind their own fronts, whatever she does between the passes" (
+  first: Batch,
+  deeds: Deeds,
+) {
+  set_time_limit(120s)
+  var job = small_job(), printed = Map<Batch, List<Sent>>(), feeds_backward = false
+  tab = open_with(job)
+  for button in ["Print", "I reload the paper to print the backs"] { tab.click(button) }
+  for deed in [Deed.fronts(first)] + deeds {
+    match deed {
+      :fronts(batch) => {
+        if buttons(tab, batch, "fronts").is_empty() { tab.click("Sheet 2") }
+        tab.click(buttons(tab, batch, "fronts")[0])
+        printed[batch] = sent(tab)
+      }
+      :reword => {
+        for edit trip in job.trips {
+          trip.front += " [ ]"
+          trip.back += " [ ]"
+        }
+
+        tab.store(:local, "job", json.encode(job))
+      }
+      :toggle(setting) => {
+        for button in ["Print", setting.label] { tab.click(button) }
+        if setting is :feeding { feeds_backward = not feeds_backward }
+      }
+      :pick(number) => for button in ["Reprint", "Sheet {number}"] { tab.click(button) }
+      :show_changes => {
+        tab.click("Reprint")
+        if tab.is_visible("With my changes") { tab.click("With my changes") }
+      }
+      :reload => tab.reload()
+    }
+  }
+
+  for batch in reverse Batch.all {
+    offered = buttons(tab, batch, "backs")
+    if printed.get(batch) is some(fronts) {
+      expect offered.size == 1
+      tab.click(offered[0])
+      expect sent(tab) == (if feeds_backward { fronts.reversed() } else { fronts })
+    } else if batch is :again and printed.get(:whole) is some(fronts) {
+      // These finish some of the whole job's sheets.
+      fed: List<Sent> = if feeds_backward { fronts.reversed() } else { fronts }
+      for button in offered {
+        tab.click(button)
+        backs = sent(tab)
+        expect backs == fed.filter(front => backs.has(front))
+      }
+    } else {
+      expect offered.is_empty()
+    }
+  }
+}
