@@ -83,8 +83,10 @@ the test first.
   The copy includes the paper and the cutter's limit, so a new limit applies from the next print.
 - If the job changes between two passes, the backs get their own button and their own advice, which
   go by the copy. If the printer's settings change, the backs still match their fronts, and the page
-  says if the sheets will end up in reverse order. A test or a reprint keeps no such record, so leave
-  things as they are between its passes.
+  says if the sheets will end up in reverse order.
+- Backs are offered only for fronts that were sent. A test and a reprint each keep a copy of their
+  latest fronts for that. Once a reprint is marked as finished, Reprint also offers backs alone, for
+  printed sheets that missed theirs in a jam.
 - Wording shrinks from 12 to 6.5 points to fit. If it still doesn't, printing is refused. It's
   measured as Arial, with generous guesses for characters outside ASCII.
 - Two children may share a name. Each gets a slip, and the Print tab points it out.

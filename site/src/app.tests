@@ -1,4 +1,4 @@
-import test_tabs { css, open_tab, wait }
+import test_tabs { BrowserTab, css, open_tab, wait }
 
 import ./fixtures { open_with, printed_pages, small_job, totals }
 
@@ -34,21 +34,31 @@ test "a first visit plays the sample, and leads from an empty list to printed sl
   expect printed_pages(tab) == ["Fir Al Jo", "Fir Al Jo"]
 }
 
-test "clearing asks first, and leaves no name behind, even in the copy that was printed" {
+fn slots_with_names(tab: BrowserTab) -> List<Text> {
+  keys = tab.stored_keys(:local).sorted()
+  keys.filter(key => (tab.stored(:local, key) else "").contains("Bea Moss"))
+}
+
+test "clearing asks first, and leaves no name behind, even in the copies that were printed" {
   tab = open_with(small_job())
-  for button in ["Print", "Print 3 sheets", "Start", "Clear everything…", "Cancel"] {
+  for button in [
+    "Print",
+    "I reload the paper to print the backs",
+    "Print a test: fronts",
+    "Print 3 sheets: fronts",
+    "Reprint",
+    "Sheet 1",
+    "Print 1 sheet again: fronts",
+    "Start",
+    "Clear everything…",
+    "Cancel",
+  ] {
     tab.click(button)
   }
 
-  for slot in ["job", "printed"] {
-    expect (tab.stored(:local, slot) else "").contains("Bea Moss")
-  }
-
+  expect slots_with_names(tab) == ["job", "printed", "reprint_fronts", "test_fronts"]
   for button in ["Clear everything…", "Clear"] { tab.click(button) }
-  for slot in ["job", "printed"] {
-    expect not (tab.stored(:local, slot) else "").contains("Bea Moss")
-  }
-
+  expect slots_with_names(tab).is_empty()
   for label in ["Print", "Cut and stack", "Reprint"] {
     tab.click(label)
     expect tab.has_text(css(".empty"), "There are no slips yet.")

@@ -1,4 +1,5 @@
 // Sends sheets to the printer, and remembers the job that was last printed.
+import json { Json }
 import storage
 
 import ./job { Job }
@@ -9,6 +10,12 @@ import ./run
 import ./state
 
 pub data Request { job: Job, pages: List<Page>, flip: Flip }
+
+// Sheets whose fronts have been sent, with the settings of the time. Backs are made only from
+// these.
+pub data Fronts { job: Job, numbers: List<Int>, printer: Printer }
+
+pub Fronts is Json
 
 // What the page has drawn for the printer.
 pub var request: Request? = none
@@ -24,10 +31,17 @@ pub live has_changed = @printed is some(earlier) and earlier != state.job
 // The settings that the copy's fronts were sent by, if their backs take a second pass.
 live saved_first_pass = storage.slot<Printer?>("first_pass", none)
 
-pub live backs_printer = match @saved_first_pass.value {
-  some(earlier) => preferences.office_printer.after_fronts(earlier)
-  none => preferences.office_printer
-}
+live saved_test = storage.slot<Fronts?>("test_fronts", none)
+live saved_reprint = storage.slot<Fronts?>("reprint_fronts", none)
+
+pub live all_fronts: Fronts? = @printed_run.map(planned => Fronts {
+  job: @saved.value,
+  numbers: planned.sheet_numbers(),
+  printer: @saved_first_pass.value else preferences.office_printer,
+})
+
+pub live test_fronts = @saved_test.value
+pub live reprint_fronts = @saved_reprint.value
 
 // Cutting and reprinting go by what was printed, unless she asks to see her later changes.
 pub var shows_changes = false
@@ -39,22 +53,37 @@ pub fn show_changes(is_shown: Bool) { @shows_changes = is_shown }
 pub fn forget() {
   @saved.set(Job {})
   @saved_first_pass.set(none)
+  @saved_test.set(none)
+  finish_reprint()
 }
 
-pub fn print_all(take source: Job, pass: Pass) {
-  planned = run.plan(source) else return
-  chosen = copy (if pass is :backs { @backs_printer } else { preferences.office_printer })
-  if pass is not :backs {
-    @saved_first_pass.set(if pass is :fronts { chosen } else { none })
-  }
+pub fn finish_reprint() { @saved_reprint.set(none) }
 
+pub fn print_all(take source: Job) {
+  planned = run.plan(source) else return
   @saved.set(source)
   @shows_changes = false
-  send(source, planned.sheets().map(sheet => sheet.number), pass, chosen)
+  @saved_first_pass.set(start(source, planned.sheet_numbers())?.printer)
 }
 
-pub fn print_sheets(take source: Job, take numbers: List<Int>, pass: Pass) {
-  send(source, numbers, pass, preferences.office_printer)
+pub fn print_test(take source: Job, take numbers: List<Int>) {
+  @saved_test.set(start(source, numbers))
+}
+
+pub fn reprint(take source: Job, take numbers: List<Int>) {
+  @saved_reprint.set(start(source, numbers))
+}
+
+// Sends the first pass. If that leaves the backs to print, it returns what they have to match.
+fn start(source: Job, numbers: List<Int>) -> Fronts? {
+  chosen = copy preferences.office_printer
+  pass = chosen.passes((try run.plan(source)).has_backs())[0]
+  send(source, numbers, pass, chosen)
+  if pass is :fronts { Fronts { job: source, numbers, printer: chosen } } else { none }
+}
+
+pub fn print_backs(take fronts: Fronts) {
+  send(fronts.job, fronts.numbers, :backs, preferences.office_printer.after_fronts(fronts.printer))
 }
 
 action send(source: Job, numbers: List<Int>, pass: Pass, chosen: Printer) {

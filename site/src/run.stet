@@ -153,6 +153,8 @@ pub fn Run.slip_count(self) -> Int { @cards.count(card => card is :slip(_, _, _)
 
 pub fn Run.sheet_count(self) -> Int { @piles.sum(pile => pile.sheets.size) }
 
+pub fn Run.sheet_numbers(self) -> List<Int> { @sheets().map(sheet => sheet.number) }
+
 // Names the sheets that make up a pile, as in "sheets 11–20".
 pub fn Run.sheets_in(self, pile: Size) -> Text {
   spec above = sheets_before(@piles, pile)

@@ -5,8 +5,7 @@ import extra/zoomable { Zoomable }
 import ../face
 import ../paper { Paper }
 import ../preferences
-import ../press
-import ../printer { Pass }
+import ../press { Fronts }
 import ../problems
 import ../run { NumberedSheet, Run }
 import ../state
@@ -70,25 +69,45 @@ pub view DialogSettings(run: Run, paper: Paper) {
   </ul>
 }
 
-// A button for each pass that the run takes, apart from `left_out`.
-pub view PrintButtons(
-  run: Run,
-  what: Str,
-  on.print: Pass,
-  is_main: Bool = true,
-  left_out: Pass? = none,
-) {
+// A button for the run's first pass. If it takes two, there's one for the backs of `fronts` too.
+pub view PrintButtons(run: Run, what: Str, fronts: Fronts?, on.print, is_main: Bool = true) {
   live is_blocked = not problems.overflows(run).is_empty()
-  live passes = preferences.office_printer.passes(run.has_backs())
+  live takes_two = preferences.office_printer.passes(run.has_backs()).has(:backs)
 
   <div class="row">
-    for pass in @passes.filter(other => other != left_out) {
-      <button class.primary={is_main} disabled={@is_blocked} on.click={on.print(pass)}>
-        <Icon name={icons.printer}/>
-        if @passes.size == 1 { "Print {what}" } else { "Print {what}: {pass.name}" }
-      </button>
+    <button class.primary={is_main} disabled={@is_blocked} on.click={on.print()}>
+      <Icon name={icons.printer}/>
+      if @takes_two { "Print {what}: fronts" } else { "Print {what}" }
+    </button>
+    if @takes_two and not @is_blocked and fronts is some(sent) {
+      <BacksButton fronts={sent} what={what} is_main={is_main}/>
     }
   </div>
+}
+
+view BacksButton(fronts: Fronts, what: Str, is_main: Bool = true) {
+  <button class.primary={is_main} on.click={press.print_backs(fronts)}>
+    <Icon name={icons.printer}/>"Print {what}: backs"
+  </button>
+}
+
+// A second pass that may no longer match what's on the screen. All of it goes by the fronts.
+pub view WaitingBacks(label: Str, fronts: Fronts, what: Str, reload: Str, children: view()) {
+  live planned = run.plan(fronts.job)
+
+  sent = @planned else return
+
+  if not preferences.office_printer.passes(sent.has_backs()).has(:backs) { return }
+
+  <section class="card stack" aria-label={label}>
+    <hgroup>
+      <h2>"For the backs, choose"</h2>
+      <p>"Reload {reload}."</p>
+    </hgroup>
+    <DialogSettings run={sent} paper={fronts.job.setup.paper}/>
+    <div class="row"><BacksButton fronts={fronts} what={what}/></div>
+    children()
+  </section>
 }
 
 pub view BothSides(run: Run, sheet: NumberedSheet) {

@@ -1,11 +1,13 @@
 // The step where the printer is described, and the sheets are checked and printed.
 import ../preferences { set_printer }
-import ../press
+import ../press { Fronts }
 import ../printer { Printer }
 import ../problems
 import ../run { Run }
 import ../state
-import ./parts { BothSides, DialogSettings, NothingToPrint, Overflows, Pager, PrintButtons }
+import ./parts {
+  BothSides, DialogSettings, NothingToPrint, Overflows, Pager, PrintButtons, WaitingBacks,
+}
 
 pub view PrintStep() {
   if state.planned is some(run) {
@@ -43,14 +45,24 @@ view PrinterFields(run: Run, chosen: Printer) {
     <PrintButtons
       run={run}
       what="a test"
+      fronts={press.test_fronts}
       is_main={false}
-      on.print={press.print_sheets(state.job, test_sheets, value)}
+      on.print={press.print_test(state.job, test_sheets)}
     />
     <small class="muted">
       "A test takes {test_sheets.size.with_noun("sheet", "sheets")}. Sheet 1 should end up on top."
       if run.has_backs() { " Each slip should have the same number on both sides." }
     </small>
+    if ends_up_reversed(press.test_fronts, chosen) {
+      <small class="warning">
+        "The last test's fronts were printed with other settings. To check these, start it again."
+      </small>
+    }
   </section>
+}
+
+fn ends_up_reversed(fronts: Fronts?, chosen: Printer) -> Bool {
+  chosen.is_manual and fronts is some(sent) and chosen.after_fronts(sent.printer) != chosen
 }
 
 view BackFields(chosen: Printer) {
@@ -78,7 +90,7 @@ view BackFields(chosen: Printer) {
       />
       "Once reloaded, the last sheet feeds first"
     </label>
-    if press.backs_printer != chosen {
+    if ends_up_reversed(press.all_fronts, chosen) {
       <p class="alert warning">
         "The fronts were printed with other settings. Their backs will match, but the sheets will end up in reverse order, so sort them before you cut."
       </p>
@@ -94,31 +106,26 @@ view PrintAll(run: Run) {
     <PrintButtons
       run={run}
       what={run.sheet_count().with_noun("sheet", "sheets")}
-      left_out={if press.has_changed { :backs } else { none }}
-      on.print={press.print_all(state.job, value)}
+      fronts={if press.has_changed { none } else { press.all_fronts }}
+      on.print={press.print_all(state.job)}
     />
   </section>
 }
 
-// The second pass for a job that has changed since its first. All of it goes by the printed copy.
+// The second pass for a job that has changed since its first.
 view EarlierBacks() {
-  if not (press.has_changed and preferences.office_printer.is_manual) { return }
-
-  (some(job), some(run)) = (press.printed, press.printed_run) else return
-
-  if not run.has_backs() { return }
-
-  <section class="card stack" aria-label="Earlier backs">
-    <hgroup>
-      <h2>"For the backs, choose"</h2>
-      <p>"Reload the {run.sheet_count().with_noun("sheet", "sheets")} that you printed."</p>
-    </hgroup>
-    <DialogSettings run={run} paper={job.setup.paper}/>
-    <PrintButtons run={run} what="all" left_out={:fronts} on.print={press.print_all(job, value)}/>
-    <p class="alert warning">
-      "You've made changes since the fronts were printed. The backs will match those fronts, and leave the changes out."
-    </p>
-  </section>
+  if press.has_changed and press.all_fronts is some(fronts) {
+    <WaitingBacks
+      label="Earlier backs"
+      fronts={fronts}
+      what="all"
+      reload="the {fronts.numbers.size.with_noun("sheet", "sheets")} that you printed"
+    >
+      <p class="alert warning">
+        "You've made changes since the fronts were printed. The backs will match those fronts, and leave the changes out."
+      </p>
+    </WaitingBacks>
+  }
 }
 
 view Sheets(run: Run) {

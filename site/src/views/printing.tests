@@ -210,4 +210,5 @@ test "a test's backs match its fronts, though she corrected the printer's settin
   tab.click("With the fronts up, its last sheet is on top")
   tab.click("Print a test: backs")
   expect printed_pages(tab) == [first, second]
+  expect tab.has_text(css("main"), "To check these, start it again.")
 }

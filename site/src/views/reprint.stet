@@ -1,8 +1,10 @@
 // The step where spoiled sheets are picked out and printed again.
-import ../press
+import ../press { Fronts }
 import ../run { NumberedSheet, Run, pile_name }
 import ./finder { Finder }
-import ./parts { DialogSettings, NothingToPrint, Overflows, PrintButtons, VersionChoice }
+import ./parts {
+  DialogSettings, NothingToPrint, Overflows, PrintButtons, VersionChoice, WaitingBacks,
+}
 import ./sheet { SheetSide }
 
 pub view ReprintStep() {
@@ -10,8 +12,22 @@ pub view ReprintStep() {
   if press.desk_run is some(run) {
     <Reprint key={press.shows_changes} run={run}/>
   } else {
-    <NothingToPrint/>
+    <div class="stack"><NothingToPrint/><ReprintedBacks/></div>
   }
+}
+
+view ReprintedBacks() {
+  fronts = press.reprint_fronts else return
+  count = fronts.numbers.size
+
+  <WaitingBacks
+    label="Reprinted backs"
+    fronts={fronts}
+    what="{count.with_noun("sheet", "sheets")} again"
+    reload="the new {if count == 1 { "sheet" } else { "sheets" }} {fronts.numbers.map(number => "{number}").join(", ")}"
+  >
+    <div class="row"><button on.click={press.finish_reprint()}>"These are finished"</button></div>
+  </WaitingBacks>
 }
 
 view Reprint(run: Run) {
@@ -28,39 +44,50 @@ view Reprint(run: Run) {
   }
 
   <div class="step side-by-stage">
-    <section class="card stack">
-      <hgroup>
-        <h2>"Which sheets were spoiled?"</h2>
-        <p>"Every slip has its sheet's number at its foot. You can also look a child up."</p>
-      </hgroup>
-      for pile in 0..run.piles.size {
-        <div class="sheet-numbers" role="group" aria-label="Pile {pile_name(pile)}">
-          <strong>"Pile {pile_name(pile)}"</strong>
-          for sheet in @sheets.filter(other => other.pile == pile) {
-            <button
-              aria-label="Sheet {sheet.number}"
-              aria-pressed={@picked.has(sheet.number)}
-              on.click={toggle(sheet.number)}
-            >
-              {sheet.number}
-            </button>
-          }
-        </div>
-      }
-      if not @spoiled.is_empty() { <Replacements run={run} spoiled={@spoiled}/> }
-    </section>
+    <div class="stack">
+      <section class="card stack">
+        <hgroup>
+          <h2>"Which sheets were spoiled?"</h2>
+          <p>"Every slip has its sheet's number at its foot. You can also look a child up."</p>
+        </hgroup>
+        for pile in 0..run.piles.size {
+          <div class="sheet-numbers" role="group" aria-label="Pile {pile_name(pile)}">
+            <strong>"Pile {pile_name(pile)}"</strong>
+            for sheet in @sheets.filter(other => other.pile == pile) {
+              <button
+                aria-label="Sheet {sheet.number}"
+                aria-pressed={@picked.has(sheet.number)}
+                on.click={toggle(sheet.number)}
+              >
+                {sheet.number}
+              </button>
+            }
+          </div>
+        }
+        if not @spoiled.is_empty() { <Replacements run={run} spoiled={@spoiled}/> }
+      </section>
+      <ReprintedBacks/>
+    </div>
     <section class="card"><Finder run={run} picked={@picked} on.pick={toggle(value)}/></section>
   </div>
 }
 
 view Replacements(run: Run, spoiled: [NumberedSheet]) {
+  numbers = spoiled.map(sheet => sheet.number)
+
+  // Without new fronts, backs are for printed sheets that missed theirs, as they do after a jam.
+  is_for_printed = press.reprint_fronts is none and press.printed == press.desk_job
+
   <Overflows run={run}/>
   <h3>"In the print window, choose"</h3>
   <DialogSettings run={run} paper={press.desk_job.setup.paper}/>
   <PrintButtons
     run={run}
     what="{spoiled.size.with_noun("sheet", "sheets")} again"
-    on.print={press.print_sheets(press.desk_job, spoiled.map(sheet => sheet.number), value)}
+    fronts={
+      if is_for_printed { press.all_fronts.map(all => Fronts { ..all, numbers }) } else { none }
+    }
+    on.print={press.reprint(press.desk_job, numbers)}
   />
   <small class="muted">
     "Swap each for the spoiled sheet in its pile. If you've cut that already, swap just the spoiled slips, by their numbers."

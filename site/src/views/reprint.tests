@@ -118,3 +118,27 @@ test "the backs that a jam left out match their fronts, after the settings were 
   tab.click("Print 2 sheets again: backs")
   expect printed_pages(tab) == ["Cy Bea Ann Elm", "Oak Cy Bea Ann"]
 }
+
+test "a reprint's second pass names its sheets and their paper, until she has finished with them" {
+  tab = open_with(small_job())
+  for button in [
+    "Print",
+    "I reload the paper to print the backs",
+    "Print 3 sheets: fronts",
+    "Reprint",
+    "Sheet 3",
+    "Sheet 1",
+    "Print 2 sheets again: fronts",
+    "Paper and cutter",
+  ] {
+    tab.click(button)
+  }
+
+  tab.type("Paper size", "US Letter")
+  for button in ["Reprint", "With my changes"] { tab.click(button) }
+  expect tab.is_visible("Reload the new sheets 1, 3.")
+  expect tab.texts(css(".dialog-settings li")) == ["A4 paper, at 100% scale", "One-sided"]
+  for button in ["These are finished", "As printed", "Sheet 2"] { tab.click(button) }
+  expect tab.texts(css("button.primary"))
+    == ["Print 1 sheet again: fronts", "Print 1 sheet again: backs"]
+}
