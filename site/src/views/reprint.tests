@@ -142,3 +142,13 @@ test "a reprint's second pass names its sheets and their paper, until she has fi
   expect tab.texts(css("button.primary"))
     == ["Print 1 sheet again: fronts", "Print 1 sheet again: backs"]
 }
+
+test "a print that she canceled doesn't take the place of the sheets on her desk" {
+  tab = open_with(small_job())
+  for button in ["Print", "Print 3 sheets", "Classes"] { tab.click(button) }
+  tab.type("Children, one on each line", "Bea Moss")
+  for button in ["Print", "Print 2 sheets", "Reprint"] { tab.click(button) }
+  expect tab.is_visible("No, I canceled it")
+  for button in ["No, I canceled it", "Sheet 2", "Print 1 sheet again"] { tab.click(button) }
+  expect printed_pages(tab) == ["Cy Bea Ann Elm", "Cy Bea Ann Elm"]
+}
