@@ -3,6 +3,7 @@ import json
 import test_tabs { BrowserTab, css }
 
 import ./fixtures { open_with, small_job }
+import ./job { Job }
 
 with test_tabs
 
@@ -18,7 +19,17 @@ table Setting | label: Str {
 }
 
 type Pick = Int where 1 <= it <= 3
-type Deed = fronts(Batch) | reword | toggle(Setting) | pick(Pick) | show_changes | reload
+
+type Deed =
+  | fronts(Batch)
+  | cancel(times: Pick)
+  | confirm
+  | reword
+  | toggle(Setting)
+  | pick(Pick)
+  | show_changes
+  | reload
+
 type Deeds = List<Deed> where it.size <= 8
 
 // Each rewording adds a tick box to both sides, which tells the versions of a sheet apart.
@@ -30,6 +41,15 @@ fn sent(tab: BrowserTab) -> List<Sent> {
     label = tab.attribute(css("{page} .sheet"), "aria-label") else panic("a sheet has a label")
     Sent { sheet: label.cut(',').0, boxes: tab.count(css("{page} .tick-box")) }
   })
+}
+
+fn reword(tab: BrowserTab, edit job: Job) {
+  for edit trip in job.trips {
+    trip.front += " [ ]"
+    trip.back += " [ ]"
+  }
+
+  tab.store(:local, "job", json.encode(job))
 }
 
 fn buttons(tab: BrowserTab, batch: Batch, pass: Str) -> List<Text> {
@@ -53,14 +73,18 @@ test "backs go behind their own fronts, whatever she does between the passes" (
         tab.click(buttons(tab, batch, "fronts")[0])
         printed[batch] = sent(tab)
       }
-      :reword => {
-        for edit trip in job.trips {
-          trip.front += " [ ]"
-          trip.back += " [ ]"
+      :cancel(times) => if printed.has(:whole) {
+        for _ in 0..times {
+          reword(tab, edit job)
+          tab.click(buttons(tab, :whole, "fronts")[0])
         }
 
-        tab.store(:local, "job", json.encode(job))
+        tab.reload()
+        tab.click("Print")
+        for _ in 0..times { tab.click("No, I canceled it") }
       }
+      :confirm => if tab.is_visible("Yes, it printed") { tab.click("Yes, it printed") }
+      :reword => reword(tab, edit job)
       :toggle(setting) => {
         for button in ["Print", setting.label] { tab.click(button) }
         if setting is :feeding { feeds_backward = not feeds_backward }
