@@ -79,8 +79,10 @@ the test first.
 
 - Adding one child moves nearly every slip. So pressing the main Print button keeps a copy of the
   job, and the second pass, the cutting instructions and reprints go by that copy. The last two can
-  be switched to the changed job. A page can't tell if printing was canceled, so that counts too.
+  be switched to the changed job.
   The copy includes the paper and the cutter's limit, so a new limit applies from the next print.
+- A page can't tell if printing was canceled. So when a print replaces a different copy, the page
+  asks whether it came out, and she can go back through as many as ten that she didn't answer for.
 - If the job changes between two passes, the backs get their own button and their own advice, which
   go by the copy. If the printer's settings change, the backs still match their fronts, and the page
   says if the sheets will end up in reverse order.

@@ -46,6 +46,8 @@ test "clearing asks first, and leaves no name behind, even in the copies that we
     "I reload the paper to print the backs",
     "Print a test: fronts",
     "Print 3 sheets: fronts",
+    "Once reloaded, the last sheet feeds first",
+    "Print 3 sheets: fronts",
     "Reprint",
     "Sheet 1",
     "Print 1 sheet again: fronts",
@@ -56,7 +58,8 @@ test "clearing asks first, and leaves no name behind, even in the copies that we
     tab.click(button)
   }
 
-  expect slots_with_names(tab) == ["job", "printed", "reprint_fronts", "test_fronts"]
+  expect slots_with_names(tab)
+    == ["earlier_prints", "job", "printed", "reprint_fronts", "test_fronts"]
   for button in ["Clear everything…", "Clear"] { tab.click(button) }
   expect slots_with_names(tab).is_empty()
   for label in ["Print", "Cut and stack", "Reprint"] {

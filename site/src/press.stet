@@ -31,6 +31,18 @@ pub live has_changed = @printed is some(earlier) and earlier != state.job
 // The settings that the copy's fronts were sent by, if their backs take a second pass.
 live saved_first_pass = storage.slot<Printer?>("first_pass", none)
 
+// A page can't tell if printing was canceled. So the copies that later prints replaced are kept,
+// from the oldest on, until she says that the latest one came out.
+data Replaced { job: Job, first_pass: Printer? }
+
+Replaced is Json
+
+const most_replaced = 10
+
+live saved_replaced = storage.slot<List<Replaced>>("earlier_prints", [])
+
+pub live is_unconfirmed = not @saved_replaced.value.is_empty()
+
 live saved_test = storage.slot<Fronts?>("test_fronts", none)
 live saved_reprint = storage.slot<Fronts?>("reprint_fronts", none)
 
@@ -53,6 +65,7 @@ pub fn show_changes(is_shown: Bool) { @shows_changes = is_shown }
 pub fn forget() {
   @saved.set(Job {})
   @saved_first_pass.set(none)
+  @saved_replaced.set([])
   @saved_test.set(none)
   finish_reprint()
 }
@@ -61,9 +74,29 @@ pub fn finish_reprint() { @saved_reprint.set(none) }
 
 pub fn print_all(take source: Job) {
   planned = run.plan(source) else return
+  first_pass = start(source, planned.sheet_numbers())?.printer
+  earlier = Replaced { job: @saved.value, first_pass: @saved_first_pass.value }
+  if @printed is not none and earlier != Replaced { job: source, first_pass } {
+    @saved_replaced.change(it => {
+      it.push(earlier)
+      if it.size > most_replaced { _ = it.remove(0) }
+    })
+  }
+
+  go_by(source, first_pass)
+}
+
+pub fn confirm_print() { @saved_replaced.set([]) }
+
+pub fn take_back_print() {
+  earlier = @saved_replaced.change(it => it.pop()) else return
+  go_by(earlier.job, earlier.first_pass)
+}
+
+fn go_by(source: Job, first_pass: Printer?) {
   @saved.set(source)
+  @saved_first_pass.set(first_pass)
   @shows_changes = false
-  @saved_first_pass.set(start(source, planned.sheet_numbers())?.printer)
 }
 
 pub fn print_test(take source: Job, take numbers: List<Int>) {

@@ -3,13 +3,14 @@ import ../instructions
 import ../playback { Playback }
 import ../press
 import ../run { Run }
-import ./parts { NothingToPrint, VersionChoice }
+import ./parts { NothingToPrint, PrintQuestion, VersionChoice }
 import ./player { Player }
 
 // This outlasts the view, so that she keeps her place while she reprints a sheet.
 var playback = Playback {}
 
 pub view CuttingStep() {
+  <PrintQuestion/>
   <VersionChoice/>
   if press.desk_run is some(run) { <Guide run={run}/> } else { <NothingToPrint/> }
 }

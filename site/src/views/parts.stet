@@ -25,6 +25,23 @@ pub view NothingToPrint() {
   </p>
 }
 
+pub view PrintQuestion() {
+  if not press.is_unconfirmed { return }
+
+  latest = press.printed_run else return
+
+  <div class="version row">
+    <span>
+      "Did your print of {latest.slip_count().with_noun("slip", "slips")} on {latest.sheet_count().with_noun("sheet", "sheets")} come out? "
+      "Backs, cutting and reprints go by it, in place of the one before."
+    </span>
+    <div class="row end">
+      <button on.click={press.confirm_print()}>"Yes, it printed"</button>
+      <button on.click={press.take_back_print()}>"No, I canceled it"</button>
+    </div>
+  </div>
+}
+
 pub view VersionChoice() {
   if not press.has_changed { return }
 

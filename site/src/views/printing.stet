@@ -6,10 +6,12 @@ import ../problems
 import ../run { Run }
 import ../state
 import ./parts {
-  BothSides, DialogSettings, NothingToPrint, Overflows, Pager, PrintButtons, WaitingBacks,
+  BothSides, DialogSettings, NothingToPrint, Overflows, Pager, PrintButtons, PrintQuestion,
+  WaitingBacks,
 }
 
 pub view PrintStep() {
+  <PrintQuestion/>
   if state.planned is some(run) {
     <div class="step side-by-stage">
       <div class="stack">

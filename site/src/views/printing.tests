@@ -212,3 +212,15 @@ test "a test's backs match its fronts, though she corrected the printer's settin
   expect printed_pages(tab) == [first, second]
   expect tab.has_text(css("main"), "To check these, start it again.")
 }
+
+test "she's asked about a print only if it replaces a different one, and until she answers" {
+  tab = open_print(small_job())
+  for button in ["Print 3 sheets", "Print 3 sheets"] { tab.click(button) }
+  expect not tab.is_visible("Yes, it printed")
+  tab.click("Classes")
+  tab.type("Children, one on each line", "Bea Moss")
+  for button in ["Print", "Print 2 sheets", "Cut and stack"] { tab.click(button) }
+  expect tab.has_text(css(".version"), "Did your print of 4 slips on 2 sheets come out?")
+  tab.click("Yes, it printed")
+  expect tab.count(css(".version")) == 0 and tab.is_visible("Step 1 of 8")
+}

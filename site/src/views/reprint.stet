@@ -3,11 +3,13 @@ import ../press { Fronts }
 import ../run { NumberedSheet, Run, pile_name }
 import ./finder { Finder }
 import ./parts {
-  DialogSettings, NothingToPrint, Overflows, PrintButtons, VersionChoice, WaitingBacks,
+  DialogSettings, NothingToPrint, Overflows, PrintButtons, PrintQuestion, VersionChoice,
+  WaitingBacks,
 }
 import ./sheet { SheetSide }
 
 pub view ReprintStep() {
+  <PrintQuestion/>
   <VersionChoice/>
   if press.desk_run is some(run) {
     <Reprint key={press.shows_changes} run={run}/>
