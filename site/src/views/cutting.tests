@@ -65,3 +65,11 @@ test "once she prints again, the instructions go back to following the paper" {
   tab.click("Cut and stack")
   expect tab.is_visible("Step 1 of 9")
 }
+
+test "the instructions for a new print start at their first step" {
+  tab = open_cutting()
+  for button in ["Put B1 on top of B2", "Classes"] { tab.click(button) }
+  tab.type("Children, one on each line", "Sam\n".repeat(7))
+  for button in ["Print", "Print 5 sheets", "Cut and stack"] { tab.click(button) }
+  expect tab.texts(css(".caption small")) == ["Step 1 of 23"]
+}
