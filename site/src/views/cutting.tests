@@ -1,4 +1,4 @@
-import test_tabs { BrowserTab, css, wait }
+import test_tabs { BrowserTab, css, open_tab, wait }
 
 import ../fixtures { open_with, small_job }
 
@@ -72,4 +72,39 @@ test "the instructions for a new print start at their first step" {
   tab.type("Children, one on each line", "Sam\n".repeat(7))
   for button in ["Print", "Print 5 sheets", "Cut and stack"] { tab.click(button) }
   expect tab.texts(css(".caption small")) == ["Step 1 of 23"]
+}
+
+test "her place is kept just as long as the same sheets are on the desk" {
+  (is_kept, in_other_tab, buttons) = each(
+    (true, false, "Print|Print a test"),
+    (true, false, "Reprint|Sheet 1|Print 1 sheet again"),
+    (true, false, "Paper and cutter|Landscape"),
+    (true, false, "Yes, it printed"),
+    (false, false, "No, I canceled it"),
+    (false, false, "Print|Print 3 sheets"),
+    (false, false, "Paper and cutter|2 up|Print|Print 5 sheets"),
+    (false, true, "Paper and cutter|2 up|Print|Print 5 sheets"),
+  )
+
+  tab = open_with(small_job())
+  tab.set_frame_rate(4)
+  for button in [
+    "Paper and cutter",
+    "2 up",
+    "Print",
+    "Print 5 sheets",
+    "Paper and cutter",
+    "4 up",
+    "Print",
+    "Print 3 sheets",
+    "Cut and stack",
+    "Put A1 on top of A2",
+  ] {
+    tab.click(button)
+  }
+
+  used = if in_other_tab { open_tab("/") } else { tab }
+  for button in buttons.split('|') { used.click(button) }
+  tab.click("Cut and stack")
+  expect tab.count(css("li.done")) == if is_kept { 4 } else { 0 }
 }
