@@ -28,6 +28,9 @@ pub live printed: Job? = if @saved.value.classes.is_empty() { none } else { @sav
 pub live printed_run = if @printed is some(earlier) { run.plan(earlier) } else { none }
 pub live has_changed = @printed is some(earlier) and earlier != state.job
 
+// Printing the same job again leaves the copy as it was, but makes new sheets.
+pub var times_printed = 0
+
 // The settings that the copy's fronts were sent by, if their backs take a second pass.
 live saved_first_pass = storage.slot<Printer?>("first_pass", none)
 
@@ -84,6 +87,7 @@ pub fn print_all(take source: Job) {
   }
 
   go_by(source, first_pass)
+  @times_printed += 1
 }
 
 pub fn confirm_print() { @saved_replaced.set([]) }

@@ -9,6 +9,12 @@ import ./player { Player }
 // This outlasts the view, so that she keeps her place while she reprints a sheet.
 var playback = Playback {}
 
+task start_over_with_new_sheets {
+  restart on press.printed, press.times_printed
+
+  @playback = Playback {}
+}
+
 pub view CuttingStep() {
   <PrintQuestion/>
   <VersionChoice/>
