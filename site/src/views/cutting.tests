@@ -108,3 +108,12 @@ test "her place is kept just as long as the same sheets are on the desk" {
   tab.click("Cut and stack")
   expect tab.count(css("li.done")) == if is_kept { 4 } else { 0 }
 }
+
+test "if the cutter turns out to take fewer sheets than the printed piles have, she's told how to cut" {
+  tab = open_with(small_job())
+  for button in ["Print", "Print 3 sheets", "Paper and cutter"] { tab.click(button) }
+  tab.type("Sheets that it cuts at once", "1")
+  tab.click("Cut and stack")
+  expect tab.is_visible("Take sheets 1–2 as pile A")
+  expect tab.has_text(css("main"), "Cut at most 1 sheet at a time")
+}
