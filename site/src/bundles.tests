@@ -56,7 +56,7 @@ const expected: List<(Text, List<(Text, Text)>)> = [
 
 fn expect_bundles(tab: BrowserTab, sheets: [Piece], cutter_limit: Int) {
   tab.click("Cut and stack")
-  bundles = desk.follow(tab.texts(css(".instructions li")), sheets, cutter_limit)
+  bundles = desk.follow(tab.texts(css(".thick-piles, .instructions li")), sheets, cutter_limit)
   expect bundles.size == expected.size
   for at, (class, slips) in expected {
     (divider, pieces) = (bundles[at][0], bundles[at][1..])
@@ -100,4 +100,24 @@ test "the bundles are the same from every kind of printer" {
   tab.click("Print")
   describe_printer(tab, printer)
   expect_bundles(tab, print_on(tab, printer, "Print 3 sheets", true), 2)
+}
+
+test "she's never told to cut more than the cutter takes, though its limit changed after printing" {
+  set_time_limit(120s)
+  (printed_limit, limit, is_warned) =
+    each((3, 2, true), (10, 1, true), (10, 3, false), (1, 2, false))
+  setup = Setup {
+    is_landscape: true,
+    slip_width: 70_000,
+    slip_height: 95_000,
+    cutter_limit: printed_limit,
+  }
+
+  tab = open_with(school_job(setup))
+  tab.click("Print")
+  sheets = print_on(tab, Printer {}, "Print 3 sheets", true)
+  tab.click("Paper and cutter")
+  tab.type("Sheets that it cuts at once", "{limit}")
+  expect_bundles(tab, sheets, limit)
+  expect (tab.count(css(".thick-piles")) == 1) == is_warned
 }

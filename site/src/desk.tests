@@ -8,6 +8,7 @@ type Stack = List<Piece>
 // `heaps` are cut stacks that have been put together, by the names that she knows them by.
 type Desk {
   cutter_limit: Int,
+  most_at_once: Int? = none,
   uncut: Stack,
   on_mat: List<Stack> = [],
   heaps: Map<Text, Stack> = Map(),
@@ -26,6 +27,7 @@ pub fn follow(instructions: [Text], sheets: [Piece], cutter_limit: Int) -> List<
 fn Desk.obey(edit self, instruction: Str) {
   match instruction.words().list() {
     ["Take", "sheet" | "sheets", numbers, "as", "pile", name] => @take_pile(numbers, name)
+    ["Cut", "at", "most", count, "sheet" | "sheets", "at", "a", "time,", ..] => @most_at_once = number(count)
     ["Trim", "off", "the", "margins"] => @cut(1, piece => [piece.trimmed()])
     ["Cut", "it", "into", count, "strips"] =>
       @cut(number(count), piece => piece.cut_down(piece.lines_down))
@@ -65,7 +67,7 @@ fn Desk.take_pile(edit self, numbers: Str, name: Str) {
 fn Desk.cut(edit self, count: Int, parts_of: fn(Piece) -> List<Piece>) {
   var stacks = List<Stack>()
   for stack in @on_mat {
-    expect stack.size <= @cutter_limit
+    expect min(stack.size, @most_at_once else stack.size) <= @cutter_limit
     layers = stack.map(piece => parts_of(piece))
     expect layers.all(parts => parts.size == count)
     for at in 0..count { stacks.push(layers.map(parts => parts[at])) }
