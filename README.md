@@ -81,6 +81,7 @@ the test first.
   job, and the second pass, the cutting instructions and reprints go by that copy. The last two can
   be switched to the changed job.
   The copy includes the paper and the cutter's limit, so a new limit applies from the next print.
+  If it's less than a printed pile, the instructions say to make each cut a few sheets at a time.
 - A page can't tell if printing was canceled. So when a print replaces a different copy, the page
   asks whether it came out, and she can go back through as many as ten that she didn't answer for.
 - If the job changes between two passes, the backs get their own button and their own advice, which

@@ -86,7 +86,7 @@ pub fn Instruction.hint(self, run: Run) -> Text {
     :count_off => "Keep the fronts up and the sheets in order, with the lowest number on top."
     :trim => "Square up the edges, and cut on the outer dashed lines."
     :cut_columns => "Leave the pieces face up, each in its own place."
-    :cut_rows => "Cut one piece at a time, so the cutter never has more than {pile.sheets.size.with_noun("sheet", "sheets")}."
+    :cut_rows => "Cut one piece at a time, since two together may be too thick for the cutter."
     :put_on(cell) => top_card(run, @pile, cell)
     :set_aside if has_blanks => "{top_card(run, @pile, 0)} Recycle the blank pieces."
     :set_aside => top_card(run, @pile, 0)

@@ -11,3 +11,4 @@ button[aria-current="true"] { background: var(--marking); color: #33280a }
 @media (min-width: 62rem) {
   .stage { order: 1 }
 }
+.thick-piles { margin-bottom: 1.25rem }

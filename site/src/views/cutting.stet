@@ -3,6 +3,7 @@ import ../instructions
 import ../playback { Playback }
 import ../press
 import ../run { Run }
+import ../state
 import ./parts { NothingToPrint, PrintQuestion, VersionChoice }
 import ./player { Player }
 
@@ -25,6 +26,15 @@ view Guide(run: Run) {
   live all = instructions.for_run(run)
   live current = @playback.place_in(@all)
 
+  // The piles are fixed once they're printed, but the cutter's limit may have been lowered since.
+  limit = state.job.setup.cutter_limit
+
+  if run.piles.any(pile => pile.sheets.size > limit) {
+    <p class="alert warning thick-piles">
+      "Cut at most {limit.with_noun("sheet", "sheets")} at a time, since the printed piles are thicker than your cutter now takes. "
+      "After each cut, put the pieces back together in the same order."
+    </p>
+  }
   <div class="step side-by-stage">
     <div class="preview stage"><Player run={run} playback={edit @playback}/></div>
     <ol class="instructions" aria-label="Instructions">
