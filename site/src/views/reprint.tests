@@ -152,3 +152,11 @@ test "a print that she canceled doesn't take the place of the sheets on her desk
   for button in ["No, I canceled it", "Sheet 2", "Print 1 sheet again"] { tab.click(button) }
   expect printed_pages(tab) == ["Cy Bea Ann Elm", "Cy Bea Ann Elm"]
 }
+
+test "she isn't told to swap in a sheet that has other children on it" {
+  tab = open_with(small_job())
+  for button in ["Print", "Print 3 sheets", "Classes"] { tab.click(button) }
+  tab.type("Children, one on each line", "Bea Moss\nAnn Young\nCy Adams\nAl Abbot")
+  for button in ["Reprint", "With my changes", "Sheet 2"] { tab.click(button) }
+  expect not tab.has_text(css("main"), "Swap each")
+}
