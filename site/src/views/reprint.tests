@@ -160,3 +160,30 @@ test "she isn't told to swap in a sheet that has other children on it" {
   for button in ["Reprint", "With my changes", "Sheet 2"] { tab.click(button) }
   expect not tab.has_text(css("main"), "Swap each")
 }
+
+type Change = nothing | add_child | remove_child | reorder | drop_trip | resize | thicker_piles
+
+test "a sheet that she's told to swap in has the same slips as the one that it replaces" {
+  var job = small_job()
+  tab = open_with(job)
+  for button in ["Print", "Print 3 sheets", "Next sheet"] { tab.click(button) }
+  original = tab.texts(css(`[aria-label="Sheet 2, front"] text`))
+  change = Change.all[each(0..Change.all.size)]
+  match change {
+    :nothing => {}
+    :add_child => job.classes[0].list += "\nAl Abbot"
+    :remove_child => job.classes[0].list = "Bea Moss\nAnn Young"
+    :reorder => job.name_order = :first_name
+    :drop_trip => job.trips.truncate(1)
+    :resize => job.setup.slip_height = 90_000
+    :thicker_piles => job.setup.cutter_limit = 3
+  }
+
+  _ = open_with(job)
+  tab.click("Reprint")
+  if change is not :nothing and each(false, true) { tab.click("With my changes") }
+  tab.click("Sheet 2")
+  is_same = tab.texts(css(`[aria-label="Sheet 2, front"] text`)) == original
+  expect tab.has_text(css("main"), "Swap each for the spoiled sheet") == is_same
+  expect tab.has_text(css("main"), "Cut out just the slips that you need") != is_same
+}
