@@ -91,9 +91,15 @@ view Replacements(run: Run, spoiled: [NumberedSheet]) {
     }
     on.print={press.reprint(press.desk_job, numbers)}
   />
-  <small class="muted">
-    "Swap each for the spoiled sheet in its pile. If you've cut that already, swap just the spoiled slips, by their numbers."
-  </small>
+  if press.has_changed and press.shows_changes {
+    <p class="alert warning">
+      "Your changes may have moved the slips, so don't swap these for printed sheets. Cut out just the slips that you need, and put them in by name."
+    </p>
+  } else {
+    <small class="muted">
+      "Swap each for the spoiled sheet in its pile. If you've cut that already, swap just the spoiled slips, by their numbers."
+    </small>
+  }
   <div class="pair">
     for sheet in spoiled { <SheetSide run={run} sheet={sheet} side={:front}/> }
   </div>
