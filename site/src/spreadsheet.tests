@@ -108,3 +108,16 @@ test "whatever else is in its cells, a row that has a name is one child" (
   [child] = names.listed(found[0].list) else panic("there's one child")
   expect child.name().has('x')
 }
+
+test "a nickname's quotes don't split a row that has a line break in a cell" {
+  expect classes("Name\tClubs\tClass\nRob \"Bo\" Lee\t\tOak\nJo Kim\t\"choir\nchess\"\tOak")
+    == ["Oak//Rob \"Bo\" Lee\nJo Kim #choir #chess\n"]
+}
+
+test "two stray quotes don't swallow the children between them" {
+  expect classes("Bo Kim\t\"\nCy Day\t\"") == ["\"//Bo Kim\nCy Day\n"]
+  expect classes("\"Bo Lee\tOak\nAda Kim\tOak\nCy Day\"\tOak")
+    == ["Oak//\"Bo Lee\nAda Kim\nCy Day\"\n"]
+}
+
+expect classes("Bo Kim, \"Elm, upper\"") == ["Elm, upper//Bo Kim\n"]
