@@ -121,3 +121,30 @@ test "two stray quotes don't swallow the children between them" {
 }
 
 expect classes("Bo Kim, \"Elm, upper\"") == ["Elm, upper//Bo Kim\n"]
+
+// A spreadsheet quotes a cell that has a line break, and copies any other as it stands.
+table Cell   | copied: Str            | text: Str {
+  word       | `Ada`                  | `Ada`
+  empty      | ""                     | ""
+  nickname   | `Rob "Bo" Lee`         | `Rob "Bo" Lee`
+  nick_first | `"Bo" Lee`             | `"Bo" Lee`
+  unclosed   | `"Bo`                  | `"Bo`
+  unopened   | `Bo"`                  | `Bo"`
+  ditto      | `"`                    | `"`
+  two_lines  | "\"choir\nchess\""     | "choir\nchess"
+  has_quotes | "\"a \"\"b\"\"\n\nc\"" | "a \"b\"\n\nc"
+}
+
+test "copied cells are read back one for one, whatever quotes and line breaks they have" (
+  rows: List<(Cell, Cell)>,
+) {
+  var text = "", expected = List<List<Text>>()
+  for (left, right) in rows {
+    // Two such quotes on one line are just how a cell that has a tab in it is copied.
+    if left is :unclosed | :ditto and right is :unopened | :ditto { continue }
+    text += "x\t{left.copied}\t{right.copied}\n"
+    expected.push(["x", left.text, right.text])
+  }
+
+  expect rows_in(text) == expected
+}
