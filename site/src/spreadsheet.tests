@@ -148,3 +148,16 @@ test "copied cells are read back one for one, whatever quotes and line breaks th
 
   expect rows_in(text) == expected
 }
+
+test "no part of a name is left out because of its heading" {
+  expect classes("Name\tForename\tClass\nLee\tAda\tOak") == ["Oak//Lee, Ada\n"]
+  expect classes("\"First\nname\"\tSurname\u{a0}\nAda\tLee") == ["//Lee, Ada\n"]
+  expect classes("Name\nLee, Ada\nKim, Bo") == ["//Lee, Ada\nKim, Bo\n"]
+}
+
+test "headings that are repeated for each class aren't a child" {
+  expect classes("Name\tClass\nAda Lee\tOak\nName\tClass\nBo Kim\tElm")
+    == ["Oak//Ada Lee\n", "Elm//Bo Kim\n"]
+}
+
+expect classes("Name\tFirst name\nADA Mary Lee\tAda") == ["//ADA Mary Lee\n"]
