@@ -43,7 +43,13 @@ table Room   | text: Str      | class: Str {
   unnamed    | ""             | ""
 }
 
-type Layout = full_name | first_and_last | first_under_name | full_and_last
+type Layout =
+  | full_name
+  | first_and_last
+  | first_under_name
+  | full_and_last
+  | last_under_name
+  | full_and_first
 
 table Format | separator: csv.Separator {
   tabs       | '\t'
@@ -51,13 +57,21 @@ table Format | separator: csv.Separator {
   semicolons | ';'
 }
 
-data Row { pupil: Pupil, room: Room, has_gap_after: Bool }
+data Row { pupil: Pupil, room: Room, has_gap_after: Bool, has_headings_after: Bool }
+
+table Gap  | text: Str {
+  plain    | " "
+  doubled  | "  "
+  no_break | "\u{a0}"
+  wrapped  | "\n"
+}
 
 fn Layout.headings(self) -> List<Text> {
   match self {
     :full_name => ["Pupil", "Age"]
     :first_and_last => ["Forename", "Surname"]
     :first_under_name | :full_and_last => ["Name", "Surname"]
+    :last_under_name | :full_and_first => ["Name", "First name"]
   }
 }
 
@@ -67,12 +81,19 @@ fn Layout.cells(self, pupil: Pupil) -> List<Text> {
     :full_name => ["{last}, {first}", "7"]
     :first_and_last | :first_under_name => [first, last]
     :full_and_last => ["{first} {last}", last]
+    :last_under_name => [last, first]
+    :full_and_first => ["{last}, {first}", first]
   }
 }
 
 // Writes a row as a spreadsheet would, with its cells in either direction.
 fn written(cells: [Text], format: Format, is_mirrored: Bool) -> Text {
-  quoted = cells.map(cell => if cell.has(format.separator) { "\"{cell}\"" } else { "{cell}" })
+  quoted = cells.map(cell => if cell.has(format.separator) or cell.has('\n') {
+    "\"{cell}\""
+  } else {
+    "{cell}"
+  })
+
   (if is_mirrored { quoted.reversed() } else { quoted }).join("{Char(format.separator)}") + "\r\n"
 }
 
@@ -81,13 +102,16 @@ test "each row becomes exactly one child, in the right class and groups" (
   layout: Layout,
   format: Format,
   is_mirrored: Bool,
+  gap: Gap,
 ) {
-  var text = written(layout.headings() + ["Class", "Clubs"], format, is_mirrored)
+  headings = (layout.headings() + ["Class ", "Clubs"]).map(it => it.replace(" ", gap.text))
+  var text = written(headings, format, is_mirrored)
   var expected = Map<Text, List<Child>>()
   for row in rows {
     clubs = row.pupil.clubs.map(club => club.text).join("; ")
     text += written(layout.cells(row.pupil) + [row.room.text, clubs], format, is_mirrored)
     if row.has_gap_after { text += written(["", "", "", ""], format, false) }
+    if row.has_headings_after { text += written(headings, format, is_mirrored) }
     expected.get_or_insert(row.room.class, []).push(row.pupil.child())
   }
 
@@ -95,6 +119,13 @@ test "each row becomes exactly one child, in the right class and groups" (
   found = guess_columns(pasted).classes_in(pasted)
   expect found.map(class => class.name.lower_ascii()) == expected.keys()
   expect found.map(class => names.listed(class.list)) == expected.values()
+}
+
+test "a column that's copied alone has a whole name in each row" (pupils: List<Pupil>) {
+  lines = pupils.map(pupil => "{pupil.family.text}, {pupil.given.text}\n")
+  pasted = rows_in("Name\n{lines.join("")}")
+  expect guess_columns(pasted).classes_in(pasted).flat_map(class => names.listed(class.list))
+    == pupils.map(pupil => Child { ..pupil.child(), groups: [] })
 }
 
 test "whatever else is in its cells, a row that has a name is one child" (
