@@ -1,5 +1,6 @@
 // Reads many classes at once, from rows that were copied out of a spreadsheet or a CSV file.
 import csv
+import text_search
 import unicode
 
 import ./names
@@ -19,8 +20,7 @@ pub table Role | label: Str {
 pub data Columns { roles: List<Role> = [], has_headings: Bool = false }
 
 pub fn rows_in(text: Str) -> List<List<Text>> {
-  separator: csv.Separator = if text.has('\t') { '\t' } else { csv.guess_separator(text) }
-
+  separator = separator_in(text)
   var rows = List<List<Text>>(), row = List<Text>(), rest = without_spaces(text)
   loop {
     (cell, after) = quoted_cell(rest, separator) else plain_cell(rest, separator)
@@ -31,6 +31,12 @@ pub fn rows_in(text: Str) -> List<List<Text>> {
   }
 
   rows.filter(found => found.any(cell => not cell.is_blank()))
+}
+
+// In a column that's copied alone, a comma is part of a name.
+fn separator_in(text: Str) -> csv.Separator {
+  is_one_column = role_for_heading(text.trim().cut('\n').0) is :full_name
+  if is_one_column or text.has('\t') { '\t' } else { csv.guess_separator(text) }
 }
 
 // These two return the first cell, and the text from its end on. Copied cells aren't proper CSV,
@@ -82,7 +88,7 @@ pub fn guess_columns(rows: [List<Text>]) -> Columns {
 }
 
 fn role_for_heading(heading: Str) -> Role {
-  match heading.trim().lower_ascii() {
+  match names.tidied(heading).lower_ascii() {
     "name" | "full name" | "child" | "pupil" | "pupil name" | "student" | "student name" =>
       :full_name
     "first" | "first name" | "forename" | "given name" => :first_name
@@ -100,7 +106,8 @@ data Entry { class_key: Text, class_name: Text, teacher: Text, line: Text }
 
 // The classes come in the order that they're first named. Their ids are only their positions.
 pub fn Columns.classes_in(self, rows: [List<Text>]) -> List<Class> {
-  body = if @has_headings and rows.size > 0 { rows[1..] } else { rows }
+  // The headings may be repeated above each class.
+  body = rows.filter(row => not (@has_headings and row == rows[0]))
   by_class(body.filter_map(row => @entry_for(row))).values()
 }
 
@@ -152,14 +159,17 @@ fn Columns.entry_for(self, row: [Text]) -> Entry? {
 fn Columns.name_in(self, row: [Text]) -> Text {
   (full, first, last) = (@name(row, :full_name), @name(row, :first_name), @name(row, :last_name))
   if first != "" and last != "" { return "{last}, {first}" }
-  if full == "" or last == "" {
-    return if full != "" { full } else { first + last }
-  }
-
+  if full == "" { return first + last }
   if full.strip_suffix(" {last}") is some(given) { return "{last}, {given}" }
 
-  // Beside a column of last names, one that's headed "Name" often has just the first.
-  if " {full.replace(",", "")} ".contains(" {last} ") { full } else { "{last}, {full}" }
+  // Beside a column that has one part of each name, one that's headed "Name" often has just the
+  // other.
+  if last != "" and not has_words(full, last) { return "{last}, {full}" }
+  if first != "" and not has_words(full, first) { "{full}, {first}" } else { full }
+}
+
+fn has_words(name: Str, words: Str) -> Bool {
+  " {text_search.fold(name).replace(",", " ")} ".contains(" {text_search.fold(words)} ")
 }
 
 // Groups may have several columns, and may also be marked after a name.
