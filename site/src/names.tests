@@ -119,3 +119,19 @@ test "names go in a register's order, whatever their case and accents" (pupils: 
   expect names(list, :last_name) == by_last.map(pupil => pupil.child().name())
   expect names(list, :first_name) == by_first.map(pupil => pupil.child().name())
 }
+
+test "a bullet, a rule or a direction mark on a line of its own isn't a child" {
+  expect listed("●\n■\n_____\n(1)\n\u{200e}").is_empty()
+}
+
+test "marks round a name don't decide where it's filed" {
+  expect names("Ada Lee - #choir\nBo Kim\nCy Moss *", :last_name)
+    == ["Bo Kim", "Ada Lee -", "Cy Moss *"]
+  expect names("(1) Bo Kim\n●Cy Day\nDi Fox\nAl Lee", :first_name)
+    == ["Al Lee", "Bo Kim", "Cy Day", "Di Fox"]
+}
+
+test "a character that can't be seen changes neither a child's place nor their groups" {
+  expect names("Cy \u{200b}Cole\nZed Young", :last_name) == ["Cy Cole", "Zed Young"]
+  expect read_child("Ada Lee #choir\u{200b}")?.groups == ["choir"]
+}

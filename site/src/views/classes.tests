@@ -61,3 +61,12 @@ test "a class that's moved is printed in its new place" {
   expect tab.texts(css(`[aria-label="Sheet 1, front"] .owner`))
     == ["Elm divider", "Eli Shaw, Elm", "Cy Adams, Oak", "Bea Moss, Oak"]
 }
+
+test "a pasted list finds its class, though a space in the name was doubled" {
+  tab = open_with(small_job())
+  tab.click("Classes")
+  tab.type("Class name", "3  Oak")
+  tab.click("Paste a spreadsheet…")
+  tab.type(rows_field, "Jo Kim\t3  Oak")
+  expect tab.texts(css(".found .badge")) == ["Replaces its list"]
+}
