@@ -1,4 +1,5 @@
 import ./pupils { Pupil }
+import ./school { Class }
 
 fn names(list: Str, order: NameOrder) -> List<Text> {
   children_in(list, order).map(child => child.name())
@@ -134,4 +135,46 @@ test "marks round a name don't decide where it's filed" {
 test "a character that can't be seen changes neither a child's place nor their groups" {
   expect names("Cy \u{200b}Cole\nZed Young", :last_name) == ["Cy Cole", "Zed Young"]
   expect read_child("Ada Lee #choir\u{200b}")?.groups == ["choir"]
+}
+
+test "a line that has no letter is never a child" (line: Text) {
+  expect listed(
+    line.chars.filter(char => not unicode.is_letter(char)).map(char => "{char}").join("")
+  ).is_empty()
+}
+
+test "a word that has no letter, before or after a name, doesn't change where it's filed" (
+  pupil: Pupil,
+  text: Text,
+) {
+  if pupil.family.needs_comma { return }
+  marks = text.chars.filter(char => unicode.is_punctuation_or_symbol(char) or char.is_digit())
+  mark = marks.filter(char => char is not '#' | ',').map(char => "{char}").join("")
+  [child] =
+    listed("{mark} {pupil.given.text} {pupil.family.text} {mark}") else panic("there's one child")
+  expect child.first == pupil.given.text and child.last.starts_with(pupil.family.text)
+}
+
+table Unseen    | text: Str {
+  zero_width    | "\u{200b}"
+  left_to_right | "\u{200e}"
+  embedding     | "\u{202a}"
+  word_joiner   | "\u{2060}"
+  soft_hyphen   | "\u{ad}"
+  byte_order    | "\u{feff}"
+}
+
+test "a line is read as it looks, wherever it has a character that can't be seen" (
+  written: Written,
+  unseen: Unseen,
+  place: u8,
+) {
+  var pieces = written.line().chars.map(char => "{char}")
+  pieces.insert(Int(place) % pieces.size, unseen.text)
+  expect listed(pieces.join("")) == [written.pupil.child()]
+}
+
+test "a class is known by its name, however that's spaced" (space: Space, unseen: Unseen) {
+  class = Class { id: 1, name: " 3{space.text}O{unseen.text}AK" }
+  expect class.is_named("3 Oak") and not class.is_named("3 Oaks")
 }
