@@ -95,8 +95,9 @@ the test first.
 - Two children may share a name. Each gets a slip, and the Print tab points it out.
 - Names sort without regard to case or accents. The last name is the last word, or starts at a word
   such as "van" or "de". A comma, as in "García Ruiz, Inés", overrides that.
-- A line or a row that has only a number, a bullet or spaces for a name isn't a child. Groups are
-  parted by `#`, commas or semicolons, and a spreadsheet may have several columns of them.
+- A line or a row whose name has no letter isn't a child. A number or a mark before a name is left
+  out, and one after it is printed but isn't taken for the last name. Groups are parted by `#`,
+  commas or semicolons, and a spreadsheet may have several columns of them.
 - A class that has no slips gets no divider.
 
 ## Stet's parts

@@ -65,17 +65,31 @@ fn lines_in(text: Str) -> List<Str> {
 }
 
 // Leaves one plain space between words, and none at the ends.
-pub fn tidied(text: Str) -> Text { visible_words(text).join(" ") }
+pub fn tidied(text: Str) -> Text { visible_words(as_seen(text)).join(" ") }
 
-// A group's name in the form that it's compared in.
-pub fn group_key(group: Str) -> Text { unicode.name_key(tidied(group)) }
+// The name of a group or a class, in the form that it's compared in.
+pub fn spelling_key(name: Str) -> Text { unicode.name_key(tidied(name)) }
+
+// Text from a web page can have characters that don't show. Joiners and marks stay, since they
+// change how the letters beside them look.
+fn as_seen(text: Str) -> Text {
+  if text.bytes.all(byte => byte < 128) { return text }
+  parts = unicode.split_where(
+    text,
+    char => unicode.is_default_ignorable(char)
+      and char is not '\u{200c}' | '\u{200d}'
+      and unicode.mark_category(char) is none,
+  )
+  parts.join("")
+}
 
 // Reads "Ada Okafor" or "Okafor, Ada". There may be a number or a bullet before it, and groups
 // such as "#choir" after it.
 fn read_child(line: Str) -> Child? {
-  (name, marked) = cut_at_groups(line)
+  seen = as_seen(line)
+  (name, marked) = cut_at_groups(seen)
   (first, last) = try split_name(name)
-  Child { first, last, groups: groups_in(marked).map(group => group_key(group)) }
+  Child { first, last, groups: groups_in(marked).map(group => spelling_key(group)) }
 }
 
 // Parts a name from the groups after it. A # at the very start belongs to a number, as in "#4".
@@ -98,26 +112,34 @@ fn split_name(name: Str) -> (Text, Text)? {
   }
 
   if not given.is_empty() { return (given.join(", "), words.join(" ")) }
-  if words.size < 2 { return (words.join(" "), "") }
-  particle = words[1..].find_where(word => particles.has(word.lower_ascii()))
-  start = 1 + (particle else words[1..].find_last_where(word => not is_suffix(word)) else 0)
+  last_word =
+    words[1..].find_last_where(word => not is_suffix(word)) else return (words.join(" "), "")
+  start = 1 + (words[1..].find_where(word => particles.has(word.lower_ascii())) else last_word)
   (words[..start].join(" "), words[start..].join(" "))
 }
 
-fn is_suffix(word: Str) -> Bool { word is "Jr" | "Jr." | "II" | "III" | "IV" }
+// A word that comes after a last name, and isn't one.
+fn is_suffix(word: Str) -> Bool {
+  word is "Jr" | "Jr." | "JR" | "JR." | "II" | "III" | "IV" or not has_letter(word)
+}
+
+fn has_letter(word: Str) -> Bool { word.chars.any(char => unicode.is_letter(char)) }
 
 // A number or a bullet is left out, unless it's part of a word, as in "3B".
 fn name_words(text: Str) -> List<Text> {
-  (marker, rest) = unicode.split_prefix_where(text, char => char.is_space() or is_list_marker(char))
-  is_mid_word = rest != "" and marker.bytes.last() is some('0'..='9')
-  visible_words(if is_mid_word { text } else { rest })
+  var words = visible_words(text)
+  words.remove_range(0, words.find_where(word => has_letter(word)) else return [])
+  (marker, rest) = unicode.split_prefix_where(words[0], char => is_list_marker(char))
+  if marker.bytes.last() is not some('0'..='9') { words[0] = "{rest}" }
+  words
 }
 
 fn visible_words(text: Str) -> List<Text> {
   unicode.words(text).filter(word => not word.is_blank()).map(word => "{word}")
 }
 
-// U+F0B7 is the bullet that Word puts on the clipboard.
+// The ranges are arrows and shapes, and the symbols that Word puts on the clipboard as bullets.
 fn is_list_marker(char: Char) -> Bool {
-  char is '0'..='9' | '.' | ')' | ';' | '-' | '–' | '—' | '*' | '•' | '◦' | '▪' | '·' | '\u{f0b7}'
+  char is '0'..='9' | '.' | ')' | ';' | '-' | '–' | '—' | '*' | '•' | '·'
+    or char is '\u{2190}'..='\u{27bf}' | '\u{f000}'..='\u{f0ff}'
 }

@@ -178,3 +178,8 @@ test "a class is known by its name, however that's spaced" (space: Space, unseen
   class = Class { id: 1, name: " 3{space.text}O{unseen.text}AK" }
   expect class.is_named("3 Oak") and not class.is_named("3 Oaks")
 }
+
+expect names("Bo -\nAl Best\nSAM KING JR\nJo Kane", :last_name)
+  == ["Al Best", "Bo -", "Jo Kane", "SAM KING JR"]
+
+expect read_child("علی\u{200c}رضا")?.first == "علی\u{200c}رضا"

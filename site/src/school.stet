@@ -1,6 +1,5 @@
 // The classes and the trips, as the secretary enters them.
 import json { Json }
-import unicode
 
 import ./names { Child }
 
@@ -38,14 +37,14 @@ pub fn Class.label(self) -> Text {
   if @name.is_blank() { "Unnamed class" } else { @name.trim() }
 }
 
-pub fn Class.is_named(self, name: Str) -> Bool { unicode.name_key(@name) == unicode.name_key(name) }
+pub fn Class.is_named(self, name: Str) -> Bool { names.spelling_key(@name) == names.spelling_key(name) }
 
 pub fn Trip.label(self) -> Text {
   if @title.is_blank() { "Unnamed trip" } else { @title.trim() }
 }
 
 // The trip's group as a child's `groups` would have it.
-pub fn Trip.group_key(self) -> Text { names.group_key(@group.replace("#", "")) }
+pub fn Trip.group_key(self) -> Text { names.spelling_key(@group.replace("#", "")) }
 
 pub fn Trip.applies_to(self, class: Class, child: Child) -> Bool {
   // Nobody is invited from a class that isn't going, or from the wrong side of a group.

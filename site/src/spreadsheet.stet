@@ -149,7 +149,7 @@ fn Columns.entry_for(self, row: [Text]) -> Entry? {
   if names.listed(name).is_empty() { return none }
   class_name = @cell(row, :class_name)
   Entry {
-    class_key: unicode.name_key(class_name),
+    class_key: names.spelling_key(class_name),
     class_name,
     teacher: @cell(row, :teacher),
     line: "{name}{@groups_in(row)}\n",
