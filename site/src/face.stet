@@ -70,13 +70,14 @@ fn contents(run: Run, class: Size) -> List<Paragraph> {
   }
 
   teacher = if roster.class.teacher.is_blank() { "" } else { " for {roster.class.teacher}" }
-  heading = Paragraph {
-    is_heading: true,
-    tokens: wording.bold_words("{total.with_noun("slip", "slips")}{teacher}"),
-  }
-
+  slips = total.with_noun("slip", "slips")
   var full = by_trip.map(line => Paragraph { tokens: wording.bold_words(line) })
-  full.insert(0, heading)
+  full.insert(0, heading("{slips}{teacher}"))
   room = body(run, :divider(class))
-  if typeset.fits(full, room.width, room.height) { full } else { [heading] }
+  if typeset.fits(full, room.width, room.height) { return full }
+  if typeset.fits(full[..1], room.width, room.height) { full[..1] } else { [heading(slips)] }
+}
+
+fn heading(text: Str) -> Paragraph {
+  Paragraph { is_heading: true, tokens: wording.bold_words(text) }
 }
