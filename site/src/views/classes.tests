@@ -70,3 +70,14 @@ test "a pasted list finds its class, though a space in the name was doubled" {
   tab.type(rows_field, "Jo Kim\t3  Oak")
   expect tab.texts(css(".found .badge")) == ["Replaces its list"]
 }
+
+test "groups that she typed aren't lost unawares to a pasted list" {
+  var job = small_job()
+  job.classes[1].list = "Eli Shaw #choir #chess\nDev Rao #choir #band"
+  tab = open_with(job)
+  for button in ["Classes", "Edit Elm", "Paste a spreadsheet…"] { tab.click(button) }
+  tab.type(rows_field, "Eli Shaw #chess\tElm\nDev Rao\tElm")
+  expect tab.is_visible("The new list has nobody in #choir or #band.")
+  for button in ["Use these lists", "Undo"] { tab.click(button) }
+  expect tab.value("Children, one on each line") == job.classes[1].list
+}
