@@ -1,6 +1,8 @@
+import json
 import test_tabs { BrowserTab, css, open_tab, wait }
 
 import ./fixtures { open_with, printed_pages, small_job, totals }
+import ./job { Job }
 
 with test_tabs
 
@@ -83,4 +85,26 @@ test "no step breaks when it's used at random" {
   tab.set_frame_rate(4)
   tab.click(Step.all[each(0..Step.all.size)].label)
   tab.run_random_steps(40)
+}
+
+test "whatever removes or replaces her work at one press can be undone" {
+  (label, button, pasted) = each(
+    ("Classes", "Remove this class", ""),
+    ("Trips", "Remove this trip", ""),
+    ("Classes", "Use these lists", "Name\tClass\tTeacher\nJo Kim\tOak\tMs Ito"),
+    ("Classes", "Use these lists", "Jo Kim\tElm\nAl Fox\tAsh\nMo Day\tOak"),
+  )
+
+  tab = open_with(small_job())
+  tab.click(label)
+  if pasted != "" {
+    tab.click("Paste a spreadsheet…")
+    tab.type("A row for each child, with their name and class", pasted)
+  }
+
+  tab.click(button)
+  expect totals(tab) != "8 slips, 2 dividers, 3 sheets, 2 piles"
+  tab.click("Undo")
+  saved = json.decode<Job>(tab.stored(:local, "job") else "")
+  expect saved.classes == small_job().classes and saved.trips == small_job().trips
 }
