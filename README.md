@@ -98,6 +98,8 @@ the test first.
 - A line or a row whose name has no letter isn't a child. A number or a mark before a name is left
   out, and one after it is printed but isn't taken for the last name. Groups are parted by `#`,
   commas or semicolons, and a spreadsheet may have several columns of them.
+- A pasted class replaces the list of the same name, with its groups. The dialog names any group
+  that would be left empty, and there's an Undo.
 - A class that has no slips gets no divider. A small divider leaves out its trips, and then its
   teacher, if they don't fit.
 

@@ -59,6 +59,16 @@ fn may_follow(earlier: Child, later: Child, order: NameOrder) -> Bool {
 
 pub fn listed(list: Str) -> List<Child> { lines_in(list).filter_map(line => read_child(line)) }
 
+// Each group that any child on the list is in, once.
+pub fn groups_on(list: Str) -> List<Text> {
+  var found = List<Text>()
+  for group in listed(list).flat_map(child => child.groups) {
+    if not found.has(group) { found.push(group) }
+  }
+
+  found
+}
+
 // Text from a word processor has other line breaks than the usual ones.
 fn lines_in(text: Str) -> List<Str> {
   unicode.split_where(text, char => char is '\n'..='\r' | '\u{85}' | '\u{2028}' | '\u{2029}')

@@ -17,10 +17,22 @@ pub live planned = run.plan(@job)
 // Returns the new class's id.
 pub fn add_class() -> Int { @saved.change(it => it.add_class("")) }
 
-pub fn paste_classes(take classes: List<Class>) {
+pub action paste_classes(classes: List<Class>) {
+  overlap if running
+
+  earlier = copy @job.classes
   @saved.change(it => {
     for class in classes { it.paste_class(class) }
   })
+
+  replaced = earlier.filter(class => not @job.classes.has(class))
+  earlier_ids = earlier.map(class => class.id)
+  added = @job.classes.map(class => class.id).filter(id => not earlier_ids.has(id))
+  if replaced.is_empty() { return }
+  if await toasts.show_with_button("{replaced.size.with_noun("list was", "lists were")} replaced.", "Undo") {
+    @saved.change(it => it.classes.retain(class => not added.has(class.id)))
+    for class in replaced { update_class(class) }
+  }
 }
 
 pub fn update_class(class: Class) {

@@ -71,13 +71,18 @@ view ColumnFields(columns: Columns, on.choose: Columns) {
 
 view Found(pasted: Class) {
   children = names.listed(pasted.list)
+  replaced = state.job.classes.first_where(class => class.is_named(pasted.name))
+  lost = names.groups_on(replaced?.list else "").filter(group => not names.groups_on(pasted.list).has(group))
 
   <li>
     <div>
       "{pasted.label()}: {children.size.with_noun("child", "children")}"
       if children.first() is some(child) { <small>"The first is {child.name()}."</small> }
+      if not lost.is_empty() {
+        <small class="warning">"The new list has nobody in #{lost.join(" or #")}."</small>
+      }
     </div>
-    if state.job.classes.any(class => class.is_named(pasted.name)) {
+    if replaced is not none {
       <span class="badge warning">"Replaces its list"</span>
     } else {
       <span class="badge">"New class"</span>
