@@ -27,7 +27,8 @@ pub fn follow(instructions: [Text], sheets: [Piece], cutter_limit: Int) -> List<
 fn Desk.obey(edit self, instruction: Str) {
   match instruction.words().list() {
     ["Take", "sheet" | "sheets", numbers, "as", "pile", name] => @take_pile(numbers, name)
-    ["Cut", "at", "most", count, "sheet" | "sheets", "at", "a", "time,", ..] => @most_at_once = number(count)
+    ["Cut", "at", "most", count, "sheet" | "sheets", "at", "a", "time,", ..] =>
+      @most_at_once = number(count)
     ["Trim", "off", "the", "margins"] => @cut(1, piece => [piece.trimmed()])
     ["Cut", "it", "into", count, "strips"] =>
       @cut(number(count), piece => piece.cut_down(piece.lines_down))

@@ -71,7 +71,15 @@ pub fn Job.paste_class(edit self, pasted: Class) {
     if earlier.is_named(pasted.name) returns is_same { is_same or @classes[at] == earlier }
   }
 
-  claim any class in @classes { class.list == pasted.list }
+  // The list goes to a class of its name. One is added only if there's none, so no child is
+  // doubled.
+  claim any class in @classes {
+    class.list == pasted.list and (class.name == pasted.name or class.is_named(pasted.name))
+  }
+
+  claim @classes.size
+    == old @classes.size
+      + (if old @classes.any(class => class.is_named(pasted.name)) { 0 } else { 1 })
 
   at = @classes.find_where(class => class.is_named(pasted.name)) else @classes.size
   if at == @classes.size { _ = @add_class(pasted.name) }

@@ -37,6 +37,12 @@ pub fn fit(sheet: Extent, slip: Extent, margin: Size) -> Grid? {
     grid.sheet == sheet and grid.slip == slip and grid.margin == margin
   }
 
+  // There's no room for another column or another row.
+  claim if result is some(grid) {
+    (grid.columns + 1) * slip.width + 2 * margin > sheet.width
+      and (grid.rows + 1) * slip.height + 2 * margin > sheet.height
+  }
+
   (width, height) = (sheet.width - 2 * margin, sheet.height - 2 * margin)
   if slip.width > width or slip.height > height { return none }
   Grid { sheet, slip, margin, columns: width / slip.width, rows: height / slip.height }

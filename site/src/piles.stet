@@ -58,6 +58,9 @@ pub fn impose(count: Size, per_sheet: Size, cutter_limit: Size) -> List<Pile> {
   claim result.flat_map(pile => gathered(pile, per_sheet)) == range_list(0, count)
   claim every pile in result { 1 <= pile.sheets.size <= cutter_limit }
 
+  // She has no more piles to cut than she needs to.
+  claim every at in 0..result.size - 1 { result[at].sheets.size == cutter_limit }
+
   claim every pile in result { pile.sheets.all(sheet => sheet.cells.size == per_sheet) }
 
   // Blanks come only after the very last card, so nobody has to pick them out.
@@ -71,6 +74,10 @@ pub fn impose(count: Size, per_sheet: Size, cutter_limit: Size) -> List<Pile> {
   while start < count {
     invariant start == piles.sum(pile => pile.sheets.size) * per_sheet
     invariant piles.flat_map(pile => gathered(pile, per_sheet)) == range_list(0, min(start, count))
+
+    invariant every at, pile in piles {
+      pile.sheets.size == cutter_limit or (at == piles.size - 1 and start >= count)
+    }
 
     invariant every at, pile in piles { is_full(pile) or (at == piles.size - 1 and start > count) }
 

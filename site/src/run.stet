@@ -37,6 +37,13 @@ pub fn plan(job: Job) -> Run? {
         == range_list(0, run.cards.size)
   }
 
+  // Neither paper nor the cutter's depth is wasted.
+  claim if result is some(run) {
+    run.piles.sum(pile => pile.sheets.size) * run.grid.per_sheet()
+        < run.cards.size + run.grid.per_sheet()
+      and every at in 0..run.piles.size - 1 { run.piles[at].sheets.size == job.setup.cutter_limit }
+  }
+
   // The slips are the size that she chose, on the paper that she chose.
   claim if result is some(run) { job.setup.grid() == run.grid }
 
@@ -153,7 +160,11 @@ pub fn Run.slip_count(self) -> Int { @cards.count(card => card is :slip(_, _, _)
 
 pub fn Run.sheet_count(self) -> Int { @piles.sum(pile => pile.sheets.size) }
 
-pub fn Run.sheet_numbers(self) -> List<Int> { @sheets().map(sheet => sheet.number) }
+pub fn Run.sheet_numbers(self) -> List<Int> {
+  claim result == range_list(1, sheets_before(@piles, @piles.size) + 1)
+
+  @sheets().map(sheet => sheet.number)
+}
 
 // Names the sheets that make up a pile, as in "sheets 11–20".
 pub fn Run.sheets_in(self, pile: Size) -> Text {

@@ -37,7 +37,9 @@ pub fn Class.label(self) -> Text {
   if @name.is_blank() { "Unnamed class" } else { @name.trim() }
 }
 
-pub fn Class.is_named(self, name: Str) -> Bool { names.spelling_key(@name) == names.spelling_key(name) }
+pub fn Class.is_named(self, name: Str) -> Bool {
+  names.spelling_key(@name) == names.spelling_key(name)
+}
 
 pub fn Trip.label(self) -> Text {
   if @title.is_blank() { "Unnamed trip" } else { @title.trim() }

@@ -29,7 +29,10 @@ pub action paste_classes(classes: List<Class>) {
   earlier_ids = earlier.map(class => class.id)
   added = @job.classes.map(class => class.id).filter(id => not earlier_ids.has(id))
   if replaced.is_empty() { return }
-  if await toasts.show_with_button("{replaced.size.with_noun("list was", "lists were")} replaced.", "Undo") {
+  if await toasts.show_with_button(
+    "{replaced.size.with_noun("list was", "lists were")} replaced.",
+    "Undo",
+  ) {
     @saved.change(it => it.classes.retain(class => not added.has(class.id)))
     for class in replaced { update_class(class) }
   }

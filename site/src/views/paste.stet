@@ -72,7 +72,8 @@ view ColumnFields(columns: Columns, on.choose: Columns) {
 view Found(pasted: Class) {
   children = names.listed(pasted.list)
   replaced = state.job.classes.first_where(class => class.is_named(pasted.name))
-  lost = names.groups_on(replaced?.list else "").filter(group => not names.groups_on(pasted.list).has(group))
+  lost = names.groups_on(replaced?.list else "")
+    .filter(group => not names.groups_on(pasted.list).has(group))
 
   <li>
     <div>
