@@ -1,5 +1,6 @@
 // Measures text in Arial. Helvetica and Liberation Sans have the same widths.
 import text_search
+import unicode
 
 // In thousandths of the font's size, for the ASCII characters from the space on.
 const regular_widths = [
@@ -31,8 +32,17 @@ pub fn width(text: Str, is_bold: Bool) -> F64 {
 fn char_width(char: Char, is_bold: Bool) -> Int {
   if ascii_width(Int(char), is_bold) is some(known) { return known }
   if char is '‘' | '’' | '“' | '”' | '–' | '·' | '£' | '€' | '\u{a0}' { return 556 }
-  is_accented_letter = text_search.fold("{char}").size == 1
-  if is_accented_letter { 780 } else if Int(char) < 0x2190 { 1000 } else { 1250 }
+  if Int(char) >= 0x2190 { return 1250 }
+
+  // An accent can stick out beside its letter, or bring in a wider font that has it.
+  plain = text_search.fold("{char}")
+  is_lower = unicode.is_lower(char)
+  if plain != "" and plain.bytes.all(byte => byte is 'a'..='z') {
+    letters = if is_lower { plain } else { plain.upper_ascii() }
+    return max(780, letters.bytes.sum(byte => ascii_width(byte, is_bold) else 0) + 200)
+  }
+
+  if unicode.is_upper(char) { 1150 } else { 1000 }
 }
 
 fn ascii_width(code: Int, is_bold: Bool) -> Int? {
