@@ -9,6 +9,19 @@ It's written in Stet, whose pages are experimental.
     stet run --watch    # serves it at http://127.0.0.1:8080
     stet release        # writes the site to site/dist
 
+## Questions for the owner
+
+- **Must a reprint survive an update of the page?** The printed copy keeps the lists as text. If a
+  new version reads or sorts a line differently, the backs and reprints of sheets that were printed
+  before it are for other children, and nothing says so. The alternative is to save the children as
+  they were read. Until then, don't update the page while sheets are waiting to be cut.
+- **Is one printed job at a time enough?** Once she says that a new print came out, the one before
+  can't be reprinted. The alternative is a list of prints to choose from.
+- **Should a line that's probably a mistake be pointed out?** A child marked `#chior` misses the
+  choir's trip. Two names on one line, parted by a tab or one comma, make one child. `#choir` on a
+  line of its own makes a child, and "Ada Lee (choir)" is filed under the bracket. Each shows in the
+  list on the Classes tab, but has no warning, since one would also come up for lists that are right.
+
 ## Using it
 
 It opens with a sample school. Go through the tabs from left to right.
@@ -46,7 +59,8 @@ The names in brackets are files in site/src.
 - Proved: each child that was read has each such slip exactly once, and there's no other (`cards`).
   A trip applies just to its classes, and within them to everyone, a group or all but that group
   (`school`). Each row that was read from a spreadsheet goes once into its own class's list
-  (`spreadsheet`), and pasting that list leaves classes of other names alone (`job`).
+  (`spreadsheet`). Pasting that list gives it to a class of that name, adds one only if there's
+  none, and leaves classes of other names alone (`job`).
 - Only tested: that each pasted line or row is read as exactly one child, with the right name, class
   and groups, and that two spellings of a class or a group match. These are tried on generated lists
   and spreadsheets. Merging the wording is tested by examples.
@@ -57,13 +71,17 @@ The names in brackets are files in site/src.
   either flip and either way up. Fronts don't overlap, and stay inside the margins (`paper`). Each
   sheet gets its own back, in one pass or two, even if the backs' settings differ from the fronts'
   (`printer`).
-- Only tested: that the right words are drawn in those places, and the right way up. So is that each
-  Print button sends the right job, pass and settings, and names the right paper.
+- Only tested: that the right words are drawn in those places, and the right way up. So is whether a
+  job has backs at all, that each Print button sends the right job, pass and settings and names the
+  right paper, and that a second pass is given the record of its own fronts. That's tried with
+  generated changes between the passes (passes.tests).
 
 **No pile is thicker than the cutter's limit.**
 
-- Proved: all of it, and that less than one sheet's worth of slips is left blank (`piles`, `run`).
-- Only tested: that the page shows those piles.
+- Proved: no pile is over the limit that the job had when it was printed, and all but the last are
+  just that thick. A sheet has as many slips as fit, and less than one sheet's worth is left blank
+  (`piles`, `run`, `paper`).
+- Only tested: that the page shows those piles, and what it says if the limit is lowered afterward.
 
 The proofs stop where the page begins to draw. They take it that the printer works as it was
 described, and say nothing about a call that panics. From there on, the tests have a model office
@@ -90,8 +108,11 @@ the test first.
 - Backs are offered only for fronts that were sent. A test and a reprint each keep a copy of their
   latest fronts for that. Once a reprint is marked as finished, Reprint also offers backs alone, for
   printed sheets that missed theirs in a jam.
+- A sheet that's reprinted with her changes may hold other slips than the original, so she's told to
+  cut out the ones that she needs.
 - Wording shrinks from 12 to 6.5 points to fit. If it still doesn't, printing is refused. It's
-  measured as Arial, with generous guesses for characters outside ASCII.
+  measured as Arial, with generous guesses for characters outside ASCII. Those for Latin, Greek and
+  Cyrillic are tested against what Chromium draws.
 - Two children may share a name. Each gets a slip, and the Print tab points it out.
 - Names sort without regard to case or accents. The last name is the last word, or starts at a word
   such as "van" or "de". A comma, as in "García Ruiz, Inés", overrides that.
