@@ -20,7 +20,7 @@ It's written in Stet, whose pages are experimental.
 - **Should a line that's probably a mistake be pointed out?** A child marked `#chior` misses the
   choir's trip. Two names on one line, parted by a tab or one comma, make one child. `#choir` on a
   line of its own makes a child, and "Ada Lee (choir)" is filed under the bracket. Each shows in the
-  list on the Classes tab, but has no warning, since one would also come up for lists that are right.
+  list on the Classes tab, but has no warning, since one would come up for good lists too.
 
 ## Using it
 
@@ -97,17 +97,17 @@ the test first.
 
 - Adding one child moves nearly every slip. So pressing the main Print button keeps a copy of the
   job, and the second pass, the cutting instructions and reprints go by that copy. The last two can
-  be switched to the changed job.
-  The copy includes the paper and the cutter's limit, so a new limit applies from the next print.
-  If it's less than a printed pile, the instructions say to make each cut a few sheets at a time.
+  be switched to the changed job. The copy includes the paper and the cutter's limit, so a new limit
+  applies from the next print. If it's less than a printed pile, the instructions say to make each
+  cut a few sheets at a time. They keep her place until there are new sheets, or the page reloads.
 - A page can't tell if printing was canceled. So when a print replaces a different copy, the page
   asks whether it came out, and she can go back through as many as ten that she didn't answer for.
 - If the job changes between two passes, the backs get their own button and their own advice, which
   go by the copy. If the printer's settings change, the backs still match their fronts, and the page
   says if the sheets will end up in reverse order.
 - Backs are offered only for fronts that were sent. A test and a reprint each keep a copy of their
-  latest fronts for that. Once a reprint is marked as finished, Reprint also offers backs alone, for
-  printed sheets that missed theirs in a jam.
+  latest fronts for that, even if those were canceled. While no reprint is unfinished, Reprint also
+  offers backs alone, for printed sheets that missed theirs in a jam.
 - A sheet that's reprinted with her changes may hold other slips than the original, so she's told to
   cut out the ones that she needs.
 - Wording shrinks from 12 to 6.5 points to fit. If it still doesn't, printing is refused. It's

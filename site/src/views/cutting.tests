@@ -109,7 +109,7 @@ test "her place is kept just as long as the same sheets are on the desk" {
   expect tab.count(css("li.done")) == if is_kept { 4 } else { 0 }
 }
 
-test "if the cutter turns out to take fewer sheets than the printed piles have, she's told how to cut" {
+test "she's told how to cut piles that turn out to be too thick for the cutter" {
   tab = open_with(small_job())
   for button in ["Print", "Print 3 sheets", "Paper and cutter"] { tab.click(button) }
   tab.type("Sheets that it cuts at once", "1")

@@ -29,10 +29,11 @@ pub view PrintQuestion() {
   if not press.is_unconfirmed { return }
 
   latest = press.printed_run else return
+  slips = latest.slip_count().with_noun("slip", "slips")
 
   <div class="version row">
     <span>
-      "Did your print of {latest.slip_count().with_noun("slip", "slips")} on {latest.sheet_count().with_noun("sheet", "sheets")} come out? "
+      "Did your print of {slips} on {latest.sheet_count().with_noun("sheet", "sheets")} come out? "
       "Backs, cutting and reprints go by it, in place of the one before."
     </span>
     <div class="row end">

@@ -21,12 +21,13 @@ pub view ReprintStep() {
 view ReprintedBacks() {
   fronts = press.reprint_fronts else return
   count = fronts.numbers.size
+  numbers = fronts.numbers.map(number => "{number}").join(", ")
 
   <WaitingBacks
     label="Reprinted backs"
     fronts={fronts}
     what="{count.with_noun("sheet", "sheets")} again"
-    reload="the new {if count == 1 { "sheet" } else { "sheets" }} {fronts.numbers.map(number => "{number}").join(", ")}"
+    reload="the new {if count == 1 { "sheet" } else { "sheets" }} {numbers}"
   >
     <div class="row"><button on.click={press.finish_reprint()}>"These are finished"</button></div>
   </WaitingBacks>
