@@ -1,8 +1,10 @@
 // What's been printed outlasts an update of the page.
+import json
 import test_tabs { BrowserTab, css }
 
 import ./fixtures { open_with, printed_pages, small_job }
-import ./job { Setup }
+import ./job { Job, Setup }
+import ./school { Trip }
 
 with test_tabs
 
@@ -35,4 +37,78 @@ test "backs and a reprint are for the children on the fronts, though an update r
   expect printed_pages(tab) == ["Oak Ada", "Ben Di", "Cy Ed"]
   for button in ["Reprint", "Sheet 2", "Print 1 sheet again: fronts"] { tab.click(button) }
   expect printed_pages(tab) == ["Ben Di"]
+}
+
+// The small job, but only Bea goes to the pool.
+fn choir_job() -> Job {
+  var job = small_job()
+  job.classes[0].list = "Bea Moss #choir\nAnn Young\nCy Adams"
+  job.trips[1] = Trip { ..job.trips[1], audience: :only_group, group: "CHOIR" }
+  job
+}
+
+// Each way that a later version could make something else of the same job.
+table Misreading | typed: Str  | meant: Str {
+  refiled        | "Ann Young" | "Young Ann"
+  respelled      | "Cy Adams"  | "Cyrus Adams"
+  dropped        | "Cy Adams"  | "-"
+  parted         | "Ann Young" | `Ann\nYoung\nYoung`
+  joined         | "Ann Young" | "Ann Young #choir"
+  left           | " #choir"   | ""
+  other_group    | "CHOIR"     | "chorus"
+  other_order    | "last_name" | "first_name"
+}
+
+// All that's written on the pages that a button sends.
+fn sent_by(tab: BrowserTab, button: Str) -> List<Text> {
+  tab.click(button)
+  tab.set_printing(true)
+  words = tab.texts(css(".page text"))
+  tab.set_printing(false)
+  expect not words.is_empty()
+  words
+}
+
+fn backs_in(card: Str) -> Text { css("{card} button", showing: ": backs") }
+
+// What the page gives her for the sheets of the main print.
+fn for_main_print(tab: BrowserTab) -> List<List<Text>> {
+  tab.click("Print")
+  backs = sent_by(tab, backs_in(`:is([aria-label="All sheets"], [aria-label="Earlier backs"])`))
+  tab.click("Cut and stack")
+  cutting = tab.texts(css(".instructions li")) + tab.texts(css(".mat text"))
+  for button in ["Reprint", "Sheet 1"] { tab.click(button) }
+  places = tab.texts(css("tbody td"))
+  missed_backs = sent_by(tab, "Print 1 sheet again: backs")
+  fronts = sent_by(tab, "Print 1 sheet again: fronts")
+  tab.click("These are finished")
+  [backs, cutting, places, missed_backs, fronts]
+}
+
+test "every kept copy gives what it did before an update, however that reads the same lines" {
+  set_time_limit(120s)
+  misreading = Misreading.all[each(0..Misreading.all.size)]
+  var job = choir_job()
+  tab = open_with(job)
+  for button in ["Print", "I reload the paper to print the backs", "Print 2 sheets: fronts"] {
+    tab.click(button)
+  }
+
+  earlier = for_main_print(tab)
+  job.classes[1].list += "\nFay Tan"
+  tab.store(:local, "job", json.encode(job))
+  for button in ["Print", "Print 3 sheets: fronts", "Print a test: fronts"] { tab.click(button) }
+  test_backs = sent_by(tab, "Print a test: backs")
+  latest = for_main_print(tab)
+  for button in ["Sheet 2", "Print 2 sheets again: fronts"] { tab.click(button) }
+  reprint_backs = sent_by(tab, "Print 2 sheets again: backs")
+
+  update(tab, misreading.typed, misreading.meant)
+  tab.click("Reprint")
+  expect sent_by(tab, "Print 2 sheets again: backs") == reprint_backs
+  for button in ["These are finished", "Print"] { tab.click(button) }
+  expect sent_by(tab, "Print a test: backs") == test_backs
+  expect for_main_print(tab) == latest
+  tab.click("No, I canceled it")
+  expect for_main_print(tab) == earlier
 }
