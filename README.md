@@ -11,12 +11,6 @@ It's written in Stet, whose pages are experimental.
 
 ## Questions for the owner
 
-- **Must a reprint survive an update of the page?** The printed copy keeps the lists as text. If a
-  new version reads or sorts a line differently, the backs and reprints of sheets that were printed
-  before it are for other children, and nothing says so. The alternative is to save the children as
-  they were read. Until then, don't update the page while sheets are waiting to be cut.
-- **Is one printed job at a time enough?** Once she says that a new print came out, the one before
-  can't be reprinted. The alternative is a list of prints to choose from.
 - **Should a line that's probably a mistake be pointed out?** A child marked `#chior` misses the
   choir's trip. Two names on one line, parted by a tab or one comma, make one child. `#choir` on a
   line of its own makes a child, and "Ada Lee (choir)" is filed under the bracket. Each shows in the
@@ -100,6 +94,11 @@ the test first.
   be switched to the changed job. The copy includes the paper and the cutter's limit, so a new limit
   applies from the next print. If it's less than a printed pile, the instructions say to make each
   cut a few sheets at a time. They keep her place until there are new sheets, or the page reloads.
+- Every copy has the children as they were read and ordered, and the slips that each was given, so
+  an update of the page can't change them. If an update reads the same lists differently, the page
+  says so, and treats that as a change to the job.
+- One printed job is kept at a time. Once she says that a new print came out, the one before can't
+  be reprinted.
 - A page can't tell if printing was canceled. So when a print replaces a different copy, the page
   asks whether it came out, and she can go back through as many as ten that she didn't answer for.
 - If the job changes between two passes, the backs get their own button and their own advice, which

@@ -1,8 +1,12 @@
 // Lists the slips and the dividers, in the order that the finished stack should have them.
+import json { Json }
+
 import ./school { Roster, Trip }
 
 // The numbers are positions in the lists of classes, of that class's children and of trips.
 pub type Card = divider(class: Size) | slip(class: Size, child: Size, trip: Size)
+
+pub Card is Json
 
 pub fn Card.class_at(self) -> Size {
   match self {

@@ -63,8 +63,9 @@ fn paragraphs(run: Run, card: Card, side: Side) -> List<Paragraph> {
 fn contents(run: Run, class: Size) -> List<Paragraph> {
   roster = run.rosters[class]
   var by_trip = List<Text>(), total = 0
-  for trip in run.trips {
-    count = roster.count_on(trip)
+  bundle = run.cards.filter(card => card.class_at() == class)
+  for at, trip in run.trips {
+    count = bundle.count(card => card is :slip(_, _, its_trip) and its_trip == at)
     if count > 0 { by_trip.push("{count} × {trip.label()}") }
     total += count
   }

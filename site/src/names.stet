@@ -1,9 +1,12 @@
 // Reads a class list, which has a child on each line.
+import json { Json }
 import text_search
 import unicode
 
 // `groups` are the words that were marked with # on the child's line, in lower case.
 pub data Child { first: Text, last: Text, groups: List<Text> = [] }
+
+pub Child is Json
 
 pub table NameOrder | label: Str {
   last_name         | "By last name"

@@ -7,26 +7,35 @@ import ./paper { Flip }
 import ./preferences
 import ./printer { Page, Pass, Printer }
 import ./run
+import ./snapshot { Snapshot }
 import ./state
 
-pub data Request { job: Job, pages: List<Page>, flip: Flip }
+pub data Request { source: Snapshot, pages: List<Page>, flip: Flip }
 
 // Sheets whose fronts have been sent, with the settings of the time. Backs are made only from
 // these.
-pub data Fronts { job: Job, numbers: List<Int>, printer: Printer }
+pub data Fronts { source: Snapshot, numbers: List<Int>, printer: Printer }
 
-pub Fronts is Json
+pub Fronts is Json { source as "job" }
 
 // What the page has drawn for the printer.
 pub var request: Request? = none
 
 // Adding one child moves nearly every card. So backs and reprints, which have to match paper that's
 // already on the desk, are made from this copy of the job.
-live saved = storage.slot("printed", Job {})
+live saved = storage.slot("printed", snapshot.of(Job {}))
 
-pub live printed: Job? = if @saved.value.classes.is_empty() { none } else { @saved.value }
-pub live printed_run = if @printed is some(earlier) { run.plan(earlier) } else { none }
-pub live has_changed = @printed is some(earlier) and earlier != state.job
+pub live printed: Snapshot? = if @saved.value.job().classes.is_empty() {
+  none
+} else {
+  @saved.value
+}
+
+pub live printed_run = if @printed is some(earlier) { run.lay_out(earlier) } else { none }
+
+// The job would print differently now if she has edited it, or if an update reads it another way.
+pub live is_edited = @printed is some(earlier) and earlier.job() != state.job
+pub live has_changed = @is_edited or (@printed is not none and @printed_run != state.planned)
 
 // Printing the same job again leaves the copy as it was, but makes new sheets.
 pub var times_printed = 0
@@ -36,9 +45,9 @@ live saved_first_pass = storage.slot<Printer?>("first_pass", none)
 
 // A page can't tell if printing was canceled. So the copies that later prints replaced are kept,
 // from the oldest on, until she says that the latest one came out.
-data Replaced { job: Job, first_pass: Printer? }
+data Replaced { source: Snapshot, first_pass: Printer? }
 
-Replaced is Json
+Replaced is Json { source as "job" }
 
 const most_replaced = 10
 
@@ -50,7 +59,7 @@ live saved_test = storage.slot<Fronts?>("test_fronts", none)
 live saved_reprint = storage.slot<Fronts?>("reprint_fronts", none)
 
 pub live all_fronts: Fronts? = @printed_run.map(planned => Fronts {
-  job: @saved.value,
+  source: @saved.value,
   numbers: planned.sheet_numbers(),
   printer: @saved_first_pass.value else preferences.office_printer,
 })
@@ -60,13 +69,19 @@ pub live reprint_fronts = @saved_reprint.value
 
 // Cutting and reprinting go by what was printed, unless she asks to see her later changes.
 pub var shows_changes = false
-pub live desk_job = if @shows_changes { state.job } else { @printed else state.job }
-pub live desk_run = run.plan(@desk_job)
+
+pub live desk = if @printed is some(earlier) and not (@shows_changes and @has_changed) {
+  earlier
+} else {
+  snapshot.of(state.job)
+}
+
+pub live desk_run = run.lay_out(@desk)
 
 pub fn show_changes(is_shown: Bool) { @shows_changes = is_shown }
 
 pub fn forget() {
-  @saved.set(Job {})
+  @saved.set(snapshot.of(Job {}))
   @saved_first_pass.set(none)
   @saved_replaced.set([])
   @saved_test.set(none)
@@ -75,11 +90,12 @@ pub fn forget() {
 
 pub fn finish_reprint() { @saved_reprint.set(none) }
 
-pub fn print_all(take source: Job) {
-  planned = run.plan(source) else return
+pub fn print_all(job: Job) {
+  source = snapshot.of(job)
+  planned = run.lay_out(source) else return
   first_pass = start(source, planned.sheet_numbers())?.printer
-  earlier = Replaced { job: @saved.value, first_pass: @saved_first_pass.value }
-  if @printed is not none and earlier != Replaced { job: source, first_pass } {
+  earlier = Replaced { source: @saved.value, first_pass: @saved_first_pass.value }
+  if @printed is not none and earlier != Replaced { source, first_pass } {
     @saved_replaced.change(it => {
       it.push(earlier)
       if it.size > most_replaced { _ = it.remove(0) }
@@ -94,39 +110,44 @@ pub fn confirm_print() { @saved_replaced.set([]) }
 
 pub fn take_back_print() {
   earlier = @saved_replaced.change(it => it.pop()) else return
-  go_by(earlier.job, earlier.first_pass)
+  go_by(earlier.source, earlier.first_pass)
 }
 
-fn go_by(source: Job, first_pass: Printer?) {
+fn go_by(source: Snapshot, first_pass: Printer?) {
   @saved.set(source)
   @saved_first_pass.set(first_pass)
   @shows_changes = false
 }
 
-pub fn print_test(take source: Job, take numbers: List<Int>) {
-  @saved_test.set(start(source, numbers))
+pub fn print_test(job: Job, take numbers: List<Int>) {
+  @saved_test.set(start(snapshot.of(job), numbers))
 }
 
-pub fn reprint(take source: Job, take numbers: List<Int>) {
+pub fn reprint(take source: Snapshot, take numbers: List<Int>) {
   @saved_reprint.set(start(source, numbers))
 }
 
 // Sends the first pass. If that leaves the backs to print, it returns what they have to match.
-fn start(source: Job, numbers: List<Int>) -> Fronts? {
+fn start(source: Snapshot, numbers: List<Int>) -> Fronts? {
   chosen = copy preferences.office_printer
-  pass = chosen.passes((try run.plan(source)).has_backs())[0]
+  pass = chosen.passes((try run.lay_out(source)).has_backs())[0]
   send(source, numbers, pass, chosen)
-  if pass is :fronts { Fronts { job: source, numbers, printer: chosen } } else { none }
+  if pass is :fronts { Fronts { source, numbers, printer: chosen } } else { none }
 }
 
 pub fn print_backs(take fronts: Fronts) {
-  send(fronts.job, fronts.numbers, :backs, preferences.office_printer.after_fronts(fronts.printer))
+  send(
+    fronts.source,
+    fronts.numbers,
+    :backs,
+    preferences.office_printer.after_fronts(fronts.printer),
+  )
 }
 
-action send(source: Job, numbers: List<Int>, pass: Pass, chosen: Printer) {
+action send(source: Snapshot, numbers: List<Int>, pass: Pass, chosen: Printer) {
   restart if running
 
-  @request = Request { job: source, pages: chosen.pages(numbers, pass), flip: chosen.flip }
+  @request = Request { source, pages: chosen.pages(numbers, pass), flip: chosen.flip }
   await next_draw()
   Window.print()
 }

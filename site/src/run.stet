@@ -5,6 +5,7 @@ import ./names
 import ./paper { Grid }
 import ./piles { Pile, Sheet }
 import ./school { Roster, Trip }
+import ./snapshot { Snapshot }
 
 pub type Run {
   pub readonly rosters: List<Roster>,
@@ -31,22 +32,6 @@ pub data Spot { key position: Int, pile: Size, sheet_number: Int, cell: Size }
 
 // Returns none if there's nothing to print, or the slip doesn't fit the paper.
 pub fn plan(job: Job) -> Run? {
-  claim if result is some(run) {
-    run.piles.all(pile => pile.sheets.size <= job.setup.cutter_limit)
-      and run.piles.flat_map(pile => piles.gathered(pile, run.grid.per_sheet()))
-        == range_list(0, run.cards.size)
-  }
-
-  // Neither paper nor the cutter's depth is wasted.
-  claim if result is some(run) {
-    run.piles.sum(pile => pile.sheets.size) * run.grid.per_sheet()
-        < run.cards.size + run.grid.per_sheet()
-      and every at in 0..run.piles.size - 1 { run.piles[at].sheets.size == job.setup.cutter_limit }
-  }
-
-  // The slips are the size that she chose, on the paper that she chose.
-  claim if result is some(run) { job.setup.grid() == run.grid }
-
   // The cards are those of the job's own classes, trips and name order.
   claim if result is some(run) {
     run.rosters.map(roster => roster.class) == job.classes
@@ -59,12 +44,51 @@ pub fn plan(job: Job) -> Run? {
     job.setup.grid() is none or cards.in_order(job.rosters(), job.trips).is_empty()
   }
 
+  lay_out(snapshot.of(job))
+}
+
+// The run that a copy was printed as. Its lists are read again only if it has no reading.
+pub fn lay_out(kept: Snapshot) -> Run? {
+  spec setup = kept.job().setup
+  claim if result is some(run) {
+    run.piles.all(pile => pile.sheets.size <= setup.cutter_limit)
+      and run.piles.flat_map(pile => piles.gathered(pile, run.grid.per_sheet()))
+        == range_list(0, run.cards.size)
+  }
+
+  // Neither paper nor the cutter's depth is wasted.
+  claim if result is some(run) {
+    run.piles.sum(pile => pile.sheets.size) * run.grid.per_sheet()
+        < run.cards.size + run.grid.per_sheet()
+      and every at in 0..run.piles.size - 1 { run.piles[at].sheets.size == setup.cutter_limit }
+  }
+
+  // The slips are the size that she chose, on the paper that she chose.
+  claim if result is some(run) { setup.grid() == run.grid }
+
+  // The children and their cards are the ones that were kept, whatever the lists would give now.
+  claim if result is some(run) and kept.reading is some(printed) {
+    run.cards == printed.cards
+      and run.rosters.map(roster => roster.children) == printed.children
+      and run.rosters.map(roster => roster.class) == kept.job().classes
+      and run.trips == kept.job().trips
+  }
+
+  claim if result is none and kept.reading is some(printed) {
+    setup.grid() is none or printed.cards.is_empty()
+  }
+
+  job = kept.job()
   grid = try job.setup.grid()
-  rosters = job.rosters()
-  ordered = cards.in_order(rosters, job.trips)
-  if ordered.is_empty() { return none }
-  imposed = piles.impose(ordered.size, grid.per_sheet(), job.setup.cutter_limit)
-  Run { rosters, trips: job.trips, cards: ordered, grid, piles: imposed }
+  reading = kept.reading else snapshot.read_now(job)
+  if reading.cards.is_empty() { return none }
+  rosters = List.filled_by(reading.children.size, at => Roster {
+    class: job.classes[at],
+    children: reading.children[at],
+  })
+
+  imposed = piles.impose(reading.cards.size, grid.per_sheet(), job.setup.cutter_limit)
+  Run { rosters, trips: job.trips, cards: reading.cards, grid, piles: imposed }
 }
 
 // Piles are lettered as a spreadsheet's columns are, so that they aren't confused with stacks.

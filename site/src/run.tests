@@ -1,4 +1,6 @@
-import ./fixtures { planned, small_job }
+import json
+
+import ./fixtures { Shape, planned, shaped_job, small_job }
 
 test "a job becomes numbered sheets in lettered piles" {
   run = planned(small_job())
@@ -18,3 +20,8 @@ test "a back counts only if somebody is going on its trip" {
 
 expect plan(Job {}) is none
 expect pile_name(25) == "Z" and pile_name(26) == "AA" and pile_name(52) == "BA"
+
+test "a copy that's saved and opened again is the run that was printed" (shape: Shape) {
+  job = shaped_job(shape)
+  expect lay_out(json.decode_saved<Snapshot>(json.encode(snapshot.of(job)))) == planned(job)
+}

@@ -33,10 +33,18 @@ test "backs and a reprint are for the children on the fronts, though an update r
   expect printed_pages(tab) == ["Oak Ada", "Ben Di", "Cy Ed"]
   update(tab, "Ada Lee - #choir", "Ada Abbot #choir")
   tab.click("Print")
+  expect tab.has_text(
+    css(".alert"),
+    "An update has changed how your lists are read since the fronts",
+  )
   tab.click(css("button", showing: ": backs"))
   expect printed_pages(tab) == ["Oak Ada", "Ben Di", "Cy Ed"]
   for button in ["Reprint", "Sheet 2", "Print 1 sheet again: fronts"] { tab.click(button) }
   expect printed_pages(tab) == ["Ben Di"]
+  tab.click("As read now")
+  expect tab.has_text(css(".version"), "they may not match the ones that you printed")
+  for button in ["Sheet 2", "Print 1 sheet again: fronts"] { tab.click(button) }
+  expect printed_pages(tab) == ["Ada Di"]
 }
 
 // The small job, but only Bea goes to the pool.

@@ -43,15 +43,23 @@ pub view PrintQuestion() {
   </div>
 }
 
+pub live what_changed = if press.is_edited {
+  "You've made changes"
+} else {
+  "An update has changed how your lists are read"
+}
+
 pub view VersionChoice() {
   if not press.has_changed { return }
 
   <div class="version row">
     <span>
-      if press.shows_changes {
+      if not press.shows_changes {
+        "{@what_changed} since you printed. These are the sheets as they were printed."
+      } else if press.is_edited {
         "These sheets have your changes, so they may not match the ones that you printed."
       } else {
-        "You've made changes since you printed. These are the sheets as they were printed."
+        "These sheets have your lists as they're read now, so they may not match the ones that you printed."
       }
     </span>
     <div class="segmented end" role="group" aria-label="Version">
@@ -59,7 +67,7 @@ pub view VersionChoice() {
         "As printed"
       </button>
       <button aria-pressed={press.shows_changes} on.click={press.show_changes(true)}>
-        "With my changes"
+        if press.is_edited { "With my changes" } else { "As read now" }
       </button>
     </div>
   </div>
@@ -111,7 +119,7 @@ view BacksButton(fronts: Fronts, what: Str, is_main: Bool = true) {
 
 // A second pass that may no longer match what's on the screen. All of it goes by the fronts.
 pub view WaitingBacks(label: Str, fronts: Fronts, what: Str, reload: Str, children: view()) {
-  live planned = run.plan(fronts.job)
+  live planned = run.lay_out(fronts.source)
 
   sent = @planned else return
 
@@ -122,7 +130,7 @@ pub view WaitingBacks(label: Str, fronts: Fronts, what: Str, reload: Str, childr
       <h2>"For the backs, choose"</h2>
       <p>"Reload {reload}."</p>
     </hgroup>
-    <DialogSettings run={sent} paper={fronts.job.setup.paper}/>
+    <DialogSettings run={sent} paper={fronts.source.job().setup.paper}/>
     <div class="row"><BacksButton fronts={fronts} what={what}/></div>
     children()
   </section>

@@ -124,7 +124,7 @@ view EarlierBacks() {
       reload="the {fronts.numbers.size.with_noun("sheet", "sheets")} that you printed"
     >
       <p class="alert warning">
-        "You've made changes since the fronts were printed. The backs will match those fronts, and leave the changes out."
+        "{parts.what_changed} since the fronts were printed. The backs will match those fronts, and leave the changes out."
       </p>
     </WaitingBacks>
   }

@@ -15,9 +15,9 @@ pub view Printout() {
 }
 
 view Pages(request: Request) {
-  planned = run.plan(request.job) else return
+  planned = run.lay_out(request.source) else return
   sheets = planned.sheets()
-  setup = request.job.setup
+  setup = request.source.job().setup
 
   for at, printed in request.pages key at {
     sheet = sheets.get(printed.sheet_number - 1) else continue

@@ -79,22 +79,22 @@ view Replacements(run: Run, spoiled: [NumberedSheet]) {
   numbers = spoiled.map(sheet => sheet.number)
 
   // Without new fronts, backs are for printed sheets that missed theirs, as they do after a jam.
-  is_for_printed = press.reprint_fronts is none and press.printed == press.desk_job
+  is_for_printed = press.reprint_fronts is none and press.printed == press.desk
 
   <Overflows run={run}/>
   <h3>"In the print window, choose"</h3>
-  <DialogSettings run={run} paper={press.desk_job.setup.paper}/>
+  <DialogSettings run={run} paper={press.desk.job().setup.paper}/>
   <PrintButtons
     run={run}
     what="{spoiled.size.with_noun("sheet", "sheets")} again"
     fronts={
       if is_for_printed { press.all_fronts.map(all => Fronts { ..all, numbers }) } else { none }
     }
-    on.print={press.reprint(press.desk_job, numbers)}
+    on.print={press.reprint(press.desk, numbers)}
   />
   if press.has_changed and press.shows_changes {
     <p class="alert warning">
-      "Your changes may have moved the slips, so don't swap these for printed sheets. Cut out just the slips that you need, and put them in by name."
+      "The changes may have moved the slips, so don't swap these for printed sheets. Cut out just the slips that you need, and put them in by name."
     </p>
   } else {
     <small class="muted">
