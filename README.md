@@ -97,6 +97,8 @@ the test first.
 - Every copy has the children as they were read and ordered, and the slips that each was given, so
   an update of the page can't change them. If an update reads the same lists differently, the page
   says so, and treats that as a change to the job.
+- A copy from before the children were kept is read again by today's rules, and may not match its
+  sheets. Wherever it gives backs, reprints or cutting instructions, she's told to compare the names.
 - One printed job is kept at a time. Once she says that a new print came out, the one before can't
   be reprinted.
 - A page can't tell if printing was canceled. So when a print replaces a different copy, the page

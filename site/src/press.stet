@@ -123,8 +123,9 @@ pub fn print_test(job: Job, take numbers: List<Int>) {
   @saved_test.set(start(snapshot.of(job), numbers))
 }
 
-pub fn reprint(take source: Snapshot, take numbers: List<Int>) {
-  @saved_reprint.set(start(source, numbers))
+// These fronts are new, so they get a reading even if the copy that they come from has none.
+pub fn reprint(source: Snapshot, take numbers: List<Int>) {
+  @saved_reprint.set(start(Snapshot { ..source, reading: source.as_read() }, numbers))
 }
 
 // Sends the first pass. If that leaves the backs to print, it returns what they have to match.

@@ -80,7 +80,7 @@ pub fn lay_out(kept: Snapshot) -> Run? {
 
   job = kept.job()
   grid = try job.setup.grid()
-  reading = kept.reading else snapshot.read_now(job)
+  reading = kept.as_read()
   if reading.cards.is_empty() { return none }
   rosters = List.filled_by(reading.children.size, at => Roster {
     class: job.classes[at],
@@ -89,6 +89,12 @@ pub fn lay_out(kept: Snapshot) -> Run? {
 
   imposed = piles.impose(reading.cards.size, grid.per_sheet(), job.setup.cutter_limit)
   Run { rosters, trips: job.trips, cards: reading.cards, grid, piles: imposed }
+}
+
+// A copy that has no reading gives what its job would now.
+pub proof fn earlier_copy_opens(kept: Snapshot) {
+  require kept.reading is none
+  claim lay_out(kept) == plan(kept.job())
 }
 
 // Piles are lettered as a spreadsheet's columns are, so that they aren't confused with stacks.

@@ -21,7 +21,7 @@ pub fn of(job: Job) -> Snapshot {
   Snapshot { entered: format.Flat(job), reading: read_now(job) }
 }
 
-pub fn read_now(job: Job) -> Reading {
+fn read_now(job: Job) -> Reading {
   rosters = job.rosters()
   Reading {
     children: rosters.map(roster => roster.children),
@@ -30,6 +30,11 @@ pub fn read_now(job: Job) -> Reading {
 }
 
 pub fn Snapshot.job(self) -> read Job { @entered.value }
+
+// Such a copy has to be read again, and may not come out as it did on paper.
+pub fn Snapshot.is_from_earlier_version(self) -> Bool { @reading is none }
+
+pub fn Snapshot.as_read(self) -> Reading { @reading else read_now(@job()) }
 
 // Whether each class has its children, and each card is for a class, a child and a trip that exist.
 fn is_reading_of(reading: Reading?, job: Job) -> Bool {

@@ -1,8 +1,8 @@
 // What's been printed outlasts an update of the page.
 import json
-import test_tabs { BrowserTab, css }
+import test_tabs { BrowserTab, css, open_tab }
 
-import ./fixtures { open_with, printed_pages, small_job }
+import ./fixtures { open_with, printed_pages, small_job, totals }
 import ./job { Job, Setup }
 import ./school { Trip }
 
@@ -119,4 +119,104 @@ test "every kept copy gives what it did before an update, however that reads the
   expect for_main_print(tab) == latest
   tab.click("No, I canceled it")
   expect for_main_print(tab) == earlier
+}
+
+// A job as it was saved before a copy had a reading. A copy of it was just the same text.
+const old_job = """
+  \{"classes":[\{"id":1,"name":"Oak","teacher":"","list":"Cy Dunn\\nAda Lee\\nBen Cole"}],
+  "name_order":"last_name","trips":[\{"id":2,"title":"Zoo","date":"","cost":"","deadline":"",
+  "front":"Hello","back":"Reply","class_ids":[1],"audience":"everyone","group":""}],
+  "setup":\{"paper":"a4","is_landscape":false,"slip_width":190000,"slip_height":140000,
+  "margin":8000,"cutter_limit":10},"next_id":3}
+  """
+
+const old_printer =
+  `{"flip":"long_edge","is_manual":true,"stacks_backward":false,"refeeds_backward":false}`
+
+fn open_saved(slots: [(Str, Str)]) -> BrowserTab {
+  tab = open_tab("/")
+  tab.store(:local, "job", old_job)
+  tab.store(:local, "printer", old_printer)
+  for (key, text) in slots { tab.store(:local, key, text) }
+  tab.reload()
+  tab
+}
+
+fn steps_with_notice(tab: BrowserTab) -> List<Text> {
+  var found = List<Text>()
+  for step in ["Print", "Cut and stack", "Reprint"] {
+    tab.click(step)
+    if tab.has_text(css("main"), "An earlier version of this page printed these sheets") {
+      expect tab.has_text(css(".earlier-version"), "Compare the names with your sheets first.")
+      found.push(step)
+    }
+  }
+
+  found
+}
+
+test "an earlier version's print opens, and says what it is until the job is printed again" {
+  tab = open_saved([("printed", old_job), ("first_pass", old_printer)])
+  expect totals(tab) == "3 slips, 1 divider, 2 sheets, 1 pile"
+  expect steps_with_notice(tab) == ["Print", "Cut and stack", "Reprint"]
+  for button in ["Print", "Print 2 sheets: backs"] { tab.click(button) }
+  expect printed_pages(tab) == ["Oak Cy", "Ben Ada"]
+  expect steps_with_notice(tab).size == 3
+  for button in ["Print", "Print 2 sheets: fronts"] { tab.click(button) }
+  expect steps_with_notice(tab).is_empty()
+  tab.click("No, I canceled it")
+  expect steps_with_notice(tab).size == 3
+}
+
+test "the notice goes with the earlier version's sheets, and not with her changes" {
+  tab = open_saved([("printed", old_job)])
+  tab.store(:local, "job", old_job.replace("Cy Dunn", "Di Moss"))
+  expect steps_with_notice(tab) == ["Print", "Cut and stack", "Reprint"]
+  tab.click("With my changes")
+  expect steps_with_notice(tab) == ["Print"]
+  tab.store(:local, "job", old_job)
+  expect steps_with_notice(tab) == ["Print", "Cut and stack", "Reprint"]
+}
+
+test "an earlier version's test and reprint say what they are, beside their backs" {
+  (slot, step, backs) = each(
+    ("test_fronts", "Print", "Print a test: backs"),
+    ("reprint_fronts", "Reprint", "Print 2 sheets again: backs"),
+  )
+
+  tab = open_saved([(slot, "\{\"job\":{old_job},\"numbers\":[1,2],\"printer\":{old_printer}}")])
+  expect steps_with_notice(tab) == [step]
+  for button in [step, backs] { tab.click(button) }
+  expect printed_pages(tab) == ["Oak Cy", "Ben Ada"]
+}
+
+test "an earlier version's print says what it is once she goes back to it" {
+  tab = open_saved([])
+  for button in ["Print", "Print 2 sheets: fronts"] { tab.click(button) }
+  tab.store(:local, "earlier_prints", "[\{\"job\":{old_job}}]")
+  expect steps_with_notice(tab).is_empty()
+  tab.click("No, I canceled it")
+  expect steps_with_notice(tab) == ["Print", "Cut and stack", "Reprint"]
+}
+
+test "a reprint from an earlier version's copy has its own backs, after a later update" {
+  tab = open_saved([("printed", old_job)])
+  for button in ["Reprint", "Sheet 2", "Print 1 sheet again: fronts"] { tab.click(button) }
+  expect printed_pages(tab) == ["Ben Ada"]
+  update(tab, "Ada Lee", "Ada Abbot")
+  for button in ["Reprint", "Print 1 sheet again: backs"] { tab.click(button) }
+  expect printed_pages(tab) == ["Ben Ada"]
+}
+
+// This is how a copy is saved today, so every later version has to pass this.
+test "a saved reading is followed, though no version would read the list that way" {
+  reading = """
+    "reading":\{"children":[[\{"first":"Ada","last":"Lee"},\{"first":"Cy","last":"Dunn"},
+    \{"first":"Ben","last":"Cole"}]],"cards":[\{"divider":0},\{"slip":[0,0,0]},\{"slip":[0,2,0]}]}
+    """
+
+  tab = open_saved([("printed", old_job.replace(`"next_id"`, reading + `,"next_id"`))])
+  expect steps_with_notice(tab).is_empty()
+  for button in ["Print", "Print all: backs"] { tab.click(button) }
+  expect printed_pages(tab) == ["Oak Ben", "Ada"]
 }

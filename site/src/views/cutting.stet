@@ -4,7 +4,7 @@ import ../playback { Playback }
 import ../press
 import ../run { Run }
 import ../state
-import ./parts { NothingToPrint, PrintQuestion, VersionChoice }
+import ./parts { EarlierVersion, NothingToPrint, PrintQuestion, VersionChoice }
 import ./player { Player }
 
 // This outlasts the view, so that she keeps her place while she reprints a sheet.
@@ -19,6 +19,7 @@ task start_over_with_new_sheets {
 pub view CuttingStep() {
   <PrintQuestion/>
   <VersionChoice/>
+  <EarlierVersion source={press.desk}/>
   if press.desk_run is some(run) { <Guide run={run}/> } else { <NothingToPrint/> }
 }
 

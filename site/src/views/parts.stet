@@ -8,6 +8,7 @@ import ../preferences
 import ../press { Fronts }
 import ../problems
 import ../run { NumberedSheet, Run }
+import ../snapshot { Snapshot }
 import ../state
 import ./sheet { SheetSide }
 
@@ -73,6 +74,15 @@ pub view VersionChoice() {
   </div>
 }
 
+// This goes with whatever is made from a kept copy.
+pub view EarlierVersion(source: Snapshot) {
+  if not source.is_from_earlier_version() { return }
+
+  <p class="alert warning earlier-version">
+    "An earlier version of this page printed these sheets, and may have read your lists differently. Compare the names with your sheets first."
+  </p>
+}
+
 pub view Overflows(run: Run) {
   for at, overflow in problems.overflows(run) key at {
     <p class="alert danger">"{overflow} Shorten it, or make the slips bigger."</p>
@@ -112,6 +122,7 @@ pub view PrintButtons(run: Run, what: Str, fronts: Fronts?, on.print, is_main: B
 }
 
 view BacksButton(fronts: Fronts, what: Str, is_main: Bool = true) {
+  <EarlierVersion source={fronts.source}/>
   <button class.primary={is_main} on.click={press.print_backs(fronts)}>
     <Icon name={icons.printer}/>"Print {what}: backs"
   </button>

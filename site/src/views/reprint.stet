@@ -3,7 +3,7 @@ import ../press { Fronts }
 import ../run { NumberedSheet, Run, pile_name }
 import ./finder { Finder }
 import ./parts {
-  DialogSettings, NothingToPrint, Overflows, PrintButtons, PrintQuestion, VersionChoice,
+  DialogSettings, EarlierVersion, NothingToPrint, Overflows, PrintButtons, PrintQuestion, VersionChoice,
   WaitingBacks,
 }
 import ./sheet { SheetSide }
@@ -11,6 +11,7 @@ import ./sheet { SheetSide }
 pub view ReprintStep() {
   <PrintQuestion/>
   <VersionChoice/>
+  <EarlierVersion source={press.desk}/>
   if press.desk_run is some(run) {
     <Reprint key={press.shows_changes} run={run}/>
   } else {
