@@ -1,9 +1,9 @@
 // What the page says about lines that may cost a child their slip.
-import test_tabs { BrowserTab, css }
+import test_tabs { BrowserTab, css, open_tab }
 
 import ./fixtures { open_with, printed_pages, small_job }
 import ./job { Job }
-import ./school { Trip }
+import ./school { Audience, Trip }
 
 with test_tabs
 
@@ -33,4 +33,60 @@ test "groups that no trip goes by are listed, but only while some trip goes by a
   tab.click("Trips")
   tab.type("Who in those classes", "Every child")
   expect print_warnings(tab).is_empty()
+}
+
+test "the sample school has no warning" { expect print_warnings(open_tab("/")).is_empty() }
+
+// These are in alphabetical order.
+table Group | typed: Str   | shown: Str {
+  misspelt  | "chior"      | "chior"
+  choir     | "Choir"      | "choir"
+  accented  | "Équipe"     | "équipe"
+  judo      | "judo  club" | "judo club"
+}
+
+data Member { is_in_elm: Bool, groups: List<Group> }
+data Outing { audience: Audience, group: Group }
+type Outings = List<Outing> where it.size <= 3
+
+test "every group that no trip goes by is listed, even if that leaves nothing to print" (
+  members: List<Member>,
+  outings: Outings,
+) {
+  var job = small_job()
+  zoo = copy job.trips[0]
+  job.trips = List.filled_by(outings.size, at => Trip {
+    ..zoo,
+    id: 10 + at,
+    audience: outings[at].audience,
+    group: " #{outings[at].group.typed}",
+  })
+
+  job.name_order = :as_listed
+  for edit class in job.classes { class.list = "" }
+  in_order = members.sorted_by(member => member.is_in_elm)
+  for at, member in in_order {
+    marks = member.groups.map(group => " #{group.typed}").join("")
+    job.classes[if member.is_in_elm { 1 } else { 0 }].list += "Sam No{at}{marks}\n"
+  }
+
+  used = outings.filter(outing => outing.audience is not :everyone).map(outing => outing.group)
+  var listed = List<Text>()
+  for size in 1..=members.size {
+    for group in Group.all.filter(group => not used.has(group)) {
+      var who = List<Text>()
+      for at, member in in_order {
+        if member.groups.has(group) {
+          who.push("Sam No{at}, {if member.is_in_elm { "Elm" } else { "Oak" }}")
+        }
+      }
+
+      if who.size != size { continue }
+      listed.push("#{group.shown} ({if size <= 3 { who.join("; ") } else { "{size} children" }})")
+    }
+  }
+
+  found = print_warnings(open_with(job)).filter(warning => warning.starts_with(unused))
+  expect found
+    == if used.is_empty() or listed.is_empty() { [] } else { ["{unused}{listed.join(", ")}."] }
 }
