@@ -120,6 +120,9 @@ the test first.
 - A line or a row whose name has no letter isn't a child. A number or a mark before a name is left
   out, and one after it is printed but isn't taken for the last name. Groups are parted by `#`,
   commas or semicolons, and a spreadsheet may have several columns of them.
+- While some trip is for a group, or for all but one, the Print tab lists each group that has a
+  child and that no trip goes by, in case it's misspelt. The smallest comes first, and ties are in
+  alphabetical order. Up to three children are named with their classes, and more are counted.
 - A pasted class replaces the list of the same name, with its groups. The dialog names any group
   that would be left empty, and there's an Undo.
 - A class that has no slips gets no divider. A small divider leaves out its trips, and then its

@@ -1,10 +1,15 @@
 // Finds what's worth knowing before any paper is used.
+import text_search
 import unicode
 
 import ./face { Side }
+import ./job { Job }
 import ./run { Run }
 import ./school { Roster, Trip }
 import ./wording { Details, Field }
+
+// A warning names no more children than this in one list.
+const most_named = 3
 
 // Wording that would be cut off. Nothing is printed until these are mended.
 pub fn overflows(run: Run) -> List<Text> {
@@ -27,6 +32,34 @@ pub fn overflows(run: Run) -> List<Text> {
 pub fn warnings(run: Run) -> List<Text> {
   about_classes = run.rosters.flat_map(roster => class_warnings(roster, run.trips))
   about_classes + run.trips.flat_map(trip => trip_warnings(trip, run.rosters))
+}
+
+// Lines that may cost a child their slip. These don't need a run, since they may be why there's none.
+pub fn list_warnings(job: Job) -> List<Text> {
+  in_use = school.groups_in_use(job.trips)
+  if in_use.is_empty() { return [] }
+  unused = members_by_group(job.rosters()).filter((group, _) => not in_use.has(group))
+  if unused.is_empty() { return [] }
+  smallest_first = unused.keys().sorted_by(group => (unused[group].size, text_search.fold(group), "{group}"))
+  listed = smallest_first.map(group => "#{group} ({named_or_counted(unused[group])})")
+  ["No trip goes by these groups, so check their spelling: {listed.join(", ")}."]
+}
+
+fn members_by_group(rosters: [Roster]) -> Map<Text, List<Text>> {
+  var members = Map<Text, List<Text>>()
+  for roster in rosters {
+    for child in roster.children {
+      for group in Set.of(child.groups) {
+        members.get_or_insert(group, []).push("{child.name()}, {roster.class.label()}")
+      }
+    }
+  }
+
+  members
+}
+
+fn named_or_counted(members: [Text]) -> Text {
+  if members.size <= most_named { members.join("; ") } else { "{members.size} children" }
 }
 
 fn class_warnings(roster: Roster, trips: [Trip]) -> List<Text> {

@@ -48,6 +48,11 @@ pub fn Trip.label(self) -> Text {
 // The trip's group as a child's `groups` would have it.
 pub fn Trip.group_key(self) -> Text { names.spelling_key(@group.replace("#", "")) }
 
+// The groups that decide who goes on any of the trips.
+pub fn groups_in_use(trips: [Trip]) -> List<Text> {
+  trips.filter(trip => trip.audience is not :everyone).map(trip => trip.group_key())
+}
+
 pub fn Trip.applies_to(self, class: Class, child: Child) -> Bool {
   // Nobody is invited from a class that isn't going, or from the wrong side of a group.
   spec is_going = any id in @class_ids { id == class.id }

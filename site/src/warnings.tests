@@ -35,6 +35,11 @@ test "groups that no trip goes by are listed, but only while some trip goes by a
   expect print_warnings(tab).is_empty()
 }
 
+test "a misspelling is pointed out when it leaves nothing to print" {
+  expect print_warnings(open_with(choir_job("Ben Cole #chior")))
+    == ["{unused}#chior (Ben Cole, Oak)."]
+}
+
 test "the sample school has no warning" { expect print_warnings(open_tab("/")).is_empty() }
 
 // These are in alphabetical order.

@@ -21,13 +21,21 @@ pub view PrintStep() {
       </div>
       <section class="stack" aria-label="Preview">
         <Overflows run={run}/>
-        for at, warning in problems.warnings(run) key at { <p class="alert warning">{warning}</p> }
+        <Warnings found={problems.list_warnings(state.job) + problems.warnings(run)}/>
         <Sheets run={run}/>
       </section>
     </div>
   } else {
-    <div class="stack"><NothingToPrint/><EarlierBacks/></div>
+    <div class="stack">
+      <Warnings found={problems.list_warnings(state.job)}/>
+      <NothingToPrint/>
+      <EarlierBacks/>
+    </div>
   }
+}
+
+view Warnings(found: [Text]) {
+  for at, warning in found key at { <p class="alert warning">{warning}</p> }
 }
 
 view PrinterFields(run: Run, chosen: Printer) {
