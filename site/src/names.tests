@@ -1,4 +1,4 @@
-import ./pupils { Pupil }
+import ./pupils { Note, Pupil }
 import ./school { Class }
 
 fn names(list: Str, order: NameOrder) -> List<Text> {
@@ -194,4 +194,51 @@ test "a note in brackets is printed as it's typed, and doesn't decide where a ch
     "Zoe Young",
     "Al Zed (left)",
   ]
+}
+
+// Puts each note somewhere before the line's groups, even inside a word or its number.
+fn with_notes(written: Written, added: [(Note, u8)]) -> Text {
+  var pieces = written.line().chars.map(char => "{char}")
+  bare = Written { ..written, pupil: Pupil { ..written.pupil, clubs: [] } }
+  room = bare.line().char_count() - written.ending.text.char_count() + 1
+  for (note, place) in added {
+    pieces[Int(place) % room] = note.text + pieces[Int(place) % room]
+  }
+
+  pieces.join("")
+}
+
+test "adding notes anywhere in their names moves no child, and changes nothing else" (
+  lines: List<(Written, List<(Note, u8)>)>,
+  order: NameOrder,
+) {
+  plain = children_in(lines.map(line => line.0.line()).join(""), order)
+  noted = children_in(lines.map(line => with_notes(line.0, line.1)).join(""), order)
+  expect noted.map(child => (unnoted(child.first), unnoted(child.last), child.groups))
+    == plain.map(child => (child.first, child.last, child.groups))
+
+  printed = noted.map(child => child.name()).join(" ")
+  for note in Note.all {
+    expect printed.split_text(note.text).list().size - 1
+      == lines.sum(line => line.1.count(added => added.0 == note))
+  }
+}
+
+fn unnoted(name: Str) -> Text {
+  var rest = "{name}"
+  for note in Note.all { rest = rest.replace(note.text, "") }
+  tidied(rest)
+}
+
+test "a note is printed just where it was typed" (
+  pupil: Pupil,
+  note: Note,
+  place: u8,
+  is_joined: Bool,
+) {
+  if pupil.family.needs_comma { return }
+  var words = pupil.child().name().split(' ').list().map(word => "{word}")
+  at = Int(place) % (words.size + 1)
+  if is_joined and at > 0 { words[at - 1] += note.text } else { words.insert(at, note.text) }
+  expect names(words.join(" "), :as_listed) == [words.join(" ")]
 }

@@ -29,6 +29,14 @@ pub table Club | text: Str    | group: Str {
   year         | "5"          | "5"
 }
 
+pub table Note | text: Str {
+  nickname | "(Abe)"
+  list | "(asthma, nuts; eggs)"
+  hash | "(room #4)"
+  nested | "(see (van) Lee too)"
+  suffix | "(Jr.)"
+}
+
 pub data Pupil { given: Given, family: Family, clubs: List<Club> }
 
 pub fn Pupil.child(self) -> Child {

@@ -1,5 +1,5 @@
 import ./names { Child }
-import ./pupils { Pupil }
+import ./pupils { Note, Pupil }
 
 fn classes(text: Str) -> List<Text> {
   rows = rows_in(text)
@@ -192,3 +192,36 @@ test "headings that are repeated for each class aren't a child" {
 }
 
 expect classes("Name\tFirst name\nADA Mary Lee\tAda") == ["//ADA Mary Lee\n"]
+
+test "a note in a name's cell is kept, and moves no child" (
+  rows: List<(Pupil, Note?, Note?)>,
+  layout: Layout,
+  order: names.NameOrder,
+) {
+  headings = layout.headings() + ["Group"]
+  var plain = [copy headings] + List<List<Text>>(), noted = copy plain
+  for at, (pupil, left, right) in rows {
+    cells = layout.cells(pupil)
+    plain.push(cells + ["{at}"])
+    noted.push(["{cells[0]} {left?.text else ""}", "{cells[1]} {right?.text else ""}", "{at}"])
+  }
+
+  expect children_of(noted, order).map(child => child.groups)
+    == children_of(plain, order).map(child => child.groups)
+
+  for at, child in children_of(noted, :as_listed) {
+    (pupil, left, right) = rows[at]
+    var name = child.name()
+    for note in [left, if layout is :full_name { none } else { right }] {
+      text = note?.text else continue
+      expect child.name().contains(text)
+      name = name.replace(text, "")
+    }
+
+    expect names.tidied(name) == pupil.child().name()
+  }
+}
+
+fn children_of(rows: [List<Text>], order: names.NameOrder) -> List<Child> {
+  guess_columns(rows).classes_in(rows).flat_map(class => names.children_in(class.list, order))
+}
