@@ -13,8 +13,8 @@ It's written in Stet, whose pages are experimental.
 
 - **Should a line that's probably a mistake be pointed out?** A child marked `#chior` misses the
   choir's trip. Two names on one line, parted by a tab or one comma, make one child. `#choir` on a
-  line of its own makes a child, and "Ada Lee (choir)" is filed under the bracket. Each shows in the
-  list on the Classes tab, but has no warning, since one would come up for good lists too.
+  line of its own makes a child. Each shows in the list on the Classes tab, but has no warning,
+  since one would come up for good lists too.
 
 ## Using it
 
@@ -117,6 +117,11 @@ the test first.
 - Two children may share a name. Each gets a slip, and the Print tab points it out.
 - Names sort without regard to case or accents. The last name is the last word, or starts at a word
   such as "van" or "de". A comma, as in "García Ruiz, Inés", overrides that.
+- A pair of round brackets in a name, with all that's inside it, is a note. It's printed as it's
+  typed, but plays no part in finding the last name or in the order. A name that has no letter
+  outside its brackets is read as it stands, even if groups follow it, as in "(new boy) #choir".
+  Brackets in a group are part of that group, and "(1)" before a name is its number. In pasted
+  comma-separated rows, a cell that has a comma needs its quotes, even if the comma is in a note.
 - A line or a row whose name has no letter isn't a child. A number or a mark before a name is left
   out, and one after it is printed but isn't taken for the last name. Groups are parted by `#`,
   commas or semicolons, and a spreadsheet may have several columns of them.

@@ -3,8 +3,17 @@ import json { Json }
 import text_search
 import unicode
 
-// `groups` are the words that were marked with # on the child's line, in lower case.
-pub data Child { first: Text, last: Text, groups: List<Text> = [] }
+import ./notes { Piece }
+
+// - `first` and `last` are as they're printed, with any notes in brackets.
+// - `groups` are the words that were marked with # on the child's line, in lower case.
+// - `without_notes` has the first and last names again, if there are notes in them.
+pub data Child {
+  first: Text,
+  last: Text,
+  groups: List<Text> = [],
+  without_notes: (Text, Text)? = none,
+}
 
 pub Child is Json
 
@@ -22,6 +31,14 @@ const particles: List<Text> = [
 
 pub fn Child.name(self) -> Text { "{@first} {@last}".trim() }
 
+pub fn Child.plain_first(self) -> Str {
+  if @without_notes is some(plain) { plain.0 } else { @first }
+}
+
+fn Child.plain_last(self) -> Str {
+  if @without_notes is some(plain) { plain.1 } else { @last }
+}
+
 pub fn children_in(list: Str, order: NameOrder) -> List<Child> {
   claim is_permutation(result, listed(list))
   claim if order is :as_listed { result == listed(list) }
@@ -34,9 +51,9 @@ pub fn children_in(list: Str, order: NameOrder) -> List<Child> {
   children
 }
 
-// Case and accents are ignored. The browser's language is too, so a reprint can't sort differently.
+// Notes, case and accents are ignored. So is the browser's language.
 fn sort_key(child: Child, order: NameOrder) -> (Text, Text) {
-  (first, last) = (text_search.fold(child.first), text_search.fold(child.last))
+  (first, last) = (text_search.fold(child.plain_first()), text_search.fold(child.plain_last()))
   match order {
     :last_name if last != "" => (last, first)
     :last_name | :first_name => (first, last)
@@ -47,8 +64,9 @@ fn sort_key(child: Child, order: NameOrder) -> (Text, Text) {
 // The order as a register has it, kept apart from `sort_key` so that it checks that too. A child
 // who has only one name is filed under it.
 fn may_follow(earlier: Child, later: Child, order: NameOrder) -> Bool {
-  (first, last) = (text_search.fold(earlier.first), text_search.fold(earlier.last))
-  (next_first, next_last) = (text_search.fold(later.first), text_search.fold(later.last))
+  (first, last) = (text_search.fold(earlier.plain_first()), text_search.fold(earlier.plain_last()))
+  (next_first, next_last) =
+    (text_search.fold(later.plain_first()), text_search.fold(later.plain_last()))
   match order {
     :as_listed => true
     :first_name => first < next_first or (first == next_first and last <= next_last)
@@ -96,39 +114,108 @@ fn as_seen(text: Str) -> Text {
   parts.join("")
 }
 
-// Reads "Ada Okafor" or "Okafor, Ada". There may be a number or a bullet before it, and groups
-// such as "#choir" after it.
+// Reads "Ada Okafor" or "Okafor, Ada". There may be a number or a bullet before it, notes in
+// brackets within it, and groups such as "#choir" after it.
 fn read_child(line: Str) -> Child? {
   seen = as_seen(line)
-  (name, marked) = cut_at_groups(seen)
-  (first, last) = try split_name(name)
-  Child { first, last, groups: groups_in(marked).map(group => spelling_key(group)) }
+  noted = cut_outside_notes(seen)
+  (name, marked) = noted else cut_plainly(seen)
+  (first, last) =
+    try split_name(if noted is none { [Piece { text: name }] } else { notes.pieces(name) })
+  Child {
+    first: first.typed,
+    last: last.typed,
+    groups: groups_in(marked).map(group => spelling_key(group)),
+    without_notes: if noted is none { none } else { (first.plain, last.plain) },
+  }
 }
 
 // Parts a name from the groups after it. A # at the very start belongs to a number, as in "#4".
-pub fn cut_at_groups(line: Str) -> (Str, Str) {
-  (name, marked) = (unicode.trim(line).strip_prefix("#") else line).cut('#')
+pub fn cut_at_groups(line: Str) -> (Str, Str) { cut_outside_notes(line) else cut_plainly(line) }
+
+fn cut_plainly(line: Str) -> (Str, Str) {
+  (name, marked) = without_number_sign(line).cut('#')
   (unicode.trim(name), marked else "")
 }
+
+// Returns none unless the name has a note, and a letter outside its notes. A name that's all in
+// brackets is read as it stands.
+fn cut_outside_notes(line: Str) -> (Str, Str)? {
+  if not line.has('(') { return none }
+  rest = without_number_sign(line)
+  outside = notes.blanked(rest)
+
+  // A "#4" is still a number if there's a note before it.
+  first_word = try unicode.words(outside).first()
+  is_numbered = first_word.starts_with("#") and not has_letter(first_word)
+  start = if is_numbered { outside.cut('#').0.size + 1 } else { 0 }
+  end = start + outside[start..].cut('#').0.size
+  if outside[..end] == rest[..end] or not has_letter(outside[..end]) { return none }
+  (unicode.trim(rest[..end]), rest[end..])
+}
+
+fn without_number_sign(line: Str) -> Str { unicode.trim(line).strip_prefix("#") else line }
 
 pub fn groups_in(text: Str) -> List<Text> {
   parts = unicode.split_where(text, char => char is '#' | ',' | ';' | '\n')
   parts.map(part => tidied(part)).filter(group => group != "")
 }
 
-fn split_name(name: Str) -> (Text, Text)? {
-  parts = name.split(',').list().map(part => name_words(part)).filter(part => not part.is_empty())
+// A word of a name, or several. It's judged by `plain`, which is what was typed without its notes.
+data Word { typed: Text = "", plain: Text = "" }
+
+fn joined(words: [Word], gap: Str = " ") -> Word {
+  Word {
+    typed: words.map(word => word.typed[..]).filter(text => text != "").join(gap),
+    plain: words.map(word => word.plain[..]).filter(text => text != "").join(gap),
+  }
+}
+
+fn split_name(name: [Piece]) -> (Word, Word)? {
+  parts = parts_in(name).map(part => name_words(part)).filter(part => not part.is_empty())
   var words = copy (try parts.first())
-  var given = List<Text>()
+  var given = List<Word>()
   for part in parts[1..] {
-    if part.all(word => is_suffix(word)) { words.extend(part) } else { given.push(part.join(" ")) }
+    if part.all(word => is_suffix(word.plain)) {
+      words.extend(part)
+    } else {
+      given.push(joined(part))
+    }
   }
 
-  if not given.is_empty() { return (given.join(", "), words.join(" ")) }
-  last_word =
-    words[1..].find_last_where(word => not is_suffix(word)) else return (words.join(" "), "")
-  start = 1 + (words[1..].find_where(word => particles.has(word.lower_ascii())) else last_word)
-  (words[..start].join(" "), words[start..].join(" "))
+  if not given.is_empty() { return (joined(given, gap: ", "), joined(words)) }
+  last_word = words[1..].find_last_where(word => not is_suffix(word.plain))
+    else return (joined(words), Word {})
+  start =
+    1 + (words[1..].find_where(word => particles.has(word.plain.lower_ascii())) else last_word)
+  (joined(words[..start]), joined(words[start..]))
+}
+
+// Splits a name at its commas, and each part at its spaces. A note is never split.
+fn parts_in(name: [Piece]) -> List<List<Word>> {
+  var parts = List<List<Word>>(), part = List<Word>(), word = Word {}, has_begun = false
+  for piece in name {
+    // The "(1)" before a name is its number.
+    has_begun = has_begun or has_letter(piece.text)
+    if piece.is_note {
+      if has_begun { word.typed += tidied(piece.text) }
+      continue
+    }
+
+    for char in piece.text.chars {
+      if char == ',' or char.is_space() {
+        part.push(replace(edit word, Word {}))
+        if char == ',' and part.any(it => has_letter(it.plain)) {
+          parts.push(replace(edit part, []))
+        }
+      } else {
+        word.typed.push_char(char)
+        word.plain.push_char(char)
+      }
+    }
+  }
+
+  parts + [part + [word]]
 }
 
 // A word that comes after a last name, and isn't one.
@@ -138,13 +225,31 @@ fn is_suffix(word: Str) -> Bool {
 
 fn has_letter(word: Str) -> Bool { word.chars.any(char => unicode.is_letter(char)) }
 
-// A number or a bullet is left out, unless it's part of a word, as in "3B".
-fn name_words(text: Str) -> List<Text> {
-  var words = visible_words(text)
-  words.remove_range(0, words.find_where(word => has_letter(word)) else return [])
-  (marker, rest) = unicode.split_prefix_where(words[0], char => is_list_marker(char))
-  if marker.bytes.last() is not some('0'..='9') { words[0] = "{rest}" }
-  words
+// A number or a bullet is left out, unless it's part of a word, as in "3B". A note beside it stays.
+fn name_words(part: [Word]) -> List<Word> {
+  start = part.find_where(word => has_letter(word.plain)) else part.size
+  leading =
+    part[..start].map(word => without_start(word, word.plain.size)).filter(word => word.typed != "")
+  first = part.get(start) else return leading
+  marker = unicode.split_prefix_where(first.plain, char => is_list_marker(char)).0
+  size = if marker.bytes.last() is some('0'..='9') { 0 } else { marker.size }
+  [joined(leading + [without_start(first, size)])] + part[start + 1..]
+}
+
+// Takes `size` bytes off the start of a word, but none from its notes.
+fn without_start(word: Word, size: Int) -> Word {
+  if word.typed == word.plain {
+    return Word { typed: word.typed[size..], plain: word.plain[size..] }
+  }
+
+  var typed = "", left = size
+  for piece in notes.pieces(word.typed) {
+    taken = if piece.is_note { 0 } else { min(left, piece.text.size) }
+    typed += piece.text[taken..]
+    left -= taken
+  }
+
+  Word { typed, plain: word.plain[size..] }
 }
 
 fn visible_words(text: Str) -> List<Text> {

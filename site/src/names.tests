@@ -242,3 +242,20 @@ test "a note is printed just where it was typed" (
   if is_joined and at > 0 { words[at - 1] += note.text } else { words.insert(at, note.text) }
   expect names(words.join(" "), :as_listed) == [words.join(" ")]
 }
+
+test "a name that has no letter outside its brackets is read as it stands" {
+  expect read_child("(Sam Young)") == Child { first: "(Sam", last: "Young)" }
+  expect read_child("(Sam) (Young) #choir")
+    == Child { first: "(Sam)", last: "(Young)", groups: ["choir"] }
+  expect read_child("(#choir)") is none
+}
+
+test "a bracket that has no partner, or is in a group, makes no note" {
+  expect read_child("Sam (Young #choir")
+    == Child { first: "Sam", last: "(Young", groups: ["choir"] }
+  expect read_child("Sam Young #choir (alto)")?.groups == ["choir (alto)"]
+  expect names("3) Sam ( Young (Sammy)\nAl Zed", :last_name) == ["Sam ( Young (Sammy)", "Al Zed"]
+}
+
+expect names("Young (2), Sam\nYoung, (2) Sam\nYoung, Sam, (2)\n(2) Young, Sam", :last_name)
+  == ["Sam Young (2)", "(2) Sam Young", "Sam Young (2)", "Sam Young"]

@@ -34,13 +34,15 @@ pub fn warnings(run: Run) -> List<Text> {
   about_classes + run.trips.flat_map(trip => trip_warnings(trip, run.rosters))
 }
 
-// Lines that may cost a child their slip. These don't need a run, since they may be why there's none.
+// Lines that may cost a child their slip. These don't need a run, since they may be why there's
+// none.
 pub fn list_warnings(job: Job) -> List<Text> {
   in_use = school.groups_in_use(job.trips)
   if in_use.is_empty() { return [] }
   unused = members_by_group(job.rosters()).filter((group, _) => not in_use.has(group))
   if unused.is_empty() { return [] }
-  smallest_first = unused.keys().sorted_by(group => (unused[group].size, text_search.fold(group), "{group}"))
+  smallest_first =
+    unused.keys().sorted_by(group => (unused[group].size, text_search.fold(group), "{group}"))
   listed = smallest_first.map(group => "#{group} ({named_or_counted(unused[group])})")
   ["No trip goes by these groups, so check their spelling: {listed.join(", ")}."]
 }
@@ -69,7 +71,7 @@ fn class_warnings(roster: Roster, trips: [Trip]) -> List<Text> {
   }
 
   for child in roster.children {
-    if child.first.has(',') or child.first.has(';') {
+    if child.plain_first().has(',') or child.plain_first().has(';') {
       found.push("{roster.class.label()} has “{child.name()}” as one child. Give each a line.")
     }
 

@@ -38,3 +38,9 @@ test "likely mistakes are pointed out" {
     "Nobody is going on Pool.",
   ]
 }
+
+test "a comma or a semicolon in a note isn't taken for a second child" {
+  var job = small_job()
+  job.classes[0].list += "\nMia (asthma, nuts; eggs) Cole"
+  expect warnings(planned(job)).is_empty()
+}

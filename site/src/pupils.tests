@@ -30,11 +30,11 @@ pub table Club | text: Str    | group: Str {
 }
 
 pub table Note | text: Str {
-  nickname | "(Abe)"
-  list | "(asthma, nuts; eggs)"
-  hash | "(room #4)"
-  nested | "(see (van) Lee too)"
-  suffix | "(Jr.)"
+  nickname     | "(Abe)"
+  list         | "(asthma, nuts; eggs)"
+  hash         | "(room #4)"
+  nested       | "(see (van) Lee too)"
+  suffix       | "(Jr.)"
 }
 
 pub data Pupil { given: Given, family: Family, clubs: List<Club> }

@@ -4,6 +4,7 @@ import text_search
 import unicode
 
 import ./names
+import ./notes
 import ./school { Class }
 
 // What a column holds.
@@ -158,6 +159,21 @@ fn Columns.entry_for(self, row: [Text]) -> Entry? {
 
 fn Columns.name_in(self, row: [Text]) -> Text {
   (full, first, last) = (@name(row, :full_name), @name(row, :first_name), @name(row, :last_name))
+  typed = whole_name(full, first, last)
+  plain = whole_name(unnoted(full), unnoted(first), unnoted(last))
+  if plain == "" or unnoted(typed).replace(" ,", ",") == plain.replace(" ,", ",") { return typed }
+
+  // A note has hidden how the cells overlap. So they're joined without their notes, which then go
+  // after the last name.
+  found = [full, first, last].flat_map(cell => notes.pieces(cell)).filter(piece => piece.is_note)
+  added = Set.of(found.map(note => " {note.text}"))
+  family = plain.cut(',').0
+  "{family}{added.keys().join("")}{plain[family.size..]}"
+}
+
+fn unnoted(cell: Str) -> Text { names.tidied(notes.removed(cell)) }
+
+fn whole_name(full: Str, first: Str, last: Str) -> Text {
   if first != "" and last != "" { return "{last}, {first}" }
   if full == "" { return first + last }
   if full.strip_suffix(" {last}") is some(given) { return "{last}, {given}" }

@@ -3,8 +3,8 @@ import ../press { Fronts }
 import ../run { NumberedSheet, Run, pile_name }
 import ./finder { Finder }
 import ./parts {
-  DialogSettings, EarlierVersion, NothingToPrint, Overflows, PrintButtons, PrintQuestion, VersionChoice,
-  WaitingBacks,
+  DialogSettings, EarlierVersion, NothingToPrint, Overflows, PrintButtons, PrintQuestion,
+  VersionChoice, WaitingBacks,
 }
 import ./sheet { SheetSide }
 
