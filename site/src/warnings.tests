@@ -95,3 +95,58 @@ test "every group that no trip goes by is listed, even if that leaves nothing to
   expect found
     == if used.is_empty() or listed.is_empty() { [] } else { ["{unused}{listed.join(", ")}."] }
 }
+
+const lone_group = "It begins with #. Is this a group, with no name before it?"
+const comma = "It has a comma with two or more words on each side. Is this two children?"
+const tabbed = "It has a tab between its words. Is this two children, or another column?"
+const bracketed = "It has a group in brackets. To join a group, write it after the name with a #."
+
+// The reasons that each child of the first class is marked with.
+fn marks(tab: BrowserTab) -> List<List<Text>> {
+  tab.click("Classes")
+  List.filled_by(
+    tab.count(css(".names li")),
+    at => tab.texts(css(".names li:nth-child({at + 1}) .doubt")),
+  )
+}
+
+// As `choir_job`, with a trip for everyone before that one.
+fn two_trip_job(list: Str) -> Job {
+  var job = choir_job(list)
+  job.name_order = :as_listed
+  job.trips.insert(0, Trip { ..job.trips[0], id: 4, title: "Pool", audience: :everyone })
+  job
+}
+
+test "lines that may not be one child each are pointed out, and are printed all the same" {
+  tab = open_with(
+    two_trip_job("#choir\nAnn Fox, Bob Gee\nAda Lee\tF\nEve Ray\tTom Orr\nKit Day (Choir)")
+  )
+  expect marks(tab) == [[lone_group], [comma], [tabbed], [tabbed], [bracketed]]
+  expect print_warnings(tab) == [
+    "In Oak, check “choir”, “Bob Gee Ann Fox”, “Ada Lee F” and 2 more. The Classes tab says why.",
+    "Nobody is going on Zoo.",
+  ]
+
+  tab.click("Print 2 sheets")
+  tab.set_printing(true)
+  expect tab.texts(css(".page:nth-child(odd) .wording text")) == [
+    "5 slips for Mr Bell",
+    "5 × Pool",
+    "Bob Gee Ann Fox to Pool",
+    "Eve Ray Tom Orr to Pool",
+    "choir to Pool",
+    "Ada Lee F to Pool",
+    "Kit Day (Choir) to Pool",
+  ]
+}
+
+test "good lines aren't marked" {
+  list = each(
+    "García Ruiz, Inés\nAda\tLee\n3\tMary Ann Lee\nBen Cole\t#choir\n#4 Cy Dunn",
+    "Zoe Young #choir\nSam Young (Sammy)\nAl Zed (left)\nMia Cole (asthma, nuts)\nAlexander (Alex) Brown",
+  )
+
+  tab = open_with(two_trip_job(list))
+  expect marks(tab) == [[], [], [], [], []] and print_warnings(tab).is_empty()
+}
