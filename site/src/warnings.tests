@@ -3,7 +3,8 @@ import test_tabs { BrowserTab, css, open_tab }
 
 import ./fixtures { open_with, printed_pages, small_job }
 import ./job { Job }
-import ./school { Audience, Trip }
+import ./names { NameOrder }
+import ./school { Audience, Class, Trip }
 
 with test_tabs
 
@@ -149,4 +150,109 @@ test "good lines aren't marked" {
 
   tab = open_with(two_trip_job(list))
   expect marks(tab) == [[], [], [], [], []] and print_warnings(tab).is_empty()
+}
+
+table Start | text: Str {
+  nothing   | ""
+  number    | "12.\t"
+  numbered  | "#4 "
+  bullet    | "\t• "
+  commas    | "1, 2, "
+  hash      | " \u{200b}#"
+}
+
+table Gap  | text: Str             | has_comma: Bool | has_tab: Bool {
+  space    | " "                   | false           | false
+  no_break | "\u{a0}"              | false           | false
+  tab      | "\t"                  | false           | true
+  comma    | " , "                 | true            | false
+  tight    | ","                   | true            | false
+  both     | ",\t"                 | true            | true
+  noted    | " (one, two\tthree) " | false           | false
+}
+
+table End      | text: Str                     | is_a_group_in_use: Bool {
+  nothing      | ""                            | false
+  groups       | "\t#choir, chess club\t#band" | false
+  note         | "\t(choir on Mondays)"        | false
+  other_group  | " (band)"                     | false
+  empty        | " ()"                         | false
+  group        | " ( CHOIR )"                  | true
+  marked_group | "(#choir)"                    | true
+  nested       | " (alto (choir))"             | true
+  after_group  | " #band (choir)"              | true
+}
+
+type Gaps = List<Gap> where it.size <= 4
+data Typed { start: Start, gaps: Gaps, end: End }
+type Lines = List<Typed> where it.size <= 6
+
+// Every word of the name is `word`.
+fn Typed.line(self, word: Str) -> Text {
+  "{@start.text}{word}{@gaps.map(gap => "{gap.text}{word}").join("")}{@end.text}\n"
+}
+
+fn Typed.reasons(self) -> List<Text> {
+  var found = List<Text>()
+  if @start is :hash { found.push(lone_group) }
+  if @gaps.size >= 3 and @gaps[1..@gaps.size - 1].any(gap => gap.has_comma) { found.push(comma) }
+  if @gaps.size >= 2 and @gaps.any(gap => gap.has_tab) { found.push(tabbed) }
+  if @end.is_a_group_in_use { found.push(bracketed) }
+  found
+}
+
+test "just the lines that the rules point at are marked, and are named in the order of their slips" (
+  lines: Lines,
+  order: NameOrder,
+) {
+  set_time_limit(120s)
+
+  // The names are listed in reverse alphabetical order.
+  words = ["Zoe", "Tom", "Sam", "Kit", "Eve", "Ben"]
+  var job = two_trip_job(List.filled_by(lines.size, at => lines[at].line(words[at])).join(""))
+  job.name_order = order
+  tab = open_with(job)
+  expected = lines.map(typed => typed.reasons())
+  in_order: List<List<Text>> = if order is :as_listed { expected } else { expected.reversed() }
+  expect marks(tab) == in_order
+
+  var marked = List<Text>()
+  for at, child in job.rosters()[0].children {
+    if not in_order[at].is_empty() { marked.push("“{child.name()}”") }
+  }
+
+  named = match marked {
+    [] => ""
+    [only] => only
+    [one, two] => "{one} and {two}"
+    [one, two, three] => "{one}, {two} and {three}"
+    else => "{marked[..3].join(", ")} and {marked.size - 3} more"
+  }
+
+  expect print_warnings(tab).filter(warning => warning.starts_with("In Oak"))
+    == if named == "" { [] } else { ["In Oak, check {named}. The Classes tab says why."] }
+}
+
+test "each class has its own warning, even with nothing to print" {
+  var job = choir_job("Kit Day (choir)")
+  job.classes += [
+    Class { id: 2, name: "Elm", list: "Dev Rao" },
+    Class { id: 5, name: "Ash", list: "Ada Lee\t7" },
+  ]
+  expect print_warnings(open_with(job)) == [
+    "In Oak, check “Kit Day (choir)”. The Classes tab says why.",
+    "In Ash, check “Ada Lee 7”. The Classes tab says why.",
+  ]
+}
+
+test "brackets are marked only for a group that a trip goes by now" {
+  (audience, group, expected) = each(
+    (Audience.except_group, "choir", 1),
+    (Audience.everyone, "choir", 0),
+    (Audience.only_group, "", 0),
+  )
+
+  var job = choir_job("Kit Day (choir) ()")
+  job.trips[0] = Trip { ..job.trips[0], audience, group }
+  expect marks(open_with(job))[0].size == expected
 }
