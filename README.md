@@ -9,13 +9,6 @@ It's written in Stet, whose pages are experimental.
     stet run --watch    # serves it at http://127.0.0.1:8080
     stet release        # writes the site to site/dist
 
-## Questions for the owner
-
-- **Should a line that's probably a mistake be pointed out?** A child marked `#chior` misses the
-  choir's trip. Two names on one line, parted by a tab or one comma, make one child. `#choir` on a
-  line of its own makes a child. Each shows in the list on the Classes tab, but has no warning,
-  since one would come up for good lists too.
-
 ## Using it
 
 It opens with a sample school. Go through the tabs from left to right.
@@ -128,6 +121,17 @@ the test first.
 - While some trip is for a group, or for all but one, the Print tab lists each group that has a
   child and that no trip goes by, in case it's misspelt. The smallest comes first, and ties are in
   alphabetical order. Up to three children are named with their classes, and more are counted.
+- She's asked to check a line when:
+  - it begins with # and then a letter;
+  - its name has a comma with two or more words on each side;
+  - its name has three or more words, with a tab between two of them; or
+  - a pair of brackets in it holds just a group that a trip goes by, with or without its #.
+
+  Groups, brackets and a number or mark before the name don't count as its words. One after the name
+  does. The line is still read as it stands. The Classes tab marks the child with each reason, and
+  the Print tab names a class's first three and counts the rest. These rules can point at a good
+  line, such as "de la Cruz, Mary Jo", and miss a bad one, such as "Ann Fox Bob Gee".
+- Neither of those two warnings stops her printing, and both show even if there's nothing to print.
 - A pasted class replaces the list of the same name, with its groups. The dialog names any group
   that would be left empty, and there's an Undo.
 - A class that has no slips gets no divider. A small divider leaves out its trips, and then its

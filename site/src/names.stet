@@ -17,6 +17,9 @@ pub data Child {
 
 pub Child is Json
 
+// A child, and the line that they were read from.
+pub data Entry { child: Child, line: Str }
+
 pub table NameOrder | label: Str {
   last_name         | "By last name"
   first_name        | "By first name"
@@ -46,9 +49,13 @@ pub fn children_in(list: Str, order: NameOrder) -> List<Child> {
     if may_follow(result[at - 1], result[at], order) returns is_right { is_right }
   }
 
-  var children = listed(list)
-  if order is not :as_listed { children.sort_by(child => sort_key(child, order)) }
-  children
+  entries_in(list, order).map(entry => entry.child)
+}
+
+pub fn entries_in(list: Str, order: NameOrder) -> List<Entry> {
+  var entries = read_lines(list)
+  if order is not :as_listed { entries.sort_by(entry => sort_key(entry.child, order)) }
+  entries
 }
 
 // Notes, case and accents are ignored. So is the browser's language.
@@ -78,7 +85,11 @@ fn may_follow(earlier: Child, later: Child, order: NameOrder) -> Bool {
   }
 }
 
-pub fn listed(list: Str) -> List<Child> { lines_in(list).filter_map(line => read_child(line)) }
+pub fn listed(list: Str) -> List<Child> { read_lines(list).map(entry => entry.child) }
+
+fn read_lines(list: Str) -> List<Entry> {
+  lines_in(list).filter_map(line => Entry { child: try read_child(line), line })
+}
 
 // Each group that any child on the list is in, once.
 pub fn groups_on(list: Str) -> List<Text> {
@@ -101,9 +112,12 @@ pub fn tidied(text: Str) -> Text { visible_words(as_seen(text)).join(" ") }
 // The name of a group or a class, in the form that it's compared in.
 pub fn spelling_key(name: Str) -> Text { unicode.name_key(tidied(name)) }
 
+// A group's name, with or without its #, as a child's `groups` would have it.
+pub fn group_key(name: Str) -> Text { spelling_key(name.replace("#", "")) }
+
 // Text from a web page can have characters that don't show. Joiners and marks stay, since they
 // change how the letters beside them look.
-fn as_seen(text: Str) -> Text {
+pub fn as_seen(text: Str) -> Text {
   if text.bytes.all(byte => byte < 128) { return text }
   parts = unicode.split_where(
     text,

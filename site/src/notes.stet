@@ -28,6 +28,11 @@ pub fn blanked(text: Str) -> Text {
     .join("")
 }
 
+// What's inside each pair of brackets, even one that's inside another.
+pub fn insides(text: Str) -> List<Str> {
+  pairs_in(text).map(((start, end)) => text[start + 1..end - 1])
+}
+
 // Where each pair starts and ends, in the order that they close. So one that's inside another comes
 // first.
 fn pairs_in(text: Str) -> List<(Int, Int)> {

@@ -2,10 +2,12 @@
 import text_search
 import unicode
 
+import ./doubts
 import ./face { Side }
 import ./job { Job }
+import ./names { NameOrder }
 import ./run { Run }
-import ./school { Roster, Trip }
+import ./school { Class, Roster, Trip }
 import ./wording { Details, Field }
 
 // A warning names no more children than this in one list.
@@ -38,13 +40,28 @@ pub fn warnings(run: Run) -> List<Text> {
 // none.
 pub fn list_warnings(job: Job) -> List<Text> {
   in_use = school.groups_in_use(job.trips)
-  if in_use.is_empty() { return [] }
+  about_lines = job.classes.filter_map(class => doubtful_lines(class, job.name_order, in_use))
+  if unused_groups(job, in_use) is some(warning) { [warning] + about_lines } else { about_lines }
+}
+
+fn doubtful_lines(class: Class, order: NameOrder, in_use: [Text]) -> Text? {
+  marked = names.entries_in(class.list, order)
+    .filter(entry => not doubts.about(entry.line, in_use).is_empty())
+  var named = marked[..min(marked.size, most_named)].map(entry => "“{entry.child.name()}”")
+  if marked.size > most_named { named.push("{marked.size - most_named} more") }
+  last = try named.pop()
+  listed = if named.is_empty() { last } else { "{named.join(", ")} and {last}" }
+  "In {class.label()}, check {listed}. The Classes tab says why."
+}
+
+fn unused_groups(job: Job, in_use: [Text]) -> Text? {
+  if in_use.is_empty() { return none }
   unused = members_by_group(job.rosters()).filter((group, _) => not in_use.has(group))
-  if unused.is_empty() { return [] }
+  if unused.is_empty() { return none }
   smallest_first =
     unused.keys().sorted_by(group => (unused[group].size, text_search.fold(group), "{group}"))
   listed = smallest_first.map(group => "#{group} ({named_or_counted(unused[group])})")
-  ["No trip goes by these groups, so check their spelling: {listed.join(", ")}."]
+  "No trip goes by these groups, so check their spelling: {listed.join(", ")}."
 }
 
 fn members_by_group(rosters: [Roster]) -> Map<Text, List<Text>> {

@@ -45,8 +45,7 @@ pub fn Trip.label(self) -> Text {
   if @title.is_blank() { "Unnamed trip" } else { @title.trim() }
 }
 
-// The trip's group as a child's `groups` would have it.
-pub fn Trip.group_key(self) -> Text { names.spelling_key(@group.replace("#", "")) }
+pub fn Trip.group_key(self) -> Text { names.group_key(@group) }
 
 // The groups that decide who goes on any of the trips.
 pub fn groups_in_use(trips: [Trip]) -> List<Text> {

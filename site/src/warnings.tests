@@ -97,10 +97,10 @@ test "every group that no trip goes by is listed, even if that leaves nothing to
     == if used.is_empty() or listed.is_empty() { [] } else { ["{unused}{listed.join(", ")}."] }
 }
 
-const lone_group = "It begins with #. Is this a group, with no name before it?"
-const comma = "It has a comma with two or more words on each side. Is this two children?"
-const tabbed = "It has a tab between its words. Is this two children, or another column?"
-const bracketed = "It has a group in brackets. To join a group, write it after the name with a #."
+const lone_group = "The line begins with #. Is this a group, with no name before it?"
+const comma = "The line has a comma with two or more words on each side. Is this two children?"
+const tabbed = "The line has a tab between its words. Is this two children, or another column?"
+const bracketed = "The line has a group in brackets. Should it be outside them, with a #?"
 
 // The reasons that each child of the first class is marked with.
 fn marks(tab: BrowserTab) -> List<List<Text>> {

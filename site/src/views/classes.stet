@@ -2,6 +2,7 @@
 import icons { Icon }
 import extra/sortable { Sortable }
 
+import ../doubts
 import ../names { NameOrder }
 import ../school { Class }
 import ../state
@@ -104,7 +105,8 @@ view ClassForm(shown: Class) {
 }
 
 view NameList(list: Str) {
-  children = names.children_in(list, state.job.name_order)
+  entries = names.entries_in(list, state.job.name_order)
+  in_use = school.groups_in_use(state.job.trips)
 
   <section class="card stack">
     <label>
@@ -113,14 +115,18 @@ view NameList(list: Str) {
         for order in NameOrder.all { <option value={order.name}>{order.label}</option> }
       </select>
     </label>
-    if children.is_empty() {
+    if entries.is_empty() {
       <p class="muted">"The names will show here, in the order of their slips."</p>
     }
     <ol class="names">
-      for at, child in children key at {
+      for at, entry in entries key at {
+        child = entry.child
         <li>
           "{child.first} "<strong>{child.last}</strong>
           for index, group in child.groups key index { " "<span class="badge">{group}</span> }
+          for doubt in doubts.about(entry.line, in_use) {
+            <small class="warning doubt">{doubt.reason}</small>
+          }
         </li>
       }
     </ol>
