@@ -40,6 +40,8 @@ The names in brackets are files in site/src.
 - Only tested: that the written instructions and the animation give those moves and ranges, the names
   of piles and stacks, and that the lines are drawn at those cuts. So are telling a first name from a
   last, and ignoring case and accents.
+- Only tested: that adding or removing a note in brackets never moves a child. That's tried with
+  generated notes anywhere in a name, in lists and in spreadsheets.
 
 **Every child gets one slip for each trip that applies.**
 
@@ -50,7 +52,8 @@ The names in brackets are files in site/src.
   none, and leaves classes of other names alone (`job`).
 - Only tested: that each pasted line or row is read as exactly one child, with the right name, class
   and groups, and that two spellings of a class or a group match. These are tried on generated lists
-  and spreadsheets. Merging the wording is tested by examples.
+  and spreadsheets, and so are the warnings about groups and doubtful lines (warnings.tests).
+  Merging the wording is tested by examples.
 
 **The matching back is behind each slip.**
 
@@ -62,6 +65,15 @@ The names in brackets are files in site/src.
   job has backs at all, that each Print button sends the right job, pass and settings and names the
   right paper, and that a second pass is given the record of its own fronts. That's tried with
   generated changes between the passes (passes.tests).
+
+**A back or a reprint is for the children on the printed front, even after an update.**
+
+- Proved: a copy is laid out with just the children and the slips that it kept, in their order,
+  whatever its lists would give now (`run`). Copies from before the children were kept are left out.
+- Only tested: that every copy is saved with its children and opens the same, that the page goes by
+  it, and that an older copy gets its warning. An update is imitated by changing the saved lines
+  (updates.tests). A copy doesn't keep where each slip lay on its sheet, which is worked out again,
+  so those tests also hold a saved copy and the sheets that it has to give.
 
 **No pile is thicker than the cutter's limit.**
 
@@ -89,7 +101,8 @@ the test first.
   cut a few sheets at a time. They keep her place until there are new sheets, or the page reloads.
 - Every copy has the children as they were read and ordered, and the slips that each was given, so
   an update of the page can't change them. If an update reads the same lists differently, the page
-  says so, and treats that as a change to the job.
+  says so, and treats that as a change to the job. A copy of 900 children on two trips takes about
+  100 KB of the browser's 5 MB, and there can be 13 copies.
 - A copy from before the children were kept is read again by today's rules, and may not match its
   sheets. Wherever it gives backs, reprints or cutting instructions, she's told to compare the names.
 - One printed job is kept at a time. Once she says that a new print came out, the one before can't
