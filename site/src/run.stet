@@ -1,6 +1,6 @@
 // A job worked out into cards, sheets and piles. Everything that's shown or printed comes from one.
 import ./cards { Card }
-import ./job { Job }
+import ./job { Job, Setup }
 import ./names
 import ./paper { Grid }
 import ./piles { Pile, Sheet }
@@ -32,6 +32,8 @@ pub data Spot { key position: Int, pile: Size, sheet_number: Int, cell: Size }
 
 // Returns none if there's nothing to print, or the slip doesn't fit the paper.
 pub fn plan(job: Job) -> Run? {
+  claim if result is some(run) { follows_setup(run, job.setup) }
+
   // The cards are those of the job's own classes, trips and name order.
   claim if result is some(run) {
     run.rosters.map(roster => roster.class) == job.classes
@@ -49,22 +51,7 @@ pub fn plan(job: Job) -> Run? {
 
 // The run that a copy was printed as. Its lists are read again only if it has no reading.
 pub fn lay_out(kept: Snapshot) -> Run? {
-  spec setup = kept.job().setup
-  claim if result is some(run) {
-    run.piles.all(pile => pile.sheets.size <= setup.cutter_limit)
-      and run.piles.flat_map(pile => piles.gathered(pile, run.grid.per_sheet()))
-        == range_list(0, run.cards.size)
-  }
-
-  // Neither paper nor the cutter's depth is wasted.
-  claim if result is some(run) {
-    run.piles.sum(pile => pile.sheets.size) * run.grid.per_sheet()
-        < run.cards.size + run.grid.per_sheet()
-      and every at in 0..run.piles.size - 1 { run.piles[at].sheets.size == setup.cutter_limit }
-  }
-
-  // The slips are the size that she chose, on the paper that she chose.
-  claim if result is some(run) { setup.grid() == run.grid }
+  claim if result is some(run) { follows_setup(run, kept.job().setup) }
 
   // The children and their cards are the ones that were kept, whatever the lists would give now.
   claim if result is some(run) and kept.reading is some(printed) {
@@ -75,7 +62,7 @@ pub fn lay_out(kept: Snapshot) -> Run? {
   }
 
   claim if result is none and kept.reading is some(printed) {
-    setup.grid() is none or printed.cards.is_empty()
+    kept.job().setup.grid() is none or printed.cards.is_empty()
   }
 
   job = kept.job()
@@ -214,6 +201,19 @@ fn Run.first_sheet(self, pile: Size) -> Int {
 
 pub fn Run.has_backs(self) -> Bool {
   @cards.any(card => card is :slip(_, _, trip) and not @trips[trip].back.is_blank())
+}
+
+spec fn follows_setup(run: Run, setup: Setup) -> Bool {
+  per_sheet = run.grid.per_sheet()
+  can_be_cut = run.piles.all(pile => pile.sheets.size <= setup.cutter_limit)
+    and run.piles.flat_map(pile => piles.gathered(pile, per_sheet)) == range_list(0, run.cards.size)
+
+  // Neither paper nor the cutter's depth is wasted.
+  is_full = run.piles.sum(pile => pile.sheets.size) * per_sheet < run.cards.size + per_sheet
+    and every at in 0..run.piles.size - 1 { run.piles[at].sheets.size == setup.cutter_limit }
+
+  // The slips are the size that she chose, on the paper that she chose.
+  can_be_cut and is_full and setup.grid() == run.grid
 }
 
 // How many sheets lie above a pile's own, as they come from the printer.
