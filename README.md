@@ -22,6 +22,51 @@ It opens with a sample school. Go through the tabs from left to right.
    buttons, since the browser's own Print command doesn't print the slips.
 5. **Cut and stack.** Watch the cut, or step through it at the cutter.
 6. **Reprint.** Pick spoiled sheets by number or by a child's name, and print just those.
+7. **Top up.** After a print, print just the slips that are new, changed or lost, and see which ones
+   to take back.
+
+## Topping up
+
+- **What's out** is the slips of the main print and of every top-up since, less those that were lost
+  or taken back. Tests and reprints don't change it. Before there's a print, the tab says to print
+  first. A copy from an earlier version can be topped up too, with its warning.
+- **A slip is still right** if today's job has one for the same class and trip, with the same child's
+  name, class name and merged wording on both sides. Order, paper, size, color and the numbers at its
+  foot don't count. Each stands for one slip, so namesakes are counted, and two spellings are two
+  children.
+- **To print** is each of today's slips that has no right one out. It's "changed" if it replaces a
+  wrong one with the same class, trip and child's name, and otherwise "new". A right slip that she
+  ticks as "lost" is printed again, and the new one takes its place. Ticks survive a reload, stay with
+  their slips through edits, and go when their slips are printed or stop being right.
+- **To take back** is each slip that's out and isn't right, as it was printed, by class. It stays
+  listed until she says that she has taken it back, singly or all at once, with an Undo. Until then,
+  an edit can make it right again.
+- **A top-up** is a cut-and-stack run of just the slips to print, in today's order, with today's
+  paper, cutter and printer settings. Each class in it has a divider that counts only those slips.
+  Top-ups are numbered from 1, and so are their sheets. Each divider, sheet and foot names its top-up.
+  The tab has a preview, the number of sheets and the Print tab's warnings. Wording that doesn't fit
+  stops a top-up only if it's on the top-up's own slips.
+- **The latest top-up** has its own backs, cutting instructions and reprints, which go by what was
+  sent, even after an edit, a reload or an update. The main print's stay as they were.
+- **She's asked whether it came out,** and can't start another until she answers. If it didn't, its
+  slips aren't out, and its ticks and its number come back.
+- **The Print tab** says how many slips a top-up would have, and points there. A new main print
+  starts afresh, with no top-ups, ticks or slips to take back. Saying that it was canceled brings them
+  back.
+
+Where the ticket was silent:
+
+- A top-up can't be sent while the page is asking whether the main print came out. If that print were
+  then canceled, the top-up's slips would be forgotten, and those children would get two.
+- Wording is its words, blanks, boxes and line breaks. Bold, headings, extra spaces and empty lines
+  don't count. A class or a trip that's renamed is the same one, but one that's removed and made again
+  isn't.
+- A tick goes once she leaves the field or the tab in which she made its slip wrong. So it outlasts a
+  name that's half typed, and a removal that's undone on the spot.
+- If more copies of a slip are out than are due, a ticked one counts as right first, and then the
+  newest. A slip whose wrong one has already been taken back is "new".
+- A top-up's slips count as out from when it's sent. Printing the same job again is a new main print
+  too, and she's asked about it if that drops any top-up, tick or slip that was taken back.
 
 ## Its rules
 
