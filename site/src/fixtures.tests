@@ -28,6 +28,31 @@ pub fn small_job() -> Job {
   }
 }
 
+// The job that the cases for top-ups start from. It has seven slips, on five sheets.
+pub fn concert_job() -> Job {
+  zoo = Trip {
+    id: 3,
+    title: "Zoo",
+    cost: "£5",
+    front: `{child} to {trip} for {cost}`,
+    back: `{trip} reply for {child}`,
+    class_ids: [1, 2],
+  }
+
+  Job {
+    classes: [
+      Class { id: 1, name: "Oak", teacher: "Mr Bell", list: "Ada Lee #choir\nBen Cole\nCy Dunn" },
+      Class { id: 2, name: "Elm", list: "Di Moss\nEd Park #choir" },
+    ],
+    trips: [
+      zoo,
+      Trip { ..zoo, id: 4, title: "Concert", cost: "£3", audience: :only_group, group: "choir" },
+    ],
+    setup: Setup { slip_width: 190_000, slip_height: 140_000, cutter_limit: 10 },
+    next_id: 5,
+  }
+}
+
 pub fn planned(job: Job) -> Run { run.plan(job) else panic("the job has something to print") }
 
 pub fn open_with(job: Job) -> BrowserTab {

@@ -44,6 +44,20 @@ pub fn merge(wording: Str, details: Details) -> List<Paragraph> {
   wording.trim().lines().map(line => merge_line(line, details))
 }
 
+// What the merged wording says, line by line, without its type or its spacing.
+pub fn plain_words(wording: Str, details: Details) -> Text {
+  lines = merge(wording, details).map(line => line.tokens.map(token => token.spelling()).join(" "))
+  lines.filter(line => line != "").join("\n")
+}
+
+fn Token.spelling(self) -> Str {
+  match self {
+    :word(text, _) => text
+    :blank => "___"
+    :box => "[ ]"
+  }
+}
+
 pub fn bold_words(text: Str) -> List<Token> {
   text.words().list().map(word => Token.word(word, true))
 }
