@@ -13,6 +13,7 @@ pub type Run {
   pub readonly cards: List<Card>,
   pub readonly grid: Grid,
   pub readonly piles: List<Pile>,
+  pub readonly top_up: Int?,
 }
   claim @grid.columns * @grid.rows <= Size.largest()
 
@@ -59,6 +60,7 @@ pub fn lay_out(kept: Snapshot) -> Run? {
       and run.rosters.map(roster => roster.children) == printed.children
       and run.rosters.map(roster => roster.class) == kept.job().classes
       and run.trips == kept.job().trips
+      and run.top_up == printed.top_up
   }
 
   claim if result is none and kept.reading is some(printed) {
@@ -75,7 +77,14 @@ pub fn lay_out(kept: Snapshot) -> Run? {
   })
 
   imposed = piles.impose(reading.cards.size, grid.per_sheet(), job.setup.cutter_limit)
-  Run { rosters, trips: job.trips, cards: reading.cards, grid, piles: imposed }
+  Run {
+    rosters,
+    trips: job.trips,
+    cards: reading.cards,
+    grid,
+    piles: imposed,
+    top_up: reading.top_up,
+  }
 }
 
 // A copy that has no reading gives what its job would now.
@@ -197,6 +206,11 @@ pub fn Run.sheets_in(self, pile: Size) -> Text {
 
 fn Run.first_sheet(self, pile: Size) -> Int {
   @piles[..pile].sum(earlier => earlier.sheets.size) + 1
+}
+
+// Adds a top-up's number to a label, so that its paper can't be taken for the main print's.
+pub fn Run.marked(self, label: Str) -> Text {
+  if @top_up is some(number) { "Top-up {number} · {label}" } else { label }
 }
 
 pub fn Run.has_backs(self) -> Bool {

@@ -31,7 +31,7 @@ pub fn pieces_of(source: Snapshot) -> List<Piece> {
     }
 
     pieces.push(Piece {
-      id: PieceId { position },
+      id: PieceId { top_up: reading.top_up, position },
       slip: slip_for(details),
       trip_name: details.trip.label(),
     })

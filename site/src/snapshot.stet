@@ -6,9 +6,11 @@ import json { Json }
 import ./cards { Card }
 import ./job { Job }
 import ./names { Child }
+import ./school { Class }
 
-// The children of each class, and the cards that they're due. Both are in order.
-pub data Reading { children: List<List<Child>>, cards: List<Card> }
+// The children of each class, and the cards that they're due. Both are in order. A top-up's reading
+// has its number, and just the children and the cards that it printed.
+pub data Reading { children: List<List<Child>>, cards: List<Card>, top_up: Int? = none }
 
 // Earlier versions saved just the job's own fields, so their copies have no reading.
 pub data Snapshot { entered: format.Flat<Job>, reading: Reading? }
@@ -26,6 +28,25 @@ fn read_now(job: Job) -> Reading {
   Reading {
     children: rosters.map(roster => roster.children),
     cards: cards.in_order(rosters, job.trips),
+  }
+}
+
+// The copy for a top-up of the slips at these positions, with a divider for each class. There may
+// be many top-ups, so it leaves out the lists, and has a child only for each of its slips.
+pub fn Snapshot.top_up(self, number: Int, positions: [Size]) -> Snapshot {
+  whole = @as_read()
+  var children = List.filled(whole.children.size, List<Child>()), chosen = List<Card>()
+  for position in positions {
+    :slip(class, child, trip) = whole.cards[position] else panic("only slips are topped up")
+    if children[class].is_empty() { chosen.push(:divider(class)) }
+    chosen.push(:slip(class, children[class].size, trip))
+    children[class].push(whole.children[class][child])
+  }
+
+  classes = @job().classes.map(class => Class { ..class, list: "" })
+  Snapshot {
+    entered: format.Flat(Job { ..@job(), classes }),
+    reading: Reading { children, cards: chosen, top_up: number },
   }
 }
 

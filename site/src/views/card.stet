@@ -32,7 +32,7 @@ pub view CardFace(run: Run, spot: Spot, side: Side) {
 
 view Band(run: Run, class_at: Size) {
   roster = run.rosters.get(class_at) else return
-  name = roster.class.label()
+  name = run.marked(roster.class.label())
   (width, height) = (millimeters(run.grid.slip.width), face.band_height(run))
   size = typeset.size_for_line(name, width - 2.0 * padding, height * 0.5)
 
@@ -73,7 +73,8 @@ view TextLine(line: Line) {
 
 // A slip that's spoiled after it's cut still says which sheet to reprint, and where it belongs.
 view Footer(run: Run, spot: Spot, owner: Str) {
-  place = "No. {spot.position + 1} · sheet {spot.sheet_number} · {stack_name(spot.pile, spot.cell)}"
+  stack = stack_name(spot.pile, spot.cell)
+  place = run.marked("No. {spot.position + 1} · sheet {spot.sheet_number} · {stack}")
   right = millimeters(run.grid.slip.width) - padding
   baseline = millimeters(run.grid.slip.height) - padding + 0.5
   size = typeset.size_for_line("{owner}    {place}", right - padding, 2.4)

@@ -48,6 +48,6 @@ view SheetLabel(run: Run, sheet: NumberedSheet) {
   trimmed = run.grid.trimmed()
 
   <text class="sheet-label" x={millimeters(trimmed.left) + 2.0} y={millimeters(trimmed.top) - 1.2}>
-    "Pile {pile_name(sheet.pile)} · sheet {sheet.number} of {run.sheet_count()}"
+    {run.marked("Pile {pile_name(sheet.pile)} · sheet {sheet.number} of {run.sheet_count()}")}
   </text>
 }
