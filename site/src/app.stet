@@ -12,6 +12,7 @@ import ./views/printing { PrintStep }
 import ./views/printout { Printout }
 import ./views/reprint { ReprintStep }
 import ./views/setup { SetupStep }
+import ./views/top_up { TopUpStep }
 import ./views/trips { TripsStep }
 import ./views/welcome { Welcome }
 
@@ -23,6 +24,7 @@ table Step | label: Str {
   print    | "Print"
   cutting  | "Cut and stack"
   reprint  | "Reprint"
+  top_up   | "Top up"
 }
 
 var step = Step.welcome
@@ -57,6 +59,7 @@ view Page() {
           :print => <PrintStep/>
           :cutting => <CuttingStep/>
           :reprint => <ReprintStep/>
+          :top_up => <TopUpStep/>
         }
       </tabs.Panel>
       if @step is not :welcome and Step.all.get(Int(@step) + 1) is some(next) {

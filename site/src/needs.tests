@@ -4,17 +4,13 @@ import ./snapshot
 
 fn pieces(job: Job) -> List<Piece> { slips.pieces_of(snapshot.of(job)) }
 
-fn named(piece: Piece) -> Text {
-  "{piece.slip.owner.child}, {piece.slip.class_name}, {piece.trip_name}"
-}
-
 // What's to print and to take back, once the concert job has been printed and changed to `job`.
 fn lists(job: Job, ticked: [Size] = []) -> (List<Text>, List<Text>) {
   ticks = Set.of(ticked.map(position => PieceId { position }))
   found = compare(pieces(job), pieces(concert_job()), ticks)
   reasons = found.reasons()
-  wrong = found.to_take_back(job.classes).flat_map(bundle => bundle.pieces.map(named))
-  (found.to_print.map(it => "{named(it)}: {reasons[it.id].label}"), wrong)
+  wrong = found.to_take_back(job.classes).flat_map(bundle => bundle.pieces.map(it => it.label()))
+  (found.to_print.map(it => "{it.label()}: {reasons[it.id].label}"), wrong)
 }
 
 fn with_lists(oak: Str, elm: Str = "Di Moss\nEd Park #choir") -> Job {

@@ -3,12 +3,14 @@ import json { Json }
 import storage
 
 import ./job { Job }
+import ./ledger { Ledger }
 import ./paper { Flip }
 import ./preferences
 import ./printer { Page, Pass, Printer }
 import ./run
 import ./snapshot { Snapshot }
 import ./state
+import ./top_ups
 
 pub data Request { source: Snapshot, pages: List<Page>, flip: Flip }
 
@@ -45,7 +47,7 @@ live saved_first_pass = storage.slot<Printer?>("first_pass", none)
 
 // A page can't tell if printing was canceled. So the copies that later prints replaced are kept,
 // from the oldest on, until she says that the latest one came out.
-data Replaced { source: Snapshot, first_pass: Printer? }
+data Replaced { source: Snapshot, first_pass: Printer?, ledger: Ledger = Ledger {} }
 
 Replaced is Json { source as "job" }
 
@@ -85,6 +87,7 @@ pub fn forget() {
   @saved_first_pass.set(none)
   @saved_replaced.set([])
   @saved_test.set(none)
+  top_ups.go_by(Ledger {})
   finish_reprint()
 }
 
@@ -94,15 +97,16 @@ pub fn print_all(job: Job) {
   source = snapshot.of(job)
   planned = run.lay_out(source) else return
   first_pass = start(source, planned.sheet_numbers())?.printer
-  earlier = Replaced { source: @saved.value, first_pass: @saved_first_pass.value }
-  if @printed is not none and earlier != Replaced { source, first_pass } {
+  earlier = Replaced { source: @saved.value, first_pass: @saved_first_pass.value, ledger: top_ups.record }
+  latest = Replaced { source, first_pass }
+  if @printed is not none and earlier != latest {
     @saved_replaced.change(it => {
       it.push(earlier)
       if it.size > most_replaced { _ = it.remove(0) }
     })
   }
 
-  go_by(source, first_pass)
+  go_by(latest)
   @times_printed += 1
 }
 
@@ -110,12 +114,13 @@ pub fn confirm_print() { @saved_replaced.set([]) }
 
 pub fn take_back_print() {
   earlier = @saved_replaced.change(it => it.pop()) else return
-  go_by(earlier.source, earlier.first_pass)
+  go_by(earlier)
 }
 
-fn go_by(source: Snapshot, first_pass: Printer?) {
-  @saved.set(source)
-  @saved_first_pass.set(first_pass)
+fn go_by(print: Replaced) {
+  @saved.set(print.source)
+  @saved_first_pass.set(print.first_pass)
+  top_ups.go_by(print.ledger)
   @shows_changes = false
 }
 

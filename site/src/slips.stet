@@ -40,6 +40,12 @@ pub fn pieces_of(source: Snapshot) -> List<Piece> {
   pieces
 }
 
+pub fn Piece.label(self) -> Text { "{@slip.owner.child}, {@slip.class_name}, {@trip_name}" }
+
+pub fn PieceId.origin(self) -> Text {
+  if @top_up is some(number) { "top-up {number}" } else { "the main print" }
+}
+
 fn slip_for(details: Details) -> Slip {
   Slip {
     owner: Owner {

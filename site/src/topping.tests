@@ -1,0 +1,42 @@
+// What the tests of the Top up step share.
+import json
+import test_tabs { BrowserTab, css }
+
+import ./fixtures { concert_job, open_with }
+import ./job { Job }
+
+pub fn press(tab: BrowserTab, buttons: [Str]) {
+  for button in buttons { tab.click(button) }
+}
+
+pub fn open_printed() -> BrowserTab {
+  tab = open_with(concert_job())
+  press(tab, ["Print", "Print 5 sheets", "Top up"])
+  tab
+}
+
+pub fn change_to(tab: BrowserTab, job: Job) { tab.store(:local, "job", json.encode(job)) }
+
+// Types the class's whole list, and comes back to the Top up step.
+pub fn retype(tab: BrowserTab, class: Str, list: Str) {
+  press(tab, ["Classes", "Edit {class}"])
+  tab.type("Children, one on each line", list)
+  tab.click("Top up")
+}
+
+pub fn to_print(tab: BrowserTab) -> List<Text> {
+  rows = tab.texts(css(".to-print tbody td")).chunks(4).map(cells => cells.join(", "))
+  expect tab.is_visible("There's nothing to print.") == rows.is_empty()
+  rows
+}
+
+// Each class's heading, and then the children and trips that are under it.
+pub fn to_take_back(tab: BrowserTab) -> Text {
+  listed = tab.texts(css(".to-take-back :is(h3, li strong, li small)")).join(" | ")
+  expect tab.is_visible("There's nothing to take back.") == (listed == "")
+  listed
+}
+
+pub fn has_nothing_listed(tab: BrowserTab) -> Bool {
+  to_print(tab).is_empty() and to_take_back(tab) == ""
+}
