@@ -134,7 +134,7 @@ pub fn reprint(source: Snapshot, take numbers: List<Int>) {
 }
 
 // Sends the first pass. If that leaves the backs to print, it returns what they have to match.
-fn start(source: Snapshot, numbers: List<Int>) -> Fronts? {
+pub fn start(source: Snapshot, numbers: List<Int>) -> Fronts? {
   chosen = copy preferences.office_printer
   pass = chosen.passes((try run.lay_out(source)).has_backs())[0]
   send(source, numbers, pass, chosen)

@@ -2,8 +2,10 @@
 import storage
 import widgets/toasts
 
-import ./ledger { Ledger }
+import ./ledger { Ledger, TopUp }
+import ./preferences
 import ./press
+import ./run
 import ./slips { Piece }
 import ./snapshot
 import ./state
@@ -17,6 +19,31 @@ live due = slips.pieces_of(@today)
 live first_pieces = if press.printed is some(source) { slips.pieces_of(source) } else { List<Piece>() }
 
 pub live needed = @record.needs(@first_pieces, @due)
+
+live offer = @record.offer(@today, @needed)
+pub live offered_run = run.lay_out(@offer)
+
+// If the main print were canceled after a top-up of it, the top-up's slips would be forgotten.
+pub live is_held = @record.is_unconfirmed or press.is_unconfirmed
+
+pub fn print_next() {
+  planned = @offered_run else return
+  chosen = preferences.office_printer
+  top_up = TopUp {
+    source: @offer,
+    lost: @needed.lost.map(piece => piece.id),
+    first_pass: if chosen.passes(planned.has_backs()).has(:backs) { chosen } else { none },
+  }
+
+  if @saved.change(it => it.send(top_up)) { _ = press.start(top_up.source, planned.sheet_numbers()) }
+}
+
+pub live latest = @record.top_ups.last()
+pub live latest_run = if @latest is some(top_up) { run.lay_out(top_up.source) } else { none }
+
+pub fn confirm() { @saved.change(it => it.confirm()) }
+
+pub fn cancel() { @saved.change(it => it.cancel()) }
 
 // Each main print has a ledger of its own.
 pub fn go_by(kept: Ledger) { @saved.set(kept) }

@@ -106,12 +106,12 @@ pub view DialogSettings(run: Run, paper: Paper) {
 }
 
 // A button for the run's first pass. If it takes two, there's one for the backs of `fronts` too.
-pub view PrintButtons(run: Run, what: Str, fronts: Fronts?, on.print, is_main: Bool = true) {
+pub view PrintButtons(run: Run, what: Str, fronts: Fronts?, on.print, is_main: Bool = true, is_held: Bool = false) {
   live is_blocked = not problems.overflows(run).is_empty()
   live takes_two = preferences.office_printer.passes(run.has_backs()).has(:backs)
 
   <div class="row">
-    <button class.primary={is_main} disabled={@is_blocked} on.click={on.print()}>
+    <button class.primary={is_main} disabled={@is_blocked or is_held} on.click={on.print()}>
       <Icon name={icons.printer}/>
       if @takes_two { "Print {what}: fronts" } else { "Print {what}" }
     </button>

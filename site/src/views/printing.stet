@@ -21,21 +21,24 @@ pub view PrintStep() {
       </div>
       <section class="stack" aria-label="Preview">
         <Overflows run={run}/>
-        <Warnings found={problems.list_warnings(state.job) + problems.warnings(run)}/>
+        <Warnings/>
         <Sheets run={run}/>
       </section>
     </div>
   } else {
     <div class="stack">
-      <Warnings found={problems.list_warnings(state.job)}/>
+      <Warnings/>
       <NothingToPrint/>
       <EarlierBacks/>
     </div>
   }
 }
 
-view Warnings(found: [Text]) {
-  for at, warning in found key at { <p class="alert warning">{warning}</p> }
+pub view Warnings() {
+  live about_run = if state.planned is some(run) { problems.warnings(run) } else { List<Text>() }
+  live found = problems.list_warnings(state.job) + @about_run
+
+  for at, warning in @found key at { <p class="alert warning">{warning}</p> }
 }
 
 view PrinterFields(run: Run, chosen: Printer) {
@@ -138,7 +141,7 @@ view EarlierBacks() {
   }
 }
 
-view Sheets(run: Run) {
+pub view Sheets(run: Run) {
   var shown = 0
   live sheets = run.sheets()
 

@@ -4,17 +4,27 @@ import extra/data_table
 
 import ../needs { Needs }
 import ../press
-import ../slips { Piece }
+import ../run { Run }
 import ../state
 import ../top_ups
-import ./parts { EarlierVersion, PrintQuestion }
+import ./parts {
+  DialogSettings, EarlierVersion, NothingToPrint, Overflows, PrintButtons, PrintQuestion,
+}
+import ./printing { Sheets, Warnings }
 
 pub view TopUpStep() {
   <PrintQuestion/>
   if press.printed is some(printed) {
+    <TopUpQuestion/>
     <EarlierVersion source={printed}/>
     <div class="step two-up">
-      <div class="stack"><ToPrint needed={top_ups.needed}/></div>
+      <div class="stack">
+        <Warnings/>
+        <ToPrint needed={top_ups.needed}/>
+        if top_ups.offered_run is some(run) {
+          <section class="stack" aria-label="Preview"><Sheets run={run}/></section>
+        }
+      </div>
       <div class="stack"><ToTakeBack needed={top_ups.needed}/></div>
     </div>
   } else {
@@ -22,6 +32,24 @@ pub view TopUpStep() {
       "Print the slips first. After that, you can print just the ones that are missing here."
     </p>
   }
+}
+
+fn size_of(run: Run) -> Text {
+  "{run.slip_count().with_noun("slip", "slips")} on {run.sheet_count().with_noun("sheet", "sheets")}"
+}
+
+view TopUpQuestion() {
+  if not top_ups.record.is_unconfirmed { return }
+
+  latest = top_ups.latest_run else return
+
+  <div class="version row">
+    <span>"Did top-up {top_ups.record.top_ups.size}, of {size_of(latest)}, come out?"</span>
+    <div class="row end">
+      <button on.click={top_ups.confirm()}>"Yes, it came out"</button>
+      <button on.click={top_ups.cancel()}>"No, it was canceled"</button>
+    </div>
+  </div>
 }
 
 data Wanted { position: Int, name: Text, class_name: Text, trip: Text, reason: Text }
@@ -56,8 +84,30 @@ view ToPrint(needed: Needs) {
     } else {
       <data_table.Table table={@table} label="Slips to print"/>
       if @table.page_count > 1 { <data_table.Footer table={@table}/> }
+      if top_ups.offered_run is some(run) { <Send run={run}/> } else { <NothingToPrint/> }
     }
   </section>
+}
+
+view Send(run: Run) {
+  number = top_ups.record.next_number()
+
+  <Overflows run={run}/>
+  <hgroup>
+    <h3>"Top-up {number} has {size_of(run)}"</h3>
+    <p>"In the print window, choose"</p>
+  </hgroup>
+  <DialogSettings run={run} paper={state.job.setup.paper}/>
+  <PrintButtons
+    run={run}
+    what="top-up {number}"
+    fronts={none}
+    is_held={top_ups.is_held}
+    on.print={top_ups.print_next()}
+  />
+  if top_ups.is_held {
+    <small class="warning">"First say, above, whether the last print came out."</small>
+  }
 }
 
 view ToTakeBack(needed: Needs) {

@@ -1,8 +1,8 @@
-import test_tabs { css }
+import test_tabs { css, open_tab }
 
-import ../fixtures { concert_job, open_with }
+import ../fixtures { concert_job, open_with, printed_pages }
 import ../topping {
-  change_to, has_nothing_listed, open_printed, press, retype, to_print, to_take_back,
+  change_to, has_nothing_listed, open_printed, press, retype, sent, to_print, to_take_back,
 }
 
 with test_tabs
@@ -83,4 +83,78 @@ test "printing the very same job again starts afresh, unless she says that it wa
   expect has_nothing_listed(tab) and not tab.is_visible("Undo")
   tab.click("No, I canceled it")
   expect to_print(tab) == ["Di Moss, Elm, Zoo, new"]
+}
+
+test "a child who joins the sample school costs one sheet, which says that it's a top-up" {
+  set_time_limit(120s)
+  tab = open_tab("/")
+  press(tab, ["Print", "Print 19 sheets", "Classes"])
+  retype(tab, "3 Oak", tab.value("Children, one on each line") + "\nNia Baker")
+  expect to_print(tab) == ["Nia Baker, 3 Oak, Science Museum, new"]
+  expect tab.is_visible("Top-up 1 has 1 slip on 1 sheet")
+  expect tab.texts(css(`[aria-label="Sheet 1, front"] .owner`))
+    == ["3 Oak divider", "Nia Baker, 3 Oak"]
+  tab.click("Print top-up 1")
+  expect sent(tab) == ["1 slip for Mr Bell | Science Museum", "Reply: Science Museum"]
+  tab.set_printing(true)
+  expect tab.texts(css(".page .band")) == ["Top-up 1 · 3 Oak", "Top-up 1 · 3 Oak"]
+  expect tab.texts(css(".page .sheet-label")) == ["Top-up 1 · Pile A · sheet 1 of 1"]
+  feet: List<Text> = ["Top-up 1 · No. 1 · sheet 1 · A1", "Top-up 1 · No. 2 · sheet 1 · A2"]
+  expect tab.texts(css(".page .place")) == feet + feet
+}
+
+test "only wording that's too long on its own slips stops a top-up, and warnings never do" {
+  set_time_limit(120s)
+  tab = open_printed()
+  var job = concert_job()
+  job.trips[1].back = "A line\n".repeat(60)
+  job.classes[0].list += "\nBen Cole #chior"
+  change_to(tab, job)
+  expect tab.is_disabled("Print top-up 1")
+  expect tab.has_text(css(".danger"), "The back of Concert is too long for 2 slips.")
+  warnings = tab.texts(css(".alert.warning"))
+  tab.click("Print")
+  expect warnings.size == 2 and tab.texts(css(".alert.warning")) == warnings
+
+  // The choir's slips are out already, and wouldn't fit the smaller size.
+  job = concert_job()
+  job.trips[1].back = "A line\n".repeat(20)
+  change_to(tab, job)
+  press(tab, ["Print 5 sheets", "Yes, it printed"])
+  job.setup.slip_height = 40_000
+  job.classes[0].list += "\nBen Cole #chior"
+  change_to(tab, job)
+  expect tab.has_text(css(".danger"), "The back of Concert is too long")
+  press(tab, ["Top up", "Print top-up 1"])
+  expect printed_pages(tab) == ["Oak Ben", "Oak Ben"]
+}
+
+test "slips that don't fit the paper are still listed, and none is taken back for that" {
+  tab = open_printed()
+  var job = concert_job()
+  job.setup.slip_width = 400_000
+  job.classes[1].list += "\nGus Able"
+  change_to(tab, job)
+  expect to_print(tab) == ["Gus Able, Elm, Zoo, new"] and to_take_back(tab) == ""
+  expect tab.has_text(css(".empty"), "The slip is too big for the paper.")
+}
+
+test "no tab can start a top-up until she has answered for the last print" {
+  set_time_limit(120s)
+  tab = open_printed()
+  other = open_tab("/")
+  other.click("Top up")
+  retype(tab, "Elm", "Di Ross\nEd Park #choir")
+  tab.click("Print top-up 1")
+  retype(other, "Oak", "Ada Lee #choir\nBen Cole\nCy Dunn\nGus Able")
+  expect tab.is_disabled("Print top-up 2") and other.is_disabled("Print top-up 2")
+  expect other.is_visible("Did top-up 1, of 1 slip on 1 sheet, come out?")
+  other.click("Yes, it came out")
+  expect to_print(tab) == ["Gus Able, Oak, Zoo, new"] and not tab.is_disabled("Print top-up 2")
+
+  press(tab, ["Print", "Print 5 sheets"])
+  retype(other, "Elm", "Di Moss\nEd Park #choir")
+  expect other.is_disabled("Print top-up 1")
+  other.click("Yes, it printed")
+  expect not other.is_disabled("Print top-up 1")
 }
