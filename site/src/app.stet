@@ -6,6 +6,7 @@ import widgets/toasts
 
 import ./press
 import ./state
+import ./top_ups
 import ./views/classes { ClassesStep }
 import ./views/cutting { CuttingStep }
 import ./views/printing { PrintStep }
@@ -34,6 +35,13 @@ fn go_to(next: Step) {
   Window.scroll("html", 0, 0)
 }
 
+// An edit has ended once she leaves its step, or its field.
+task settle_ticks {
+  restart on @step
+
+  top_ups.drop_wrong_ticks()
+}
+
 view Page() {
   <div class="app" on.pointerdown={press.put_away()} on.keydown={press.put_away()}>
     <header class="masthead">
@@ -49,7 +57,7 @@ view Page() {
     >
       view label(shown) { {shown.label} }
     </tabs.Tabs>
-    <main>
+    <main on.change={top_ups.drop_wrong_ticks()}>
       <tabs.Panel id="steps">
         match @step {
           :welcome => <Welcome on.begin={go_to(:classes)}/>

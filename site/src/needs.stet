@@ -53,6 +53,8 @@ pub fn Needs.to_take_back(self, classes: [Class]) -> List<Bundle> {
     .sorted_by(bundle => classes.find_where(class => class.id == bundle.class_id) else classes.size)
 }
 
+pub fn Needs.right(self) -> List<Piece> { in_printed_order(@kept + @lost) }
+
 fn in_printed_order(pieces: [Piece]) -> List<Piece> {
   pieces.sorted_by(piece => (piece.id.top_up else 0, piece.id.position))
 }

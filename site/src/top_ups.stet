@@ -6,7 +6,7 @@ import ./ledger { Ledger, TopUp }
 import ./preferences
 import ./press
 import ./run
-import ./slips { Piece }
+import ./slips { Piece, PieceId }
 import ./snapshot
 import ./state
 
@@ -47,6 +47,17 @@ pub fn cancel() { @saved.change(it => it.cancel()) }
 
 // Each main print has a ledger of its own.
 pub fn go_by(kept: Ledger) { @saved.set(kept) }
+
+pub fn tick(id: PieceId, is_lost: Bool) { @saved.change(it => it.tick(id, is_lost)) }
+
+// This waits for the end of an edit, since a name that's half typed makes its slips wrong.
+pub fn drop_wrong_ticks() {
+  if @record.ticks.is_empty() { return }
+  wrong = Set.of(@needed.wrong.map(piece => piece.id))
+  if @record.ticks.any(id => wrong.has(id)) {
+    @saved.change(it => it.ticks.retain(id => not wrong.has(id)))
+  }
+}
 
 pub action take_back(pieces: List<Piece>) {
   overlap if running

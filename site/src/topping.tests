@@ -24,6 +24,20 @@ pub fn retype(tab: BrowserTab, class: Str, list: Str) {
   tab.click("Top up")
 }
 
+// Ed's Concert slip is lost, Flo joins Oak and the choir, and Di Moss is corrected to Di Ross.
+pub fn make_usual_changes(tab: BrowserTab) {
+  tab.click("Lost: Ed Park, Elm, Concert")
+  retype(tab, "Oak", "Ada Lee #choir\nBen Cole\nCy Dunn\nFlo Abbot #choir")
+  retype(tab, "Elm", "Di Ross\nEd Park #choir")
+}
+
+pub const usual_slips: List<Text> = [
+  "Flo Abbot, Oak, Zoo, new",
+  "Flo Abbot, Oak, Concert, new",
+  "Ed Park, Elm, Concert, lost",
+  "Di Ross, Elm, Zoo, new",
+]
+
 pub fn to_print(tab: BrowserTab) -> List<Text> {
   rows = tab.texts(css(".to-print tbody td")).chunks(4).map(cells => cells.join(", "))
   expect tab.is_visible("There's nothing to print.") == rows.is_empty()

@@ -7,6 +7,7 @@ import ../press
 import ../run { Run }
 import ../state
 import ../top_ups
+import ./lost { LostSlips }
 import ./parts {
   DialogSettings, EarlierVersion, NothingToPrint, Overflows, PrintButtons, PrintQuestion,
 }
@@ -25,7 +26,9 @@ pub view TopUpStep() {
           <section class="stack" aria-label="Preview"><Sheets run={run}/></section>
         }
       </div>
-      <div class="stack"><ToTakeBack needed={top_ups.needed}/></div>
+      <div class="stack">
+        <ToTakeBack needed={top_ups.needed}/><LostSlips needed={top_ups.needed}/>
+      </div>
     </div>
   } else {
     <p class="empty">

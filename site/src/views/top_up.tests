@@ -2,7 +2,8 @@ import test_tabs { css, open_tab }
 
 import ../fixtures { concert_job, open_with, printed_pages }
 import ../topping {
-  change_to, has_nothing_listed, open_printed, press, retype, sent, to_print, to_take_back,
+  change_to, has_nothing_listed, make_usual_changes, usual_slips, open_printed, press, retype, sent,
+  to_print, to_take_back,
 }
 
 with test_tabs
@@ -157,4 +158,66 @@ test "no tab can start a top-up until she has answered for the last print" {
   expect other.is_disabled("Print top-up 1")
   other.click("Yes, it printed")
   expect not other.is_disabled("Print top-up 1")
+}
+
+test "a top-up has just the new and the lost slips, and leaves the main print's sheets alone" {
+  set_time_limit(120s)
+  tab = open_printed()
+  make_usual_changes(tab)
+  expect to_print(tab) == usual_slips and to_take_back(tab) == di_moss
+  expect tab.is_visible("Top-up 1 has 4 slips on 3 sheets")
+  tab.click("Print top-up 1")
+  expect sent(tab) == [
+    "2 slips for Mr Bell | 2 slips",
+    "",
+    "Flo Abbot to Zoo for £5 | Ed Park to Concert for £3",
+    "Zoo reply for Flo Abbot | Concert reply for Ed Park",
+    "Flo Abbot to Concert for £3 | Di Ross to Zoo for £5",
+    "Concert reply for Flo Abbot | Zoo reply for Di Ross",
+  ]
+  press(tab, ["Reprint", "Sheet 2", "Print 1 sheet again"])
+  expect sent(tab)[0] == "Ben Cole to Zoo for £5 | Di Moss to Zoo for £5"
+}
+
+test "a canceled top-up is offered again, and one that came out is remembered" {
+  set_time_limit(120s)
+  tab = open_printed()
+  make_usual_changes(tab)
+  press(tab, ["Print top-up 1", "No, it was canceled"])
+  expect to_print(tab) == usual_slips and tab.is_checked("Lost: Ed Park, Elm, Concert")
+  press(tab, ["Print top-up 1", "Yes, it came out"])
+  expect to_print(tab).is_empty() and to_take_back(tab) == di_moss
+  tab.reload()
+  tab.click("Top up")
+  expect to_print(tab).is_empty() and to_take_back(tab) == di_moss
+  expect not tab.is_checked("Lost: Ed Park, Elm, Concert")
+    and not tab.is_visible("Yes, it came out")
+
+  was_taken_back = each(false, true)
+  if was_taken_back { tab.click("Taken back: Di Moss, Elm, Zoo") }
+  retype(tab, "Elm", "Di Moss\nEd Park #choir")
+  expect to_take_back(tab) == "Elm | Di Ross | Zoo, from top-up 1"
+  if was_taken_back {
+    expect to_print(tab) == ["Di Moss, Elm, Zoo, new"]
+    tab.click("Print top-up 2")
+    expect sent(tab) == ["1 slip | Di Moss to Zoo for £5", "Zoo reply for Di Moss"]
+  } else {
+    expect to_print(tab).is_empty()
+  }
+}
+
+test "a new main print starts afresh, and canceling it brings back the top-ups and the ticks" {
+  set_time_limit(120s)
+  tab = open_printed()
+  make_usual_changes(tab)
+  press(tab, ["Print top-up 1", "Yes, it came out", "Print", "Print 6 sheets", "Top up"])
+  expect has_nothing_listed(tab)
+  tab.click("No, I canceled it")
+  expect to_print(tab).is_empty() and to_take_back(tab) == di_moss
+  press(tab, ["Lost: Flo Abbot, Oak, Zoo", "Print", "Print 6 sheets"])
+  tab.reload()
+  tab.click("Top up")
+  expect has_nothing_listed(tab)
+  tab.click("No, I canceled it")
+  expect to_print(tab) == ["Flo Abbot, Oak, Zoo, lost"] and tab.is_visible("Print top-up 2")
 }
