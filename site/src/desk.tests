@@ -8,6 +8,7 @@ type Stack = List<Piece>
 // `heaps` are cut stacks that have been put together, by the names that she knows them by.
 type Desk {
   cutter_limit: Int,
+  mark: Text,
   most_at_once: Int? = none,
   uncut: Stack,
   on_mat: List<Stack> = [],
@@ -16,9 +17,9 @@ type Desk {
   bundles: List<Stack> = [],
 }
 
-// Returns the bundles that she ends up with.
-pub fn follow(instructions: [Text], sheets: [Piece], cutter_limit: Int) -> List<List<Piece>> {
-  var desk = Desk { cutter_limit, uncut: sheets }
+// Returns the bundles that she ends up with. Each sheet's label has to begin with `mark`.
+pub fn follow(instructions: [Text], sheets: [Piece], cutter_limit: Int, mark: Str = "") -> List<List<Piece>> {
+  var desk = Desk { cutter_limit, mark, uncut: sheets }
   for instruction in instructions { desk.obey(instruction) }
   expect desk.uncut.is_empty() and desk.on_mat.is_empty() and desk.finished.is_empty()
   desk.bundles
@@ -57,7 +58,7 @@ fn Desk.take_pile(edit self, numbers: Str, name: Str) {
   var pile = List<Piece>()
   for wanted in number(first)..=number(last else first) {
     sheet = @uncut.remove(0)
-    expect sheet.read_front()[0].starts_with("Pile {name} · sheet {wanted} of ")
+    expect sheet.read_front()[0].starts_with("{@mark}Pile {name} · sheet {wanted} of ")
     pile.push(sheet)
   }
 

@@ -6,9 +6,12 @@ import ./printer { Printer }
 import ./slips { Piece, PieceId }
 import ./snapshot { Snapshot }
 
+// Spoiled sheets whose fronts have been sent again, with the settings of the time.
+pub data Reprint { numbers: List<Int>, printer: Printer }
+
 // `lost` are the pieces that it replaced. `first_pass` has the settings that its fronts were sent
 // by, if their backs take a second pass.
-pub data TopUp { source: Snapshot, lost: List<PieceId>, first_pass: Printer? }
+pub data TopUp { source: Snapshot, lost: List<PieceId>, first_pass: Printer?, reprint: Reprint? = none }
 
 // The latest top-up counts as out from when it's sent, though she hasn't yet said that it came out.
 pub data Ledger {
@@ -18,6 +21,7 @@ pub data Ledger {
   taken_back: List<PieceId> = [],
 }
 
+pub Reprint is Json
 pub TopUp is Json
 pub Ledger is Json
 
@@ -58,6 +62,10 @@ pub fn Ledger.send(edit self, take top_up: TopUp) -> Bool {
   @ticks.clear()
   @is_unconfirmed = true
   true
+}
+
+pub fn Ledger.set_reprint(edit self, reprint: Reprint?) {
+  if edit @top_ups.last() is some(latest) { latest.reprint = reprint }
 }
 
 pub fn Ledger.confirm(edit self) { @is_unconfirmed = false }

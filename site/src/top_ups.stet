@@ -2,9 +2,9 @@
 import storage
 import widgets/toasts
 
-import ./ledger { Ledger, TopUp }
+import ./ledger { Ledger, Reprint, TopUp }
 import ./preferences
-import ./press
+import ./press { Fronts }
 import ./run
 import ./slips { Piece, PieceId }
 import ./snapshot
@@ -40,6 +40,30 @@ pub fn print_next() {
 
 pub live latest = @record.top_ups.last()
 pub live latest_run = if @latest is some(top_up) { run.lay_out(top_up.source) } else { none }
+
+pub live latest_fronts: Fronts? = if @latest is some(top_up) and @latest_run is some(planned) {
+  Fronts {
+    source: top_up.source,
+    numbers: planned.sheet_numbers(),
+    printer: top_up.first_pass else preferences.office_printer,
+  }
+} else {
+  none
+}
+
+pub live reprint_fronts: Fronts? = if @latest is some(top_up) and top_up.reprint is some(sent) {
+  Fronts { source: top_up.source, numbers: sent.numbers, printer: sent.printer }
+} else {
+  none
+}
+
+pub fn reprint(numbers: List<Int>) {
+  top_up = @latest else return
+  sent = press.start(top_up.source, numbers).map(it => Reprint { numbers, printer: it.printer })
+  @saved.change(it => it.set_reprint(sent))
+}
+
+pub fn finish_reprint() { @saved.change(it => it.set_reprint(none)) }
 
 pub fn confirm() { @saved.change(it => it.confirm()) }
 

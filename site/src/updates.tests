@@ -10,7 +10,7 @@ with test_tabs
 
 // Stands in for an update that reads the text `typed` as today's page reads `meant`. It swaps the
 // two wherever they're saved, in the job and in each copy of it.
-fn update(tab: BrowserTab, typed: Str, meant: Str) {
+pub fn update(tab: BrowserTab, typed: Str, meant: Str) {
   for key in tab.stored_keys(:local) {
     saved = tab.stored(:local, key) else panic("the key was just listed")
     tab.store(:local, key, saved.replace(typed, meant))

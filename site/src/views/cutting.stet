@@ -20,10 +20,10 @@ pub view CuttingStep() {
   <PrintQuestion/>
   <VersionChoice/>
   <EarlierVersion source={press.desk}/>
-  if press.desk_run is some(run) { <Guide run={run}/> } else { <NothingToPrint/> }
+  if press.desk_run is some(run) { <Guide run={run} playback={edit @playback}/> } else { <NothingToPrint/> }
 }
 
-view Guide(run: Run) {
+pub view Guide(run: Run, edit playback: Playback) {
   live all = instructions.for_run(run)
   live current = @playback.place_in(@all)
 

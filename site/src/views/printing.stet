@@ -5,6 +5,7 @@ import ../printer { Printer }
 import ../problems
 import ../run { Run }
 import ../state
+import ../top_ups
 import ./parts {
   BothSides, DialogSettings, NothingToPrint, Overflows, Pager, PrintButtons, PrintQuestion,
   WaitingBacks,
@@ -46,7 +47,7 @@ view PrinterFields(run: Run, chosen: Printer) {
 
   <section class="card stack">
     <h2>"Your printer"</h2>
-    if run.has_backs() or press.printed_run?.has_backs() == true { <BackFields chosen={chosen}/> }
+    if run.has_backs() or press.printed_run?.has_backs() == true or top_ups.latest_run?.has_backs() == true { <BackFields chosen={chosen}/> }
     <label>
       <input
         type="checkbox"
@@ -103,11 +104,15 @@ view BackFields(chosen: Printer) {
       />
       "Once reloaded, the last sheet feeds first"
     </label>
-    if ends_up_reversed(press.all_fronts, chosen) {
-      <p class="alert warning">
-        "The fronts were printed with other settings. Their backs will match, but the sheets will end up in reverse order, so sort them before you cut."
-      </p>
-    }
+    <OrderWarning fronts={press.all_fronts}/>
+  }
+}
+
+pub view OrderWarning(fronts: Fronts?) {
+  if ends_up_reversed(fronts, preferences.office_printer) {
+    <p class="alert warning">
+      "The fronts were printed with other settings. Their backs will match, but the sheets will end up in reverse order, so sort them before you cut."
+    </p>
   }
 }
 

@@ -1,6 +1,7 @@
 // The step where spoiled sheets are picked out and printed again.
 import ../press { Fronts }
 import ../run { NumberedSheet, Run, pile_name }
+import ../snapshot { Snapshot }
 import ./finder { Finder }
 import ./parts {
   DialogSettings, EarlierVersion, NothingToPrint, Overflows, PrintButtons, PrintQuestion,
@@ -13,14 +14,26 @@ pub view ReprintStep() {
   <VersionChoice/>
   <EarlierVersion source={press.desk}/>
   if press.desk_run is some(run) {
-    <Reprint key={press.shows_changes} run={run}/>
+    <Reprint
+      key={press.shows_changes}
+      run={run}
+      source={press.desk}
+      printed={if press.printed == press.desk { press.all_fronts } else { none }}
+      reprinted={press.reprint_fronts}
+      may_differ={press.has_changed and press.shows_changes}
+      on.print={press.reprint(press.desk, value)}
+      on.finish={press.finish_reprint()}
+    />
   } else {
-    <div class="stack"><NothingToPrint/><ReprintedBacks/></div>
+    <div class="stack">
+      <NothingToPrint/>
+      <ReprintedBacks reprinted={press.reprint_fronts} on.finish={press.finish_reprint()}/>
+    </div>
   }
 }
 
-view ReprintedBacks() {
-  fronts = press.reprint_fronts else return
+view ReprintedBacks(reprinted: Fronts?, on.finish) {
+  fronts = reprinted else return
   count = fronts.numbers.size
   numbers = fronts.numbers.map(number => "{number}").join(", ")
 
@@ -30,11 +43,20 @@ view ReprintedBacks() {
     what="{count.with_noun("sheet", "sheets")} again"
     reload="the new {if count == 1 { "sheet" } else { "sheets" }} {numbers}"
   >
-    <div class="row"><button on.click={press.finish_reprint()}>"These are finished"</button></div>
+    <div class="row"><button on.click={on.finish()}>"These are finished"</button></div>
   </WaitingBacks>
 }
 
-view Reprint(run: Run) {
+// `printed` has the fronts of the whole run, and `reprinted` those of a reprint that's unfinished.
+pub view Reprint(
+  run: Run,
+  source: Snapshot,
+  printed: Fronts?,
+  reprinted: Fronts?,
+  may_differ: Bool,
+  on.print: List<Int>,
+  on.finish,
+) {
   var picked = List<Int>()
   live sheets = run.sheets()
   live spoiled = @sheets.filter(sheet => @picked.has(sheet.number))
@@ -68,32 +90,45 @@ view Reprint(run: Run) {
             }
           </div>
         }
-        if not @spoiled.is_empty() { <Replacements run={run} spoiled={@spoiled}/> }
+        if not @spoiled.is_empty() {
+          // Without new fronts, backs are for printed sheets that missed theirs, as they do after a
+          // jam.
+          <Replacements
+            run={run}
+            source={source}
+            spoiled={@spoiled}
+            jammed={if reprinted is none { printed } else { none }}
+            may_differ={may_differ}
+            on.print={on.print(value)}
+          />
+        }
       </section>
-      <ReprintedBacks/>
+      <ReprintedBacks reprinted={reprinted} on.finish={on.finish()}/>
     </div>
     <section class="card"><Finder run={run} picked={@picked} on.pick={toggle(value)}/></section>
   </div>
 }
 
-view Replacements(run: Run, spoiled: [NumberedSheet]) {
+view Replacements(
+  run: Run,
+  source: Snapshot,
+  spoiled: [NumberedSheet],
+  jammed: Fronts?,
+  may_differ: Bool,
+  on.print: List<Int>,
+) {
   numbers = spoiled.map(sheet => sheet.number)
-
-  // Without new fronts, backs are for printed sheets that missed theirs, as they do after a jam.
-  is_for_printed = press.reprint_fronts is none and press.printed == press.desk
 
   <Overflows run={run}/>
   <h3>"In the print window, choose"</h3>
-  <DialogSettings run={run} paper={press.desk.job().setup.paper}/>
+  <DialogSettings run={run} paper={source.job().setup.paper}/>
   <PrintButtons
     run={run}
     what="{spoiled.size.with_noun("sheet", "sheets")} again"
-    fronts={
-      if is_for_printed { press.all_fronts.map(all => Fronts { ..all, numbers }) } else { none }
-    }
-    on.print={press.reprint(press.desk, numbers)}
+    fronts={jammed.map(all => Fronts { ..all, numbers })}
+    on.print={on.print(numbers)}
   />
-  if press.has_changed and press.shows_changes {
+  if may_differ {
     <p class="alert warning">
       "The changes may have moved the slips, so don't swap these for printed sheets. Cut out just the slips that you need, and put them in by name."
     </p>

@@ -3,38 +3,107 @@ import fields
 import extra/data_table
 
 import ../needs { Needs }
+import ../playback { Playback }
 import ../press
 import ../run { Run }
+import ../snapshot { Snapshot }
 import ../state
 import ../top_ups
+import ./cutting { Guide }
 import ./lost { LostSlips }
 import ./parts {
-  DialogSettings, EarlierVersion, NothingToPrint, Overflows, PrintButtons, PrintQuestion,
+  DialogSettings, EarlierVersion, NothingToPrint, Overflows, PrintButtons, PrintQuestion, WaitingBacks,
 }
-import ./printing { Sheets, Warnings }
+import ./printing { OrderWarning, Sheets, Warnings }
+import ./reprint { Reprint }
+
+type Chore = listing | cutting | reprinting
+
+// This outlasts the view, so that she keeps her place while she reprints a sheet.
+var playback = Playback {}
+
+task start_over_with_new_sheets {
+  restart on top_ups.latest?.source
+
+  @playback = Playback {}
+}
 
 pub view TopUpStep() {
   <PrintQuestion/>
   if press.printed is some(printed) {
     <TopUpQuestion/>
-    <EarlierVersion source={printed}/>
-    <div class="step two-up">
-      <div class="stack">
-        <Warnings/>
-        <ToPrint needed={top_ups.needed}/>
-        if top_ups.offered_run is some(run) {
-          <section class="stack" aria-label="Preview"><Sheets run={run}/></section>
-        }
-      </div>
-      <div class="stack">
-        <ToTakeBack needed={top_ups.needed}/><LostSlips needed={top_ups.needed}/>
-      </div>
-    </div>
+    <Chores key={top_ups.record.top_ups.size} printed={printed}/>
   } else {
     <p class="empty">
       "Print the slips first. After that, you can print just the ones that are missing here."
     </p>
   }
+}
+
+view Chores(printed: Snapshot) {
+  var shown = Chore.listing
+
+  if top_ups.latest_run is some(run) and top_ups.latest_fronts is some(fronts) {
+    number = top_ups.record.top_ups.size
+    <div class="segmented chores" role="group" aria-label="Top-up tasks">
+      for chore in Chore.all {
+        <button aria-pressed={@shown == chore} on.click={@shown = chore}>
+          match chore {
+            :listing => "What's needed"
+            :cutting => "Cut top-up {number}"
+            :reprinting => "Reprint top-up {number}"
+          }
+        </button>
+      }
+    </div>
+    match @shown {
+      :listing => <Lists printed={printed}/>
+      :cutting => <Guide run={run} playback={edit @playback}/>
+      :reprinting => <Reprint
+        run={run}
+        source={fronts.source}
+        printed={fronts}
+        reprinted={top_ups.reprint_fronts}
+        may_differ={false}
+        on.print={top_ups.reprint(value)}
+        on.finish={top_ups.finish_reprint()}
+      />
+    }
+  } else {
+    <Lists printed={printed}/>
+  }
+}
+
+view Lists(printed: Snapshot) {
+  <EarlierVersion source={printed}/>
+  <div class="step two-up">
+    <div class="stack">
+      <LatestBacks/>
+      <Warnings/>
+      <ToPrint needed={top_ups.needed}/>
+      if top_ups.offered_run is some(run) {
+        <section class="stack" aria-label="Preview"><Sheets run={run}/></section>
+      }
+    </div>
+    <div class="stack">
+      <ToTakeBack needed={top_ups.needed}/>
+      <LostSlips needed={top_ups.needed}/>
+    </div>
+  </div>
+}
+
+view LatestBacks() {
+  fronts = top_ups.latest_fronts else return
+  name = "top-up {top_ups.record.top_ups.size}"
+
+  <WaitingBacks
+    label="Top-up backs"
+    fronts={fronts}
+    what={name}
+    reload="the {fronts.numbers.size.with_noun("sheet", "sheets")} of {name}"
+  >
+    <OrderWarning fronts={fronts}/>
+  </WaitingBacks>
 }
 
 fn size_of(run: Run) -> Text {

@@ -1,0 +1,1 @@
+.chores { margin-bottom: 1.25rem; max-width: 100% }
