@@ -64,7 +64,7 @@ view Page() {
           :classes => <ClassesStep/>
           :trips => <TripsStep/>
           :setup => <SetupStep/>
-          :print => <PrintStep/>
+          :print => <PrintStep on.top_up={go_to(:top_up)}/>
           :cutting => <CuttingStep/>
           :reprint => <ReprintStep/>
           :top_up => <TopUpStep/>

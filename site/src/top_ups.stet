@@ -20,6 +20,9 @@ live first_pieces = if press.printed is some(source) { slips.pieces_of(source) }
 
 pub live needed = @record.needs(@first_pieces, @due)
 
+// Comparing means merging every slip twice, which the Print step is spared while nothing has changed.
+pub live to_print_count = if press.has_changed or @record != Ledger {} { @needed.to_print.size } else { 0 }
+
 live offer = @record.offer(@today, @needed)
 pub live offered_run = run.lay_out(@offer)
 

@@ -5,6 +5,7 @@ import test_tabs { BrowserTab, css, open_tab }
 import ./fixtures { open_with, printed_pages, small_job, totals }
 import ./job { Job, Setup }
 import ./school { Trip }
+import ./topping { to_print, to_take_back }
 
 with test_tabs
 
@@ -219,4 +220,46 @@ test "a saved reading is followed, though no version would read the list that wa
   expect steps_with_notice(tab).is_empty()
   for button in ["Print", "Print all: backs"] { tab.click(button) }
   expect printed_pages(tab) == ["Oak Ben", "Ada"]
+}
+
+test "an earlier version's print can be topped up, with its warning" {
+  set_time_limit(120s)
+  tab = open_saved([("printed", old_job), ("job", old_job.replace("Cy Dunn", "Di Moss"))])
+  tab.click("Top up")
+  expect to_print(tab) == ["Di Moss, Oak, Zoo, new"]
+  expect to_take_back(tab) == "Oak | Cy Dunn | Zoo, from the main print"
+  tab.click("Print top-up 1: fronts")
+  expect printed_pages(tab) == ["Oak Di"]
+  expect tab.has_text(css(".earlier-version"), "Compare the names with your sheets first.")
+  expect steps_with_notice(tab) == ["Print", "Cut and stack", "Reprint"]
+}
+
+test "what's out goes by the children who were printed, though an update reads them differently" {
+  set_time_limit(120s)
+  tab = open_with(choir_job())
+  for button in ["Print", "Print 2 sheets"] { tab.click(button) }
+  update(tab, "Cy Adams", "Cyrus Adams")
+  tab.click("Top up")
+  expect to_print(tab) == ["Cyrus Adams, Oak, Zoo, new"] and tab.count(css(".earlier-version")) == 0
+  expect to_take_back(tab) == "Oak | Cy Adams | Zoo, from the main print"
+}
+
+// This is how a ledger is saved today, so every later version has to pass this.
+test "a saved ledger is followed" {
+  set_time_limit(120s)
+  reading = """
+    "reading":\{"children":[[\{"first":"Ben","last":"Cole"},\{"first":"Di","last":"Moss"}]],
+    "cards":[\{"divider":0},\{"slip":[0,0,0]},\{"slip":[0,1,0]}],"top_up":1}
+    """
+  ledger = """
+    \{"top_ups":[\{"source":{old_job.replace(`"next_id"`, reading + `,"next_id"`)},
+    "lost":[\{"position":1}]}],"is_unconfirmed":false,"ticks":[\{"top_up":1,"position":1}],
+    "taken_back":[\{"position":3}]}
+    """
+
+  tab = open_saved([("printed", old_job), ("top_ups", ledger)])
+  tab.click("Top up")
+  expect to_print(tab) == ["Ben Cole, Oak, Zoo, lost", "Ada Lee, Oak, Zoo, new"]
+  expect to_take_back(tab) == "Oak | Di Moss | Zoo, from top-up 1"
+  expect tab.is_visible("Print top-up 2: fronts")
 }

@@ -11,8 +11,9 @@ import ./parts {
   WaitingBacks,
 }
 
-pub view PrintStep() {
+pub view PrintStep(on.top_up) {
   <PrintQuestion/>
+  <TopUpOffer on.top_up={on.top_up()}/>
   if state.planned is some(run) {
     <div class="step side-by-stage">
       <div class="stack">
@@ -33,6 +34,17 @@ pub view PrintStep() {
       <EarlierBacks/>
     </div>
   }
+}
+
+view TopUpOffer(on.top_up) {
+  if top_ups.to_print_count == 0 { return }
+
+  <div class="version row">
+    <span>
+      "A top-up would have {top_ups.to_print_count.with_noun("slip", "slips")}. It prints just the ones that are missing."
+    </span>
+    <button class="end" on.click={on.top_up()}>"Go to Top up"</button>
+  </div>
 }
 
 pub view Warnings() {

@@ -12,7 +12,8 @@ import ../top_ups
 import ./cutting { Guide }
 import ./lost { LostSlips }
 import ./parts {
-  DialogSettings, EarlierVersion, NothingToPrint, Overflows, PrintButtons, PrintQuestion, WaitingBacks,
+  DialogSettings, EarlierVersion, NothingToPrint, Overflows, PrintButtons, PrintQuestion,
+  WaitingBacks,
 }
 import ./printing { OrderWarning, Sheets, Warnings }
 import ./reprint { Reprint }

@@ -221,3 +221,31 @@ test "a new main print starts afresh, and canceling it brings back the top-ups a
   tab.click("No, I canceled it")
   expect to_print(tab) == ["Flo Abbot, Oak, Zoo, lost"] and tab.is_visible("Print top-up 2")
 }
+
+test "the Print tab counts a top-up's slips and points there, but only while it has some" {
+  set_time_limit(120s)
+  tab = open_with(concert_job())
+  tab.click("Print")
+  expect not tab.is_visible("Go to Top up")
+  tab.click("Print 5 sheets")
+  expect not tab.is_visible("Go to Top up")
+  press(tab, ["Top up", "Lost: Cy Dunn, Oak, Zoo", "Print"])
+  expect tab.has_text(css(".version"), "A top-up would have 1 slip.")
+  press(tab, ["Go to Top up", "Lost: Cy Dunn, Oak, Zoo"])
+  make_usual_changes(tab)
+  tab.click("Print")
+  expect tab.has_text(css(".version"), "A top-up would have 4 slips.")
+  press(tab, ["Go to Top up", "Print top-up 1", "Print"])
+  expect not tab.is_visible("Go to Top up")
+}
+
+test "clearing everything forgets the top-ups too" {
+  set_time_limit(120s)
+  tab = open_printed()
+  make_usual_changes(tab)
+  tab.click("Print top-up 1")
+  expect (tab.stored(:local, "top_ups") else "").contains("Abbot")
+  press(tab, ["Start", "Clear everything…", "Clear", "Top up"])
+  expect tab.has_text(css(".empty"), "Print the slips first.")
+  expect tab.stored_keys(:local).all(key => not (tab.stored(:local, key) else "").contains("Abbot"))
+}
