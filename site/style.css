@@ -115,7 +115,7 @@ p.empty { padding: 5rem 2rem; border: 2px dashed var(--border); border-radius: 0
   .three-up > .empty { grid-column: span 2 }
 }
 
-@media (max-width: 44rem) {
+@media (max-width: 47rem) {
   .app [role="tablist"] { flex-wrap: wrap; padding-bottom: 0.6rem }
   .app [role="tab"] { padding: 0.5rem 0.8rem; border-radius: 0.5rem }
 }

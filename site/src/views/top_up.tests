@@ -249,3 +249,15 @@ test "clearing everything forgets the top-ups too" {
   expect tab.has_text(css(".empty"), "Print the slips first.")
   expect tab.stored_keys(:local).all(key => not (tab.stored(:local, key) else "").contains("Abbot"))
 }
+
+test "a top-up's lists, cutting and reprints fit a phone, and don't break when used at random" {
+  set_time_limit(3m)
+  tab = open_printed()
+  tab.set_frame_rate(4)
+  make_usual_changes(tab)
+  press(tab, ["Print top-up 1", "Lost: Cy Dunn, Oak, Zoo"])
+  tab.resize(390, 800)
+  tab.click(each("What's needed", "Cut top-up 1", "Reprint top-up 1"))
+  expect not tab.overflows_horizontally(css("html"))
+  tab.run_random_steps(40)
+}
