@@ -18,7 +18,12 @@ type Desk {
 }
 
 // Returns the bundles that she ends up with. Each sheet's label has to begin with `mark`.
-pub fn follow(instructions: [Text], sheets: [Piece], cutter_limit: Int, mark: Str = "") -> List<List<Piece>> {
+pub fn follow(
+  instructions: [Text],
+  sheets: [Piece],
+  cutter_limit: Int,
+  mark: Str = "",
+) -> List<List<Piece>> {
   var desk = Desk { cutter_limit, mark, uncut: sheets }
   for instruction in instructions { desk.obey(instruction) }
   expect desk.uncut.is_empty() and desk.on_mat.is_empty() and desk.finished.is_empty()

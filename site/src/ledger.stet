@@ -11,7 +11,12 @@ pub data Reprint { numbers: List<Int>, printer: Printer }
 
 // `lost` are the pieces that it replaced. `first_pass` has the settings that its fronts were sent
 // by, if their backs take a second pass.
-pub data TopUp { source: Snapshot, lost: List<PieceId>, first_pass: Printer?, reprint: Reprint? = none }
+pub data TopUp {
+  source: Snapshot,
+  lost: List<PieceId>,
+  first_pass: Printer?,
+  reprint: Reprint? = none,
+}
 
 // The latest top-up counts as out from when it's sent, though she hasn't yet said that it came out.
 pub data Ledger {
@@ -57,6 +62,10 @@ pub fn Ledger.undo_take_back(edit self, ids: [PieceId]) {
 
 // Returns false if she hasn't yet said whether the one before came out.
 pub fn Ledger.send(edit self, take top_up: TopUp) -> Bool {
+  claim result == not old @is_unconfirmed
+  claim if not result { identical(self, old self) }
+  claim if result { @top_ups == old @top_ups + [top_up] and @is_unconfirmed }
+
   if @is_unconfirmed { return false }
   @top_ups.push(top_up)
   @ticks.clear()
@@ -72,6 +81,18 @@ pub fn Ledger.confirm(edit self) { @is_unconfirmed = false }
 
 // The next top-up gets the same number, so nothing that she said of this one's pieces may stay.
 pub fn Ledger.cancel(edit self) {
+  claim not @is_unconfirmed
+  claim if not old @is_unconfirmed { identical(self, old self) }
+
+  // Its number and its ticks come back, and what she has said of other slips stands.
+  claim if old @is_unconfirmed and old @top_ups.last() is some(latest) {
+    old @top_ups == @top_ups + [latest] and every id: PieceId {
+      stands = id.top_up != some(old @top_ups.size)
+      @ticks.has(id) == (latest.lost.has(id) or (stands and old @ticks.has(id)))
+        and @taken_back.has(id) == (stands and old @taken_back.has(id))
+    }
+  }
+
   if not @is_unconfirmed { return }
   number = @top_ups.size
   canceled = @top_ups.pop() else panic("there's a top-up to confirm")

@@ -97,7 +97,12 @@ pub fn print_all(job: Job) {
   source = snapshot.of(job)
   planned = run.lay_out(source) else return
   first_pass = start(source, planned.sheet_numbers())?.printer
-  earlier = Replaced { source: @saved.value, first_pass: @saved_first_pass.value, ledger: top_ups.record }
+  earlier = Replaced {
+    source: @saved.value,
+    first_pass: @saved_first_pass.value,
+    ledger: top_ups.record,
+  }
+
   latest = Replaced { source, first_pass }
   if @printed is not none and earlier != latest {
     @saved_replaced.change(it => {

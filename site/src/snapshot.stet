@@ -34,9 +34,29 @@ fn read_now(job: Job) -> Reading {
 // The copy for a top-up of the slips at these positions, with a divider for each class. There may
 // be many top-ups, so it leaves out the lists, and has a child only for each of its slips.
 pub fn Snapshot.top_up(self, number: Int, positions: [Size]) -> Snapshot {
+  // It has the slips that were asked for, in that order, with today's trips, paper and cutter.
+  claim if @reading is some(today) {
+    result.reading is some(printed)
+      and printed.top_up == number
+      and meanings(printed.children, printed.cards) == meanings_at(today, positions)
+  }
+
+  claim result.job().trips == @job().trips and result.job().setup == @job().setup
+
+  // Each class in it has one divider, which comes before its slips, and no other class has any.
+  claim result.reading is some(printed) and has_dividers(printed.children, printed.cards)
+
   whole = @as_read()
   var children = List.filled(whole.children.size, List<Child>()), chosen = List<Card>()
-  for position in positions {
+  for at, position in positions {
+    invariant children.size == whole.children.size
+    invariant every card in chosen {
+      if card is :slip(class, child, _) { class < children.size and child < children[class].size }
+    }
+
+    invariant meanings(children, chosen) == meanings_at(whole, positions[..at])
+    invariant has_dividers(children, chosen)
+
     :slip(class, child, trip) = whole.cards[position] else panic("only slips are topped up")
     if children[class].is_empty() { chosen.push(:divider(class)) }
     chosen.push(:slip(class, children[class].size, trip))
@@ -66,4 +86,24 @@ fn is_reading_of(reading: Reading?, job: Job) -> Bool {
     :slip(class, child, trip) =>
       class < children.size and child < children[class].size and trip < job.trips.size
   })
+}
+
+// The class, the child and the trip that a card is for, if it's a slip.
+spec fn meaning(children: [List<Child>], card: Card) -> (Size, Child, Size)? {
+  :slip(class, child, trip) = card else return none
+  (class, try (try children.get(class)).get(child), trip)
+}
+
+spec fn meanings(children: [List<Child>], all: [Card]) -> [(Size, Child, Size)?] {
+  all.filter(card => card is :slip(_, _, _)).map(card => meaning(children, card))
+}
+
+spec fn meanings_at(reading: Reading, positions: [Size]) -> [(Size, Child, Size)?] {
+  positions.map(at => meaning(reading.children, reading.cards[at]))
+}
+
+spec fn has_dividers(children: [List<Child>], all: [Card]) -> Bool {
+  every class in 0..children.size {
+    all.count(card => card == :divider(class)) == (if children[class].is_empty() { 0 } else { 1 })
+  } and every at, card in all { all[..=at].has(:divider(card.class_at())) }
 }

@@ -16,12 +16,22 @@ pub live record = @saved.value
 
 live today = snapshot.of(state.job)
 live due = slips.pieces_of(@today)
-live first_pieces = if press.printed is some(source) { slips.pieces_of(source) } else { List<Piece>() }
+
+live first_pieces = if press.printed is some(source) {
+  slips.pieces_of(source)
+} else {
+  List<Piece>()
+}
 
 pub live needed = @record.needs(@first_pieces, @due)
 
-// Comparing means merging every slip twice, which the Print step is spared while nothing has changed.
-pub live to_print_count = if press.has_changed or @record != Ledger {} { @needed.to_print.size } else { 0 }
+// Comparing means merging every slip twice, which the Print step is spared while nothing has
+// changed.
+pub live to_print_count = if press.has_changed or @record != Ledger {} {
+  @needed.to_print.size
+} else {
+  0
+}
 
 live offer = @record.offer(@today, @needed)
 pub live offered_run = run.lay_out(@offer)
@@ -38,7 +48,9 @@ pub fn print_next() {
     first_pass: if chosen.passes(planned.has_backs()).has(:backs) { chosen } else { none },
   }
 
-  if @saved.change(it => it.send(top_up)) { _ = press.start(top_up.source, planned.sheet_numbers()) }
+  if @saved.change(it => it.send(top_up)) {
+    _ = press.start(top_up.source, planned.sheet_numbers())
+  }
 }
 
 pub live latest = @record.top_ups.last()

@@ -20,7 +20,11 @@ pub view CuttingStep() {
   <PrintQuestion/>
   <VersionChoice/>
   <EarlierVersion source={press.desk}/>
-  if press.desk_run is some(run) { <Guide run={run} playback={edit @playback}/> } else { <NothingToPrint/> }
+  if press.desk_run is some(run) {
+    <Guide run={run} playback={edit @playback}/>
+  } else {
+    <NothingToPrint/>
+  }
 }
 
 pub view Guide(run: Run, edit playback: Playback) {

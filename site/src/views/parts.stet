@@ -106,7 +106,14 @@ pub view DialogSettings(run: Run, paper: Paper) {
 }
 
 // A button for the run's first pass. If it takes two, there's one for the backs of `fronts` too.
-pub view PrintButtons(run: Run, what: Str, fronts: Fronts?, on.print, is_main: Bool = true, is_held: Bool = false) {
+pub view PrintButtons(
+  run: Run,
+  what: Str,
+  fronts: Fronts?,
+  on.print,
+  is_main: Bool = true,
+  is_held: Bool = false,
+) {
   live is_blocked = not problems.overflows(run).is_empty()
   live takes_two = preferences.office_printer.passes(run.has_backs()).has(:backs)
 

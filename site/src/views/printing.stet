@@ -59,7 +59,11 @@ view PrinterFields(run: Run, chosen: Printer) {
 
   <section class="card stack">
     <h2>"Your printer"</h2>
-    if run.has_backs() or press.printed_run?.has_backs() == true or top_ups.latest_run?.has_backs() == true { <BackFields chosen={chosen}/> }
+    if run.has_backs()
+        or press.printed_run?.has_backs() == true
+        or top_ups.latest_run?.has_backs() == true {
+      <BackFields chosen={chosen}/>
+    }
     <label>
       <input
         type="checkbox"
