@@ -67,6 +67,9 @@ Where the ticket was silent:
   newest. A slip whose wrong one has already been taken back is "new".
 - A top-up's slips count as out from when it's sent. Printing the same job again is a new main print
   too, and she's asked about it if that drops any top-up, tick or slip that was taken back.
+- Each slip to take back says which print it's from, since the child may have a newer one too.
+- Every top-up is kept until the next main print has come out. One of a few slips takes about 3 KB of
+  the browser's storage, and one of 1,800 about 130 KB.
 
 ## Its rules
 
@@ -127,15 +130,34 @@ The names in brackets are files in site/src.
   (`piles`, `run`, `paper`).
 - Only tested: that the page shows those piles, and what it says if the limit is lowered afterward.
 
+**Printing a top-up and taking back what's listed leaves every child just the slips that are due.**
+
+- Proved: whatever slips are out, due and ticked, those that are out, less the lost and the listed,
+  plus those to print, are exactly those that are due, with namesakes counted. A slip is printed only
+  if there are too few of it or she ticked it, and is listed to take back only if there are too many.
+  Those to print keep the order of those that are due (`needs`).
+- Proved: a top-up's copy has the slips that it was asked for, in that order, with its number and
+  today's trips, paper and cutter. Each of its classes has one divider, ahead of that class's slips,
+  and no other class has any (`snapshot`). It's laid out as any copy is, so the proofs above about
+  the instructions, the backs and the cutter's limit cover it too.
+- Proved: no top-up is recorded while the one before is unanswered. Canceling one removes just that
+  one, and brings back the ticks that it was sent with. What she has said of other slips stands
+  (`ledger`).
+- Only tested: working out which slips are out and which are due, what makes two slips the same, and
+  passing those to the rules above. A model follows the paper through generated edits, losses,
+  top-ups and cancellations (ledger.tests). These are tested by examples: "new", "changed" and "lost",
+  the grouping by class, when a tick goes, the numbers and counts on the paper, starting afresh with a
+  main print and going back, and all that the tab shows and sends.
+
 The proofs stop where the page begins to draw. They take it that the printer works as it was
 described, and say nothing about a call that panics. From there on, the tests have a model office
 (office.tests and desk.tests). It reads the printout from Chromium, turns and stacks the paper as each
 kind of printer would, cuts on the printed lines and does what each written instruction says. The
 bundles are compared with a list that was made by hand, and a reprint with the sheet that it replaces.
 
-A script in test/ prints 1,800 slips to PDF, and one class on the other papers, and checks the number
-and size of the pages. The page has been tried in Chromium only, and never on a real printer, so print
-the test first.
+A script in test/ prints 1,800 slips to PDF, as a main print and as a top-up, and one class on the
+other papers, and checks the number and size of the pages. The page has been tried in Chromium only,
+and never on a real printer, so print the test first.
 
 ## Where the brief was silent
 
@@ -202,4 +224,6 @@ these, which might have fitted:
 
 - **MultiSelect,** for a trip's classes. Checkboxes also show the classes that were left out, which
   is the mistake to catch.
+- **data_table's groups,** for the slips to take back. They go by one column's text, so two classes
+  with the same name would run together. Those slips are plain lists under each class's heading.
 - **uploads,** since lists are pasted, and **panes,** since no column gains from being resized.
