@@ -155,8 +155,8 @@ described, and say nothing about a call that panics. From there on, the tests ha
 kind of printer would, cuts on the printed lines and does what each written instruction says. The
 bundles are compared with a list that was made by hand, and a reprint with the sheet that it replaces.
 
-A script in test/ prints 1,800 slips to PDF, as a main print and as a top-up, and one class on the
-other papers, and checks the number and size of the pages. The page has been tried in Chromium only,
+Scripts in test/ print 1,800 slips to PDF, as a main print and as a top-up, and one class on the
+other papers, and check the number and size of the pages. The page has been tried in Chromium only,
 and never on a real printer, so print the test first.
 
 ## Where the brief was silent

@@ -38,6 +38,10 @@ const cases = [
   ].map(small => ({ ...small, classes: school.classes.slice(0, 1) })),
 ];
 
+// top-up-to-pdf.mjs asks for the large school alone, as a top-up in which every slip has changed.
+const isTopUp = process.env.AS_TOP_UP === "yes";
+if (isTopUp) cases.length = 1;
+
 function serveSite() {
   return createServer(async (request, response) => {
     const name = request.url === "/" ? "index.html" : request.url;
@@ -67,7 +71,7 @@ function connect(chromium) {
 }
 
 // This runs in the page.
-async function pressPrint(sheets) {
+async function pressPrint(sheets, isTopUp) {
   const find = async (selector, text) => {
     for (let tries = 0; tries < 1200; tries++) {
       const all = [...document.querySelectorAll(selector)];
@@ -81,8 +85,8 @@ async function pressPrint(sheets) {
   // A browser may read the page as soon as it's asked to print, so it all has to be there by then.
   const pagesAtEachPrint = [];
   window.print = () => pagesAtEachPrint.push(document.querySelectorAll(".page").length);
-  (await find("[role=tab]", "Print")).click();
-  (await find("button", `Print ${sheets} sheets`)).click();
+  (await find("[role=tab]", isTopUp ? "Top up" : "Print")).click();
+  (await find("button", isTopUp ? "Print top-up 1" : `Print ${sheets} sheets`)).click();
   await find(".page", `sheet ${sheets} of ${sheets}`);
   await new Promise(resolve => requestAnimationFrame(() => setTimeout(resolve)));
   return pagesAtEachPrint;
@@ -95,8 +99,12 @@ async function printToPdf(send, { setup, sheets, classes = school.classes }) {
   const saved = JSON.stringify(JSON.stringify({ ...school, classes, setup }));
   await tab("Page.enable");
   await tab("Page.addScriptToEvaluateOnNewDocument", { source: `localStorage.job = ${saved}` });
+  if (isTopUp) {
+    const source = `localStorage.printed = ${saved.replaceAll("a coat", "a hat")}`;
+    await tab("Page.addScriptToEvaluateOnNewDocument", { source });
+  }
   await tab("Page.navigate", { url: `http://127.0.0.1:${server.address().port}/` });
-  const expression = `(${pressPrint})(${sheets})`;
+  const expression = `(${pressPrint})(${sheets}, ${isTopUp})`;
   const { result } = await tab("Runtime.evaluate", { expression, awaitPromise: true, returnByValue: true });
   assert.deepEqual(result.value, [2 * sheets]);
   const { data } = await tab("Page.printToPDF", { preferCSSPageSize: true });
