@@ -17,7 +17,8 @@ It opens with a sample school. Go through the tabs from left to right.
    order, and choose the name order. Write `#choir` after a name to put that child in a group.
 2. **Trips.** Give each trip its details, its classes and the wording for both sides. A trip can be
    for everyone in those classes, for a group, or for all but a group.
-3. **Paper and cutter.** Set the paper, the slip's size and how many sheets the cutter takes.
+3. **Paper and cutter.** Set the paper, the slip's size, how many sheets the cutter takes and whether
+   each class has its own pile.
 4. **Print.** Say how the printer flips and stacks paper, try a two-sheet test, and print. Use these
    buttons, since the browser's own Print command doesn't print the slips.
 5. **Cut and stack.** Watch the cut, or step through it at the cutter.
@@ -25,14 +26,34 @@ It opens with a sample school. Go through the tabs from left to right.
 7. **Top up.** After a print, print just the slips that are new, changed or lost, and see which ones
    to take back.
 
+## A pile for each class
+
+This checkbox is under Paper and cutter, and is saved with the settings there. It starts off, and is
+off for every job and print from before it was added. Off, classes share sheets and piles. When it's on:
+
+- **Each class that has slips gets its own pile,** in class order, and no sheet or pile has two
+  classes. Its divider and slips take as few sheets as will hold them, and run down through the pile.
+  The places left over, which are less than a sheet's worth, are blank and come last.
+- **A class that's too thick for the cutter gets more than one pile.** The ticket says one, but
+  SPEC.md says that no pile is thicker than the cutter's limit, and that comes first. Those piles
+  follow one another, all but the last are as thick as the cutter takes, and they make one bundle.
+- **Letters and numbers** of piles, sheets and slips run straight through the print.
+- **The pile's class is named** in the lists of piles, on each sheet's label and in the instructions.
+- **The instructions,** written and animated, finish one class's bundle, and have her recycle any blank
+  pieces, before the next class's pile is picked up. There's no stack to split at the end.
+- **A top-up follows today's setting.** Backs, instructions and reprints follow the setting that their
+  sheets were printed with. Changing it makes no slip wrong.
+
+Two classes that have the same name still get a pile each.
+
 ## Topping up
 
 - **What's out** is the slips of the main print and of every top-up since, less those that were lost
   or taken back. Tests and reprints don't change it. Before there's a print, the tab says to print
   first. A copy from an earlier version can be topped up too, with its warning.
 - **A slip is still right** if today's job has one for the same class and trip, with the same child's
-  name, class name and merged wording on both sides. Order, paper, size, color and the numbers at its
-  foot don't count. Each stands for one slip, so namesakes are counted, and two spellings are two
+  name, class name and merged wording on both sides. Order, paper, size, piles, color and the numbers
+  at its foot don't count. Each stands for one slip, so namesakes are counted, and two spellings are two
   children.
 - **To print** is each of today's slips that has no right one out. It's "changed" if it replaces a
   wrong one with the same class, trip and child's name, and otherwise "new". A right slip that she
@@ -40,7 +61,8 @@ It opens with a sample school. Go through the tabs from left to right.
   their slips through edits, and go when their slips are printed or stop being right.
 - **To take back** is each slip that's out and isn't right, as it was printed, by class. It stays
   listed until she says that she has taken it back, singly or all at once, with an Undo. Until then,
-  an edit can make it right again.
+  an edit can make it right again. A long list scrolls in its own box, so that "Was a slip lost?" stays
+  within reach, and the keyboard can skip it.
 - **A top-up** is a cut-and-stack run of just the slips to print, in today's order, with today's
   paper, cutter and printer settings. Each class in it has a divider that counts only those slips.
   Top-ups are numbered from 1, and so are their sheets. Each divider, sheet and foot names its top-up.
