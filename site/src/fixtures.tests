@@ -53,6 +53,10 @@ pub fn concert_job() -> Job {
   }
 }
 
+pub fn with_class_piles(job: Job) -> Job {
+  Job { ..job, setup: Setup { ..job.setup, has_class_piles: true } }
+}
+
 pub fn planned(job: Job) -> Run { run.plan(job) else panic("the job has something to print") }
 
 pub fn open_with(job: Job) -> BrowserTab {
@@ -87,6 +91,22 @@ pub fn shaped_job(shape: Shape) -> Job {
     slip_width: 190_000 / shape.columns,
     slip_height: 280_000 / shape.rows,
     cutter_limit: shape.cutter_limit,
+  }
+
+  job
+}
+
+pub type ClassSize = Int where 0 <= it <= 14
+pub type ClassSizes = List<ClassSize> where it.size <= 4
+
+// The shaped job with a pile for each class, and with more classes on the zoo trip. Those all have
+// the same name, and some may have no children.
+pub fn class_piles_job(shape: Shape, more: ClassSizes) -> Job {
+  var job = with_class_piles(shaped_job(shape))
+  for size in more {
+    id = job.new_id()
+    job.classes.insert(1, Class { id, name: "Ash", list: "Kit\n".repeat(size) })
+    job.trips[0].class_ids.push(id)
   }
 
   job

@@ -21,6 +21,7 @@ pub data Setup {
   slip_height: SlipLength = 85_000,
   margin: Margin = 8_000,
   cutter_limit: CutterLimit = 10,
+  has_class_piles: Bool = false,
 }
 
 // `next_id` is for the next class or trip that's added, so that no id is used twice.

@@ -4,8 +4,8 @@
 // The card in each cell, in reading order. A cell that has none is left blank.
 pub data Sheet { cells: List<Int?> }
 
-// Sheets that are cut together, from the top one down.
-pub data Pile { sheets: List<Sheet> }
+// Sheets that are cut together, from the top one down. It has no `class` if classes may share it.
+pub data Pile { sheets: List<Sheet>, class: Size? }
 
 pub fn Sheet.card_in(self, cell: Int) -> Int? { try @cells.get(cell) }
 
@@ -50,13 +50,37 @@ pub spec fn is_printed(pile: Pile, cell: Int, level: Int) -> Bool {
   pile.sheets.get(level) is some(sheet) and sheet.cells.get(cell) is some(some(_))
 }
 
-// Lays out `count` cards, so that they run down through each pile before they run across it.
-pub fn impose(count: Size, per_sheet: Size, cutter_limit: Size) -> List<Pile> {
+// Lays out each class by itself. `classes` has the class of each card.
+pub fn impose_by_class(classes: [Size], per_sheet: Size, cutter_limit: Size) -> List<Pile> {
+  require per_sheet >= 1 and cutter_limit >= 1
+
+  var piles = List<Pile>(), first: Size = 0
+  while first < classes.size {
+    class = classes[first]
+    count = classes[first..].find_where(other => other != class) else classes.size - first
+    piles.append(impose(count, per_sheet, cutter_limit, first: first, class: class))
+    first += count
+  }
+
+  piles
+}
+
+// Lays out `count` cards from `first` on, so that they run down through each pile before they run
+// across it.
+pub fn impose(
+  count: Size,
+  per_sheet: Size,
+  cutter_limit: Size,
+  first: Size = 0,
+  class: Size? = none,
+) -> List<Pile> {
   require per_sheet >= 1 and cutter_limit >= 1
 
   // Gathering each pile, and putting it under those before it, gives every card once and in order.
-  claim result.flat_map(pile => gathered(pile, per_sheet)) == range_list(0, count)
-  claim every pile in result { 1 <= pile.sheets.size <= cutter_limit }
+  claim result.flat_map(pile => gathered(pile, per_sheet)) == range_list(first, first + count)
+  claim every pile in result {
+    1 <= pile.sheets.size <= cutter_limit and pile.class == class
+  }
 
   // She has no more piles to cut than she needs to.
   claim every at in 0..result.size - 1 { result[at].sheets.size == cutter_limit }
@@ -70,28 +94,31 @@ pub fn impose(count: Size, per_sheet: Size, cutter_limit: Size) -> List<Pile> {
   // Less than one sheet's worth of cells is wasted.
   claim result.sum(pile => pile.sheets.size) * per_sheet < count + per_sheet
 
-  var piles = List<Pile>(), start = 0
-  while start < count {
-    invariant start == piles.sum(pile => pile.sheets.size) * per_sheet
-    invariant piles.flat_map(pile => gathered(pile, per_sheet)) == range_list(0, min(start, count))
+  end = first + count
+  var piles = List<Pile>(), start: Int = first
+  while start < end {
+    invariant start == first + piles.sum(pile => pile.sheets.size) * per_sheet
+    invariant piles.flat_map(pile => gathered(pile, per_sheet))
+      == range_list(first, min(start, end))
 
     invariant every at, pile in piles {
-      pile.sheets.size == cutter_limit or (at == piles.size - 1 and start >= count)
+      pile.sheets.size == cutter_limit or (at == piles.size - 1 and start >= end)
     }
 
-    invariant every at, pile in piles { is_full(pile) or (at == piles.size - 1 and start > count) }
+    invariant every at, pile in piles { is_full(pile) or (at == piles.size - 1 and start > end) }
 
-    depth = min(cutter_limit, (count - start).ceil_div(per_sheet))
-    piles.push(fill_pile(start, count, depth, per_sheet))
+    depth = min(cutter_limit, (end - start).ceil_div(per_sheet))
+    piles.push(fill_pile(start, end, depth, per_sheet, class))
     start += depth * per_sheet
   }
 
   piles
 }
 
-// Makes a pile whose top card is `start`.
-fn fill_pile(start: Size, count: Size, depth: Size, per_sheet: Size) -> Pile {
+// Makes a pile whose top card is `start`. It's blank from where card `count` would be.
+fn fill_pile(start: Size, count: Size, depth: Size, per_sheet: Size, class: Size?) -> Pile {
   require start <= count
+  claim result.class == class
   claim result.sheets.size == depth and result.sheets.all(sheet => sheet.cells.size == per_sheet)
   claim gathered(result, per_sheet) == range_list(start, min(count, start + depth * per_sheet))
   claim if start < count and depth > 0 and per_sheet > 0 { has_blanks_last(result) }
@@ -101,7 +128,7 @@ fn fill_pile(start: Size, count: Size, depth: Size, per_sheet: Size) -> Pile {
     cells: List.filled_by(per_sheet, cell => card_or_blank(start + cell * depth + level, count)),
   })
 
-  pile = Pile { sheets }
+  pile = Pile { sheets, class }
   proof stacks_join_up(pile, per_sheet, start, count)
   pile
 }

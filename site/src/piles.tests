@@ -10,6 +10,13 @@ test "cards run down through a pile, and the last pile is only as deep as it nee
 }
 
 expect impose(0, 4, 3).is_empty()
+expect impose_by_class([], 4, 3).is_empty()
+
+test "each class has a pile of its own, or more if it's too thick for the cutter" {
+  piles = impose_by_class([0, 0, 0, 2, 2, 2, 2, 3, 3, 3, 3, 3], 2, 2)
+  expect piles.map(pile => "{pile.class else panic("it's a class's")}: {drawn(pile).join(" / ")}")
+    == ["0: 0 2 / 1 -", "2: 3 5 / 4 6", "3: 7 9 / 8 10", "3: 11 -"]
+}
 
 test "blanks come only after the last card, so nobody has to pick them out" {
   (count, per_sheet, limit) = (each(1, 7, 24, 25, 100), each(1, 2, 6), each(1, 4, 50))

@@ -13,6 +13,7 @@ pub type Run {
   pub readonly cards: List<Card>,
   pub readonly grid: Grid,
   pub readonly piles: List<Pile>,
+  pub readonly has_class_piles: Bool,
   pub readonly top_up: Int?,
 }
   claim @grid.columns * @grid.rows <= Size.largest()
@@ -76,13 +77,20 @@ pub fn lay_out(kept: Snapshot) -> Run? {
     children: reading.children[at],
   })
 
-  imposed = piles.impose(reading.cards.size, grid.per_sheet(), job.setup.cutter_limit)
+  (per_sheet, limit) = (grid.per_sheet(), job.setup.cutter_limit)
+  imposed = if job.setup.has_class_piles {
+    piles.impose_by_class(reading.cards.map(card => card.class_at()), per_sheet, limit)
+  } else {
+    piles.impose(reading.cards.size, per_sheet, limit)
+  }
+
   Run {
     rosters,
     trips: job.trips,
     cards: reading.cards,
     grid,
     piles: imposed,
+    has_class_piles: job.setup.has_class_piles,
     top_up: reading.top_up,
   }
 }
@@ -222,12 +230,15 @@ spec fn follows_setup(run: Run, setup: Setup) -> Bool {
   can_be_cut = run.piles.all(pile => pile.sheets.size <= setup.cutter_limit)
     and run.piles.flat_map(pile => piles.gathered(pile, per_sheet)) == range_list(0, run.cards.size)
 
-  // Neither paper nor the cutter's depth is wasted.
+  // Where classes share the piles, neither paper nor the cutter's depth is wasted.
   is_full = run.piles.sum(pile => pile.sheets.size) * per_sheet < run.cards.size + per_sheet
     and every at in 0..run.piles.size - 1 { run.piles[at].sheets.size == setup.cutter_limit }
 
   // The slips are the size that she chose, on the paper that she chose.
-  can_be_cut and is_full and setup.grid() == run.grid
+  can_be_cut
+    and (setup.has_class_piles or is_full)
+    and run.has_class_piles == setup.has_class_piles
+    and setup.grid() == run.grid
 }
 
 // How many sheets lie above a pile's own, as they come from the printer.
