@@ -16,16 +16,30 @@ pub fn project(point: Point) -> (F64, F64) {
   (point.x * across.0 + point.y * down.0, point.x * across.1 + point.y * down.1 - point.z)
 }
 
-// Takes in the pile, cut or whole, and the finished stack at its tallest.
+// Takes in the thickest pile, cut or whole, and the finished stack at its tallest.
 pub fn working_frame(run: Run) -> Frame {
-  whole = scene.during(run, Instruction { pile: 0, move: :count_off }, 1.0)
-  cut = scene.during(run, Instruction { pile: 0, move: :cut_rows }, 1.0)
-  finished = scene.during(run, Instruction { pile: 0, move: :split }, 0.0)
+  most = run.piles.map(it => it.sheets.size).max()
+  pile = run.piles.find_where(it => it.sheets.size == most) else panic("a run has a pile")
+  whole = scene.at_work(run, Instruction { pile, move: :count_off }, 1.0)
+  cut = scene.at_work(run, Instruction { pile, move: :cut_rows }, 1.0)
+  finished = scene.at_work(run, Instruction { pile: 0, move: :split }, 0.0)
   around(run, whole.blocks + cut.blocks + finished.blocks)
 }
 
 pub fn bundles_frame(run: Run) -> Frame {
-  around(run, scene.during(run, Instruction { pile: 0, move: :split }, 1.0).blocks)
+  last = instructions.for_run(run).pop() else panic("a run has instructions")
+  around(run, scene.during(run, last, 1.0).blocks)
+}
+
+// How far the view has gone from the working frame to the bundles' frame.
+pub fn turn_to_bundles(run: Run, instruction: Instruction, progress: F64) -> F64 {
+  match instruction.move {
+    :split => scene.phase(progress, 0.6, 1.0)
+    :put_away => scene.phase(progress, 0.2, 0.8)
+    :count_off if instruction.pile > 0 and run.ends_stack(instruction.pile - 1) =>
+      1.0 - scene.phase(progress, 0.0, 0.6)
+    else => 0.0
+  }
 }
 
 pub fn Frame.toward(self, to: Frame, share: F64) -> Frame {

@@ -9,6 +9,8 @@ pub data Pile { sheets: List<Sheet>, class: Size? }
 
 pub fn Sheet.card_in(self, cell: Int) -> Int? { try @cells.get(cell) }
 
+pub fn Pile.blank_count(self) -> Int { @sheets.sum(sheet => sheet.cells.count(card => card is none)) }
+
 // What the cutter leaves at one cell of the pile, from the top down and without the blanks.
 pub spec fn cut_at(pile: Pile, cell: Int) -> [Int] {
   pile.sheets.filter_map(sheet => sheet.card_in(cell))

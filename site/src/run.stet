@@ -109,6 +109,25 @@ pub fn pile_name(pile: Size) -> Text {
 
 pub fn stack_name(pile: Size, cell: Size) -> Text { "{pile_name(pile)}{cell + 1}" }
 
+// The name of the class that has this pile to itself, if one does.
+pub fn Run.class_name(self, pile: Size) -> Text? { @rosters[try @piles[pile].class].class.label() }
+
+// Names a pile with its class, as in "A, for Oak".
+pub fn Run.pile_title(self, pile: Size) -> Text {
+  if @class_name(pile) is some(class) { "{pile_name(pile)}, for {class}" } else { pile_name(pile) }
+}
+
+// A class's own piles make one finished stack, and so do all the piles that classes share. This is
+// the first pile of the one that `pile` goes into.
+pub fn Run.stack_start(self, pile: Size) -> Size {
+  above = @piles[..pile].find_last_where(other => other.class != @piles[pile].class) else return 0
+  above + 1
+}
+
+pub fn Run.ends_stack(self, pile: Size) -> Bool {
+  pile == @piles.size - 1 or @piles[pile + 1].class != @piles[pile].class
+}
+
 pub fn Run.sheets(self) -> List<NumberedSheet> {
   // They're the piles' own sheets, in order, and are numbered from 1.
   claim result.map(it => it.sheet) == @piles.flat_map(pile => pile.sheets)
@@ -223,6 +242,10 @@ pub fn Run.marked(self, label: Str) -> Text {
 
 pub fn Run.has_backs(self) -> Bool {
   @cards.any(card => card is :slip(_, _, trip) and not @trips[trip].back.is_blank())
+}
+
+pub spec fn Run.are_all_of(self, class: Size?, positions: [Int]) -> Bool {
+  every at in positions { 0 <= at < @cards.size and class == @cards[at].class_at() }
 }
 
 spec fn follows_setup(run: Run, setup: Setup) -> Bool {

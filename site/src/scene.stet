@@ -33,7 +33,20 @@ pub fn Block.height(self, run: Run) -> F64 { F64(@cards.size + @blanks) * thickn
 
 // `progress` runs from 0, before the instruction, to 1, when it's done.
 pub fn during(run: Run, instruction: Instruction, progress: F64) -> Scene {
+  work = at_work(run, instruction, progress)
+  stored = bundles_before(run, run.stack_start(instruction.pile))
+
+  // The bundle that's in the air is painted over those that are already put away.
+  Scene {
+    ..work,
+    blocks: if instruction.move is :put_away { stored + work.blocks } else { work.blocks + stored },
+  }
+}
+
+// The scene without the bundles that earlier instructions put away.
+pub fn at_work(run: Run, instruction: Instruction, progress: F64) -> Scene {
   pile = instruction.pile
+  start = run.stack_start(pile)
   (sliced, parted) = (phase(progress, 0.0, 0.5), phase(progress, 0.5, 1.0))
   blocks = match instruction.move {
     :count_off => lowered(with_margins(run, pile, 0.0), phase(progress, 0.0, 0.8))
@@ -43,11 +56,12 @@ pub fn during(run: Run, instruction: Instruction, progress: F64) -> Scene {
     :put_on(cell) => gathering(run, pile, cell, progress)
     :set_aside => return Scene { blocks: setting_aside(run, pile, progress) }
     :split => return Scene { blocks: splitting(run, progress) }
+    :put_away => return Scene { blocks: [putting_away(run, pile, progress)] }
   }
 
   cuts = if progress < 0.6 { cuts_for(run, instruction) } else { [] }
   Scene {
-    blocks: if pile == 0 { blocks } else { blocks + [finished(run, pile)] },
+    blocks: if pile == start { blocks } else { blocks + [finished(run, start, pile)] },
     cuts: cuts.map(cut => Cut { ..cut, to: cut.from.toward(cut.to, sliced) }),
   }
 }
@@ -156,13 +170,14 @@ fn gathering(run: Run, pile: Size, onto: Size, progress: F64) -> List<Block> {
   cut + [in_hand]
 }
 
-// The stack that the first few piles have made, which stands to the right of the work.
-fn finished(run: Run, piles: Size) -> Block {
+// The stack that the piles from `start` up to `end` have made, which stands to the right of the
+// work.
+fn finished(run: Run, start: Size, end: Size) -> Block {
   var block = block_at("finished", run.grid.front(0))
   block.corner.x = millimeters(run.grid.sheet.width) + gap * F64(run.grid.columns + 2)
   block.corner.y = millimeters(run.grid.sheet.height - run.grid.slip.height) / 2.0
-  block.label = "Finished"
-  for pile in run.piles[..piles] {
+  block.label = run.class_name(start) else "Finished"
+  for pile in run.piles[start..end] {
     for cell in 0..run.grid.per_sheet() { block.cards.append(pile.stack(cell)) }
   }
 
@@ -170,28 +185,54 @@ fn finished(run: Run, piles: Size) -> Block {
 }
 
 fn setting_aside(run: Run, pile: Size, progress: F64) -> List<Block> {
-  (cut, used, earlier) = (stacks(run, pile, 1.0, 1.0), stacks_in(run, pile), finished(run, pile))
+  (cut, used, start) = (stacks(run, pile, 1.0, 1.0), stacks_in(run, pile), run.stack_start(pile))
+  earlier = finished(run, start, pile)
   var in_hand = Block { ..gathered(cut, pile, used - 1), blanks: 0 }
   in_hand.corner = in_hand.corner.toward(earlier.corner, phase(progress, 0.2, 0.8))
   if progress > 0.6 {
-    in_hand.label = if pile == 0 { earlier.label } else { "" }
+    in_hand.label = if pile == start { earlier.label } else { "" }
   }
 
   var blocks = cut[used..].map(blank => Block { ..blank, opacity: 1.0 - phase(progress, 0.0, 0.2) })
   blocks.push(in_hand)
   landing = earlier.corner.shifted(0.0, 0.0, in_hand.height(run))
-  if pile > 0 {
+  if pile > start {
     blocks.push(earlier.carried(landing, landing.z + gap / 2.0, progress))
   }
 
   blocks
 }
 
+// The bundles that were finished before a pile, in rows to the right of the finished stack.
+fn bundles_before(run: Run, end: Size) -> List<Block> {
+  if end == 0 { return [] }
+  columns = row_length(run.cards.size - run.slip_count())
+  var bundles = List<Block>()
+  for pile in 0..end {
+    if not run.ends_stack(pile) { continue }
+    (turn, bundle) = (bundles.size, finished(run, run.stack_start(pile), pile + 1))
+    x = F64(turn % columns + 2) * (bundle.width + 2.0 * gap)
+    y = F64(turn / columns) * (bundle.length + 4.0 * gap)
+    bundles.push(Block { ..bundle.shifted(x, y, 0.0), id: "bundle {turn}", label: "" })
+  }
+
+  bundles
+}
+
+fn putting_away(run: Run, pile: Size, progress: F64) -> Block {
+  stored = bundles_before(run, pile + 1).pop() else panic("this pile finishes a bundle")
+  in_hand = Block { ..stored, corner: finished(run, pile, pile).corner }
+  in_hand.carried(stored.corner, 2.0 * gap, progress)
+}
+
+// Bundles are laid out in about as many rows as columns.
+fn row_length(bundles: Int) -> Int { F64(bundles).sqrt().ceil().to_int_clamped(1, bundles) }
+
 // Deals the finished stack out, a class at a time, into rows on its left.
 fn splitting(run: Run, progress: F64) -> List<Block> {
-  var rest = Block { ..finished(run, run.piles.size), label: "" }, dealt = List<Block>()
+  var rest = Block { ..finished(run, 0, run.piles.size), label: "" }, dealt = List<Block>()
   dividers = run.cards.filter(card => card is :divider(_))
-  columns = F64(dividers.size).sqrt().ceil().to_int_clamped(1, dividers.size)
+  columns = row_length(dividers.size)
   for turn, divider in dividers {
     share = progress * F64(dividers.size) - F64(turn)
     if share <= 0.0 { break }

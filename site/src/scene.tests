@@ -1,4 +1,5 @@
-import ./fixtures { Shape, planned, shaped_job, small_job }
+import ./camera
+import ./fixtures { ClassSizes, Shape, class_piles_job, planned, shaped_job, small_job }
 import ./instructions { Move }
 
 test "a stack that's put on another lands squarely on top of it" {
@@ -45,4 +46,32 @@ test "the blade follows the printed lines, the outer ones first" {
 
   cuts = during(run, Instruction { pile: 0, move }, 0.5).cuts
   expect cuts.map(cut => "{cut.from.x} {cut.from.y}").join(", ") == expected
+}
+
+test "with a pile for each class, no card is lost, and no block has two classes or is out of view" (
+  shape: Shape,
+  more: ClassSizes,
+) {
+  set_time_limit(120s)
+  run = planned(class_piles_job(shape, more))
+  (working, stored) = (camera.working_frame(run), camera.bundles_frame(run))
+  for instruction in instructions.for_run(run) {
+    printed = run.spots().count(spot => spot.pile <= instruction.pile)
+    blocks = during(run, instruction, 0.4).blocks
+    expect blocks.flat_map(block => block.cards).sorted() == List.filled_by(printed, at => Int(at))
+    expect Set.of(blocks.map(block => block.id)).size == blocks.size
+    expect blocks.all(block => Set.of(block.cards.map(at => run.cards[at].class_at())).size <= 1)
+
+    frame = working.toward(stored, camera.turn_to_bundles(run, instruction, 1.0))
+    for block in at_work(run, instruction, 1.0).blocks.filter(it => it.opacity > 0.0) {
+      (x, y) = camera.project(block.corner.shifted(0.0, 0.0, block.height(run)))
+      expect frame.left <= x <= frame.right and frame.top <= y <= frame.bottom
+    }
+  }
+
+  last = instructions.for_run(run).pop() else panic("there are instructions")
+  bundles = during(run, last, 1.0).blocks
+  expect bundles.flat_map(it => it.cards) == List.filled_by(run.cards.size, at => Int(at))
+  expect bundles.map(it => run.cards[it.cards[0]]) == run.cards.filter(card => card is :divider(_))
+  expect Set.of(bundles.map(it => "{it.corner.x} {it.corner.y}")).size == bundles.size
 }

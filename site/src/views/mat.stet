@@ -15,10 +15,7 @@ pub view Mat(run: Run, instruction: Instruction, progress: F64) {
   live bundles = camera.bundles_frame(run)
   live shown = scene.during(run, instruction, progress)
 
-  frame = @working.toward(
-    @bundles,
-    if instruction.move is :split { scene.phase(progress, 0.6, 1.0) } else { 0.0 },
-  )
+  frame = @working.toward(@bundles, camera.turn_to_bundles(run, instruction, progress))
 
   <svg
     class="mat"
