@@ -1,6 +1,6 @@
 // The step where spoiled sheets are picked out and printed again.
 import ../press { Fronts }
-import ../run { NumberedSheet, Run, pile_name }
+import ../run { NumberedSheet, Run }
 import ../snapshot { Snapshot }
 import ./finder { Finder }
 import ./parts {
@@ -77,8 +77,8 @@ pub view Reprint(
           <p>"Every slip has its sheet's number at its foot. You can also look a child up."</p>
         </hgroup>
         for pile in 0..run.piles.size {
-          <div class="sheet-numbers" role="group" aria-label="Pile {pile_name(pile)}">
-            <strong>"Pile {pile_name(pile)}"</strong>
+          <div class="sheet-numbers" role="group" aria-label="Pile {run.pile_title(pile)}">
+            <strong>"Pile {run.pile_title(pile)}"</strong>
             for sheet in @sheets.filter(other => other.pile == pile) {
               <button
                 aria-label="Sheet {sheet.number}"

@@ -20,4 +20,4 @@
 .diagram span { background: currentColor; opacity: 0.35 }
 
 .piles { display: flex; flex-wrap: wrap; gap: 0.3rem; margin: 0; padding: 0 }
-.piles li { margin: 0 }
+.piles li { margin: 0; max-width: 100%; height: auto; white-space: normal }

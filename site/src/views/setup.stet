@@ -3,7 +3,7 @@ import widgets/toasts
 import ../job { Margin, Setup, SlipLength }
 import ../paper { Paper }
 import ../preferences
-import ../run { Run, pile_name }
+import ../run { Run }
 import ../sizing { Unit }
 import ../state
 import ./parts { Overflows }
@@ -26,6 +26,17 @@ pub view SetupStep() {
             on.change={state.set_setup(Setup { ..setup, cutter_limit: value })}
           />
         </label>
+        <label>
+          <input
+            type="checkbox"
+            checked={setup.has_class_piles}
+            on.change={state.set_setup(Setup { ..setup, has_class_piles: checked })}
+          />
+          "A pile for each class"
+        </label>
+        <small class="muted">
+          "No sheet has two classes, which may take more paper. A class that's too thick for the cutter gets more than one pile."
+        </small>
       </section>
     </div>
     <section class="stack preview" aria-label="Preview">
@@ -145,7 +156,9 @@ view Piles(run: Run) {
   <Overflows run={run}/>
   <ul class="piles" aria-label="Piles">
     for at, pile in run.piles key at {
-      <li class="badge">"Pile {pile_name(at)}: {pile.sheets.size.with_noun("sheet", "sheets")}"</li>
+      <li class="badge">
+        "Pile {run.pile_title(at)}: {pile.sheets.size.with_noun("sheet", "sheets")}"
+      </li>
     }
   </ul>
   if run.sheets().first() is some(sheet) { <SheetSide run={run} sheet={sheet} side={:front}/> }

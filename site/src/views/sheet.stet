@@ -44,10 +44,12 @@ view CutLines(grid: Grid) {
   }
 }
 
+// The class comes last, so that a long name can't push the sheet's number off the paper.
 view SheetLabel(run: Run, sheet: NumberedSheet) {
   trimmed = run.grid.trimmed()
+  place = "Pile {pile_name(sheet.pile)} · sheet {sheet.number} of {run.sheet_count()}"
 
   <text class="sheet-label" x={millimeters(trimmed.left) + 2.0} y={millimeters(trimmed.top) - 1.2}>
-    {run.marked("Pile {pile_name(sheet.pile)} · sheet {sheet.number} of {run.sheet_count()}")}
+    {run.marked(if run.class_name(sheet.pile) is some(class) { "{place} · {class}" } else { place })}
   </text>
 }
