@@ -2,7 +2,7 @@
 import test_tabs { BrowserTab, css }
 
 import ./desk
-import ./fixtures { open_with, small_job }
+import ./fixtures { concert_job, open_with, small_job, with_class_piles }
 import ./job { Job, Setup }
 import ./office { Piece, describe_printer, print_on }
 import ./paper { Flip }
@@ -120,4 +120,44 @@ test "she's never told to cut more than the cutter takes, though its limit chang
   tab.type("Sheets that it cuts at once", "{limit}")
   expect_bundles(tab, sheets, limit)
   expect (tab.count(css(".thick-piles")) == 1) == is_warned
+}
+
+test "with a pile for each class, the bundles are the same, on any grid and with any cutter" {
+  set_time_limit(120s)
+  (is_landscape, slip_width, slip_height, printed_limit, limit, sheet_count) = each(
+    (false, 190_000, 280_000, 4, 4, 21),  // One to a sheet, so Yew and Oak take several piles.
+    (false, 190_000, 70_000, 2, 2, 6),    // Yew's second pile has two blanks, and Elm has none.
+    (true, 90_000, 190_000, 10, 2, 9),    // The cutter's limit is lowered after printing.
+    (false, 60_000, 70_000, 10, 10, 3),   // Each class fits on one sheet.
+  )
+
+  setup = Setup { is_landscape, slip_width, slip_height, cutter_limit: printed_limit }
+  printer = Printer { is_manual: is_landscape, stacks_backward: is_landscape }
+  tab = open_with(with_class_piles(school_job(setup)))
+  tab.click("Print")
+  describe_printer(tab, printer)
+  sheets = print_on(tab, printer, "Print {sheet_count} sheets", true)
+  tab.click("Paper and cutter")
+  tab.type("Sheets that it cuts at once", "{limit}")
+  expect_bundles(tab, sheets, limit)
+}
+
+test "Oak's bundle is finished before Elm's pile is picked up, and needs none of Elm's sheets" {
+  set_time_limit(120s)
+  tab = open_with(with_class_piles(concert_job()))
+  tab.click("Print")
+  sheets = print_on(tab, Printer {}, "Print 5 sheets", true)
+  tab.click("Cut and stack")
+  steps = tab.texts(css(".instructions li"))
+  next = steps.find("Take sheets 4–5 as pile B, for Elm") else panic("Elm has a pile")
+  expect read_bundles(steps[..next], sheets[..3]) == [
+    "Oak | Ben Cole to Zoo for £5 | Cy Dunn to Zoo for £5 | Ada Lee to Zoo for £5 | Ada Lee to Concert for £3",
+  ]
+  expect read_bundles(steps[next..], sheets[3..])
+    == ["Elm | Di Moss to Zoo for £5 | Ed Park to Zoo for £5 | Ed Park to Concert for £3"]
+}
+
+fn read_bundles(steps: [Text], sheets: [Piece]) -> List<Text> {
+  desk.follow(steps, sheets, 10)
+    .map(bundle => bundle.map(piece => piece.read_front()[0]).join(" | "))
 }

@@ -6,6 +6,7 @@ import ./office { Piece }
 type Stack = List<Piece>
 
 // `heaps` are cut stacks that have been put together, by the names that she knows them by.
+// `class` is the one whose bundle she's making, if its piles are its own.
 type Desk {
   cutter_limit: Int,
   mark: Text,
@@ -14,6 +15,7 @@ type Desk {
   on_mat: List<Stack> = [],
   heaps: Map<Text, Stack> = Map(),
   finished: Stack = [],
+  class: Text? = none,
   bundles: List<Stack> = [],
 }
 
@@ -31,8 +33,15 @@ pub fn follow(
 }
 
 fn Desk.obey(edit self, instruction: Str) {
-  match instruction.words().list() {
+  (task, to_recycle) = instruction.cut_text(", and recycle ")
+  blanks = number((to_recycle else "0").cut(' ').0)
+  match task.words().list() {
     ["Take", "sheet" | "sheets", numbers, "as", "pile", name] => @take_pile(numbers, name)
+    ["Take", "sheet" | "sheets", numbers, "as", "pile", name, "for", class] => {
+      expect @class is none or @class == class
+      @class = class
+      @take_pile(numbers, name.cut(',').0)
+    }
     ["Cut", "at", "most", count, "sheet" | "sheets", "at", "a", "time,", ..] =>
       @most_at_once = number(count)
     ["Trim", "off", "the", "margins"] => @cut(1, piece => [piece.trimmed()])
@@ -49,6 +58,18 @@ fn Desk.obey(edit self, instruction: Str) {
       @finish_pile(name)
     }
     ["Put", name, "under", "the", "finished", "stack"] => @finish_pile(name)
+    ["Set", name, "aside", "as", "the", "bundle", "for", class] => {
+      expect @finished.is_empty() and @class == class
+      @add_to_bundle(name, blanks)
+    }
+    ["Put", name, "under", "the", "bundle", "for", class] => {
+      expect not @finished.is_empty() and @class == class
+      @add_to_bundle(name, blanks)
+    }
+    ["Put", "away", "the", "bundle", "for", class] => {
+      expect @class.take() == class and @on_mat.is_empty()
+      @bundles.push(replace(edit @finished, []))
+    }
     ["Split", "the", "stack", "at", "the", "dividers"] => @split()
     else => panic("she doesn't understand “{instruction}”")
   }
@@ -64,6 +85,7 @@ fn Desk.take_pile(edit self, numbers: Str, name: Str) {
   for wanted in number(first)..=number(last else first) {
     sheet = @uncut.remove(0)
     expect sheet.read_front()[0].starts_with("{@mark}Pile {name} · sheet {wanted} of ")
+    if @class is some(class) { expect sheet.read_front()[0].ends_with(" · {class}") }
     pile.push(sheet)
   }
 
@@ -97,6 +119,14 @@ fn Desk.finish_pile(edit self, name: Str) {
   @finished.append(stack)
   expect @heaps.is_empty() and @on_mat.all(left => left.all(piece => piece.is_blank()))
   @on_mat = []
+}
+
+// She recycles just as many blanks as she's told to, from the mat and from the bottom of the stack.
+fn Desk.add_to_bundle(edit self, name: Str, blanks: Int) {
+  var stack = @pick_up(name), recycled = replace(edit @on_mat, []).flat_map(left => left)
+  while recycled.size < blanks { recycled.push(stack.pop() else panic("there are too few pieces")) }
+  expect @heaps.is_empty() and recycled.size == blanks and recycled.all(piece => piece.is_blank())
+  @finished.append(stack)
 }
 
 fn Desk.split(edit self) {
