@@ -61,8 +61,8 @@ Two classes that have the same name still get a pile each.
   their slips through edits, and go when their slips are printed or stop being right.
 - **To take back** is each slip that's out and isn't right, as it was printed, by class. It stays
   listed until she says that she has taken it back, singly or all at once, with an Undo. Until then,
-  an edit can make it right again. A long list scrolls in its own box, so that "Was a slip lost?" stays
-  within reach, and the keyboard can skip it.
+  an edit can make it right again. A long list scrolls in its own box, under its count and a link that
+  skips it, so "Was a slip lost?" stays within reach.
 - **A top-up** is a cut-and-stack run of just the slips to print, in today's order, with today's
   paper, cutter and printer settings. Each class in it has a divider that counts only those slips.
   Top-ups are numbered from 1, and so are their sheets. Each divider, sheet and foot names its top-up.

@@ -25,7 +25,7 @@ pub view LostSlips(needed: Needs) {
 
   <section class="card stack lost-slips">
     <hgroup>
-      <h2>"Was a slip lost?"</h2>
+      <h2 id="lost-slips" tabindex="-1">"Was a slip lost?"</h2>
       <p>"Tick it, and it'll be printed again."</p>
     </hgroup>
     <data_table.Search table={@table} label="Find a slip by name"/>

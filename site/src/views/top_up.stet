@@ -191,8 +191,16 @@ view ToTakeBack(needed: Needs) {
     } else {
       <div class="row">
         <button on.click={top_ups.take_back(needed.wrong)}>"I've taken them all back"</button>
+        <span class="muted">{needed.wrong.size.with_noun("slip", "slips")}</span>
+        <button class="link end" on.click={Window.focus("lost-slips")}>"Skip to lost slips"</button>
       </div>
+      <WrongSlips needed={needed}/>
     }
+  </section>
+}
+
+view WrongSlips(needed: Needs) {
+  <div class="stack wrong-slips" role="group" aria-label="Slips to take back">
     for bundle in needed.to_take_back(state.job.classes) key (bundle.class_id, bundle.class_name) {
       <div>
         <h3>{bundle.class_name}</h3>
@@ -215,5 +223,5 @@ view ToTakeBack(needed: Needs) {
         </ul>
       </div>
     }
-  </section>
+  </div>
 }

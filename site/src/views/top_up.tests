@@ -1,6 +1,9 @@
+import json
 import test_tabs { css, open_tab }
 
 import ../fixtures { concert_job, open_with, printed_pages }
+import ../job { Job }
+import ../school { Class }
 import ../topping {
   change_to, has_nothing_listed, make_usual_changes, usual_slips, open_printed, press, retype, sent,
   to_print, to_take_back,
@@ -260,4 +263,45 @@ test "a top-up's lists, cutting and reprints fit a phone, and don't break when u
   tab.click(each("What's needed", "Cut top-up 1", "Reprint top-up 1"))
   expect not tab.overflows_horizontally(css("html"))
   tab.run_random_steps(40)
+}
+
+// Thirty classes of thirty children, who are all going on both trips.
+fn large_job() -> Job {
+  var job = Job { ..concert_job(), next_id: 40 }
+  list = List.filled_by(30, at => "Sam Lee{at + 10}").join("\n")
+  job.classes = List.filled_by(30, at => Class { id: at + 10, name: "Room {at + 1}", list })
+  for edit trip in job.trips {
+    trip.audience = :everyone
+    trip.class_ids = job.classes.map(class => class.id)
+  }
+
+  job
+}
+
+test "900 slips to take back leave the lost slips within reach, and each can be taken back" {
+  set_time_limit(3m)
+  var job = large_job()
+  tab = open_with(job)
+
+  // The scripts in test/ print a school of this size. Here its copy is just put in place.
+  tab.store(:local, "printed", json.encode(snapshot.of(job)))
+  job.trips[1].cost = "£4"
+  change_to(tab, job)
+  tab.click("Top up")
+  expect tab.count(css(".to-take-back li")) == 900 and tab.is_visible("900 slips")
+  for width in [390, 1280] {
+    tab.resize(width, 800)
+    lost = tab.bounding_box(css(".lost-slips h2"))
+    expect 0.0 < lost.y + lost.height - tab.bounding_box(css(".to-take-back")).y < 600.0
+  }
+
+  tab.press_in("I've taken them all back", "tab")
+  expect tab.is_focused("Skip to lost slips")
+  for key in ["enter", "tab"] { tab.press(key) }
+  expect tab.is_focused("Find a slip by name")
+
+  last = "Taken back: Sam Lee39, Room 30, Concert"
+  expect tab.is_visible(last)
+  tab.click(last)
+  expect tab.count(css(".to-take-back li")) == 899 and not tab.is_visible(last)
 }
