@@ -124,7 +124,10 @@ fn Desk.finish_pile(edit self, name: Str) {
 // She recycles just as many blanks as she's told to, from the mat and from the bottom of the stack.
 fn Desk.add_to_bundle(edit self, name: Str, blanks: Int) {
   var stack = @pick_up(name), recycled = replace(edit @on_mat, []).flat_map(left => left)
-  while recycled.size < blanks { recycled.push(stack.pop() else panic("there are too few pieces")) }
+  while recycled.size < blanks {
+    recycled.push(stack.pop() else panic("there are too few pieces"))
+  }
+
   expect @heaps.is_empty() and recycled.size == blanks and recycled.all(piece => piece.is_blank())
   @finished.append(stack)
 }

@@ -52,6 +52,8 @@ pub fn for_run(run: Run) -> List<Instruction> {
 
     proof blank_stacks_add_nothing(run.piles[pile], stacks, run.grid.columns * run.grid.rows)
     found.push(Instruction { pile, move: :set_aside })
+    prove desk_after(run, found) == with_pile(run, earlier, pile)
+    proof is_ready_for_next(run, earlier, pile)
     if run.ends_stack(pile) {
       found.push(Instruction { pile, move: if run.has_class_piles { :put_away } else { :split } })
     }
@@ -208,6 +210,42 @@ spec fn is_ready_for(run: Run, desk: Desk, pile: Size) -> Bool {
         desk.bundles + [Bundle { class: run.piles[pile].class, cards: desk.finished }],
       )
     }
+}
+
+// The desk once all of a pile has been set aside.
+spec fn with_pile(run: Run, desk: Desk, pile: Size) -> Desk {
+  cards = piles.gathered(run.piles[pile], run.grid.columns * run.grid.rows)
+  Desk { ..desk, piles_done: pile + 1, finished: desk.finished + cards }
+}
+
+proof fn is_ready_for_next(run: Run, desk: Desk, pile: Size) {
+  require pile < run.piles.size and is_ready_for(run, desk, pile)
+
+  spec done = with_pile(run, desk, pile)
+  spec ending = Instruction { pile, move: if run.has_class_piles { :put_away } else { :split } }
+  claim if run.ends_stack(pile) {
+    after_move(run, done, ending) is some(next) and is_ready_for(run, next, pile + 1)
+  } else {
+    is_ready_for(run, done, pile + 1)
+  }
+
+  cards = piles.gathered(run.piles[pile], run.grid.columns * run.grid.rows)
+  prove gathered_before(run, pile + 1) == gathered_before(run, pile) + cards
+  prove done.bundles.flat_map(it => it.cards) + done.finished == gathered_before(run, pile + 1)
+  if run.has_class_piles {
+    class = run.piles[pile].class
+    (before, bundle) =
+      (Bundle { class, cards: desk.finished }, Bundle { class, cards: done.finished })
+    prove piles.is_printed(run.piles[pile], 0, 0)
+    prove not piles.cut_at(run.piles[pile], 0).is_empty()
+    prove not cards.is_empty()
+    prove (desk.bundles + [before])[desk.bundles.size] == before
+    prove run.are_all_of(class, desk.finished)
+    prove run.are_all_of(class, cards)
+    prove run.are_all_of(class, done.finished)
+    prove are_whole_classes(run, desk.bundles + [bundle])
+    prove (desk.bundles + [bundle]).flat_map(it => it.cards) == gathered_before(run, pile + 1)
+  }
 }
 
 spec fn gathered_before(run: Run, pile: Int) -> [Int] {

@@ -9,7 +9,9 @@ pub data Pile { sheets: List<Sheet>, class: Size? }
 
 pub fn Sheet.card_in(self, cell: Int) -> Int? { try @cells.get(cell) }
 
-pub fn Pile.blank_count(self) -> Int { @sheets.sum(sheet => sheet.cells.count(card => card is none)) }
+pub fn Pile.blank_count(self) -> Int {
+  @sheets.sum(sheet => sheet.cells.count(card => card is none))
+}
 
 // What the cutter leaves at one cell of the pile, from the top down and without the blanks.
 pub spec fn cut_at(pile: Pile, cell: Int) -> [Int] {
@@ -52,15 +54,76 @@ pub spec fn is_printed(pile: Pile, cell: Int, level: Int) -> Bool {
   pile.sheets.get(level) is some(sheet) and sheet.cells.get(cell) is some(some(_))
 }
 
+// Whether the pile has a class, and every card in it is of that class.
+pub spec fn is_one_class(pile: Pile, classes: [Size], per_sheet: Int) -> Bool {
+  pile.class is some(class) and every card in gathered(pile, per_sheet) {
+    0 <= card < classes.size and classes[card] == class
+  }
+}
+
+// A class goes on into a second pile only from one that has no blank and is as thick as can be cut.
+pub spec fn runs_on_only_when_full(all: [Pile], cutter_limit: Int) -> Bool {
+  every at in 0..all.size - 1 {
+    if all[at].class == all[at + 1].class {
+      all[at].sheets.size == cutter_limit and is_full(all[at])
+    }
+  }
+}
+
+// Whether each class leaves less than one sheet's worth of cells blank.
+pub spec fn wastes_little(all: [Pile], classes: [Size], per_sheet: Int) -> Bool {
+  every class: Size {
+    sheets_for(all, class) * per_sheet < classes.count(other => other == class) + per_sheet
+  }
+}
+
+spec fn sheets_for(all: [Pile], class: Size) -> Int {
+  all.sum(pile => if pile.class == class { pile.sheets.size } else { 0 })
+}
+
+pub spec fn is_by_class(classes: [Size]) -> Bool {
+  every later in 0..classes.size {
+    every earlier in 0..later { classes[earlier] <= classes[later] }
+  }
+}
+
 // Lays out each class by itself. `classes` has the class of each card.
 pub fn impose_by_class(classes: [Size], per_sheet: Size, cutter_limit: Size) -> List<Pile> {
   require per_sheet >= 1 and cutter_limit >= 1
 
+  // Gathering the piles gives every card once and in order, and the cutter can take each of them.
+  claim result.flat_map(pile => gathered(pile, per_sheet)) == range_list(0, classes.size)
+  claim every pile in result {
+    1 <= pile.sheets.size <= cutter_limit and has_blanks_last(pile)
+  }
+
+  claim every pile in result { pile.sheets.all(sheet => sheet.cells.size == per_sheet) }
+
+  // No pile has two classes, and so no sheet does.
+  claim every pile in result { is_one_class(pile, classes, per_sheet) }
+
+  claim runs_on_only_when_full(result, cutter_limit)
+  claim if is_by_class(classes) { wastes_little(result, classes, per_sheet) }
+
   var piles = List<Pile>(), first: Size = 0
   while first < classes.size {
+    invariant first <= classes.size
+    invariant first == 0 or first == classes.size or classes[first - 1] != classes[first]
+    invariant piles.flat_map(pile => gathered(pile, per_sheet)) == range_list(0, first)
+    invariant every pile in piles { is_one_class(pile, classes, per_sheet) }
+    invariant runs_on_only_when_full(piles, cutter_limit)
+    invariant if piles.last() is some(last) and first < classes.size {
+      last.class != classes[first]
+    }
+
+    invariant if is_by_class(classes) { wastes_little(piles, classes[..first], per_sheet) }
+
     class = classes[first]
     count = classes[first..].find_where(other => other != class) else classes.size - first
-    piles.append(impose(count, per_sheet, cutter_limit, first: first, class: class))
+    own = impose(count, per_sheet, cutter_limit, first: first, class: class)
+    proof has_only_its_class(own, classes, first, count, per_sheet)
+    proof adds_little_waste(piles, own, classes, first, count, per_sheet)
+    piles.append(own)
     first += count
   }
 
@@ -168,5 +231,59 @@ spec fn runs_down(sheets: [Sheet], cell: Size, top: Int, count: Int) -> Bool {
   every level in 0..sheets.size {
     card = sheets[level].card_in(cell)
     if top + level < count { card is some(at) and at == top + level } else { card is none }
+  }
+}
+
+// Whether the piles are marked with the class of the `count` cards from `first` on.
+spec fn are_for_class(own: [Pile], classes: [Size], first: Size, count: Size) -> Bool {
+  count > 0
+    and first + count <= classes.size
+    and every at in first..first + count { classes[at] == classes[first] }
+    and every pile in own { pile.class == classes[first] }
+}
+
+proof fn has_only_its_class(own: [Pile], classes: [Size], first: Size, count: Size, stacks: Size) {
+  require are_for_class(own, classes, first, count)
+  require own.flat_map(pile => gathered(pile, stacks)) == range_list(first, first + count)
+  claim every pile in own { is_one_class(pile, classes, stacks) }
+
+  prove every pile in own {
+    every card in gathered(pile, stacks) { own.flat_map(it => gathered(it, stacks)).has(card) }
+  }
+}
+
+// A class that hasn't come before has no sheets yet, so all that it wastes is in its own piles.
+proof fn adds_little_waste(
+  earlier: [Pile],
+  own: [Pile],
+  classes: [Size],
+  first: Size,
+  count: Size,
+  per_sheet: Size,
+) {
+  require are_for_class(own, classes, first, count)
+  require first == 0 or classes[first - 1] != classes[first]
+  require per_sheet >= 1 and own.sum(pile => pile.sheets.size) * per_sheet < count + per_sheet
+  claim if is_by_class(classes) and wastes_little(earlier, classes[..first], per_sheet) {
+    wastes_little(earlier + own, classes[..first + count], per_sheet)
+  }
+
+  if is_by_class(classes) and wastes_little(earlier, classes[..first], per_sheet) {
+    (class, added) = (classes[first], classes[first..first + count])
+    prove classes[..first + count] == classes[..first] + added
+    prove classes[..first].count(other => other == class) == 0
+    prove sheets_for(earlier, class) <= 0
+    prove sheets_for(own, class) == own.sum(pile => pile.sheets.size)
+    prove added.count(other => other == class) == count
+    prove every other: Size { other == class or sheets_for(own, other) == 0 }
+    prove every other: Size {
+      sheets_for(earlier + own, other) == sheets_for(earlier, other) + sheets_for(own, other)
+    }
+
+    prove every each_class: Size {
+      classes[..first + count].count(other => other == each_class)
+        == classes[..first].count(other => other == each_class)
+          + added.count(other => other == each_class)
+    }
   }
 }

@@ -26,6 +26,15 @@ pub type Run {
     every sheet in pile.sheets { sheet.cells.size == @grid.columns * @grid.rows }
   }
 
+  // With a pile for each class, each has just its own class's cards. Otherwise none has a class.
+  claim every pile in @piles {
+    if @has_class_piles {
+      piles.is_one_class(pile, classes_of(@cards), @grid.columns * @grid.rows)
+    } else {
+      pile.class is none
+    }
+  }
+
 // A sheet with its number in the whole run, which counts from 1.
 pub data NumberedSheet { key number: Int, pile: Size, sheet: Sheet }
 
@@ -35,6 +44,11 @@ pub data Spot { key position: Int, pile: Size, sheet_number: Int, cell: Size }
 // Returns none if there's nothing to print, or the slip doesn't fit the paper.
 pub fn plan(job: Job) -> Run? {
   claim if result is some(run) { follows_setup(run, job.setup) }
+
+  // A job's cards always go by class, so no class wastes a whole sheet.
+  claim if result is some(run) and job.setup.has_class_piles {
+    piles.wastes_little(run.piles, classes_of(run.cards), run.grid.per_sheet())
+  }
 
   // The cards are those of the job's own classes, trips and name order.
   claim if result is some(run) {
@@ -244,6 +258,8 @@ pub fn Run.has_backs(self) -> Bool {
   @cards.any(card => card is :slip(_, _, trip) and not @trips[trip].back.is_blank())
 }
 
+spec fn classes_of(all: [Card]) -> [Size] { all.map(card => card.class_at()) }
+
 pub spec fn Run.are_all_of(self, class: Size?, positions: [Int]) -> Bool {
   every at in positions { 0 <= at < @cards.size and class == @cards[at].class_at() }
 }
@@ -257,9 +273,14 @@ spec fn follows_setup(run: Run, setup: Setup) -> Bool {
   is_full = run.piles.sum(pile => pile.sheets.size) * per_sheet < run.cards.size + per_sheet
     and every at in 0..run.piles.size - 1 { run.piles[at].sheets.size == setup.cutter_limit }
 
+  // Where they don't, the same goes for each class.
+  classes = classes_of(run.cards)
+  are_classes_full = piles.runs_on_only_when_full(run.piles, setup.cutter_limit)
+    and if piles.is_by_class(classes) { piles.wastes_little(run.piles, classes, per_sheet) }
+
   // The slips are the size that she chose, on the paper that she chose.
   can_be_cut
-    and (setup.has_class_piles or is_full)
+    and (if setup.has_class_piles { are_classes_full } else { is_full })
     and run.has_class_piles == setup.has_class_piles
     and setup.grid() == run.grid
 }

@@ -50,6 +50,8 @@ view SheetLabel(run: Run, sheet: NumberedSheet) {
   place = "Pile {pile_name(sheet.pile)} · sheet {sheet.number} of {run.sheet_count()}"
 
   <text class="sheet-label" x={millimeters(trimmed.left) + 2.0} y={millimeters(trimmed.top) - 1.2}>
-    {run.marked(if run.class_name(sheet.pile) is some(class) { "{place} · {class}" } else { place })}
+    {run.marked(
+      if run.class_name(sheet.pile) is some(class) { "{place} · {class}" } else { place }
+    )}
   </text>
 }
