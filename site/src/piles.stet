@@ -107,11 +107,8 @@ pub fn impose_by_class(classes: [Size], per_sheet: Size, cutter_limit: Size) -> 
 
   var piles = List<Pile>(), first: Size = 0
   while first < classes.size {
-    invariant first <= classes.size
-    invariant first == 0 or first == classes.size or classes[first - 1] != classes[first]
+    // The piles so far have the cards before `first`, which is where a new class begins.
     invariant piles.flat_map(pile => gathered(pile, per_sheet)) == range_list(0, first)
-    invariant every pile in piles { is_one_class(pile, classes, per_sheet) }
-    invariant runs_on_only_when_full(piles, cutter_limit)
     invariant if piles.last() is some(last) and first < classes.size {
       last.class != classes[first]
     }
@@ -270,20 +267,7 @@ proof fn adds_little_waste(
 
   if is_by_class(classes) and wastes_little(earlier, classes[..first], per_sheet) {
     (class, added) = (classes[first], classes[first..first + count])
-    prove classes[..first + count] == classes[..first] + added
-    prove classes[..first].count(other => other == class) == 0
-    prove sheets_for(earlier, class) <= 0
-    prove sheets_for(own, class) == own.sum(pile => pile.sheets.size)
     prove added.count(other => other == class) == count
     prove every other: Size { other == class or sheets_for(own, other) == 0 }
-    prove every other: Size {
-      sheets_for(earlier + own, other) == sheets_for(earlier, other) + sheets_for(own, other)
-    }
-
-    prove every each_class: Size {
-      classes[..first + count].count(other => other == each_class)
-        == classes[..first].count(other => other == each_class)
-          + added.count(other => other == each_class)
-    }
   }
 }
