@@ -42,6 +42,12 @@ const cases = [
 const isTopUp = process.env.AS_TOP_UP === "yes";
 if (isTopUp) cases.length = 1;
 
+// class-piles-to-pdf.mjs asks for it with a pile for each class, whose 61 cards take 11 sheets.
+if (process.env.WITH_CLASS_PILES === "yes") {
+  cases.length = 0;
+  cases.push({ setup: { paper: "a4", has_class_piles: true }, sheets: 330, size: [595, 842] });
+}
+
 function serveSite() {
   return createServer(async (request, response) => {
     const name = request.url === "/" ? "index.html" : request.url;

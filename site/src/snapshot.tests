@@ -1,7 +1,8 @@
 import json
 
 import ./face
-import ./fixtures { Shape, concert_job, shaped_job }
+import ./fixtures { ClassSizes, Shape, class_piles_job, concert_job, shaped_job }
+import ./ledger { Ledger }
 import ./run { Run }
 import ./slips
 
@@ -40,4 +41,24 @@ test "a top-up that's saved and opened has the very slips that were chosen, in o
   printed = slips.pieces_of(json.decode_saved<Snapshot>(saved))
   expect printed.map(piece => piece.slip) == chosen.map(piece => piece.slip)
   expect printed.all(piece => piece.id.top_up == 3)
+}
+
+test "with a pile for each class, each class in a top-up takes as few sheets and piles as it can" (
+  shape: Shape,
+  more: ClassSizes,
+  left_out: List<u8>,
+) {
+  today = of(class_piles_job(shape, more))
+  due = slips.pieces_of(today)
+  out = due.filter(piece => left_out.any(at => at == piece.id.position))
+  needed = Ledger {}.needs(out, due)
+  if needed.to_print.is_empty() { return }
+  planned = laid_out(Ledger {}.offer(today, needed))
+  for at, class in today.job().classes {
+    count = needed.to_print.count(piece => piece.slip.owner.class_id == class.id)
+    sheets = if count == 0 { 0 } else { (count + 1).ceil_div(shape.columns * shape.rows) }
+    own = planned.piles.filter(pile => pile.class == at)
+    expect own.sum(pile => pile.sheets.size) == sheets
+    expect own.size == sheets.ceil_div(shape.cutter_limit)
+  }
 }

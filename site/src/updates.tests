@@ -263,3 +263,23 @@ test "a saved ledger is followed" {
   expect to_take_back(tab) == "Oak | Di Moss | Zoo, from top-up 1"
   expect tab.is_visible("Print top-up 2: fronts")
 }
+
+// This is how a copy with a pile for each class is saved today, so every later version has to pass
+// this.
+test "a saved copy keeps a pile for each class, and more for one that's too thick" {
+  set_time_limit(120s)
+  reading = """
+    "reading":\{"children":[[\{"first":"Di","last":"Moss"},\{"first":"Ed","last":"Park"}],
+    [\{"first":"Ben","last":"Cole"},\{"first":"Cy","last":"Dunn"},\{"first":"Ada","last":"Lee"},
+    \{"first":"Jo","last":"Wu"}]],"cards":[\{"divider":0},\{"slip":[0,0,0]},\{"slip":[0,1,0]},
+    \{"divider":1},\{"slip":[1,0,0]},\{"slip":[1,1,0]},\{"slip":[1,2,0]},\{"slip":[1,3,0]}]}
+    """
+  printed = old_job
+    .replace(`"classes":[`, `"classes":[{"id":3,"name":"Elm"},`)
+    .replace(`"cutter_limit":10`, `"cutter_limit":2,"has_class_piles":true`)
+    .replace(`"next_id"`, reading + `,"next_id"`)
+
+  tab = open_saved([("printed", printed)])
+  for button in ["Print", "Print all: backs"] { tab.click(button) }
+  expect printed_pages(tab) == ["Elm Ed", "Di", "Oak Cy", "Ben Ada", "Jo"]
+}
