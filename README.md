@@ -101,8 +101,9 @@ The names in brackets are files in site/src.
 
 - Proved: each of the instructions' moves can be made when it comes, no cut is left out, and they end
   with every slip and divider once and in order (`instructions`, `piles`). Blank pieces come only
-  after the last slip (`piles`). The order is by class, with the divider first, then by child and
-  then by trip (`cards`). Sorting a class loses nobody, and goes by the chosen name (`names`).
+  after the last slip, or after each class's last if it has its own piles (`piles`). The order is by
+  class, with the divider first, then by child and then by trip (`cards`). Sorting a class loses
+  nobody, and goes by the chosen name (`names`).
 - Proved: sheets are numbered from 1 through the piles, the range of sheets that's worked out for a
   pile is its own, and the place that's listed for a slip is the one it has on its sheet (`run`).
   Pages are put in the order that brings the sheets out in order (`printer`). Cuts are placed along
@@ -147,10 +148,23 @@ The names in brackets are files in site/src.
 
 **No pile is thicker than the cutter's limit.**
 
-- Proved: no pile is over the limit that the job had when it was printed, and all but the last are
-  just that thick. A sheet has as many slips as fit, and less than one sheet's worth is left blank
-  (`piles`, `run`, `paper`).
+- Proved: no pile is over the limit that the job had when it was printed, with or without a pile for
+  each class. A sheet has as many slips as fit. Where classes share piles, all but the last are just
+  as thick as the limit, and less than one sheet's worth is left blank (`piles`, `run`, `paper`).
 - Only tested: that the page shows those piles, and what it says if the limit is lowered afterward.
+
+**With a pile for each class, no sheet or pile mixes two classes, and no class wastes a sheet.**
+
+- Proved: a job or a copy is laid out by its own setting. With that on, every slip and divider in a
+  pile is of the pile's class. A class runs on into another pile only from one that has no blank and
+  is as thick as the limit. Each class leaves less than one sheet's worth blank (`piles`, `run`). For
+  a kept copy or a top-up, that last proof takes it that the slips go by class, which is only tested.
+- Proved: each bundle that's put away has just its own class's slips and divider, and is put away
+  before the next class's pile is picked up. No class is parted into two bundles in a row, nothing is
+  left over, and there's no split (`instructions`).
+- Only tested: the class's name on labels, lists and instructions, the step that recycles the blanks
+  and its count, the animation, and that the box is saved and is off for older jobs and prints. That
+  nothing changes with it off rests on the earlier proofs and tests, which still hold.
 
 **Printing a top-up and taking back what's listed leaves every child just the slips that are due.**
 
@@ -177,9 +191,9 @@ described, and say nothing about a call that panics. From there on, the tests ha
 kind of printer would, cuts on the printed lines and does what each written instruction says. The
 bundles are compared with a list that was made by hand, and a reprint with the sheet that it replaces.
 
-Scripts in test/ print 1,800 slips to PDF, as a main print and as a top-up, and one class on the
-other papers, and check the number and size of the pages. The page has been tried in Chromium only,
-and never on a real printer, so print the test first.
+Scripts in test/ print 1,800 slips to PDF, as a main print, as a top-up and with a pile for each
+class, and one class on the other papers, and check the number and size of the pages. The page has
+been tried in Chromium only, and never on a real printer, so print the test first.
 
 ## Where the brief was silent
 
@@ -248,4 +262,6 @@ these, which might have fitted:
   is the mistake to catch.
 - **data_table's groups,** for the slips to take back. They go by one column's text, so two classes
   with the same name would run together. Those slips are plain lists under each class's heading.
+- **data_table's pagination,** for the same list. In a box that scrolls, a class isn't broken across
+  pages, and the browser's Find reaches every name.
 - **uploads,** since lists are pasted, and **panes,** since no column gains from being resized.
