@@ -204,3 +204,15 @@ test "a long class name fits a phone wherever its pile is named, and random use 
   expect not tab.overflows_horizontally(css("html"))
   tab.run_random_steps(40)
 }
+
+test "the animation carries on if another tab unticks the box as a bundle is put away" {
+  var job = concert_job()
+  job.setup.cutter_limit = 3
+  tab = open_with(with_class_piles(job))
+  tab.set_frame_rate(4)
+  press(tab, ["Cut and stack", "Put away the bundle for Oak"])
+  toggle_box(open_tab("/"))
+  wait(5s)
+  expect tab.texts(css(".caption strong")) == ["Take sheets 4–5 as pile B"]
+  expect tab.texts(css(".tag")) == ["B1", "B2", "Finished"]
+}
