@@ -95,7 +95,9 @@ Where the ticket was silent:
 
 ## Its rules
 
-The names in brackets are files in site/src.
+The names in brackets are files in site/src. The proofs are about what's worked out, and stop where
+the page begins to draw. They take it that the printer works as she described it, and they don't rule
+out a crash. REVIEWS.md lists the known bugs.
 
 **Following the instructions gives the chosen class and name order.**
 
@@ -104,13 +106,12 @@ The names in brackets are files in site/src.
   after the last slip, or after each class's last if it has its own piles (`piles`). The order is by
   class, with the divider first, then by child and then by trip (`cards`). Sorting a class loses
   nobody, and goes by the chosen name (`names`).
-- Proved: sheets are numbered from 1 through the piles, the range of sheets that's worked out for a
-  pile is its own, and the place that's listed for a slip is the one it has on its sheet (`run`).
-  Pages are put in the order that brings the sheets out in order (`printer`). Cuts are placed along
-  every slip's edges, and through none (`paper`).
-- Only tested: that the written instructions and the animation give those moves and ranges, the names
-  of piles and stacks, and that the lines are drawn at those cuts. So are telling a first name from a
-  last, and ignoring case and accents.
+- Proved: sheets are numbered from 1, straight through the piles. Each pile is given the right sheet
+  numbers, and each slip the right sheet and place (`run`). Pages are ordered so that the sheets come
+  out with the first on top (`printer`). Cuts run along every slip's edges, and through none (`paper`).
+- Only tested: that the written instructions and the animation give those moves and sheet numbers, the
+  names of piles and stacks, and that the lines are drawn at those cuts. So are telling a first name
+  from a last, and ignoring case and accents.
 - Only tested: that adding or removing a note in brackets never moves a child. That's tried with
   generated notes anywhere in a name, in lists and in spreadsheets.
 
@@ -118,13 +119,13 @@ The names in brackets are files in site/src.
 
 - Proved: each child that was read has each such slip exactly once, and there's no other (`cards`).
   A trip applies just to its classes, and within them to everyone, a group or all but that group
-  (`school`). Each row that was read from a spreadsheet goes once into its own class's list
-  (`spreadsheet`). Pasting that list gives it to a class of that name, adds one only if there's
-  none, and leaves classes of other names alone (`job`).
-- Only tested: that each pasted line or row is read as exactly one child, with the right name, class
-  and groups, and that two spellings of a class or a group match. These are tried on generated lists
-  and spreadsheets, and so are the warnings about groups and doubtful lines (warnings.tests).
-  Merging the wording is tested by examples.
+  (`school`). Once a child has been read from a spreadsheet, they go once into their own class's list
+  (`spreadsheet`). That list replaces the list of a class with the same name, or makes a new class if
+  there's none, and other classes are left alone (`job`).
+- Only tested: that no pasted child is missed or misread, in name, class or groups, and that two
+  spellings of a class or a group match. These are tried on generated lists and spreadsheets, and so
+  are the warnings about groups and doubtful lines (warnings.tests). Merging the wording is tested by
+  examples. A line or a row gives at most one child, so check each class's count after pasting.
 
 **The matching back is behind each slip.**
 
@@ -139,57 +140,58 @@ The names in brackets are files in site/src.
 
 **A back or a reprint is for the children on the printed front, even after an update.**
 
-- Proved: a copy is laid out with just the children and the slips that it kept, in their order,
-  whatever its lists would give now (`run`). Copies from before the children were kept are left out.
-- Only tested: that every copy is saved with its children and opens the same, that the page goes by
-  it, and that an older copy gets its warning. An update is imitated by changing the saved lines
-  (updates.tests). A copy doesn't keep where each slip lay on its sheet, which is worked out again,
-  so those tests also hold a saved copy and the sheets that it has to give.
+- Proved: the copy of a job that's kept at printing gives just the children and the slips that it
+  kept, in their order, however its lists would be read now (`run`). That doesn't hold for a copy from
+  an early version, which didn't keep its children.
+- Only tested: that every copy is saved with its children and opens the same, that backs and reprints
+  use the right copy, and that an early copy gets its warning. So is that each slip is still in the
+  same place on the same sheet after an update, since a copy doesn't keep that (updates.tests).
 
 **No pile is thicker than the cutter's limit.**
 
 - Proved: no pile is over the limit that the job had when it was printed, with or without a pile for
-  each class. A sheet has as many slips as fit. Where classes share piles, all but the last are just
-  as thick as the limit, and less than one sheet's worth is left blank (`piles`, `run`, `paper`).
+  each class. A sheet has as many rows and columns as fit, without turning any slip. Where classes
+  share piles, all but the last are just as thick as the limit, and less than one sheet's worth is
+  left blank (`piles`, `run`, `paper`).
 - Only tested: that the page shows those piles, and what it says if the limit is lowered afterward.
 
 **With a pile for each class, no sheet or pile mixes two classes, and no class wastes a sheet.**
 
-- Proved: a job or a copy is laid out by its own setting. With that on, every slip and divider in a
-  pile is of the pile's class. A class runs on into another pile only from one that has no blank and
-  is as thick as the limit. Each class leaves less than one sheet's worth blank (`piles`, `run`). For
-  a kept copy or a top-up, that last proof takes it that the slips go by class, which is only tested.
-- Proved: each bundle that's put away has just its own class's slips and divider, and is put away
-  before the next class's pile is picked up. No class is parted into two bundles in a row, nothing is
-  left over, and there's no split (`instructions`).
+- Proved: a job or a copy is laid out by its own setting. With that on, each pile has just one class.
+  A class runs on into another pile only from one that has no blank and is as thick as the limit. Each
+  class leaves less than one sheet's worth blank (`piles`, `run`).
+- Proved: each class ends as one bundle, with just its own slips and divider, which is put away before
+  the next class's pile is picked up. Nothing is left over to split (`instructions`).
+- Only tested: that a saved copy or a top-up still has each class's slips together, in class order.
+  For those, the proofs of one bundle and of few blanks depend on it.
 - Only tested: the class's name on labels, lists and instructions, the step that recycles the blanks
   and its count, the animation, and that the box is saved and is off for older jobs and prints. That
   nothing changes with it off rests on the earlier proofs and tests, which still hold.
 
 **Printing a top-up and taking back what's listed leaves every child just the slips that are due.**
 
-- Proved: whatever slips are out, due and ticked, those that are out, less the lost and the listed,
-  plus those to print, are exactly those that are due, with namesakes counted. A slip is printed only
-  if there are too few of it or she ticked it, and is listed to take back only if there are too many.
-  Those to print keep the order of those that are due (`needs`).
-- Proved: a top-up's copy has the slips that it was asked for, in that order, with its number and
-  today's trips, paper and cutter. Each of its classes has one divider, ahead of that class's slips,
-  and no other class has any (`snapshot`). It's laid out as any copy is, so the proofs above about
-  the instructions, the backs and the cutter's limit cover it too.
+- Proved: given the slips that are out and those that are due, printing and taking back what's listed
+  leaves the right number of each slip. One is printed only if there are too few of it or she ticked
+  it, and is taken back only if there are too many. They're printed in today's order (`needs`).
+- Proved: a top-up has just the children and trips that it was asked for, in that order, with its
+  number and today's wording, paper and cutter. Each of its classes has one divider, ahead of that
+  class's slips, and no other class has any (`snapshot`). The proofs above about the instructions, the
+  backs and the cutter's limit cover it too.
 - Proved: no top-up is recorded while the one before is unanswered. Canceling one removes just that
-  one, and brings back the ticks that it was sent with. What she has said of other slips stands
+  one, brings back the ticks that were saved with it, and leaves what she has said of other slips
   (`ledger`).
 - Only tested: working out which slips are out and which are due, what makes two slips the same, and
-  passing those to the rules above. A model follows the paper through generated edits, losses,
-  top-ups and cancellations (ledger.tests). These are tested by examples: "new", "changed" and "lost",
-  the grouping by class, when a tick goes, the numbers and counts on the paper, starting afresh with a
+  saving the right ticks with a top-up. The proof only counts slips that are alike, such as namesakes',
+  so it's also only tested that a tick on one of those gets it printed again. A model follows the paper
+  through generated edits, losses, top-ups and cancellations (ledger.tests).
+- Only tested, by examples: the class's name on a top-up's slips, "new", "changed" and "lost", the
+  grouping by class, when a tick goes, the numbers and counts on the paper, starting afresh with a
   main print and going back, and all that the tab shows and sends.
 
-The proofs stop where the page begins to draw. They take it that the printer works as it was
-described, and say nothing about a call that panics. From there on, the tests have a model office
-(office.tests and desk.tests). It reads the printout from Chromium, turns and stacks the paper as each
-kind of printer would, cuts on the printed lines and does what each written instruction says. The
-bundles are compared with a list that was made by hand, and a reprint with the sheet that it replaces.
+Where the proofs stop, the tests have a model office (office.tests and desk.tests). It reads the
+printout from Chromium, turns and stacks the paper as each kind of printer would, cuts on the printed
+lines and does what each written instruction says. The bundles are compared with a list that was made
+by hand, and a reprint with the sheet that it replaces.
 
 Scripts in test/ print 1,800 slips to PDF, as a main print, as a top-up and with a pile for each
 class, and one class on the other papers, and check the number and size of the pages. The page has
