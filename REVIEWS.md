@@ -77,3 +77,80 @@ I saw each of these. They're deliberate or could be, but each can hurt.
   Jnr", "Al King jr" and "John Smith Sr." are filed by their suffixes.
 - **With no margin, a sheet can have no label.** At a margin of 0 and "6 up", the label that names the
   pile and its class is drawn off the paper, with no warning.
+
+## 2027-01-09, at fe7509e
+
+A second look at the same code, so the findings above still stand. I drove the built site in Chromium
+with mouse and key events, and tried double-clicks, Ctrl+Z, overlapping Undos, dragging, the search
+boxes, 35 more spreadsheets, and names and wording in other scripts. These held:
+
+- In the PDFs themselves, backs were within 0.2 mm of their fronts, on A4 and Letter, either way up
+  and with either flip. Notices, toasts and a browser's least font size didn't affect the printout.
+- The animation had the card that its caption names on top, through 173 steps with 1 to 70 slips to a
+  sheet, and ended with one bundle for each class.
+- About 14,000 random presses and edits gave no crash. With 7,200 slips, a key in the wording took 0.2 s.
+
+I had no real printer, and no other browser.
+
+### Bugs, worst first
+
+**1. A double-click on "No, I canceled it" also throws away the print that came out.**
+
+- Input: in the sample school, tick "I reload the paper to print the backs" and print the fronts. Add
+  Flo Abbot to 3 Oak and print the fronts again, leaving the question unanswered. Add Gus Able, press
+  Print and cancel it. Double-click "No, I canceled it", and press "Print all: backs".
+- Right: the backs for the fronts that have Flo. She has read and answered one question, and README.md
+  says that she can go back through the prints that she didn't answer for. A double-click on "Taken
+  back" or "Remove this class" acts only once.
+- Got: the page went back two prints, with no Undo. 66 of the 111 cards had the wrong back or none,
+  with Kai Evans's behind Flo's slip, though the page said "The backs will match those fronts". Top up
+  offered Flo a second slip.
+
+**2. A Surname column is ignored when the full name has that surname but doesn't end with it.**
+
+- Input: with Oak on a trip and the order by last name, paste these rows, with tabs between the cells.
+
+      Name               Surname   Class
+      Nguyen Thi Mai     Nguyen    Oak
+      Wang Xiaoming      Wang      Oak
+      Inés García Ruiz   García    Oak
+      Di Moss            Moss      Oak
+      Ben Wood           Wood      Oak
+
+- Right: García, Moss, Nguyen, Wang, Wood. The dialog marks column 2 as "Last name", and SPEC.md
+  promises exactly the chosen name order.
+- Got: Nguyen, Moss, García, Wood, Wang, with no warning. `{first name}` gave "Wang is invited".
+  A list written as "DUPONT Marie", beside DUPONT, comes out wholly in first-name order. "Inés García
+  Ruiz" beside "GARCÍA RUIZ" is filed under R. Likewise, "Robert Young" beside the First name "Bob" is
+  printed as "Bob Robert Young", and filed under R.
+
+**3. Ctrl+Z after pasting a spreadsheet adds a discarded list to the new one.**
+
+- Input: in the sample school, select all of 3 Oak's list and type "Cy Dunn" over it. Paste a
+  spreadsheet of Di Moss and Ed Park, both in 3 Oak, and press "Use these lists". Press Ctrl+Z twice,
+  without clicking in any field.
+- Right: a list that the class has had, or no change.
+- Got: 3 Oak has 18 children, who are Di, Ed and the 16 that she typed over. That's saved, and Print
+  has no warning. The wording does the same: type "Dear " over all of it, press the `{child}` button
+  and then Ctrl+Z twice, and it's "Dear {child}" with all the old wording after it.
+
+### For the owner to decide
+
+I saw each of these too.
+
+- **Arabic and Hebrew are laid out from left to right.** A sentence with an English name in it has its
+  parts in the wrong order. In "[ ] نعم [ ] لا", each box is after its word, as such a parent reads it.
+  In English wording, "{child}, 12 March" puts a Hebrew name between "12" and "March". Should these
+  scripts be supported, or warned about?
+- **A second paste in the same dialog can lose its first child.** Paste two columns with headings and
+  correct one column's choice. Empty the box, and paste Di Moss and Ed Park with no headings. "The
+  first row is headings" stays ticked, so Di is left out.
+- **A paste that only adds classes has no Undo.** Two columns of first and last names, with no
+  headings, are taken as name and class. The dialog shows this, but accepting 900 such rows made 900
+  classes, which she must remove one by one unless she clears her trips too.
+- **A class's second teacher is dropped without a word.** With Ada under Mr Bell and Ben under Ms
+  Iqbal, both in Oak, `{teacher}` is Mr Bell on Ben's slip.
+- **Two Undos can change the class order.** Remove 3 Oak and then 3 Maple, and undo them in that same
+  order. Maple now comes before Oak.
+- **Two blanks with only spaces between them become one.** "________   ________" over "Signature
+  Date" prints a single line, with both words at its left end.
