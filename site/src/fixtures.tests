@@ -53,6 +53,27 @@ pub fn concert_job() -> Job {
   }
 }
 
+// Five children on one trip, at two slips to a sheet. Sheet 2 has Ben and Di.
+pub fn zoo_job() -> Job {
+  zoo = Trip {
+    id: 3,
+    title: "Zoo",
+    front: "\{child} to \{trip}\nBring a coat.",
+    back: "\{trip} reply for \{child}\nSigned ___",
+    class_ids: [1, 2],
+  }
+
+  Job {
+    classes: [
+      Class { id: 1, name: "Oak", list: "Ada Lee\nBen Cole\nCy Dunn" },
+      Class { id: 2, name: "Elm", list: "Di Moss\nEd Park" },
+    ],
+    trips: [zoo],
+    setup: Setup { slip_width: 190_000, slip_height: 130_000, margin: 5_000, cutter_limit: 10 },
+    next_id: 4,
+  }
+}
+
 pub fn with_class_piles(job: Job) -> Job {
   Job { ..job, setup: Setup { ..job.setup, has_class_piles: true } }
 }
