@@ -72,6 +72,9 @@ test "backs go behind their own fronts, whatever she does between the passes" (
         if buttons(tab, batch, "fronts").is_empty() { tab.click("Sheet 2") }
         tab.click(buttons(tab, batch, "fronts")[0])
         printed[batch] = sent(tab)
+
+        // The sheets that a reprint was to replace are no longer the ones on her desk.
+        if batch is :whole { _ = printed.swap_remove(:again) }
       }
       :cancel(times) => if printed.has(:whole) {
         for _ in 0..times {
@@ -106,6 +109,7 @@ test "backs go behind their own fronts, whatever she does between the passes" (
       expect sent(tab) == (if feeds_backward { fronts.reversed() } else { fronts })
     } else if batch is :again and printed.get(:whole) is some(fronts) {
       // These finish some of the whole job's sheets.
+      expect not tab.is_visible("These are finished")
       fed: List<Sent> = if feeds_backward { fronts.reversed() } else { fronts }
       for button in offered {
         tab.click(button)
