@@ -207,7 +207,7 @@ been tried in Chromium only, and never on a real printer, so print the test firs
 - Every copy has the children as they were read and ordered, and the slips that each was given, so
   an update of the page can't change them. If an update reads the same lists differently, the page
   says so, and treats that as a change to the job. A copy of 900 children on two trips takes about
-  100 KB of the browser's 5 MB, and there can be 13 copies.
+  100 KB of the browser's 5 MB, and there can be 23 copies.
 - A copy from before the children were kept is read again by today's rules, and may not match its
   sheets. Wherever it gives backs, reprints or cutting instructions, she's told to compare the names.
 - One printed job is kept at a time. Once she says that a new print came out, the one before can't
@@ -220,6 +220,8 @@ been tried in Chromium only, and never on a real printer, so print the test firs
 - Backs are offered only for fronts that were sent. A test and a reprint each keep a copy of their
   latest fronts for that, even if those were canceled. While no reprint is unfinished, Reprint also
   offers backs alone, for printed sheets that missed theirs in a jam.
+- A new main print ends any unfinished reprint, so she's asked whether it came out, even if it's the
+  first. Saying that it was canceled brings that reprint back, and ends one of the canceled sheets.
 - A sheet that's reprinted with her changes may hold other slips than the original, so she's told to
   cut out the ones that she needs.
 - Wording shrinks from 12 to 6.5 points to fit. If it still doesn't, printing is refused. It's

@@ -46,8 +46,14 @@ pub var times_printed = 0
 live saved_first_pass = storage.slot<Printer?>("first_pass", none)
 
 // A page can't tell if printing was canceled. So the copies that later prints replaced are kept,
-// from the oldest on, until she says that the latest one came out.
-data Replaced { source: Snapshot, first_pass: Printer?, ledger: Ledger = Ledger {} }
+// from the oldest on, until she says that the latest one came out. `reprint` is the one that was
+// unfinished then.
+data Replaced {
+  source: Snapshot,
+  first_pass: Printer?,
+  ledger: Ledger = Ledger {},
+  reprint: Fronts? = none,
+}
 
 Replaced is Json { source as "job" }
 
@@ -101,10 +107,11 @@ pub fn print_all(job: Job) {
     source: @saved.value,
     first_pass: @saved_first_pass.value,
     ledger: top_ups.record,
+    reprint: @reprint_fronts,
   }
 
   latest = Replaced { source, first_pass }
-  if @printed is not none and earlier != latest {
+  if (@printed is not none or earlier.reprint is not none) and earlier != latest {
     @saved_replaced.change(it => {
       it.push(earlier)
       if it.size > most_replaced { _ = it.remove(0) }
@@ -119,13 +126,18 @@ pub fn confirm_print() { @saved_replaced.set([]) }
 
 pub fn take_back_print() {
   earlier = @saved_replaced.change(it => it.pop()) else return
-  go_by(earlier)
+
+  // If the canceled print ended no reprint, one that's unfinished stays, unless it's of that print.
+  is_spent = @reprint_fronts?.source == @saved.value and @saved.value != earlier.source
+  unfinished = if is_spent { none } else { @reprint_fronts }
+  go_by(Replaced { ..earlier, reprint: earlier.reprint else unfinished })
 }
 
 fn go_by(print: Replaced) {
   @saved.set(print.source)
   @saved_first_pass.set(print.first_pass)
   top_ups.go_by(print.ledger)
+  @saved_reprint.set(print.reprint)
   @shows_changes = false
 }
 

@@ -200,6 +200,17 @@ test "an earlier version's print says what it is once she goes back to it" {
   expect steps_with_notice(tab) == ["Print", "Cut and stack", "Reprint"]
 }
 
+test "a reprint outlasts going back from a print that an earlier version sent, and didn't end it" {
+  tab = open_saved([
+    ("printed", old_job.replace("Cy Dunn", "Di Moss")),
+    ("earlier_prints", "[\{\"job\":{old_job}}]"),
+    ("reprint_fronts", "\{\"job\":{old_job},\"numbers\":[2],\"printer\":{old_printer}}"),
+  ])
+
+  for button in ["Reprint", "No, I canceled it", "Print 1 sheet again: backs"] { tab.click(button) }
+  expect printed_pages(tab) == ["Ben Ada"]
+}
+
 test "a reprint from an earlier version's copy has its own backs, after a later update" {
   tab = open_saved([("printed", old_job)])
   for button in ["Reprint", "Sheet 2", "Print 1 sheet again: fronts"] { tab.click(button) }
