@@ -1,8 +1,8 @@
 // What a press of the main Print button replaces, and what each answer about it brings back.
-import test_tabs { BrowserTab, css }
+import test_tabs { BrowserTab, css, wait }
 
 import ./fixtures { open_with, printed_pages, zoo_job }
-import ./topping { press }
+import ./topping { press, to_print }
 
 with test_tabs
 
@@ -65,4 +65,62 @@ test "a reprint of a canceled print's sheet goes with that print" {
   press(tab, ["Print 4 sheets: fronts", "Reprint", "Sheet 2", "Print 1 sheet again: fronts"])
   tab.click("No, I canceled it")
   expect second_back(tab) == ["Ben Di"]
+}
+
+// The size of the print that she's being asked about.
+fn asked_about(tab: BrowserTab) -> Text? {
+  question = tab.texts(css(".version span")).filter_map(it => it.strip_prefix("Did your print of "))
+  (try question.first()).cut_text(" come out?").0
+}
+
+// The first print came out, and so did one with Flo, which she hasn't answered for.
+fn open_unanswered() -> BrowserTab {
+  tab = open_for_two_passes()
+  tab.click("Print 4 sheets: fronts")
+  add_to_oak(tab, "Flo Abbot")
+  tab.click("Print 4 sheets: fronts")
+  tab
+}
+
+test "a double-click is one answer, and she's then asked about the press before" {
+  set_time_limit(120s)
+  (answer, children, missing) = each(
+    ("Yes, it printed", "Flo Elm", "Gus Able, Oak, Zoo, new"),
+    ("No, I canceled it", "Ben Di", "Flo Abbot, Oak, Zoo, new | Gus Able, Oak, Zoo, new"),
+  )
+
+  tab = open_unanswered()
+  add_to_oak(tab, "Gus Able")
+  tab.click("Print 5 sheets: fronts")
+  tab.double_click("No, I canceled it")
+  expect asked_about(tab) == "6 slips on 4 sheets"
+  wait(2s)
+  tab.click(answer)
+  expect asked_about(tab) is none and second_back(tab) == [children]
+  tab.click("Top up")
+  expect to_print(tab).join(" | ") == missing
+}
+
+test "canceling a press that repeated an unanswered print leaves that print to answer for" {
+  set_time_limit(120s)
+  tab = open_unanswered()
+  tab.click("Print 4 sheets: fronts")
+  tab.click("No, I canceled it")
+  expect asked_about(tab) == "6 slips on 4 sheets"
+  tab.click("Yes, it printed")
+  expect second_back(tab) == ["Flo Elm"]
+  tab.click("Top up")
+  expect to_print(tab).is_empty()
+}
+
+test "however often she repeats a press and cancels it, she can go back to the print before" {
+  set_time_limit(120s)
+  tab = open_unanswered()
+  for _ in 0..12 { tab.click("Print 4 sheets: fronts") }
+  for _ in 0..=12 {
+    expect asked_about(tab) == "6 slips on 4 sheets"
+    tab.click("No, I canceled it")
+  }
+
+  expect asked_about(tab) is none and second_back(tab) == ["Ben Di"]
 }
