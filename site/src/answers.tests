@@ -2,7 +2,7 @@
 import test_tabs { BrowserTab, css, wait }
 
 import ./fixtures { open_with, printed_pages, zoo_job }
-import ./topping { press, to_print }
+import ./topping { change_to, press, to_print }
 
 with test_tabs
 
@@ -123,4 +123,54 @@ test "however often she repeats a press and cancels it, she can go back to the p
   }
 
   expect asked_about(tab) is none and second_back(tab) == ["Ben Di"]
+}
+
+type Deed = print(is_changed: Bool) | answer(came_out: Bool, is_double: Bool) | reload
+
+type Deeds = List<Deed> where it.size <= 7
+
+test "each answer is about the latest press that has none, whatever she pressed before" (
+  deeds: Deeds,
+) {
+  set_time_limit(120s)
+  var job = zoo_job()
+  tab = open_for_two_passes()
+  fronts = css("button.primary", showing: ": fronts")
+  tab.click(fronts)
+
+  // Each change adds a child, so a print is known by its number of slips.
+  var due = 5, settled = 5, unanswered = List<Int>()
+  for deed in [Deed.print(true)] + deeds {
+    match deed {
+      :print(is_changed) => {
+        if is_changed {
+          job.classes[0].list += "\nSam"
+          due += 1
+          change_to(tab, job)
+        }
+
+        tab.click(fronts)
+        if due != settled or not unanswered.is_empty() { unanswered.push(due) }
+      }
+      :answer(came_out, is_double) => {
+        latest = unanswered.pop() else continue
+        button = if came_out { "Yes, it printed" } else { "No, I canceled it" }
+        if is_double { tab.double_click(button) } else { tab.click(button) }
+        if came_out {
+          settled = latest
+          unanswered.clear()
+        }
+      }
+      :reload => {
+        tab.reload()
+        tab.click("Print")
+      }
+    }
+
+    expect asked_about(tab).map(size => "{size.cut(' ').0}") == unanswered.last().map(it => "{it}")
+  }
+
+  // Each slip's back has an owner, and so have the two dividers'.
+  tab.click(css("button.primary", showing: ": backs"))
+  expect tab.count(css(".page .owner")) == (unanswered.last() else settled) + 2
 }
