@@ -213,7 +213,9 @@ been tried in Chromium only, and never on a real printer, so print the test firs
 - One printed job is kept at a time. Once she says that a new print came out, the one before can't
   be reprinted.
 - A page can't tell if printing was canceled. So when a print replaces a different copy, the page
-  asks whether it came out, and she can go back through as many as ten that she didn't answer for.
+  asks whether it came out. While it's asking, every press of Print counts, even one that repeats the
+  same print. "No" takes back just the latest press, a double-click is one answer, and she's then asked
+  about the press before. She can go back through as many as ten different prints.
 - If the job changes between two passes, the backs get their own button and their own advice, which
   go by the copy. If the printer's settings change, the backs still match their fronts, and the page
   says if the sheets will end up in reverse order.

@@ -105,8 +105,10 @@ test "canceling a press that repeated an unanswered print leaves that print to a
   set_time_limit(120s)
   tab = open_unanswered()
   tab.click("Print 4 sheets: fronts")
+  expect tab.has_text(css(".version"), "This is the latest of 2 presses of Print")
   tab.click("No, I canceled it")
   expect asked_about(tab) == "6 slips on 4 sheets"
+  expect not tab.has_text(css(".version"), "This is the latest of")
   tab.click("Yes, it printed")
   expect second_back(tab) == ["Flo Elm"]
   tab.click("Top up")

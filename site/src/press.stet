@@ -46,13 +46,16 @@ pub var times_printed = 0
 live saved_first_pass = storage.slot<Printer?>("first_pass", none)
 
 // A page can't tell if printing was canceled. So the copies that later prints replaced are kept,
-// from the oldest on, until she says that the latest one came out. `reprint` is the one that was
-// unfinished then.
+// from the oldest on, until she says that the latest one came out.
+// - `reprint` is the one that was unfinished then.
+// - `repeats` counts the later presses that only repeated the print that replaced this one. Each
+//   takes an answer, but needs no copy.
 data Replaced {
   source: Snapshot,
   first_pass: Printer?,
   ledger: Ledger = Ledger {},
   reprint: Fronts? = none,
+  repeats: Size = 0,
 }
 
 Replaced is Json { source as "job" }
@@ -61,7 +64,8 @@ const most_replaced = 10
 
 live saved_replaced = storage.slot<List<Replaced>>("earlier_prints", [])
 
-pub live is_unconfirmed = not @saved_replaced.value.is_empty()
+pub live unanswered_presses = @saved_replaced.value.sum(earlier => 1 + earlier.repeats)
+pub live is_unconfirmed = @unanswered_presses > 0
 
 live saved_test = storage.slot<Fronts?>("test_fronts", none)
 live saved_reprint = storage.slot<Fronts?>("reprint_fronts", none)
@@ -111,7 +115,9 @@ pub fn print_all(job: Job) {
   }
 
   latest = Replaced { source, first_pass }
-  if (@printed is not none or earlier.reprint is not none) and earlier != latest {
+  if earlier == latest {
+    @saved_replaced.change(it => if edit it.last() is some(newest) { newest.repeats += 1 })
+  } else if @printed is not none or earlier.reprint is not none {
     @saved_replaced.change(it => {
       it.push(earlier)
       if it.size > most_replaced { _ = it.remove(0) }
@@ -124,13 +130,22 @@ pub fn print_all(job: Job) {
 
 pub fn confirm_print() { @saved_replaced.set([]) }
 
+// Takes back the latest press.
 pub fn take_back_print() {
-  earlier = @saved_replaced.change(it => it.pop()) else return
+  earlier = @saved_replaced.change(it => take_latest_press(edit it)) else return
 
   // If the canceled print ended no reprint, one that's unfinished stays, unless it's of that print.
   is_spent = @reprint_fronts?.source == @saved.value and @saved.value != earlier.source
   unfinished = if is_spent { none } else { @reprint_fronts }
   go_by(Replaced { ..earlier, reprint: earlier.reprint else unfinished })
+}
+
+// Returns what that press replaced, unless it was only a repeat.
+fn take_latest_press(edit replaced: List<Replaced>) -> Replaced? {
+  edit newest = try replaced.last()
+  if newest.repeats == 0 { return replaced.pop() }
+  newest.repeats -= 1
+  none
 }
 
 fn go_by(print: Replaced) {

@@ -36,8 +36,12 @@ pub view PrintQuestion() {
     <span>
       "Did your print of {slips} on {latest.sheet_count().with_noun("sheet", "sheets")} come out? "
       "Backs, cutting and reprints go by it, in place of the one before."
+      if press.unanswered_presses > 1 {
+        " This is the latest of {press.unanswered_presses} presses of Print that have no answer."
+      }
     </span>
-    <div class="row end">
+    // Each press gets new buttons, so that Stet drops the rest of a double-click on the old ones.
+    <div class="row end" key={press.unanswered_presses}>
       <button on.click={press.confirm_print()}>"Yes, it printed"</button>
       <button on.click={press.take_back_print()}>"No, I canceled it"</button>
     </div>
