@@ -1,6 +1,6 @@
-import test_tabs { css }
+import test_tabs { BrowserTab, css }
 
-import ../fixtures { open_with, small_job, totals }
+import ../fixtures { open_with, small_job, totals, zoo_job }
 
 with test_tabs
 
@@ -80,4 +80,44 @@ test "groups that she typed aren't lost unawares to a pasted list" {
   expect tab.is_visible("The new list has nobody in #choir or #band.")
   for button in ["Use these lists", "Undo"] { tab.click(button) }
   expect tab.value("Children, one on each line") == job.classes[1].list
+}
+
+fn open_pasted(rows: [Str]) -> BrowserTab {
+  tab = open_with(zoo_job())
+  for button in ["Classes", "Paste a spreadsheet…"] { tab.click(button) }
+  tab.paste(rows_field, rows.join("\n").replace("|", "\t"))
+  tab
+}
+
+test "two lists side by side are refused, until just one column has the names" {
+  tab = open_pasted([
+    "Name|Class|Name|Class",
+    "Ada Lee|Oak|Cy Dunn|Oak",
+    "Ben Cole|Oak|Di Moss|Oak",
+  ])
+  expect tab.is_disabled("Use these lists")
+  expect tab.texts(css(".paste .alert")) == [
+    "Columns 1 and 3 are each set to “Full name”, but a row holds one child. Change a choice, or paste one list at a time.",
+  ]
+
+  tab.type("Column 3", "Leave out")
+  expect tab.count(css(".paste .alert")) == 0
+  tab.click("Use these lists")
+  expect tab.value("Children, one on each line") == "Ada Lee\nBen Cole\n"
+}
+
+test "she's told of a full name that its row's first and last names would leave out" {
+  tab = open_pasted([
+    "Name|First name|Surname|Class",
+    "LEE, Ada|Ada|Lee|Oak",
+    "Ben Cole|Di|Moss|Oak",
+    "Cy Dunn|||Oak",
+  ])
+
+  expect tab.texts(css(".paste .alert")) == [
+    "A row holds one child, and its first and last names are used. That leaves out all or part of “Ben Cole”.",
+  ]
+
+  tab.click("Use these lists")
+  expect tab.value("Children, one on each line") == "Lee, Ada\nMoss, Di\nCy Dunn\n"
 }
