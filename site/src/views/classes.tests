@@ -121,3 +121,37 @@ test "she's told of a full name that its row's first and last names would leave 
   tab.click("Use these lists")
   expect tab.value("Children, one on each line") == "Lee, Ada\nMoss, Di\nCy Dunn\n"
 }
+
+table Heading | text: Str    | is_a_name: Bool {
+  full        | "Name"       | true
+  first       | "First name" | true
+  last        | "Surname"    | true
+  other       | "Age"        | false
+}
+
+type Headings = List<Heading> where it.size <= 4
+
+test "each name under any headings is used, or she's told, or the lists are refused" (
+  more: Headings,
+  first: Heading,
+) {
+  set_time_limit(120s)
+  headings = [first] + more
+  if not headings.any(heading => heading.is_a_name) { return }
+  cells = ["Ash", "Bay", "Cox", "Dow", "Eng"][..headings.size]
+  tab = open_pasted(["Class|{headings.map(it => it.text).join("|")}", "Oak|{cells.join("|")}"])
+  said = tab.texts(css(".paste .alert")).join(" ")
+  is_shared = List.filled_by(
+    headings.size,
+    at => headings[at].is_a_name and headings.count(other => other == headings[at]) > 1,
+  )
+
+  for at, shares in is_shared { expect said.contains("{at + 2}") == shares }
+  expect tab.is_disabled("Use these lists") == is_shared.has(true)
+  if is_shared.has(true) { return }
+  tab.click("Use these lists")
+  list = tab.value("Children, one on each line")
+  for at, heading in headings {
+    if heading.is_a_name { expect list.contains(cells[at]) != said.contains(cells[at]) }
+  }
+}
