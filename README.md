@@ -254,6 +254,10 @@ been tried in Chromium only, and never on a real printer, so print the test firs
   the Print tab names a class's first three and counts the rest. These rules can point at a good
   line, such as "de la Cruz, Mary Jo", and miss a bad one, such as "Ann Fox Bob Gee".
 - Neither of those two warnings stops her printing, and both show even if there's nothing to print.
+- A pasted row holds one child, so lists that are side by side have to be pasted one at a time. While
+  two columns have the same choice of Full name, First name or Last name, the dialog names them and
+  refuses the lists. Only the first Class column and the first Teacher column are read. If a row has
+  both a first and a last name, they're used, and the dialog warns of a full name that says more.
 - A pasted class replaces the list of the same name, with its groups. The dialog names any group
   that would be left empty, and there's an Undo.
 - A class that has no slips gets no divider. A small divider leaves out its trips, and then its

@@ -237,7 +237,7 @@ fn is_suffix(word: Str) -> Bool {
   word is "Jr" | "Jr." | "JR" | "JR." | "II" | "III" | "IV" or not has_letter(word)
 }
 
-fn has_letter(word: Str) -> Bool { word.chars.any(char => unicode.is_letter(char)) }
+pub fn has_letter(word: Str) -> Bool { word.chars.any(char => unicode.is_letter(char)) }
 
 // A number or a bullet is left out, unless it's part of a word, as in "3B". A note beside it stays.
 fn name_words(part: [Word]) -> List<Word> {

@@ -47,11 +47,21 @@ pub fn list_warnings(job: Job) -> List<Text> {
 fn doubtful_lines(class: Class, order: NameOrder, in_use: [Text]) -> Text? {
   marked = names.entries_in(class.list, order)
     .filter(entry => not doubts.about(entry.line, in_use).is_empty())
-  var named = marked[..min(marked.size, most_named)].map(entry => "“{entry.child.name()}”")
-  if marked.size > most_named { named.push("{marked.size - most_named} more") }
-  last = try named.pop()
-  listed = if named.is_empty() { last } else { "{named.join(", ")} and {last}" }
+  if marked.is_empty() { return none }
+  listed = first_few(marked.map(entry => entry.child.name()))
   "In {class.label()}, check {listed}. The Classes tab says why."
+}
+
+// Quotes the first few names, and counts the rest.
+pub fn first_few(all: [Text]) -> Text {
+  var named = all[..min(all.size, most_named)].map(name => "“{name}”")
+  if all.size > most_named { named.push("{all.size - most_named} more") }
+  joined_by_and(named)
+}
+
+pub fn joined_by_and(items: [Text]) -> Text {
+  if items.size < 2 { return items.join("") }
+  "{items[..items.size - 1].join(", ")} and {items[items.size - 1]}"
 }
 
 fn unused_groups(job: Job, in_use: [Text]) -> Text? {

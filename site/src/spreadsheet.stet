@@ -20,6 +20,12 @@ pub table Role | label: Str {
 
 pub data Columns { roles: List<Role> = [], has_headings: Bool = false }
 
+// The columns that have the same choice of name, by their numbers from 1. A row holds one child, so
+// only one of them could be read.
+pub data Clash { key role: Role, numbers: List<Int> }
+
+fn Role.is_a_name(self) -> Bool { self is :full_name | :first_name | :last_name }
+
 pub fn rows_in(text: Str) -> List<List<Text>> {
   separator = separator_in(text)
   var rows = List<List<Text>>(), row = List<Text>(), rest = without_spaces(text)
@@ -75,7 +81,7 @@ fn without_spaces(text: Str) -> Str {
 pub fn guess_columns(rows: [List<Text>]) -> Columns {
   width = rows.map(row => row.size).max() else return Columns {}
   by_heading = List.filled_by(width, at => role_for_heading(rows[0].get(at) else ""))
-  if by_heading.any(role => role is :full_name | :first_name | :last_name) {
+  if by_heading.any(role => role.is_a_name()) {
     return Columns { roles: by_heading, has_headings: true }
   }
 
@@ -105,11 +111,39 @@ fn role_for_heading(heading: Str) -> Role {
 // list.
 data Entry { class_key: Text, class_name: Text, teacher: Text, line: Text }
 
-// The classes come in the order that they're first named. Their ids are only their positions.
+pub fn Columns.clashes(self) -> List<Clash> {
+  var found = List<Clash>()
+  for role in Role.all.filter(it => it.is_a_name()) {
+    numbers = List.filled_by(@roles.size, at => at + 1).filter(number => @roles[number - 1] == role)
+    if numbers.size > 1 { found.push(Clash { role, numbers }) }
+  }
+
+  found
+}
+
+// The classes come in the order that they're first named. Their ids are only their positions. There
+// are none while any columns clash.
 pub fn Columns.classes_in(self, rows: [List<Text>]) -> List<Class> {
-  // The headings may be repeated above each class.
-  body = rows.filter(row => not (@has_headings and row == rows[0]))
-  by_class(body.filter_map(row => @entry_for(row))).values()
+  if not @clashes().is_empty() { return [] }
+  by_class(@body(rows).filter_map(row => @entry_for(row))).values()
+}
+
+// The full names that have a word that their row's child doesn't get. That happens only beside both
+// a first and a last name, which are used in its place.
+pub fn Columns.names_left_out(self, rows: [List<Text>]) -> List<Text> {
+  var found = List<Text>()
+  for row in @body(rows) {
+    (full, used) = (@name(row, :full_name), @name_in(row))
+    words = unicode.words(notes.removed(full).replace(",", " ")).filter(it => names.has_letter(it))
+    if not words.all(word => has_words(notes.removed(used), word)) { found.push(full) }
+  }
+
+  found
+}
+
+// The headings may be repeated above each class.
+fn Columns.body(self, rows: [List<Text>]) -> List<List<Text>> {
+  rows.filter(row => not (@has_headings and row == rows[0]))
 }
 
 fn by_class(entries: [Entry]) -> Map<Text, Class> {

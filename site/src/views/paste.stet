@@ -2,6 +2,7 @@
 import widgets/dialog
 
 import ../names
+import ../problems
 import ../school { Class }
 import ../spreadsheet { Columns, Role }
 import ../state
@@ -30,6 +31,7 @@ pub view PasteDialog(on.close) {
       </label>
       if not @rows.is_empty() {
         <ColumnFields columns={@columns} on.choose={@chosen = value}/>
+        <UnreadNames columns={@columns} rows={@rows}/>
       }
       <ul class="list found">
         for class in @classes { <Found pasted={class}/> }
@@ -67,6 +69,25 @@ view ColumnFields(columns: Columns, on.choose: Columns) {
     />
     "The first row is headings"
   </label>
+}
+
+view UnreadNames(columns: Columns, rows: [List<Text>]) {
+  live clashes = columns.clashes()
+  live left_out = columns.names_left_out(rows)
+
+  for clash in @clashes {
+    numbers = problems.joined_by_and(clash.numbers.map(number => "{number}"))
+    <p class="alert danger" role="alert">
+      "Columns {numbers} are each set to “{clash.role.label}”, but a row holds one child. "
+      "Change a choice, or paste one list at a time."
+    </p>
+  }
+  if @clashes.is_empty() and not @left_out.is_empty() {
+    <p class="alert warning">
+      "A row holds one child, and its first and last names are used. "
+      "That leaves out all or part of {problems.first_few(@left_out)}."
+    </p>
+  }
 }
 
 view Found(pasted: Class) {
