@@ -101,6 +101,7 @@ const lone_group = "The line begins with #. Is this a group, with no name before
 const comma = "The line has a comma with two or more words on each side. Is this two children?"
 const tabbed = "The line has a tab between its words. Is this two children, or another column?"
 const bracketed = "The line has a group in brackets. Should it be outside them, with a #?"
+const heading = "The list begins with this line. Is it a heading, and not a child?"
 
 // The reasons that each child of the first class is marked with.
 fn marks(tab: BrowserTab) -> List<List<Text>> {
@@ -255,4 +256,15 @@ test "brackets are marked only for a group that a trip goes by now" {
   var job = choir_job("Kit Day (choir) ()")
   job.trips[0] = Trip { ..job.trips[0], audience, group }
   expect marks(open_with(job))[0].size == expected
+}
+
+test "a heading at the top of a list is pointed out, and is printed all the same" {
+  var job = small_job()
+  job.classes[0].list = "Name\nZoe Lee\nAda Lee"
+  job.trips.truncate(1)
+  tab = open_with(job)
+  expect marks(tab) == [[], [], [heading]]
+  expect print_warnings(tab) == ["In Oak, check “Name”. The Classes tab says why."]
+  tab.click("Print 2 sheets")
+  expect printed_pages(tab)[..3] == ["Oak Zoe Elm Eli", "Oak Zoe Elm Eli", "Ada Name Dev"]
 }
