@@ -5,6 +5,7 @@ import ./fixtures { open_with, printed_pages, small_job }
 import ./job { Job }
 import ./names { NameOrder }
 import ./school { Audience, Class, Trip }
+import ./spreadsheet
 
 with test_tabs
 
@@ -267,4 +268,36 @@ test "a heading at the top of a list is pointed out, and is printed all the same
   expect print_warnings(tab) == ["In Oak, check “Name”. The Classes tab says why."]
   tab.click("Print 2 sheets")
   expect printed_pages(tab)[..3] == ["Oak Zoe Elm Eli", "Oak Zoe Elm Eli", "Ada Name Dev"]
+}
+
+table Line    | text: Str {
+  name        | "Name"
+  loud        | " PUPIL\u{a0}NAME "
+  forename    | "First name"
+  surname     | "surname"
+  class       | "Class"
+  child       | "Ada Lee"
+  named_child | "Al Child"
+  no_child    | "-----"
+}
+
+type FewLines = List<Line> where it.size <= 4
+
+test "just a first child whom the dialog would take for a heading of names is marked" (
+  lines: FewLines,
+  order: NameOrder,
+) {
+  set_time_limit(120s)
+  var job = two_trip_job(lines.map(line => line.text).join("\n"))
+  job.name_order = order
+  tab = open_with(job)
+  first = lines.first_where(line => line is not :no_child) else return
+  is_heading = spreadsheet.guess_columns([[first.text]]).has_headings
+  expect marks(tab).flat_map(reasons => reasons) == if is_heading { [heading] } else { [] }
+  expect print_warnings(tab).filter(warning => warning.starts_with("In Oak"))
+    == if is_heading {
+      ["In Oak, check “{names.tidied(first.text)}”. The Classes tab says why."]
+    } else {
+      []
+    }
 }
