@@ -244,6 +244,8 @@ been tried in Chromium only, and never on a real printer, so print the test firs
   child and that no trip goes by, in case it's misspelt. The smallest comes first, and ties are in
   alphabetical order. Up to three children are named with their classes, and more are counted.
 - She's asked to check a line when:
+  - it's the list's first child, whose name is just a heading that the paste dialog knows for a column
+    of names, such as "Name" or "Surname";
   - it begins with # and then a letter;
   - its name has a comma with two or more words on each side;
   - its name has three or more words, with a tab between two of them; or

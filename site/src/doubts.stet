@@ -2,19 +2,21 @@
 // asked to check them.
 import unicode
 
-import ./names
+import ./names { Entry }
 import ./notes
+import ./spreadsheet
 
 pub table Doubt   | reason: Str {
   lone_group      | "The line begins with #. Is this a group, with no name before it?"
   comma           | "The line has a comma with two or more words on each side. Is this two children?"
   tab             | "The line has a tab between its words. Is this two children, or another column?"
   bracketed_group | "The line has a group in brackets. Should it be outside them, with a #?"
+  heading         | "The list begins with this line. Is it a heading, and not a child?"
 }
 
 // `groups` are the ones that trips go by.
-pub fn about(line: Str, groups: [Text]) -> List<Doubt> {
-  seen = names.as_seen(line)
+pub fn about(entry: Entry, groups: [Text]) -> List<Doubt> {
+  seen = names.as_seen(entry.line)
   unnoted = notes.removed(names.cut_at_groups(seen).0)
 
   // What comes before the first letter is a number or a mark.
@@ -26,6 +28,7 @@ pub fn about(line: Str, groups: [Text]) -> List<Doubt> {
     :bracketed_group => notes.insides(seen)
       .map(inside => names.group_key(inside))
       .any(key => key != "" and groups.has(key))
+    :heading => entry.is_first and spreadsheet.is_name_heading(entry.child.name())
   })
 }
 

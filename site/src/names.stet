@@ -17,8 +17,8 @@ pub data Child {
 
 pub Child is Json
 
-// A child, and the line that they were read from.
-pub data Entry { child: Child, line: Str }
+// A child, the line that they were read from, and whether they're the first as listed.
+pub data Entry { child: Child, line: Str, is_first: Bool = false }
 
 pub table NameOrder | label: Str {
   last_name         | "By last name"
@@ -88,7 +88,9 @@ fn may_follow(earlier: Child, later: Child, order: NameOrder) -> Bool {
 pub fn listed(list: Str) -> List<Child> { read_lines(list).map(entry => entry.child) }
 
 fn read_lines(list: Str) -> List<Entry> {
-  lines_in(list).filter_map(line => Entry { child: try read_child(line), line })
+  var entries = lines_in(list).filter_map(line => Entry { child: try read_child(line), line })
+  if edit entries.first() is some(first) { first.is_first = true }
+  entries
 }
 
 // Each group that any child on the list is in, once.

@@ -46,7 +46,7 @@ pub fn list_warnings(job: Job) -> List<Text> {
 
 fn doubtful_lines(class: Class, order: NameOrder, in_use: [Text]) -> Text? {
   marked = names.entries_in(class.list, order)
-    .filter(entry => not doubts.about(entry.line, in_use).is_empty())
+    .filter(entry => not doubts.about(entry, in_use).is_empty())
   if marked.is_empty() { return none }
   listed = first_few(marked.map(entry => entry.child.name()))
   "In {class.label()}, check {listed}. The Classes tab says why."

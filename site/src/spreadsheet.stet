@@ -94,6 +94,8 @@ pub fn guess_columns(rows: [List<Text>]) -> Columns {
   Columns { roles: List.filled_by(width, at => usual.get(at) else Role.unused) }
 }
 
+pub fn is_name_heading(text: Str) -> Bool { role_for_heading(text).is_a_name() }
+
 fn role_for_heading(heading: Str) -> Role {
   match names.tidied(heading).lower_ascii() {
     "name" | "full name" | "child" | "pupil" | "pupil name" | "student" | "student name" =>

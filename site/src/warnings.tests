@@ -267,7 +267,7 @@ test "a heading at the top of a list is pointed out, and is printed all the same
   expect marks(tab) == [[], [], [heading]]
   expect print_warnings(tab) == ["In Oak, check “Name”. The Classes tab says why."]
   tab.click("Print 2 sheets")
-  expect printed_pages(tab)[..3] == ["Oak Zoe Elm Eli", "Oak Zoe Elm Eli", "Ada Name Dev"]
+  expect printed_pages(tab)[..3] == ["Oak Zoe Elm Eli", "Oak Zoe Elm Eli", "Ada Name, Dev"]
 }
 
 table Line    | text: Str {

@@ -124,7 +124,7 @@ view NameList(list: Str) {
         <li>
           "{child.first} "<strong>{child.last}</strong>
           for index, group in child.groups key index { " "<span class="badge">{group}</span> }
-          for doubt in doubts.about(entry.line, in_use) {
+          for doubt in doubts.about(entry, in_use) {
             <small class="warning doubt">{doubt.reason}</small>
           }
         </li>
