@@ -225,3 +225,24 @@ test "a note in a name's cell is kept, and moves no child" (
 fn children_of(rows: [List<Text>], order: names.NameOrder) -> List<Child> {
   guess_columns(rows).classes_in(rows).flat_map(class => names.children_in(class.list, order))
 }
+
+fn beside(full: Str, last: Str) -> (Text, Text) {
+  found = Columns { roles: [:full_name, :last_name] }.classes_in([[full, last]])
+  [child] = names.listed(found[0].list) else panic("there's one child")
+  (child.first, child.last)
+}
+
+test "a surname is found in a full name, whatever else that has" {
+  expect beside("Inés García Ruiz", "GARCÍA RUIZ") == ("Inés", "García Ruiz")
+  expect beside("Ali Hassan Ali", "Ali") == ("Ali Hassan", "Ali")
+  expect beside("Li Wei Li Na", "Li") == ("Wei Li Na", "Li")
+  expect beside("3. Wang Xiaoming", "Wang") == ("Xiaoming", "Wang")
+  expect beside("Wang Xiaoming, Jr.", "Wang") == ("Xiaoming", "Wang Jr.")
+  expect beside("Bo Lee*", "Lee") == ("Bo", "Lee*")
+  expect beside("Lee Ann Lee 2", "Lee") == ("Lee Ann", "Lee 2")
+}
+
+test "a comma in a full name still says where its last name ends" {
+  expect beside("García Ruiz, Inés", "García") == ("Inés", "García Ruiz")
+  expect beside("García Ruiz, Inés", "garcia ruiz") == ("Inés", "García Ruiz")
+}

@@ -155,3 +155,26 @@ test "each name under any headings is used, or she's told, or the lists are refu
     if heading.is_a_name { expect list.contains(cells[at]) != said.contains(cells[at]) }
   }
 }
+
+test "a full name is filed by the surname beside it, wherever in the name that is" {
+  tab = open_pasted([
+    "Name|Surname|Class",
+    "Nguyen Thi Mai|Nguyen|Oak",
+    "Wang Xiaoming|Wang|Oak",
+    "Inés García Ruiz|GARCIA|Oak",
+    "DUPONT Marie|DUPONT|Oak",
+    "Di Moss|Moss|Oak",
+    "Ben Wood|Wood|Oak",
+  ])
+
+  tab.click("Use these lists")
+  expect tab.texts(css(".names li")).join(", ")
+    == "Marie DUPONT, Inés García Ruiz, Di Moss, Thi Mai Nguyen, Xiaoming Wang, Ben Wood"
+
+  tab.click("Trips")
+  tab.type("Wording on the front", `{first name}`)
+  for first in ["Marie", "Inés", "Di", "Thi Mai", "Xiaoming", "Ben"] {
+    expect tab.texts(css(".preview .wording text"))[0] == first
+    tab.click("Next slip")
+  }
+}
