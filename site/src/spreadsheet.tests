@@ -246,3 +246,30 @@ test "a comma in a full name still says where its last name ends" {
   expect beside("García Ruiz, Inés", "García") == ("Inés", "García Ruiz")
   expect beside("García Ruiz, Inés", "garcia ruiz") == ("Inés", "García Ruiz")
 }
+
+type Place = at_end | at_start | in_middle
+type Spelling = same | loud | folded
+
+test "a child goes by the last name that she gave, wherever and however the full name has it" (
+  pupil: Pupil,
+  place: Place,
+  spelling: Spelling,
+  note: Note?,
+) {
+  (given, family) = (pupil.given.text, pupil.family.text)
+  (full, last) = match place {
+    :at_end => ("{given} {family}", "{family}")
+    :at_start => ("{family} {given}", "{family}")
+    :in_middle => ("{given} {family} Vega", "{family} Vega")
+  }
+
+  cell = match spelling {
+    :same => "{family}"
+    :loud => unicode.upper(family)
+    :folded => text_search.fold(family)
+  }
+
+  found = beside("{full} {note?.text else ""}", cell)
+  expect (unnoted(found.0), unnoted(found.1)) == (given, last)
+  expect "{found.0} {found.1}".contains(note?.text else "")
+}
