@@ -232,6 +232,14 @@ been tried in Chromium only, and never on a real printer, so print the test firs
 - Two children may share a name. Each gets a slip, and the Print tab points it out.
 - Names sort without regard to case or accents. The last name is the last word, or starts at a word
   such as "van" or "de". A comma, as in "García Ruiz, Inés", overrides that.
+- In a spreadsheet, a last-name cell's words may be in the full name beside it, ignoring case, accents
+  and any marks after a word. The full name's spelling is then kept, and it's parted like this:
+  - If they end the name, they're the last name.
+  - Otherwise, if they begin it, they're the last name, and the rest is the first name.
+  - Otherwise, the last name runs from them to the end, and what's before them is the first name.
+
+  A full name such as "García Ruiz, Inés" is taken as "Inés García Ruiz" for this. A list that was
+  pasted before this rule stays as it is until it's pasted again.
 - A pair of round brackets in a name, with all that's inside it, is a note. It's printed as it's
   typed, but plays no part in finding the last name or in the order. A name that has no letter
   outside its brackets is read as it stands, even if groups follow it, as in "(new boy) #choir".

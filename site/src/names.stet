@@ -241,6 +241,14 @@ fn is_suffix(word: Str) -> Bool {
 
 pub fn has_letter(word: Str) -> Bool { word.chars.any(char => unicode.is_letter(char)) }
 
+// Parts a name from any numbers and marks after its last letter. An accent or a vowel sign that's
+// written after that letter belongs to it.
+pub fn cut_at_marks(name: Str) -> (Str, Str) {
+  after = unicode.split_suffix_where(name, char => not unicode.is_letter(char)).1
+  marks = unicode.split_prefix_where(after, char => unicode.mark_category(char) is not none).1
+  (name[..name.size - marks.size], marks)
+}
+
 // A number or a bullet is left out, unless it's part of a word, as in "3B". A note beside it stays.
 fn name_words(part: [Word]) -> List<Word> {
   start = part.find_where(word => has_letter(word.plain)) else part.size

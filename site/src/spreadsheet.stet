@@ -216,8 +216,42 @@ fn whole_name(full: Str, first: Str, last: Str) -> Text {
 
   // Beside a column that has one part of each name, one that's headed "Name" often has just the
   // other.
-  if last != "" and not has_words(full, last) { return "{last}, {full}" }
+  if last != "" { return last_name_first(full, last) else "{last}, {full}" }
   if first != "" and not has_words(full, first) { "{full}, {first}" } else { full }
+}
+
+// Rewrites a full name as "Last, First", if it has the words of `last`. One that has a comma is
+// first put in the order that it's printed in.
+fn last_name_first(full: Str, last: Str) -> Text? {
+  name = (try names.listed(full).first()).name()
+  words = unicode.words(name)
+  cell = last.replace(",", " ")
+  wanted = unicode.words(cell)
+  if wanted.is_empty() { return none }
+  var starts = List<Int>()
+  for at in 0..=words.size - wanted.size {
+    if are_same_words(words[at..at + wanted.size], wanted) { starts.push(at) }
+  }
+
+  earliest = try starts.first()
+  ending = starts.first_where(at => not names.has_letter(words[at + wanted.size..].join("")))
+  start = ending else earliest
+  if start > 0 {
+    return "{words[start..].join(" ")}, {words[..start].join(" ")}"
+  }
+
+  if ending is not none { return full }
+  "{words[..wanted.size].join(" ")}, {words[wanted.size..].join(" ")}"
+}
+
+// Case and accents are ignored, and so are the marks after a word, as in "Lee*".
+fn are_same_words(words: [Str], wanted: [Str]) -> Bool {
+  for at, word in words {
+    spellings = [text_search.fold(word), text_search.fold(names.cut_at_marks(word).0)]
+    if not spellings.has(text_search.fold(wanted[at])) { return false }
+  }
+
+  true
 }
 
 fn has_words(name: Str, words: Str) -> Bool {

@@ -237,15 +237,20 @@ test "a surname is found in a full name, whatever else that has" {
   expect beside("Ali Hassan Ali", "Ali") == ("Ali Hassan", "Ali")
   expect beside("Li Wei Li Na", "Li") == ("Wei Li Na", "Li")
   expect beside("3. Wang Xiaoming", "Wang") == ("Xiaoming", "Wang")
-  expect beside("Wang Xiaoming, Jr.", "Wang") == ("Xiaoming", "Wang Jr.")
+  expect beside("Sam King, Jr.", "KING") == ("Sam", "King Jr.")
+  expect beside("Wang Xiaoming, Jr.", "Wang") == ("Xiaoming Jr.", "Wang")
   expect beside("Bo Lee*", "Lee") == ("Bo", "Lee*")
   expect beside("Lee Ann Lee 2", "Lee") == ("Lee Ann", "Lee 2")
 }
 
-test "a comma in a full name still says where its last name ends" {
+test "a full name that has a comma is taken in the order that it's printed in" {
+  expect beside("Silva Santos, Ana", "Santos") == ("Ana Silva", "Santos")
   expect beside("García Ruiz, Inés", "García") == ("Inés", "García Ruiz")
   expect beside("García Ruiz, Inés", "garcia ruiz") == ("Inés", "García Ruiz")
 }
+
+// The comma is kept, since it's what gets her warned of two children in one cell.
+expect beside("Ann Fox, Bob Fox", "Fox") == ("Ann Fox, Bob", "Fox")
 
 type Place = at_end | at_start | in_middle
 type Spelling = same | loud | folded
