@@ -259,3 +259,13 @@ test "a bracket that has no partner, or is in a group, makes no note" {
 
 expect names("Young (2), Sam\nYoung, (2) Sam\nYoung, Sam, (2)\n(2) Young, Sam", :last_name)
   == ["Sam Young (2)", "(2) Sam Young", "Sam Young (2)", "Sam Young"]
+
+test "marks after a name only break ties, however it's written and in either order" {
+  expect names("Zoe Lee\nLee, Cy 7\nLee*, Bo\nLee, Cy\nAda Lee ❤\u{fe0f}", :last_name)
+    == ["Ada Lee ❤\u{fe0f}", "Bo Lee*", "Cy Lee", "Cy 7 Lee", "Zoe Lee"]
+  expect names("Bo Adams\nBo 2\nBo*\nBo Ann Kim", :first_name)
+    == ["Bo 2", "Bo*", "Bo Adams", "Bo Ann Kim"]
+}
+
+// A vowel sign isn't a mark after a name, but part of its last letter.
+expect names("Ada शर्मा\nZoe शर्म", :last_name) == ["Zoe शर्म", "Ada शर्मा"]

@@ -1,7 +1,7 @@
 // What the page says about lines that may cost a child their slip.
 import test_tabs { BrowserTab, css, open_tab }
 
-import ./fixtures { open_with, printed_pages, small_job }
+import ./fixtures { open_with, printed_pages, small_job, zoo_job }
 import ./job { Job }
 import ./names { NameOrder }
 import ./school { Audience, Class, Trip }
@@ -300,4 +300,25 @@ test "just a first child whom the dialog would take for a heading of names is ma
     } else {
       []
     }
+}
+
+test "a bundle with marks after its names is in order, and its heading is pointed out" {
+  var job = zoo_job()
+  job.classes[0].list = "Name\nZoe Lee\nAda Lee -\nCy Lee 7\nBo Lee*\nCy Lee 2"
+  tab = open_with(job)
+  expect marks(tab) == [[], [], [], [], [], [heading]]
+  expect print_warnings(tab) == ["In Oak, check “Name”. The Classes tab says why."]
+  tab.click("Print 5 sheets")
+  tab.set_printing(true)
+  expect tab.texts(css(".page:nth-child(odd) .cell:nth-child(1) .owner"))
+      + tab.texts(css(".page:nth-child(odd) .cell:nth-child(2) .owner"))[..2]
+    == [
+      "Oak divider",
+      "Ada Lee -, Oak",
+      "Bo Lee*, Oak",
+      "Cy Lee 2, Oak",
+      "Cy Lee 7, Oak",
+      "Zoe Lee, Oak",
+      "Name, Oak",
+    ]
 }
