@@ -68,12 +68,28 @@ fn sort_key(child: Child, order: NameOrder) -> (Text, Text) {
   }
 }
 
-// The order as a register has it, kept apart from `sort_key` so that it checks that too. A child
-// who has only one name is filed under it.
+// The order as a register has it, kept apart from `sort_key` so that it checks that too. The marks
+// after a name count only between names that are otherwise the same.
 fn may_follow(earlier: Child, later: Child, order: NameOrder) -> Bool {
-  (first, last) = (text_search.fold(earlier.plain_first()), text_search.fold(earlier.plain_last()))
-  (next_first, next_last) =
-    (text_search.fold(later.plain_first()), text_search.fold(later.plain_last()))
+  if unmarked(earlier) != unmarked(later) {
+    return is_in_order(unmarked(earlier), unmarked(later), order)
+  }
+
+  is_in_order(with_marks(earlier), with_marks(later), order)
+}
+
+fn with_marks(child: Child) -> (Text, Text) {
+  (text_search.fold(child.plain_first()), text_search.fold(child.plain_last()))
+}
+
+fn unmarked(child: Child) -> (Text, Text) {
+  (first, last) = (cut_at_marks(child.plain_first()).0, cut_at_marks(child.plain_last()).0)
+  (text_search.fold(first), text_search.fold(last))
+}
+
+// A child who has only one name is filed under it.
+fn is_in_order(earlier: (Text, Text), later: (Text, Text), order: NameOrder) -> Bool {
+  ((first, last), (next_first, next_last)) = (earlier, later)
   match order {
     :as_listed => true
     :first_name => first < next_first or (first == next_first and last <= next_last)

@@ -269,3 +269,28 @@ test "marks after a name only break ties, however it's written and in either ord
 
 // A vowel sign isn't a mark after a name, but part of its last letter.
 expect names("Ada शर्मा\nZoe शर्म", :last_name) == ["Zoe शर्म", "Ada शर्मा"]
+
+// These are in the order that they break a tie in.
+table Mark | text: Str {
+  nothing  | ""
+  dash     | " -"
+  two      | " 2"
+  seven    | " 7"
+  star     | "*"
+  joined   | "3"
+}
+
+test "names go in a register's order, whatever marks come after them" (
+  lines: List<(Pupil, Mark)>,
+  is_by_last: Bool,
+) {
+  list = lines.map(((pupil, mark)) => "{pupil.family.text}{mark.text}, {pupil.given.text}\n")
+  in_order = lines.sorted_by(((pupil, mark)) => if is_by_last {
+    (Int(pupil.family), Int(pupil.given), Int(mark))
+  } else {
+    (Int(pupil.given), Int(pupil.family), Int(mark))
+  })
+
+  expect names(list.join(""), if is_by_last { :last_name } else { :first_name })
+    == in_order.map(((pupil, mark)) => "{pupil.child().name()}{mark.text}")
+}
