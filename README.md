@@ -209,7 +209,8 @@ been tried in Chromium only, and never on a real printer, so print the test firs
   says so, and treats that as a change to the job. A copy of 900 children on two trips takes about
   100 KB of the browser's 5 MB, and there can be 23 copies.
 - A copy from before the children were kept is read again by today's rules, and may not match its
-  sheets. Wherever it gives backs, reprints or cutting instructions, she's told to compare the names.
+  sheets. It does keep the order of its time, in which marks after a name counted as letters do.
+  Wherever it gives backs, reprints or cutting instructions, she's told to compare the names.
 - One printed job is kept at a time. Once she says that a new print came out, the one before can't
   be reprinted.
 - A page can't tell if printing was canceled. So when a print replaces a different copy, the page
@@ -246,7 +247,8 @@ been tried in Chromium only, and never on a real printer, so print the test firs
   Brackets in a group are part of that group, and "(1)" before a name is its number. In pasted
   comma-separated rows, a cell that has a comma needs its quotes, even if the comma is in a note.
 - A line or a row whose name has no letter isn't a child. A number or a mark before a name is left
-  out, and one after it is printed but isn't taken for the last name. Groups are parted by `#`,
+  out. Numbers and marks after the last letter of a first or a last name are printed, but aren't taken
+  for the last name, and only break ties, character by character: "Lee 10" is before "Lee 2". Groups are parted by `#`,
   commas or semicolons, and a spreadsheet may have several columns of them.
 - While some trip is for a group, or for all but one, the Print tab lists each group that has a
   child and that no trip goes by, in case it's misspelt. The smallest comes first, and ties are in

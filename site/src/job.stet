@@ -53,6 +53,14 @@ pub fn Job.rosters(self) -> List<Roster> {
   @classes.map(class => Roster { class, children: names.children_in(class.list, @name_order) })
 }
 
+// For a copy that didn't keep its children.
+pub fn Job.early_rosters(self) -> List<Roster> {
+  @classes.map(class => Roster {
+    class,
+    children: names.children_in_early_order(class.list, @name_order),
+  })
+}
+
 // Adds a class that has no children yet, and returns its id.
 pub fn Job.add_class(edit self, name: Str) -> Int {
   id = @new_id()

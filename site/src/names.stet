@@ -49,18 +49,51 @@ pub fn children_in(list: Str, order: NameOrder) -> List<Child> {
     if may_follow(result[at - 1], result[at], order) returns is_right { is_right }
   }
 
-  entries_in(list, order).map(entry => entry.child)
+  entries = entries_in(list, order)
+  prove every at in 1..entries.size {
+    if may_follow(entries[at - 1].child, entries[at].child, order) returns is_right { is_right }
+  } by {
+    keys_give_the_order(entries[at - 1].child, entries[at].child, order)
+  }
+
+  entries.map(entry => entry.child)
 }
 
 pub fn entries_in(list: Str, order: NameOrder) -> List<Entry> {
+  claim every at in 1..result.size {
+    order is :as_listed
+      or sort_key(result[at - 1].child, order) <= sort_key(result[at].child, order)
+  }
+
   var entries = read_lines(list)
   if order is not :as_listed { entries.sort_by(entry => sort_key(entry.child, order)) }
   entries
 }
 
-// Notes, case and accents are ignored. So is the browser's language.
-fn sort_key(child: Child, order: NameOrder) -> (Text, Text) {
-  (first, last) = (text_search.fold(child.plain_first()), text_search.fold(child.plain_last()))
+proof fn keys_give_the_order(earlier: Child, later: Child, order: NameOrder) {
+  claim if may_follow(earlier, later, order) returns is_right {
+    is_right
+      or (order is not :as_listed and not (sort_key(earlier, order) <= sort_key(later, order)))
+  }
+}
+
+// The order of the sheets whose copies didn't keep their children. When those were printed, the
+// marks after a name counted as much as its letters.
+pub fn children_in_early_order(list: Str, order: NameOrder) -> List<Child> {
+  claim is_permutation(result, listed(list))
+
+  listed(list).sorted_by(child => filed_as(child.plain_first(), child.plain_last(), order))
+}
+
+// Notes are ignored, and the marks after a name only break ties.
+fn sort_key(child: Child, order: NameOrder) -> ((Text, Text), (Text, Text)) {
+  (first, last) = (child.plain_first(), child.plain_last())
+  (filed_as(cut_at_marks(first).0, cut_at_marks(last).0, order), filed_as(first, last, order))
+}
+
+// Case and accents are ignored. So is the browser's language.
+fn filed_as(first_name: Str, last_name: Str, order: NameOrder) -> (Text, Text) {
+  (first, last) = (text_search.fold(first_name), text_search.fold(last_name))
   match order {
     :last_name if last != "" => (last, first)
     :last_name | :first_name => (first, last)

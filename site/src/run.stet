@@ -82,6 +82,18 @@ pub fn lay_out(kept: Snapshot) -> Run? {
     kept.job().setup.grid() is none or printed.cards.is_empty()
   }
 
+  // Without a reading, they're the job's own, in the order of that time.
+  claim if result is some(run) and kept.reading is none {
+    run.rosters == kept.job().early_rosters()
+      and run.trips == kept.job().trips
+      and run.cards == cards.in_order(run.rosters, run.trips)
+  }
+
+  claim if result is none and kept.reading is none {
+    kept.job().setup.grid() is none
+      or cards.in_order(kept.job().early_rosters(), kept.job().trips).is_empty()
+  }
+
   job = kept.job()
   grid = try job.setup.grid()
   reading = kept.as_read()
@@ -109,9 +121,10 @@ pub fn lay_out(kept: Snapshot) -> Run? {
   }
 }
 
-// A copy that has no reading gives what its job would now.
+// A copy that has no reading gives what its job would now, wherever the order hasn't changed since.
 pub proof fn earlier_copy_opens(kept: Snapshot) {
   require kept.reading is none
+  require identical(some(kept.as_read()), snapshot.of(kept.job()).reading)
   claim lay_out(kept) == plan(kept.job())
 }
 

@@ -6,7 +6,7 @@ import json { Json }
 import ./cards { Card }
 import ./job { Job }
 import ./names { Child }
-import ./school { Class }
+import ./school { Class, Roster, Trip }
 
 // The children of each class, and the cards that they're due. Both are in order. A top-up's reading
 // has its number, and just the children and the cards that it printed.
@@ -20,14 +20,13 @@ pub Reading is Json
 pub Snapshot is Json
 
 pub fn of(job: Job) -> Snapshot {
-  Snapshot { entered: format.Flat(job), reading: read_now(job) }
+  Snapshot { entered: format.Flat(job), reading: reading_of(job.rosters(), job.trips) }
 }
 
-fn read_now(job: Job) -> Reading {
-  rosters = job.rosters()
+fn reading_of(rosters: [Roster], trips: [Trip]) -> Reading {
   Reading {
     children: rosters.map(roster => roster.children),
-    cards: cards.in_order(rosters, job.trips),
+    cards: cards.in_order(rosters, trips),
   }
 }
 
@@ -75,7 +74,9 @@ pub fn Snapshot.job(self) -> read Job { @entered.value }
 // Such a copy has to be read again, and may not come out as it did on paper.
 pub fn Snapshot.is_from_earlier_version(self) -> Bool { @reading is none }
 
-pub fn Snapshot.as_read(self) -> Reading { @reading else read_now(@job()) }
+pub fn Snapshot.as_read(self) -> Reading {
+  @reading else reading_of(@job().early_rosters(), @job().trips)
+}
 
 // Whether each class has its children, and each card is for a class, a child and a trip that exist.
 fn is_reading_of(reading: Reading?, job: Job) -> Bool {

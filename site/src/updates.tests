@@ -220,6 +220,17 @@ test "a reprint from an earlier version's copy has its own backs, after a later 
   expect printed_pages(tab) == ["Ben Ada"]
 }
 
+test "an earlier version's sheets keep their order, in which marks after a name counted" {
+  marked = old_job.replace("Cy Dunn", "Zoe Lee").replace("Ada Lee", "Ada Lee -")
+  tab = open_saved([("printed", marked), ("job", marked)])
+  for button in ["Print", "Print all: backs"] { tab.click(button) }
+  expect printed_pages(tab) == ["Oak Zoe", "Ben Ada"]
+  for button in ["Reprint", "Sheet 2", "Print 1 sheet again: fronts"] { tab.click(button) }
+  expect printed_pages(tab) == ["Ben Ada"]
+  for button in ["Print", "Print 2 sheets: fronts"] { tab.click(button) }
+  expect printed_pages(tab) == ["Oak Ada", "Ben Zoe"]
+}
+
 // This is how a copy is saved today, so every later version has to pass this.
 test "a saved reading is followed, though no version would read the list that way" {
   reading = """
