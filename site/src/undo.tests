@@ -2,8 +2,9 @@
 import test_tabs { BrowserTab, css }
 
 import ./fixtures { open_with, zoo_job }
-import ./job { Job }
-import ./topping { press }
+import ./job { Job, Setup }
+import ./school { Class, Trip }
+import ./topping { change_to, press }
 
 with test_tabs
 
@@ -45,5 +46,95 @@ test "Ctrl+Z doesn't add wording that she typed over to a field that she inserte
     tab.press("ctrl+z")
     wording = tab.value(front_field)
     expect `Dear {child}`.starts_with(wording) or wording == zoo_job().trips[0].front
+  }
+}
+
+// Every field for text or a number has something in it, and `other_job` has something else.
+fn full_job() -> Job {
+  var job = zoo_job()
+  job.classes[0].teacher = "Mr Bell"
+  job.trips[0] = Trip {
+    ..job.trips[0],
+    date: "3 May",
+    cost: "£5",
+    deadline: "Friday",
+    audience: :except_group,
+    group: "choir",
+  }
+
+  job
+}
+
+fn other_job() -> Job {
+  var job = full_job()
+  job.classes[0] = Class { id: 1, name: "Ash", teacher: "Ms Ito", list: "Jo Wu" }
+  job.trips[0] = Trip {
+    ..job.trips[0],
+    title: "Farm",
+    date: "4 June",
+    cost: "£6",
+    deadline: "Monday",
+    front: "Come",
+    back: "Reply",
+    group: "band",
+  }
+
+  job.setup = Setup { cutter_limit: 4 }
+  job
+}
+
+// Each way that a field's text can change without her typing in it.
+table Change | step: Str {
+  classes    | "Classes"
+  trips      | "Trips"
+  setup      | "Paper and cutter"
+  paste      | "Classes"
+  unpaste    | "Classes"
+  insert     | "Trips"
+  divide     | "Paper and cutter"
+  unit       | "Paper and cutter"
+  refusal    | "Paper and cutter"
+}
+
+const any_field = "main label:has(> input:not([type]), > textarea)"
+
+test "undoing and redoing give each field text that it has had, whatever changed it" {
+  set_time_limit(120s)
+  change = Change.all[each(0..Change.all.size)]
+  is_retyped = each(false, true)
+  tab = open_at(change.step, job: full_job())
+  if change is :unpaste { paste_for_oak(tab) }
+  labels = tab.texts(css(any_field))
+  var had = Map.of(labels, label => (label, [tab.value(label)] + List<Text>()))
+  expect had.size >= 3
+  for label in labels {
+    tab.press_in(label, "ctrl+a")
+    tab.press("backspace")
+    had[label].push("")
+    if is_retyped or change is :refusal {
+      tab.press("7")
+      had[label].push("7")
+    }
+  }
+
+  tab.click(css(".masthead h1"))
+  match change {
+    :classes | :trips | :setup => change_to(tab, other_job())
+    :paste => paste_for_oak(tab)
+    :unpaste => tab.click("Undo")
+    :insert => press(tab, ["Insert child on the back", "Insert class on the front"])
+    :divide => tab.click("6 up")
+    :unit => tab.click("in")
+    :refusal => {}
+  }
+
+  // A field's label has its unit, which may have changed.
+  now = tab.texts(css(any_field))
+  for at, label in labels { had[label].push(tab.value(now[at])) }
+  for key in ["ctrl+z", "ctrl+shift+z"] {
+    for _ in 0..2 * labels.size + 2 {
+      tab.press(key)
+      for at, label in labels { expect had[label].has(tab.value(now[at])) }
+    }
   }
 }
