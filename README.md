@@ -272,6 +272,9 @@ been tried in Chromium only, and never on a real printer, so print the test firs
   both a first and a last name, they're used, and the dialog warns of a full name that says more.
 - A pasted class replaces the list of the same name, with its groups. The dialog names any group
   that would be left empty, and there's an Undo.
+- Ctrl+Z gives text that a field has had, or changes nothing. It goes back no further than the last
+  time that a paste, a button or another tab changed the field. In a number, it undoes just the entry
+  that she hasn't finished.
 - A class that has no slips gets no divider. A small divider leaves out its trips, and then its
   teacher, if they don't fit.
 

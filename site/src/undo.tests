@@ -49,6 +49,14 @@ test "Ctrl+Z doesn't add wording that she typed over to a field that she inserte
   }
 }
 
+test "Ctrl+Z still undoes her typing, as far back as the text that the page put there" {
+  tab = open_at("Classes")
+  paste_for_oak(tab)
+  tab.type(list_field, "Flo Abbot")
+  for _ in 0..3 { tab.press("ctrl+z") }
+  expect tab.value(list_field) == "Gus Able\nHal Ito\n"
+}
+
 // Every field for text or a number has something in it, and `other_job` has something else.
 fn full_job() -> Job {
   var job = zoo_job()

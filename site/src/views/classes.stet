@@ -6,6 +6,7 @@ import ../doubts
 import ../names { NameOrder }
 import ../school { Class }
 import ../state
+import ./entry { TextBox, TextField }
 import ./parts { Swatch }
 import ./paste { PasteDialog }
 
@@ -71,28 +72,28 @@ view ClassForm(shown: Class) {
     <div class="pair">
       <label>
         "Class name"
-        <input
+        <TextField
           id="class-name"
-          value={shown.name}
-          on.input={state.update_class(Class { ..shown, name: value })}
+          text={shown.name}
+          on.enter={state.update_class(Class { ..shown, name: value })}
         />
       </label>
       <label>
         "Teacher"
-        <input
-          value={shown.teacher}
-          on.input={state.update_class(Class { ..shown, teacher: value })}
+        <TextField
+          text={shown.teacher}
+          on.enter={state.update_class(Class { ..shown, teacher: value })}
         />
       </label>
     </div>
     <label>
       "Children, one on each line"
-      <textarea
+      <TextBox
         class="class-list"
         spellcheck="false"
-        value={shown.list}
-        on.input={state.update_class(Class { ..shown, list: value })}
-      ></textarea>
+        text={shown.list}
+        on.enter={state.update_class(Class { ..shown, list: value })}
+      />
     </label>
     <small class="muted">
       "Write “Ada Okafor”, or “García Ruiz, Inés” to show where a last name ends. "

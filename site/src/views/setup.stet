@@ -6,6 +6,7 @@ import ../preferences
 import ../run { Run }
 import ../sizing { Unit }
 import ../state
+import ./entry { number_entry }
 import ./parts { Overflows }
 import ./sheet { SheetSide }
 
@@ -18,14 +19,7 @@ pub view SetupStep() {
       <SlipFields setup={setup}/>
       <section class="card stack">
         <h2>"Cutter"</h2>
-        <label>
-          "Sheets that it cuts at once"
-          <input
-            inputmode="numeric"
-            value={setup.cutter_limit}
-            on.change={state.set_setup(Setup { ..setup, cutter_limit: value })}
-          />
-        </label>
+        <LimitField setup={setup}/>
         <label>
           <input
             type="checkbox"
@@ -131,15 +125,50 @@ view SlipFields(setup: Setup) {
   </section>
 }
 
+view LimitField(setup: Setup) {
+  live field = number_entry()
+
+  <label>
+    "Sheets that it cuts at once"
+    <input
+      key={@field.version}
+      autofocus={@field.has_focus}
+      inputmode="numeric"
+      value={setup.cutter_limit}
+      on.change={
+        @field.finish()
+        state.set_setup(Setup { ..setup, cutter_limit: value })
+      }
+      on.focus={@field.set_focus(true)}
+      on.blur={
+        @field.set_focus(false)
+        @field.finish()
+      }
+    />
+  </label>
+}
+
 view LengthField(label: Str, length: Int, on.enter: Int) {
+  live field = number_entry()
+
   unit = preferences.unit
 
   <label>
     "{label} ({unit.label})"
     <input
+      key={@field.version}
+      autofocus={@field.has_focus}
       inputmode="decimal"
       value={unit.measure(length)}
-      on.change={if unit.to_length(value) is some(entered) { on.enter(entered) }}
+      on.change={
+        @field.finish()
+        if unit.to_length(value) is some(entered) { on.enter(entered) }
+      }
+      on.focus={@field.set_focus(true)}
+      on.blur={
+        @field.set_focus(false)
+        @field.finish()
+      }
     />
   </label>
 }

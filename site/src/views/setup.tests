@@ -58,3 +58,16 @@ test "it says at once when the slips are too small for their wording" {
   tab.click("10 up")
   expect tab.has_text(css(".alert"), "The back of Pool is too long for 3 slips.")
 }
+
+test "the focus stays at Enter and moves on at Tab, even if the number is rounded or refused" {
+  tab = open_setup()
+
+  // This moves the test to Chromium, where the order of the events is what's in question.
+  _ = tab.bounding_box(css("main"))
+  (first, second) = each(("100", "110"), ("100.44", "110.44"), ("9", "8"))
+  enter(tab, "Width (mm)", first)
+  expect tab.is_focused("Width (mm)")
+  tab.type("Width (mm)", second)
+  tab.press("tab")
+  expect tab.is_focused("Height (mm)")
+}

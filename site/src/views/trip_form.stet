@@ -5,29 +5,32 @@ import icons { Icon }
 import ../school { Audience, Trip }
 import ../state
 import ../wording { Field }
+import ./entry { TextBox, TextField }
 
 pub view TripForm(trip: Trip) {
   <section class="card stack">
     <div class="pair">
       <label>
         "Trip name"
-        <input
+        <TextField
           id="trip-title"
-          value={trip.title}
-          on.input={state.update_trip(Trip { ..trip, title: value })}
+          text={trip.title}
+          on.enter={state.update_trip(Trip { ..trip, title: value })}
         />
       </label>
       <label>
-        "Date" <input value={trip.date} on.input={state.update_trip(Trip { ..trip, date: value })}/>
+        "Date"
+        <TextField text={trip.date} on.enter={state.update_trip(Trip { ..trip, date: value })}/>
       </label>
       <label>
-        "Cost" <input value={trip.cost} on.input={state.update_trip(Trip { ..trip, cost: value })}/>
+        "Cost"
+        <TextField text={trip.cost} on.enter={state.update_trip(Trip { ..trip, cost: value })}/>
       </label>
       <label>
         "Return by"
-        <input
-          value={trip.deadline}
-          on.input={state.update_trip(Trip { ..trip, deadline: value })}
+        <TextField
+          text={trip.deadline}
+          on.enter={state.update_trip(Trip { ..trip, deadline: value })}
         />
       </label>
     </div>
@@ -79,10 +82,10 @@ view WhoGoes(trip: Trip) {
     if trip.audience is not :everyone {
       <label>
         "Group"
-        <input
+        <TextField
           placeholder="choir"
-          value={trip.group}
-          on.input={state.update_trip(Trip { ..trip, group: value })}
+          text={trip.group}
+          on.enter={state.update_trip(Trip { ..trip, group: value })}
         />
       </label>
     }
@@ -103,7 +106,7 @@ view WordingField(id: HtmlName, side: Str, text: Str, on.reword: Text) {
   <div class="wording-field">
     <label>
       "Wording on the {side}"
-      <textarea id={id} value={text} on.input={on.reword(value)}></textarea>
+      <TextBox id={id} text={text} on.enter={on.reword(value)}/>
     </label>
     <div class="fields">
       for field in Field.all {
