@@ -130,14 +130,15 @@ pub fn Columns.classes_in(self, rows: [List<Text>]) -> List<Class> {
   by_class(@body(rows).filter_map(row => @entry_for(row))).values()
 }
 
-// The full names that have a word that their row's child doesn't get. That happens only beside both
-// a first and a last name, which are used in its place.
+// A row's first and last names are used in place of its full name. These are the full names that
+// lose a word by that.
 pub fn Columns.names_left_out(self, rows: [List<Text>]) -> List<Text> {
   var found = List<Text>()
   for row in @body(rows) {
-    (full, used) = (@name(row, :full_name), @name_in(row))
+    if @cell(row, :first_name) == "" or @cell(row, :last_name) == "" { continue }
+    (full, used) = (@name(row, :full_name), notes.removed(@name_in(row)))
     words = unicode.words(notes.removed(full).replace(",", " ")).filter(it => names.has_letter(it))
-    if not words.all(word => has_words(notes.removed(used), word)) { found.push(full) }
+    if not words.all(word => has_words(used, word)) { found.push(full) }
   }
 
   found
