@@ -97,7 +97,7 @@ Where the ticket was silent:
 
 The names in brackets are files in site/src. The proofs are about what's worked out, and stop where
 the page begins to draw. They take it that the printer works as she described it, and they don't rule
-out a crash. REVIEWS.md lists the known bugs.
+out a crash. The known faults are under Limits.
 
 **Following the instructions gives the chosen class and name order.**
 
@@ -105,13 +105,14 @@ out a crash. REVIEWS.md lists the known bugs.
   with every slip and divider once and in order (`instructions`, `piles`). Blank pieces come only
   after the last slip, or after each class's last if it has its own piles (`piles`). The order is by
   class, with the divider first, then by child and then by trip (`cards`). Sorting a class loses
-  nobody, and goes by the chosen name (`names`).
+  nobody, and goes by the chosen name, with the marks after a name only breaking ties (`names`).
 - Proved: sheets are numbered from 1, straight through the piles. Each pile is given the right sheet
   numbers, and each slip the right sheet and place (`run`). Pages are ordered so that the sheets come
   out with the first on top (`printer`). Cuts run along every slip's edges, and through none (`paper`).
 - Only tested: that the written instructions and the animation give those moves and sheet numbers, the
   names of piles and stacks, and that the lines are drawn at those cuts. So are telling a first name
-  from a last, and ignoring case and accents.
+  from a last, finding a spreadsheet's surname in its full name, finding where a name's marks begin,
+  and ignoring case and accents.
 - Only tested: that adding or removing a note in brackets never moves a child. That's tried with
   generated notes anywhere in a name, in lists and in spreadsheets.
 
@@ -126,6 +127,9 @@ out a crash. REVIEWS.md lists the known bugs.
   spellings of a class or a group match. These are tried on generated lists and spreadsheets, and so
   are the warnings about groups and doubtful lines (warnings.tests). Merging the wording is tested by
   examples. A line or a row gives at most one child, so check each class's count after pasting.
+- Only tested: that under generated headings each name in a row is used, or she's told, or the lists
+  are refused (views/classes.tests). So is that Ctrl+Z never gives a list, a wording or any other field
+  text that it hasn't had, after each way that the page can change it (undo.tests).
 
 **The matching back is behind each slip.**
 
@@ -137,12 +141,14 @@ out a crash. REVIEWS.md lists the known bugs.
   job has backs at all, that each Print button sends the right job, pass and settings and names the
   right paper, and that a second pass is given the record of its own fronts. That's tried with
   generated changes between the passes (passes.tests).
+- Only tested: that a new print ends an unfinished reprint, and that one answer takes back one press of
+  Print. A model follows generated presses, answers, double-clicks and reloads (answers.tests).
 
 **A back or a reprint is for the children on the printed front, even after an update.**
 
 - Proved: the copy of a job that's kept at printing gives just the children and the slips that it
   kept, in their order, however its lists would be read now (`run`). That doesn't hold for a copy from
-  an early version, which didn't keep its children.
+  an early version, which didn't keep its children. That it keeps its own time's order is only tested.
 - Only tested: that every copy is saved with its children and opens the same, that backs and reprints
   use the right copy, and that an early copy gets its warning. So is that each slip is still in the
   same place on the same sheet after an update, since a copy doesn't keep that (updates.tests).
@@ -277,6 +283,45 @@ been tried in Chromium only, and never on a real printer, so print the test firs
   that she hasn't finished.
 - A class that has no slips gets no divider. A small divider leaves out its trips, and then its
   teacher, if they don't fit.
+
+## Limits
+
+Names and lists:
+
+- A pasted row holds one child, so two lists that are side by side can't be pasted together.
+- A child with the same word under Name and under Surname or First name, such as Mohamed Mohamed, gets
+  it only once.
+- "JR" as a first name is taken for a suffix, even after a comma or in its own column.
+- A name of several words with nothing else in its row, such as "Mary Jo" under First name, is parted
+  into a first and a last name.
+- A full name beside a first name that isn't in it gets both, so "Robert Young" and "Bob" make "Bob
+  Robert Young", filed under R.
+- Only Jr, JR, II, III and IV are known as suffixes, so "Tom Brown Jnr", "Al King jr" and "John Smith
+  Sr." are filed by their last words.
+- Two children on one line, with only spaces between them, get one slip and no warning.
+- In comma-separated rows, ditto marks on two rows running are read as quotes, which loses the second
+  child and makes an odd class.
+- "The first row is headings" can stay ticked for a second paste in the same dialog, which then loses
+  its first child.
+- A paste that only adds classes has no Undo.
+- A class gets the first teacher that its rows name, with no warning about any other.
+- Undoing the removal of two classes, in the order that they were removed, can swap them.
+
+Wording and paper:
+
+- Arabic and Hebrew are laid out from left to right, so boxes and mixed sentences can be out of order.
+- Two blanks with only spaces between them are printed as one.
+- With no margin, a sheet's label can be off the paper, with no warning.
+
+Printing:
+
+- She isn't asked about a first print unless it ends a reprint, so its slips count as out even if it
+  was canceled.
+- A top-up's backs can't be printed once the next top-up is sent, and nothing warns her of that.
+- A lost slip's tick doesn't come back if she makes the slip wrong, leaves the field, and then puts it
+  right.
+- A reprint that an earlier version left unfinished across a new print stays until she presses "These
+  are finished" or prints afresh.
 
 ## Stet's parts
 

@@ -1,5 +1,7 @@
 # Reviews
 
+Each is of the commit that it names. README.md's Limits has the findings that still stand.
+
 ## 2027-01-09, at b68944e
 
 I read the code and drove the built site in Chromium. An independent model turned, cut and stacked
