@@ -52,8 +52,6 @@ pub fn children_in(list: Str, order: NameOrder) -> List<Child> {
   entries = entries_in(list, order)
   prove every at in 1..entries.size {
     if may_follow(entries[at - 1].child, entries[at].child, order) returns is_right { is_right }
-  } by {
-    keys_give_the_order(entries[at - 1].child, entries[at].child, order)
   }
 
   entries.map(entry => entry.child)
@@ -68,13 +66,6 @@ pub fn entries_in(list: Str, order: NameOrder) -> List<Entry> {
   var entries = read_lines(list)
   if order is not :as_listed { entries.sort_by(entry => sort_key(entry.child, order)) }
   entries
-}
-
-proof fn keys_give_the_order(earlier: Child, later: Child, order: NameOrder) {
-  claim if may_follow(earlier, later, order) returns is_right {
-    is_right
-      or (order is not :as_listed and not (sort_key(earlier, order) <= sort_key(later, order)))
-  }
 }
 
 // The order of the sheets whose copies didn't keep their children. When those were printed, the
