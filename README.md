@@ -254,8 +254,8 @@ been tried in Chromium only, and never on a real printer, so print the test firs
   comma-separated rows, a cell that has a comma needs its quotes, even if the comma is in a note.
 - A line or a row whose name has no letter isn't a child. A number or a mark before a name is left
   out. Numbers and marks after the last letter of a first or a last name are printed, but aren't taken
-  for the last name, and only break ties, character by character: "Lee 10" is before "Lee 2". Groups are parted by `#`,
-  commas or semicolons, and a spreadsheet may have several columns of them.
+  for the last name, and only break ties, character by character: "Lee 10" is before "Lee 2".
+  Groups are parted by `#`, commas or semicolons, and a spreadsheet may have several columns of them.
 - While some trip is for a group, or for all but one, the Print tab lists each group that has a
   child and that no trip goes by, in case it's misspelt. The smallest comes first, and ties are in
   alphabetical order. Up to three children are named with their classes, and more are counted.
