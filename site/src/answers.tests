@@ -1,8 +1,9 @@
 // What a press of the main Print button replaces, and what each answer about it brings back.
 import test_tabs { BrowserTab, css, wait }
 
-import ./fixtures { open_with, printed_pages, zoo_job }
-import ./topping { change_to, press, to_print }
+import ./browsing { change_to, open_with, press }
+import ./fixtures { printed_pages, zoo_job }
+import ./topping { to_print }
 
 with test_tabs
 

@@ -1,7 +1,8 @@
 import json
 import test_tabs { BrowserTab, css, open_tab, wait }
 
-import ./fixtures { open_with, printed_pages, small_job, totals }
+import ./browsing { open_with, press, totals }
+import ./fixtures { printed_pages, small_job }
 import ./job { Job }
 
 with test_tabs
@@ -43,7 +44,7 @@ fn slots_with_names(tab: BrowserTab) -> List<Text> {
 
 test "clearing asks first, and leaves no name behind, even in the copies that were printed" {
   tab = open_with(small_job())
-  for button in [
+  press(tab, [
     "Print",
     "I reload the paper to print the backs",
     "Print a test: fronts",
@@ -56,13 +57,11 @@ test "clearing asks first, and leaves no name behind, even in the copies that we
     "Start",
     "Clear everything…",
     "Cancel",
-  ] {
-    tab.click(button)
-  }
+  ])
 
   expect slots_with_names(tab)
     == ["earlier_prints", "job", "printed", "reprint_fronts", "test_fronts"]
-  for button in ["Clear everything…", "Clear"] { tab.click(button) }
+  press(tab, ["Clear everything…", "Clear"])
   expect slots_with_names(tab).is_empty()
   for label in ["Print", "Cut and stack", "Reprint"] {
     tab.click(label)

@@ -1,8 +1,9 @@
 // These go all the way from a job to the bundles, through the printed pages and the written words.
 import test_tabs { BrowserTab, css }
 
+import ./browsing { open_with }
 import ./desk
-import ./fixtures { concert_job, open_with, small_job, with_class_piles }
+import ./fixtures { concert_job, small_job, with_class_piles }
 import ./job { Job, Setup }
 import ./office { Piece, describe_printer, print_on }
 import ./paper { Flip }

@@ -1,9 +1,10 @@
 // The cases for a pile for each class, on the page.
 import test_tabs { BrowserTab, css, open_tab, wait }
 
-import ./fixtures { concert_job, open_with, totals, with_class_piles }
+import ./browsing { open_with, press, totals }
+import ./fixtures { concert_job, with_class_piles }
 import ./school { Class }
-import ./topping { has_nothing_listed, open_printed, press, retype, sent }
+import ./topping { has_nothing_listed, open_printed, retype, sent }
 
 with test_tabs
 

@@ -1,5 +1,4 @@
-import json
-import test_tabs { BrowserTab, css, open_tab }
+import test_tabs { BrowserTab, css }
 
 import ./job { Job, Setup }
 import ./run { Run }
@@ -79,14 +78,6 @@ pub fn with_class_piles(job: Job) -> Job {
 }
 
 pub fn planned(job: Job) -> Run { run.plan(job) else panic("the job has something to print") }
-
-pub fn open_with(job: Job) -> BrowserTab {
-  tab = open_tab("/")
-  tab.store(:local, "job", json.encode(job))
-  tab
-}
-
-pub fn totals(tab: BrowserTab) -> Text { tab.texts(css(".totals li")).join(", ") }
 
 // Whose cards are on each page that has been sent to the printer.
 pub fn printed_pages(tab: BrowserTab) -> List<Text> {

@@ -1,8 +1,8 @@
-import json
 import test_tabs { css }
 import unicode
 
-import ./fixtures { open_with, small_job }
+import ./browsing { change_to, open_with }
+import ./fixtures { small_job }
 import ./job { Job, Setup }
 
 with test_tabs
@@ -42,7 +42,7 @@ test "no letter or punctuation mark is drawn wider than it was measured" {
   for some_chars in chars.chunks(80) {
     words = some_chars.map(char => "{char}".repeat(30))
     front = words.map(word => if is_bold { "# {word}" } else { "{word}" }).join("\n")
-    tab.store(:local, "job", json.encode(slip_job(front, setup)))
+    change_to(tab, slip_job(front, setup))
     size = (tab.attribute(css(".wording text:first-child"), "font-size") else "").to_float()
       else panic("a line has a size")
     pixels_to_em = size * tab.bounding_boxes(css(".loose"))[0].width / 280.0

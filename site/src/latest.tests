@@ -1,12 +1,12 @@
 // The latest top-up has its own backs, cutting instructions and reprints.
 import test_tabs { BrowserTab, css }
 
+import ./browsing { change_to, press, update }
 import ./desk
 import ./fixtures { concert_job, printed_pages }
 import ./office { describe_printer, print_on }
 import ./printer { Printer }
-import ./topping { change_to, make_usual_changes, open_printed, press, retype, sent, to_print }
-import ./updates { update }
+import ./topping { make_usual_changes, open_printed, retype, sent, to_print }
 
 with test_tabs
 

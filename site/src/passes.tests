@@ -1,8 +1,8 @@
 // Whatever she does between two passes, every back that the page offers goes behind its own front.
-import json
 import test_tabs { BrowserTab, css }
 
-import ./fixtures { open_with, small_job }
+import ./browsing { change_to, open_with, press }
+import ./fixtures { small_job }
 import ./job { Job }
 
 with test_tabs
@@ -49,7 +49,7 @@ fn reword(tab: BrowserTab, edit job: Job) {
     trip.back += " [ ]"
   }
 
-  tab.store(:local, "job", json.encode(job))
+  change_to(tab, job)
 }
 
 fn buttons(tab: BrowserTab, batch: Batch, pass: Str) -> List<Text> {
@@ -65,7 +65,7 @@ test "backs go behind their own fronts, whatever she does between the passes" (
   set_time_limit(120s)
   var job = small_job(), printed = Map<Batch, List<Sent>>(), feeds_backward = false
   tab = open_with(job)
-  for button in ["Print", "I reload the paper to print the backs"] { tab.click(button) }
+  press(tab, ["Print", "I reload the paper to print the backs"])
   for deed in [Deed.fronts(first)] + deeds {
     match deed {
       :fronts(batch) => {
@@ -89,10 +89,10 @@ test "backs go behind their own fronts, whatever she does between the passes" (
       :confirm => if tab.is_visible("Yes, it printed") { tab.click("Yes, it printed") }
       :reword => reword(tab, edit job)
       :toggle(setting) => {
-        for button in ["Print", setting.label] { tab.click(button) }
+        press(tab, ["Print", setting.label])
         if setting is :feeding { feeds_backward = not feeds_backward }
       }
-      :pick(number) => for button in ["Reprint", "Sheet {number}"] { tab.click(button) }
+      :pick(number) => press(tab, ["Reprint", "Sheet {number}"])
       :show_changes => {
         tab.click("Reprint")
         if tab.is_visible("With my changes") { tab.click("With my changes") }

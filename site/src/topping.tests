@@ -1,21 +1,14 @@
 // What the tests of the Top up step share.
-import json
 import test_tabs { BrowserTab, css }
 
-import ./fixtures { concert_job, open_with }
-import ./job { Job }
-
-pub fn press(tab: BrowserTab, buttons: [Str]) {
-  for button in buttons { tab.click(button) }
-}
+import ./browsing { open_with, press }
+import ./fixtures { concert_job }
 
 pub fn open_printed() -> BrowserTab {
   tab = open_with(concert_job())
   press(tab, ["Print", "Print 5 sheets", "Top up"])
   tab
 }
-
-pub fn change_to(tab: BrowserTab, job: Job) { tab.store(:local, "job", json.encode(job)) }
 
 // Types the class's whole list, and comes back to the Top up step.
 pub fn retype(tab: BrowserTab, class: Str, list: Str) {

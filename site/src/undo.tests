@@ -1,10 +1,10 @@
 // Ctrl+Z gives text that a field has had, or changes nothing.
 import test_tabs { BrowserTab, css }
 
-import ./fixtures { open_with, zoo_job }
+import ./browsing { change_to, open_with, press }
+import ./fixtures { zoo_job }
 import ./job { Job, Setup }
 import ./school { Class, Trip }
-import ./topping { change_to, press }
 
 with test_tabs
 

@@ -1,24 +1,13 @@
 // What's been printed outlasts an update of the page.
-import json
 import test_tabs { BrowserTab, css, open_tab }
 
-import ./fixtures { open_with, printed_pages, small_job, totals }
+import ./browsing { change_to, open_with, press, totals, update }
+import ./fixtures { printed_pages, small_job }
 import ./job { Job, Setup }
 import ./school { Trip }
 import ./topping { to_print, to_take_back }
 
 with test_tabs
-
-// Stands in for an update that reads the text `typed` as today's page reads `meant`. It swaps the
-// two wherever they're saved, in the job and in each copy of it.
-pub fn update(tab: BrowserTab, typed: Str, meant: Str) {
-  for key in tab.stored_keys(:local) {
-    saved = tab.stored(:local, key) else panic("the key was just listed")
-    tab.store(:local, key, saved.replace(typed, meant))
-  }
-
-  tab.reload()
-}
 
 test "backs and a reprint are for the children on the fronts, though an update reorders them" {
   var job = small_job()
@@ -27,9 +16,7 @@ test "backs and a reprint are for the children on the fronts, though an update r
   job.classes[0].list = "Ada Lee - #choir\nBen Cole\nCy Dunn\nDi Moss\nEd Park"
   job.setup = Setup { slip_width: 190_000, slip_height: 140_000, cutter_limit: 10 }
   tab = open_with(job)
-  for button in ["Print", "I reload the paper to print the backs", "Print 3 sheets: fronts"] {
-    tab.click(button)
-  }
+  press(tab, ["Print", "I reload the paper to print the backs", "Print 3 sheets: fronts"])
 
   expect printed_pages(tab) == ["Oak Ada", "Ben Di", "Cy Ed"]
   update(tab, "Ada Lee - #choir", "Ada Abbot #choir")
@@ -40,11 +27,11 @@ test "backs and a reprint are for the children on the fronts, though an update r
   )
   tab.click(css("button", showing: ": backs"))
   expect printed_pages(tab) == ["Oak Ada", "Ben Di", "Cy Ed"]
-  for button in ["Reprint", "Sheet 2", "Print 1 sheet again: fronts"] { tab.click(button) }
+  press(tab, ["Reprint", "Sheet 2", "Print 1 sheet again: fronts"])
   expect printed_pages(tab) == ["Ben Di"]
   tab.click("As read now")
   expect tab.has_text(css(".version"), "they may not match the ones that you printed")
-  for button in ["Sheet 2", "Print 1 sheet again: fronts"] { tab.click(button) }
+  press(tab, ["Sheet 2", "Print 1 sheet again: fronts"])
   expect printed_pages(tab) == ["Ada Di"]
 }
 
@@ -86,7 +73,7 @@ fn for_main_print(tab: BrowserTab) -> List<List<Text>> {
   backs = sent_by(tab, backs_in(`:is([aria-label="All sheets"], [aria-label="Earlier backs"])`))
   tab.click("Cut and stack")
   cutting = tab.texts(css(".instructions li")) + tab.texts(css(".mat text"))
-  for button in ["Reprint", "Sheet 1"] { tab.click(button) }
+  press(tab, ["Reprint", "Sheet 1"])
   places = tab.texts(css("tbody td"))
   missed_backs = sent_by(tab, "Print 1 sheet again: backs")
   fronts = sent_by(tab, "Print 1 sheet again: fronts")
@@ -99,23 +86,21 @@ test "every kept copy gives what it did before an update, however that reads the
   misreading = Misreading.all[each(0..Misreading.all.size)]
   var job = choir_job()
   tab = open_with(job)
-  for button in ["Print", "I reload the paper to print the backs", "Print 2 sheets: fronts"] {
-    tab.click(button)
-  }
+  press(tab, ["Print", "I reload the paper to print the backs", "Print 2 sheets: fronts"])
 
   earlier = for_main_print(tab)
   job.classes[1].list += "\nFay Tan"
-  tab.store(:local, "job", json.encode(job))
-  for button in ["Print", "Print 3 sheets: fronts", "Print a test: fronts"] { tab.click(button) }
+  change_to(tab, job)
+  press(tab, ["Print", "Print 3 sheets: fronts", "Print a test: fronts"])
   test_backs = sent_by(tab, "Print a test: backs")
   latest = for_main_print(tab)
-  for button in ["Sheet 2", "Print 2 sheets again: fronts"] { tab.click(button) }
+  press(tab, ["Sheet 2", "Print 2 sheets again: fronts"])
   reprint_backs = sent_by(tab, "Print 2 sheets again: backs")
 
   update(tab, misreading.typed, misreading.meant)
   tab.click("Reprint")
   expect sent_by(tab, "Print 2 sheets again: backs") == reprint_backs
-  for button in ["These are finished", "Print"] { tab.click(button) }
+  press(tab, ["These are finished", "Print"])
   expect sent_by(tab, "Print a test: backs") == test_backs
   expect for_main_print(tab) == latest
   tab.click("No, I canceled it")
@@ -160,10 +145,10 @@ test "an earlier version's print opens, and says what it is until the job is pri
   tab = open_saved([("printed", old_job), ("first_pass", old_printer)])
   expect totals(tab) == "3 slips, 1 divider, 2 sheets, 1 pile"
   expect steps_with_notice(tab) == ["Print", "Cut and stack", "Reprint"]
-  for button in ["Print", "Print 2 sheets: backs"] { tab.click(button) }
+  press(tab, ["Print", "Print 2 sheets: backs"])
   expect printed_pages(tab) == ["Oak Cy", "Ben Ada"]
   expect steps_with_notice(tab).size == 3
-  for button in ["Print", "Print 2 sheets: fronts"] { tab.click(button) }
+  press(tab, ["Print", "Print 2 sheets: fronts"])
   expect steps_with_notice(tab).is_empty()
   tab.click("No, I canceled it")
   expect steps_with_notice(tab).size == 3
@@ -187,13 +172,13 @@ test "an earlier version's test and reprint say what they are, beside their back
 
   tab = open_saved([(slot, "\{\"job\":{old_job},\"numbers\":[1,2],\"printer\":{old_printer}}")])
   expect steps_with_notice(tab) == [step]
-  for button in [step, backs] { tab.click(button) }
+  press(tab, [step, backs])
   expect printed_pages(tab) == ["Oak Cy", "Ben Ada"]
 }
 
 test "an earlier version's print says what it is once she goes back to it" {
   tab = open_saved([])
-  for button in ["Print", "Print 2 sheets: fronts"] { tab.click(button) }
+  press(tab, ["Print", "Print 2 sheets: fronts"])
   tab.store(:local, "earlier_prints", "[\{\"job\":{old_job}}]")
   expect steps_with_notice(tab).is_empty()
   tab.click("No, I canceled it")
@@ -207,27 +192,27 @@ test "a reprint outlasts going back from a print that an earlier version sent, a
     ("reprint_fronts", "\{\"job\":{old_job},\"numbers\":[2],\"printer\":{old_printer}}"),
   ])
 
-  for button in ["Reprint", "No, I canceled it", "Print 1 sheet again: backs"] { tab.click(button) }
+  press(tab, ["Reprint", "No, I canceled it", "Print 1 sheet again: backs"])
   expect printed_pages(tab) == ["Ben Ada"]
 }
 
 test "a reprint from an earlier version's copy has its own backs, after a later update" {
   tab = open_saved([("printed", old_job)])
-  for button in ["Reprint", "Sheet 2", "Print 1 sheet again: fronts"] { tab.click(button) }
+  press(tab, ["Reprint", "Sheet 2", "Print 1 sheet again: fronts"])
   expect printed_pages(tab) == ["Ben Ada"]
   update(tab, "Ada Lee", "Ada Abbot")
-  for button in ["Reprint", "Print 1 sheet again: backs"] { tab.click(button) }
+  press(tab, ["Reprint", "Print 1 sheet again: backs"])
   expect printed_pages(tab) == ["Ben Ada"]
 }
 
 test "an earlier version's sheets keep their order, in which marks after a name counted" {
   marked = old_job.replace("Cy Dunn", "Zoe Lee").replace("Ada Lee", "Ada Lee -")
   tab = open_saved([("printed", marked), ("job", marked)])
-  for button in ["Print", "Print all: backs"] { tab.click(button) }
+  press(tab, ["Print", "Print all: backs"])
   expect printed_pages(tab) == ["Oak Zoe", "Ben Ada"]
-  for button in ["Reprint", "Sheet 2", "Print 1 sheet again: fronts"] { tab.click(button) }
+  press(tab, ["Reprint", "Sheet 2", "Print 1 sheet again: fronts"])
   expect printed_pages(tab) == ["Ben Ada"]
-  for button in ["Print", "Print 2 sheets: fronts"] { tab.click(button) }
+  press(tab, ["Print", "Print 2 sheets: fronts"])
   expect printed_pages(tab) == ["Oak Ada", "Ben Zoe"]
 }
 
@@ -240,7 +225,7 @@ test "a saved reading is followed, though no version would read the list that wa
 
   tab = open_saved([("printed", old_job.replace(`"next_id"`, reading + `,"next_id"`))])
   expect steps_with_notice(tab).is_empty()
-  for button in ["Print", "Print all: backs"] { tab.click(button) }
+  press(tab, ["Print", "Print all: backs"])
   expect printed_pages(tab) == ["Oak Ben", "Ada"]
 }
 
@@ -259,7 +244,7 @@ test "an earlier version's print can be topped up, with its warning" {
 test "what's out goes by the children who were printed, though an update reads them differently" {
   set_time_limit(120s)
   tab = open_with(choir_job())
-  for button in ["Print", "Print 2 sheets"] { tab.click(button) }
+  press(tab, ["Print", "Print 2 sheets"])
   update(tab, "Cy Adams", "Cyrus Adams")
   tab.click("Top up")
   expect to_print(tab) == ["Cyrus Adams, Oak, Zoo, new"] and tab.count(css(".earlier-version")) == 0
@@ -302,6 +287,6 @@ test "a saved copy keeps a pile for each class, and more for one that's too thic
     .replace(`"next_id"`, reading + `,"next_id"`)
 
   tab = open_saved([("printed", printed)])
-  for button in ["Print", "Print all: backs"] { tab.click(button) }
+  press(tab, ["Print", "Print all: backs"])
   expect printed_pages(tab) == ["Elm Ed", "Di", "Oak Cy", "Ben Ada", "Jo"]
 }

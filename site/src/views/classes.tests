@@ -1,6 +1,7 @@
 import test_tabs { BrowserTab, css }
 
-import ../fixtures { open_with, small_job, totals, zoo_job }
+import ../browsing { open_with, press, totals }
+import ../fixtures { small_job, zoo_job }
 
 with test_tabs
 
@@ -75,16 +76,16 @@ test "groups that she typed aren't lost unawares to a pasted list" {
   var job = small_job()
   job.classes[1].list = "Eli Shaw #choir #chess\nDev Rao #choir #band"
   tab = open_with(job)
-  for button in ["Classes", "Edit Elm", "Paste a spreadsheet…"] { tab.click(button) }
+  press(tab, ["Classes", "Edit Elm", "Paste a spreadsheet…"])
   tab.type(rows_field, "Eli Shaw #chess\tElm\nDev Rao\tElm")
   expect tab.is_visible("The new list has nobody in #choir or #band.")
-  for button in ["Use these lists", "Undo"] { tab.click(button) }
+  press(tab, ["Use these lists", "Undo"])
   expect tab.value("Children, one on each line") == job.classes[1].list
 }
 
 fn open_pasted(rows: [Str]) -> BrowserTab {
   tab = open_with(zoo_job())
-  for button in ["Classes", "Paste a spreadsheet…"] { tab.click(button) }
+  press(tab, ["Classes", "Paste a spreadsheet…"])
   tab.paste(rows_field, rows.join("\n").replace("|", "\t"))
   tab
 }

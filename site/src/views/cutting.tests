@@ -1,6 +1,7 @@
 import test_tabs { BrowserTab, css, open_tab, wait }
 
-import ../fixtures { open_with, small_job }
+import ../browsing { open_with, press }
+import ../fixtures { small_job }
 
 with test_tabs
 
@@ -55,11 +56,9 @@ test "once she prints again, the instructions go back to following the paper" {
   tab = open_with(small_job())
   var job = small_job()
   job.trips.truncate(1)
-  for button in ["Print", "Print 3 sheets"] { tab.click(button) }
+  press(tab, ["Print", "Print 3 sheets"])
   _ = open_with(job)
-  for button in ["Cut and stack", "With my changes", "Print", "Print 2 sheets"] {
-    tab.click(button)
-  }
+  press(tab, ["Cut and stack", "With my changes", "Print", "Print 2 sheets"])
 
   _ = open_with(small_job())
   tab.click("Cut and stack")
@@ -68,9 +67,9 @@ test "once she prints again, the instructions go back to following the paper" {
 
 test "the instructions for a new print start at their first step" {
   tab = open_cutting()
-  for button in ["Put B1 on top of B2", "Classes"] { tab.click(button) }
+  press(tab, ["Put B1 on top of B2", "Classes"])
   tab.type("Children, one on each line", "Sam\n".repeat(7))
-  for button in ["Print", "Print 5 sheets", "Cut and stack"] { tab.click(button) }
+  press(tab, ["Print", "Print 5 sheets", "Cut and stack"])
   expect tab.texts(css(".caption small")) == ["Step 1 of 23"]
 }
 
@@ -88,7 +87,7 @@ test "her place is kept just as long as the same sheets are on the desk" {
 
   tab = open_with(small_job())
   tab.set_frame_rate(4)
-  for button in [
+  press(tab, [
     "Paper and cutter",
     "2 up",
     "Print",
@@ -99,19 +98,17 @@ test "her place is kept just as long as the same sheets are on the desk" {
     "Print 3 sheets",
     "Cut and stack",
     "Put A1 on top of A2",
-  ] {
-    tab.click(button)
-  }
+  ])
 
   used = if in_other_tab { open_tab("/") } else { tab }
-  for button in buttons.split('|') { used.click(button) }
+  press(used, buttons.split('|').list())
   tab.click("Cut and stack")
   expect tab.count(css("li.done")) == if is_kept { 4 } else { 0 }
 }
 
 test "she's told how to cut piles that turn out to be too thick for the cutter" {
   tab = open_with(small_job())
-  for button in ["Print", "Print 3 sheets", "Paper and cutter"] { tab.click(button) }
+  press(tab, ["Print", "Print 3 sheets", "Paper and cutter"])
   tab.type("Sheets that it cuts at once", "1")
   tab.click("Cut and stack")
   expect tab.is_visible("Take sheets 1–2 as pile A")

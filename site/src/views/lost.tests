@@ -1,7 +1,8 @@
 import test_tabs { css, wait }
 
+import ../browsing { change_to, press }
 import ../fixtures { concert_job }
-import ../topping { change_to, has_nothing_listed, open_printed, press, retype, to_print }
+import ../topping { has_nothing_listed, open_printed, retype, to_print }
 
 with test_tabs
 

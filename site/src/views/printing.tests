@@ -1,6 +1,7 @@
 import test_tabs { BrowserTab, css }
 
-import ../fixtures { open_with, printed_pages, small_job }
+import ../browsing { open_with, press }
+import ../fixtures { printed_pages, small_job }
 import ../job { Job }
 import ../office { describe_printer, is_near, print_backs, print_fronts }
 import ../printer { Printer }
@@ -182,12 +183,7 @@ test "backs match their fronts, though she corrected the printer's settings in b
 
 test "a test is printed in the same passes as the job, and isn't taken for it" {
   tab = open_print(small_job())
-  for box in [
-    "I reload the paper to print the backs",
-    "Once reloaded, the last sheet feeds first",
-  ] {
-    tab.click(box)
-  }
+  press(tab, ["I reload the paper to print the backs", "Once reloaded, the last sheet feeds first"])
 
   tab.click("Print a test: fronts")
   expect printed_pages(tab) == [second, first]
@@ -215,11 +211,11 @@ test "a test's backs match its fronts, though she corrected the printer's settin
 
 test "she's asked about a print only if it replaces a different one, and until she answers" {
   tab = open_print(small_job())
-  for button in ["Print 3 sheets", "Print 3 sheets"] { tab.click(button) }
+  press(tab, ["Print 3 sheets", "Print 3 sheets"])
   expect not tab.is_visible("Yes, it printed")
   tab.click("Classes")
   tab.type("Children, one on each line", "Bea Moss")
-  for button in ["Print", "Print 2 sheets", "Cut and stack"] { tab.click(button) }
+  press(tab, ["Print", "Print 2 sheets", "Cut and stack"])
   expect tab.has_text(css(".version"), "Did your print of 4 slips on 2 sheets come out?")
   tab.click("Yes, it printed")
   expect tab.count(css(".version")) == 0 and tab.is_visible("Step 1 of 8")

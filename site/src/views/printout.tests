@@ -1,5 +1,6 @@
 import test_tabs
-import ../fixtures { open_with, small_job }
+import ../browsing { open_with }
+import ../fixtures { small_job }
 import ../job { Setup }
 import ../office { describe_printer, is_near, print_on }
 import ../paper { Flip, Paper }

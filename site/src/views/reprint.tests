@@ -1,6 +1,7 @@
 import test_tabs { css }
 
-import ../fixtures { open_with, printed_pages, small_job }
+import ../browsing { open_with, press }
+import ../fixtures { printed_pages, small_job }
 import ../office { Piece, describe_printer, print_on }
 import ../printer { Printer }
 
@@ -71,19 +72,19 @@ test "a reprinted sheet is the same on both sides as the one that it replaces, o
   originals = print_on(tab, printer, "Print 3 sheets", has_backs)
   tab.click("Classes")
   tab.type("Children, one on each line", "Bea Moss")
-  for button in ["Reprint", "Sheet 3", "Sheet 1"] { tab.click(button) }
+  press(tab, ["Reprint", "Sheet 3", "Sheet 1"])
   expect print_on(tab, printer, "Print 2 sheets again", has_backs).map(sheet => slips_on(sheet))
     == [slips_on(originals[0]), slips_on(originals[2])]
 }
 
 test "a reprint names the paper that its sheets were printed on" {
   tab = open_with(small_job())
-  for button in ["Print", "Print 3 sheets", "Paper and cutter"] { tab.click(button) }
+  press(tab, ["Print", "Print 3 sheets", "Paper and cutter"])
   tab.type("Paper size", "US Letter")
-  for button in ["Reprint", "Sheet 1"] { tab.click(button) }
+  press(tab, ["Reprint", "Sheet 1"])
   expect tab.texts(css(".dialog-settings li"))
     == ["A4 paper, at 100% scale", "Two-sided, flipped on the long edge"]
-  for button in ["With my changes", "Sheet 1"] { tab.click(button) }
+  press(tab, ["With my changes", "Sheet 1"])
   expect tab.texts(css(".dialog-settings li"))[0] == "US Letter paper, at 100% scale"
 }
 
@@ -91,37 +92,33 @@ test "a reprint whose wording would be cut off is refused" {
   var job = small_job()
   job.trips[1].back = "A line\n".repeat(60)
   tab = open_with(job)
-  for button in ["Reprint", "Sheet 1"] { tab.click(button) }
+  press(tab, ["Reprint", "Sheet 1"])
   expect tab.is_disabled("Print 1 sheet again")
 }
 
 test "a reprint's backs match its fronts, though she picked other sheets in between" {
   tab = open_with(small_job())
-  for button in ["Print", "I reload the paper to print the backs", "Reprint", "Sheet 1"] {
-    tab.click(button)
-  }
+  press(tab, ["Print", "I reload the paper to print the backs", "Reprint", "Sheet 1"])
 
-  for button in ["Print 1 sheet again: fronts", "Sheet 1", "Sheet 3"] { tab.click(button) }
+  press(tab, ["Print 1 sheet again: fronts", "Sheet 1", "Sheet 3"])
   tab.click("Print 1 sheet again: backs")
   expect printed_pages(tab) == ["Oak Cy Bea Ann"]
 }
 
 test "the backs that a jam left out match their fronts, after the settings were corrected" {
   tab = open_with(small_job())
-  for button in ["Print", "I reload the paper to print the backs", "Print 3 sheets: fronts"] {
-    tab.click(button)
-  }
+  press(tab, ["Print", "I reload the paper to print the backs", "Print 3 sheets: fronts"])
 
   // Sheet 3 feeds first and gets its back, and then the printer stops.
   tab.click("Once reloaded, the last sheet feeds first")
-  for button in ["Print 3 sheets: backs", "Reprint", "Sheet 1", "Sheet 2"] { tab.click(button) }
+  press(tab, ["Print 3 sheets: backs", "Reprint", "Sheet 1", "Sheet 2"])
   tab.click("Print 2 sheets again: backs")
   expect printed_pages(tab) == ["Cy Bea Ann Elm", "Oak Cy Bea Ann"]
 }
 
 test "a reprint's second pass names its sheets and their paper, until she has finished with them" {
   tab = open_with(small_job())
-  for button in [
+  press(tab, [
     "Print",
     "I reload the paper to print the backs",
     "Print 3 sheets: fronts",
@@ -130,34 +127,32 @@ test "a reprint's second pass names its sheets and their paper, until she has fi
     "Sheet 1",
     "Print 2 sheets again: fronts",
     "Paper and cutter",
-  ] {
-    tab.click(button)
-  }
+  ])
 
   tab.type("Paper size", "US Letter")
-  for button in ["Reprint", "With my changes"] { tab.click(button) }
+  press(tab, ["Reprint", "With my changes"])
   expect tab.is_visible("Reload the new sheets 1, 3.")
   expect tab.texts(css(".dialog-settings li")) == ["A4 paper, at 100% scale", "One-sided"]
-  for button in ["These are finished", "As printed", "Sheet 2"] { tab.click(button) }
+  press(tab, ["These are finished", "As printed", "Sheet 2"])
   expect tab.texts(css("button.primary"))
     == ["Print 1 sheet again: fronts", "Print 1 sheet again: backs"]
 }
 
 test "a print that she canceled doesn't take the place of the sheets on her desk" {
   tab = open_with(small_job())
-  for button in ["Print", "Print 3 sheets", "Classes"] { tab.click(button) }
+  press(tab, ["Print", "Print 3 sheets", "Classes"])
   tab.type("Children, one on each line", "Bea Moss")
-  for button in ["Print", "Print 2 sheets", "Reprint"] { tab.click(button) }
+  press(tab, ["Print", "Print 2 sheets", "Reprint"])
   expect tab.is_visible("No, I canceled it")
-  for button in ["No, I canceled it", "Sheet 2", "Print 1 sheet again"] { tab.click(button) }
+  press(tab, ["No, I canceled it", "Sheet 2", "Print 1 sheet again"])
   expect printed_pages(tab) == ["Cy Bea Ann Elm", "Cy Bea Ann Elm"]
 }
 
 test "she isn't told to swap in a sheet that has other children on it" {
   tab = open_with(small_job())
-  for button in ["Print", "Print 3 sheets", "Classes"] { tab.click(button) }
+  press(tab, ["Print", "Print 3 sheets", "Classes"])
   tab.type("Children, one on each line", "Bea Moss\nAnn Young\nCy Adams\nAl Abbot")
-  for button in ["Reprint", "With my changes", "Sheet 2"] { tab.click(button) }
+  press(tab, ["Reprint", "With my changes", "Sheet 2"])
   expect not tab.has_text(css("main"), "Swap each")
 }
 
@@ -166,7 +161,7 @@ type Change = nothing | add_child | remove_child | reorder | drop_trip | resize 
 test "a sheet that she's told to swap in has the same slips as the one that it replaces" {
   var job = small_job()
   tab = open_with(job)
-  for button in ["Print", "Print 3 sheets", "Next sheet"] { tab.click(button) }
+  press(tab, ["Print", "Print 3 sheets", "Next sheet"])
   original = tab.texts(css(`[aria-label="Sheet 2, front"] text`))
   change = Change.all[each(0..Change.all.size)]
   match change {

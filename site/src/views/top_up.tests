@@ -1,12 +1,13 @@
 import json
 import test_tabs { css, open_tab }
 
-import ../fixtures { concert_job, open_with, printed_pages }
+import ../browsing { change_to, open_with, press }
+import ../fixtures { concert_job, printed_pages }
 import ../job { Job }
 import ../school { Class }
 import ../topping {
-  change_to, has_nothing_listed, make_usual_changes, usual_slips, open_printed, press, retype, sent,
-  to_print, to_take_back,
+  has_nothing_listed, make_usual_changes, usual_slips, open_printed, retype, sent, to_print,
+  to_take_back,
 }
 
 with test_tabs

@@ -1,6 +1,7 @@
 import test_tabs { BrowserTab, css }
 
-import ../fixtures { open_with, small_job, totals }
+import ../browsing { open_with, totals }
+import ../fixtures { small_job }
 
 with test_tabs
 
