@@ -1,8 +1,8 @@
 // What a press of the main Print button replaces, and what each answer about it brings back.
 import test_tabs { BrowserTab, css, wait }
 
-import ./browsing { change_to, open_with, press }
-import ./fixtures { printed_pages, zoo_job }
+import ./browsing { change_to, open_with, press, printed_pages }
+import ./fixtures { zoo_job }
 import ./topping { to_print }
 
 with test_tabs

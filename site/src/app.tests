@@ -1,8 +1,8 @@
 import json
 import test_tabs { BrowserTab, css, open_tab, wait }
 
-import ./browsing { open_with, press, totals }
-import ./fixtures { printed_pages, small_job }
+import ./browsing { open_with, press, printed_pages, totals }
+import ./fixtures { small_job }
 import ./job { Job }
 
 with test_tabs

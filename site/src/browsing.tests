@@ -29,3 +29,30 @@ pub fn update(tab: BrowserTab, typed: Str, meant: Str) {
 }
 
 pub fn totals(tab: BrowserTab) -> Text { tab.texts(css(".totals li")).join(", ") }
+
+// The texts that match `selector`, on each page that has been sent to the printer.
+fn texts_by_page(tab: BrowserTab, selector: Str) -> List<List<Text>> {
+  tab.set_printing(true)
+  pages = List.filled_by(
+    tab.count(css(".page")),
+    at => tab.texts(css(".page:nth-child({at + 1}) {selector}")),
+  )
+
+  tab.set_printing(false)
+  pages
+}
+
+// The same, for all the pages together.
+pub fn on_paper(tab: BrowserTab, selector: Str) -> List<Text> {
+  texts_by_page(tab, selector).flat_map(texts => texts)
+}
+
+// Whose cards are on each page, by the first words of their names.
+pub fn printed_pages(tab: BrowserTab) -> List<Text> {
+  texts_by_page(tab, ".owner").map(owners => owners.map(owner => owner.cut(' ').0).join(" "))
+}
+
+// The first line of each card on each page.
+pub fn first_lines(tab: BrowserTab) -> List<Text> {
+  texts_by_page(tab, ".wording > text:first-child").map(lines => lines.join(" | "))
+}

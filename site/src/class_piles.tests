@@ -1,10 +1,10 @@
 // The cases for a pile for each class, on the page.
 import test_tabs { BrowserTab, css, open_tab, wait }
 
-import ./browsing { open_with, press, totals }
+import ./browsing { first_lines, on_paper, open_with, press, totals }
 import ./fixtures { concert_job, with_class_piles }
 import ./school { Class }
-import ./topping { has_nothing_listed, open_printed, retype, sent }
+import ./topping { has_nothing_listed, open_printed, retype }
 
 with test_tabs
 
@@ -19,13 +19,6 @@ fn listed_piles(tab: BrowserTab) -> List<Text> {
 
 // The instructions that say which sheets to take.
 fn taken_piles(tab: BrowserTab) -> List<Text> { tab.texts(css(".instructions .starts-pile")) }
-
-fn on_paper(tab: BrowserTab, selector: Str) -> List<Text> {
-  tab.set_printing(true)
-  found = tab.texts(css(".page {selector}"))
-  tab.set_printing(false)
-  found
-}
 
 const oak_and_elm: List<Text> = [
   "Take sheets 1–3 as pile A, for Oak",
@@ -46,7 +39,7 @@ test "each class has its own sheets, which name it and are numbered straight thr
   toggle_box(tab)
   expect listed_piles(tab) == ["Pile A, for Oak: 3 sheets", "Pile B, for Elm: 2 sheets"]
   press(tab, ["Print", "I reload the paper to print the backs", "Print 5 sheets: fronts"])
-  expect sent(tab) == fronts
+  expect first_lines(tab) == fronts
   expect on_paper(tab, ".sheet-label") == [
     "Pile A · sheet 1 of 5 · Oak",
     "Pile A · sheet 2 of 5 · Oak",
@@ -79,7 +72,7 @@ test "backs, instructions and reprints keep a pile for each class once the box i
   tab.reload()
   expect listed_piles(tab) == ["Pile A: 5 sheets"]
   press(tab, ["Print", "Print all: backs"])
-  expect sent(tab) == [
+  expect first_lines(tab) == [
     "Zoo reply for Ada Lee",
     "Zoo reply for Ben Cole | Concert reply for Ada Lee",
     "Zoo reply for Cy Dunn",
@@ -89,7 +82,7 @@ test "backs, instructions and reprints keep a pile for each class once the box i
   tab.click("Cut and stack")
   expect taken_piles(tab) == oak_and_elm
   press(tab, ["Reprint", "Sheet 2", "Print 1 sheet again: fronts"])
-  expect sent(tab) == [fronts[1]]
+  expect first_lines(tab) == [fronts[1]]
   tab.click("Top up")
   expect has_nothing_listed(tab)
 }
@@ -112,7 +105,7 @@ test "a job and a print from before there was a box keep their shared pile" {
   tab.click("With my changes")
   expect taken_piles(tab) == oak_and_elm
   press(tab, ["As printed", "Reprint", "Sheet 2", "Print 1 sheet again"])
-  expect sent(tab)[0] == "Ben Cole to Zoo for £5 | Di Moss to Zoo for £5"
+  expect first_lines(tab)[0] == "Ben Cole to Zoo for £5 | Di Moss to Zoo for £5"
   tab.click("Top up")
   expect has_nothing_listed(tab)
 }
@@ -125,7 +118,7 @@ test "a top-up follows today's setting, and keeps it" {
   retype(tab, "Oak", "Ada Lee #choir\nBen Cole\nCy Dunn\nFlo Abbot #choir")
   retype(tab, "Elm", "Di Moss\nEd Park #choir\nGus Able")
   tab.click("Print top-up 1: fronts")
-  expect sent(tab) == [
+  expect first_lines(tab) == [
     "2 slips for Mr Bell | Flo Abbot to Concert for £3",
     "Flo Abbot to Zoo for £5",
     "1 slip | Gus Able to Zoo for £5",
@@ -139,13 +132,13 @@ test "a top-up follows today's setting, and keeps it" {
   toggle_box(tab)
   tab.reload()
   press(tab, ["Top up", "Print top-up 1: backs"])
-  expect sent(tab)
+  expect first_lines(tab)
     == ["Concert reply for Flo Abbot", "Zoo reply for Flo Abbot", "Zoo reply for Gus Able"]
   tab.click("Cut top-up 1")
   expect taken_piles(tab)
     == ["Take sheets 1–2 as pile A, for Oak", "Take sheet 3 as pile B, for Elm"]
   press(tab, ["Reprint top-up 1", "Sheet 2", "Print 1 sheet again: fronts"])
-  expect sent(tab) == ["Flo Abbot to Zoo for £5"]
+  expect first_lines(tab) == ["Flo Abbot to Zoo for £5"]
 }
 
 test "the sample school takes one more sheet, and the box stays ticked" {

@@ -1,5 +1,4 @@
-import test_tabs { BrowserTab, css }
-
+// The jobs that tests start from.
 import ./job { Job, Setup }
 import ./run { Run }
 import ./school { Class, Trip }
@@ -78,18 +77,6 @@ pub fn with_class_piles(job: Job) -> Job {
 }
 
 pub fn planned(job: Job) -> Run { run.plan(job) else panic("the job has something to print") }
-
-// Whose cards are on each page that has been sent to the printer.
-pub fn printed_pages(tab: BrowserTab) -> List<Text> {
-  tab.set_printing(true)
-  pages = List.filled_by(tab.count(css(".page")), at => {
-    owners = tab.texts(css(".page:nth-child({at + 1}) .owner"))
-    owners.map(owner => owner.cut(' ').0).join(" ")
-  })
-
-  tab.set_printing(false)
-  pages
-}
 
 pub type Few = Int where 1 <= it <= 4
 pub type Several = Int where 1 <= it <= 30

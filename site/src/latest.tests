@@ -1,12 +1,12 @@
 // The latest top-up has its own backs, cutting instructions and reprints.
 import test_tabs { BrowserTab, css }
 
-import ./browsing { change_to, press, update }
+import ./browsing { change_to, first_lines, press, printed_pages, update }
 import ./desk
-import ./fixtures { concert_job, printed_pages }
+import ./fixtures { concert_job }
 import ./office { describe_printer, print_on }
 import ./printer { Printer }
-import ./topping { make_usual_changes, open_printed, retype, sent, to_print }
+import ./topping { make_usual_changes, open_printed, retype, to_print }
 
 with test_tabs
 
@@ -60,7 +60,7 @@ fn open_between_passes() -> BrowserTab {
   tab
 }
 
-test "a top-up's backs and reprints go by what was sent, after an edit, a reload or an update" {
+test "a top-up's backs and reprints go by what was after an edit, a reload or an update" {
   set_time_limit(120s)
   tab = open_between_passes()
   expect printed_pages(tab) == ["Oak Elm", "Flo Ed", "Flo Di"]
@@ -68,18 +68,18 @@ test "a top-up's backs and reprints go by what was sent, after an edit, a reload
   is_updated = each(false, true)
   if is_updated { update(tab, "Flo Abbot #choir", "Flo Abbot") } else { tab.reload() }
   press(tab, ["Top up", "Print top-up 1: backs"])
-  expect sent(tab) == [
+  expect first_lines(tab) == [
     "",
     "Zoo reply for Flo Abbot | Concert reply for Ed Park",
     "Concert reply for Flo Abbot | Zoo reply for Di Ross",
   ]
   press(tab, ["Reprint top-up 1", "Sheet 3", "Print 1 sheet again: backs"])
-  expect sent(tab) == ["Concert reply for Flo Abbot | Zoo reply for Di Ross"]
+  expect first_lines(tab) == ["Concert reply for Flo Abbot | Zoo reply for Di Ross"]
   press(tab, ["Sheet 3", "Sheet 2", "Print 1 sheet again: fronts"])
-  expect sent(tab) == ["Flo Abbot to Zoo for £5 | Ed Park to Concert for £3"]
+  expect first_lines(tab) == ["Flo Abbot to Zoo for £5 | Ed Park to Concert for £3"]
   tab.reload()
   press(tab, ["Top up", "Reprint top-up 1", "Print 1 sheet again: backs"])
-  expect sent(tab) == ["Zoo reply for Flo Abbot | Concert reply for Ed Park"]
+  expect first_lines(tab) == ["Zoo reply for Flo Abbot | Concert reply for Ed Park"]
   press(tab, ["These are finished", "Yes, it came out", "What's needed"])
   expect to_print(tab) == ["Gus Able, Oak, Zoo, new"] and tab.is_visible("Print top-up 2: fronts")
 }

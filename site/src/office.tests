@@ -46,7 +46,7 @@ pub fn print_on(tab: BrowserTab, printer: Printer, button: Str, has_backs: Bool)
   } else if printer.is_manual {
     sheets = print_backs(tab, printer, "{button}: backs", print_fronts(tab, "{button}: fronts"))
   } else {
-    faces = sent_by(tab, button)
+    faces = faces_sent_by(tab, button)
     expect faces.size % 2 == 0
     sheets = faces.chunks(2).map(pair => fronted(pair[0]).backed(pair[1], printer))
   }
@@ -56,12 +56,12 @@ pub fn print_on(tab: BrowserTab, printer: Printer, button: Str, has_backs: Bool)
 
 // These two return the sheets in the order that they go through the printer.
 pub fn print_fronts(tab: BrowserTab, button: Str) -> List<Piece> {
-  sent_by(tab, button).map(face => fronted(face))
+  faces_sent_by(tab, button).map(face => fronted(face))
 }
 
 pub fn print_backs(tab: BrowserTab, printer: Printer, button: Str, fronts: [Piece]) -> List<Piece> {
   fed: List<Piece> = if printer.refeeds_backward { fronts.reversed() } else { fronts }
-  faces = sent_by(tab, button)
+  faces = faces_sent_by(tab, button)
   expect faces.size == fed.size
   List.filled_by(fed.size, at => fed[at].backed(faces[at], printer))
 }
@@ -89,7 +89,7 @@ fn Piece.backed(self, face: Face, printer: Printer) -> Piece {
   Piece { ..self, back }
 }
 
-fn sent_by(tab: BrowserTab, button: Str) -> List<Face> {
+fn faces_sent_by(tab: BrowserTab, button: Str) -> List<Face> {
   tab.click(button)
   tab.set_printing(true)
   var faces = List<Face>()

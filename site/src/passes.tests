@@ -33,13 +33,14 @@ type Deed =
 type Deeds = List<Deed> where it.size <= 8
 
 // Each rewording adds a tick box to both sides, which tells the versions of a sheet apart.
-data Sent { sheet: Text, boxes: Int }
+data Version { sheet: Text, boxes: Int }
 
-fn sent(tab: BrowserTab) -> List<Sent> {
+// This needs no print styles, which would move the test to Chromium.
+fn printed_versions(tab: BrowserTab) -> List<Version> {
   List.filled_by(tab.count(css(".page")), at => {
     page = ".page:nth-child({at + 1})"
     label = tab.attribute(css("{page} .sheet"), "aria-label") else panic("a sheet has a label")
-    Sent { sheet: label.cut(',').0, boxes: tab.count(css("{page} .tick-box")) }
+    Version { sheet: label.cut(',').0, boxes: tab.count(css("{page} .tick-box")) }
   })
 }
 
@@ -63,7 +64,7 @@ test "backs go behind their own fronts, whatever she does between the passes" (
   deeds: Deeds,
 ) {
   set_time_limit(120s)
-  var job = small_job(), printed = Map<Batch, List<Sent>>(), feeds_backward = false
+  var job = small_job(), printed = Map<Batch, List<Version>>(), feeds_backward = false
   tab = open_with(job)
   press(tab, ["Print", "I reload the paper to print the backs"])
   for deed in [Deed.fronts(first)] + deeds {
@@ -71,7 +72,7 @@ test "backs go behind their own fronts, whatever she does between the passes" (
       :fronts(batch) => {
         if buttons(tab, batch, "fronts").is_empty() { tab.click("Sheet 2") }
         tab.click(buttons(tab, batch, "fronts")[0])
-        printed[batch] = sent(tab)
+        printed[batch] = printed_versions(tab)
 
         // The sheets that a reprint was to replace are no longer the ones on her desk.
         if batch is :whole { _ = printed.swap_remove(:again) }
@@ -106,14 +107,14 @@ test "backs go behind their own fronts, whatever she does between the passes" (
     if printed.get(batch) is some(fronts) {
       expect offered.size == 1
       tab.click(offered[0])
-      expect sent(tab) == (if feeds_backward { fronts.reversed() } else { fronts })
+      expect printed_versions(tab) == (if feeds_backward { fronts.reversed() } else { fronts })
     } else if batch is :again and printed.get(:whole) is some(fronts) {
       // These finish some of the whole job's sheets.
       expect not tab.is_visible("These are finished")
-      fed: List<Sent> = if feeds_backward { fronts.reversed() } else { fronts }
+      fed: List<Version> = if feeds_backward { fronts.reversed() } else { fronts }
       for button in offered {
         tab.click(button)
-        backs = sent(tab)
+        backs = printed_versions(tab)
         expect backs == fed.filter(front => backs.has(front))
       }
     } else {

@@ -47,14 +47,3 @@ pub fn to_take_back(tab: BrowserTab) -> Text {
 pub fn has_nothing_listed(tab: BrowserTab) -> Bool {
   to_print(tab).is_empty() and to_take_back(tab) == ""
 }
-
-// The first line of each card on each page that has been sent to the printer.
-pub fn sent(tab: BrowserTab) -> List<Text> {
-  tab.set_printing(true)
-  pages = List.filled_by(tab.count(css(".page")), at => {
-    tab.texts(css(".page:nth-child({at + 1}) .wording > text:first-child")).join(" | ")
-  })
-
-  tab.set_printing(false)
-  pages
-}

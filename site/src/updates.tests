@@ -1,8 +1,8 @@
 // What's been printed outlasts an update of the page.
 import test_tabs { BrowserTab, css, open_tab }
 
-import ./browsing { change_to, open_with, press, totals, update }
-import ./fixtures { printed_pages, small_job }
+import ./browsing { change_to, on_paper, open_with, press, printed_pages, totals, update }
+import ./fixtures { small_job }
 import ./job { Job, Setup }
 import ./school { Trip }
 import ./topping { to_print, to_take_back }
@@ -56,11 +56,9 @@ table Misreading | typed: Str  | meant: Str {
 }
 
 // All that's written on the pages that a button sends.
-fn sent_by(tab: BrowserTab, button: Str) -> List<Text> {
+fn words_sent_by(tab: BrowserTab, button: Str) -> List<Text> {
   tab.click(button)
-  tab.set_printing(true)
-  words = tab.texts(css(".page text"))
-  tab.set_printing(false)
+  words = on_paper(tab, "text")
   expect not words.is_empty()
   words
 }
@@ -70,13 +68,14 @@ fn backs_in(card: Str) -> Text { css("{card} button", showing: ": backs") }
 // What the page gives her for the sheets of the main print.
 fn for_main_print(tab: BrowserTab) -> List<List<Text>> {
   tab.click("Print")
-  backs = sent_by(tab, backs_in(`:is([aria-label="All sheets"], [aria-label="Earlier backs"])`))
+  backs =
+    words_sent_by(tab, backs_in(`:is([aria-label="All sheets"], [aria-label="Earlier backs"])`))
   tab.click("Cut and stack")
   cutting = tab.texts(css(".instructions li")) + tab.texts(css(".mat text"))
   press(tab, ["Reprint", "Sheet 1"])
   places = tab.texts(css("tbody td"))
-  missed_backs = sent_by(tab, "Print 1 sheet again: backs")
-  fronts = sent_by(tab, "Print 1 sheet again: fronts")
+  missed_backs = words_sent_by(tab, "Print 1 sheet again: backs")
+  fronts = words_sent_by(tab, "Print 1 sheet again: fronts")
   tab.click("These are finished")
   [backs, cutting, places, missed_backs, fronts]
 }
@@ -92,16 +91,16 @@ test "every kept copy gives what it did before an update, however that reads the
   job.classes[1].list += "\nFay Tan"
   change_to(tab, job)
   press(tab, ["Print", "Print 3 sheets: fronts", "Print a test: fronts"])
-  test_backs = sent_by(tab, "Print a test: backs")
+  test_backs = words_sent_by(tab, "Print a test: backs")
   latest = for_main_print(tab)
   press(tab, ["Sheet 2", "Print 2 sheets again: fronts"])
-  reprint_backs = sent_by(tab, "Print 2 sheets again: backs")
+  reprint_backs = words_sent_by(tab, "Print 2 sheets again: backs")
 
   update(tab, misreading.typed, misreading.meant)
   tab.click("Reprint")
-  expect sent_by(tab, "Print 2 sheets again: backs") == reprint_backs
+  expect words_sent_by(tab, "Print 2 sheets again: backs") == reprint_backs
   press(tab, ["These are finished", "Print"])
-  expect sent_by(tab, "Print a test: backs") == test_backs
+  expect words_sent_by(tab, "Print a test: backs") == test_backs
   expect for_main_print(tab) == latest
   tab.click("No, I canceled it")
   expect for_main_print(tab) == earlier

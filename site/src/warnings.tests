@@ -1,8 +1,8 @@
 // What the page says about lines that may cost a child their slip.
 import test_tabs { BrowserTab, css, open_tab }
 
-import ./browsing { open_with }
-import ./fixtures { printed_pages, small_job, zoo_job }
+import ./browsing { open_with, printed_pages }
+import ./fixtures { small_job, zoo_job }
 import ./job { Job }
 import ./names { NameOrder }
 import ./school { Audience, Class, Trip }

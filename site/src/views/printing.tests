@@ -1,7 +1,7 @@
 import test_tabs { BrowserTab, css }
 
-import ../browsing { open_with, press }
-import ../fixtures { printed_pages, small_job }
+import ../browsing { open_with, press, printed_pages }
+import ../fixtures { small_job }
 import ../job { Job }
 import ../office { describe_printer, is_near, print_backs, print_fronts }
 import ../printer { Printer }

@@ -1,7 +1,7 @@
 import test_tabs { css }
 
-import ../browsing { open_with, press }
-import ../fixtures { printed_pages, small_job }
+import ../browsing { open_with, press, printed_pages }
+import ../fixtures { small_job }
 import ../office { Piece, describe_printer, print_on }
 import ../printer { Printer }
 

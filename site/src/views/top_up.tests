@@ -1,13 +1,12 @@
 import json
 import test_tabs { css, open_tab }
 
-import ../browsing { change_to, open_with, press }
-import ../fixtures { concert_job, printed_pages }
+import ../browsing { change_to, first_lines, on_paper, open_with, press, printed_pages }
+import ../fixtures { concert_job }
 import ../job { Job }
 import ../school { Class }
 import ../topping {
-  has_nothing_listed, make_usual_changes, usual_slips, open_printed, retype, sent, to_print,
-  to_take_back,
+  has_nothing_listed, make_usual_changes, usual_slips, open_printed, retype, to_print, to_take_back,
 }
 
 with test_tabs
@@ -100,12 +99,11 @@ test "a child who joins the sample school costs one sheet, which says that it's 
   expect tab.texts(css(`[aria-label="Sheet 1, front"] .owner`))
     == ["3 Oak divider", "Nia Baker, 3 Oak"]
   tab.click("Print top-up 1")
-  expect sent(tab) == ["1 slip for Mr Bell | Science Museum", "Reply: Science Museum"]
-  tab.set_printing(true)
-  expect tab.texts(css(".page .band")) == ["Top-up 1 · 3 Oak", "Top-up 1 · 3 Oak"]
-  expect tab.texts(css(".page .sheet-label")) == ["Top-up 1 · Pile A · sheet 1 of 1"]
+  expect first_lines(tab) == ["1 slip for Mr Bell | Science Museum", "Reply: Science Museum"]
+  expect on_paper(tab, ".band") == ["Top-up 1 · 3 Oak", "Top-up 1 · 3 Oak"]
+  expect on_paper(tab, ".sheet-label") == ["Top-up 1 · Pile A · sheet 1 of 1"]
   feet: List<Text> = ["Top-up 1 · No. 1 · sheet 1 · A1", "Top-up 1 · No. 2 · sheet 1 · A2"]
-  expect tab.texts(css(".page .place")) == feet + feet
+  expect on_paper(tab, ".place") == feet + feet
 }
 
 test "only wording that's too long on its own slips stops a top-up, and warnings never do" {
@@ -171,7 +169,7 @@ test "a top-up has just the new and the lost slips, and leaves the main print's 
   expect to_print(tab) == usual_slips and to_take_back(tab) == di_moss
   expect tab.is_visible("Top-up 1 has 4 slips on 3 sheets")
   tab.click("Print top-up 1")
-  expect sent(tab) == [
+  expect first_lines(tab) == [
     "2 slips for Mr Bell | 2 slips",
     "",
     "Flo Abbot to Zoo for £5 | Ed Park to Concert for £3",
@@ -180,7 +178,7 @@ test "a top-up has just the new and the lost slips, and leaves the main print's 
     "Concert reply for Flo Abbot | Zoo reply for Di Ross",
   ]
   press(tab, ["Reprint", "Sheet 2", "Print 1 sheet again"])
-  expect sent(tab)[0] == "Ben Cole to Zoo for £5 | Di Moss to Zoo for £5"
+  expect first_lines(tab)[0] == "Ben Cole to Zoo for £5 | Di Moss to Zoo for £5"
 }
 
 test "a canceled top-up is offered again, and one that came out is remembered" {
@@ -204,7 +202,7 @@ test "a canceled top-up is offered again, and one that came out is remembered" {
   if was_taken_back {
     expect to_print(tab) == ["Di Moss, Elm, Zoo, new"]
     tab.click("Print top-up 2")
-    expect sent(tab) == ["1 slip | Di Moss to Zoo for £5", "Zoo reply for Di Moss"]
+    expect first_lines(tab) == ["1 slip | Di Moss to Zoo for £5", "Zoo reply for Di Moss"]
   } else {
     expect to_print(tab).is_empty()
   }
