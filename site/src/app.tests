@@ -1,15 +1,14 @@
 import json
 import test_tabs { BrowserTab, css, open_tab, wait }
 
-import ./browsing { open_with, press, printed_pages, totals }
+import ./browsing { open_at, open_with, press, printed_pages, totals }
 import ./fixtures { small_job }
 import ./job { Job }
 
 with test_tabs
 
 test "a sheet has the merged wording of every other card" {
-  tab = open_with(small_job())
-  tab.click("Print")
+  tab = open_at("Print", small_job())
   expect tab.texts(css(`[aria-label="Sheet 1, front"] .wording text`)) == [
     "6 slips for Mr Bell",
     "3 × Zoo",

@@ -10,6 +10,12 @@ pub fn open_with(job: Job) -> BrowserTab {
   tab
 }
 
+pub fn open_at(step: Str, job: Job) -> BrowserTab {
+  tab = open_with(job)
+  tab.click(step)
+  tab
+}
+
 pub fn press(tab: BrowserTab, buttons: [Str]) {
   for button in buttons { tab.click(button) }
 }

@@ -1,7 +1,7 @@
 // These go all the way from a job to the bundles, through the printed pages and the written words.
 import test_tabs { BrowserTab, css }
 
-import ./browsing { open_with }
+import ./browsing { open_at }
 import ./desk
 import ./fixtures { concert_job, small_job, with_class_piles }
 import ./job { Job, Setup }
@@ -80,8 +80,7 @@ test "the written instructions turn the printed sheets into ordered bundles, on 
     (false, 60_000, 70_000, 10, 2),    // One pile, with a blank stack and a half-blank one.
   )
 
-  tab = open_with(school_job(Setup { is_landscape, slip_width, slip_height, cutter_limit }))
-  tab.click("Print")
+  tab = open_at("Print", school_job(Setup { is_landscape, slip_width, slip_height, cutter_limit }))
   sheets = print_on(tab, Printer {}, "Print {sheet_count} sheets", true)
   expect_bundles(tab, sheets, cutter_limit)
 }
@@ -97,8 +96,7 @@ test "the bundles are the same from every kind of printer" {
   }
 
   setup = Setup { is_landscape: true, slip_width: 70_000, slip_height: 95_000, cutter_limit: 2 }
-  tab = open_with(school_job(setup))
-  tab.click("Print")
+  tab = open_at("Print", school_job(setup))
   describe_printer(tab, printer)
   expect_bundles(tab, print_on(tab, printer, "Print 3 sheets", true), 2)
 }
@@ -114,8 +112,7 @@ test "she's never told to cut more than the cutter takes, though its limit chang
     cutter_limit: printed_limit,
   }
 
-  tab = open_with(school_job(setup))
-  tab.click("Print")
+  tab = open_at("Print", school_job(setup))
   sheets = print_on(tab, Printer {}, "Print 3 sheets", true)
   tab.click("Paper and cutter")
   tab.type("Sheets that it cuts at once", "{limit}")
@@ -134,8 +131,7 @@ test "with a pile for each class, the bundles are the same, on any grid and with
 
   setup = Setup { is_landscape, slip_width, slip_height, cutter_limit: printed_limit }
   printer = Printer { is_manual: is_landscape, stacks_backward: is_landscape }
-  tab = open_with(with_class_piles(school_job(setup)))
-  tab.click("Print")
+  tab = open_at("Print", with_class_piles(school_job(setup)))
   describe_printer(tab, printer)
   sheets = print_on(tab, printer, "Print {sheet_count} sheets", true)
   tab.click("Paper and cutter")
@@ -145,8 +141,7 @@ test "with a pile for each class, the bundles are the same, on any grid and with
 
 test "Oak's bundle is finished before Elm's pile is picked up, and needs none of Elm's sheets" {
   set_time_limit(120s)
-  tab = open_with(with_class_piles(concert_job()))
-  tab.click("Print")
+  tab = open_at("Print", with_class_piles(concert_job()))
   sheets = print_on(tab, Printer {}, "Print 5 sheets", true)
   tab.click("Cut and stack")
   steps = tab.texts(css(".instructions li"))

@@ -1,7 +1,7 @@
 // The cases for a pile for each class, on the page.
 import test_tabs { BrowserTab, css, open_tab, wait }
 
-import ./browsing { first_lines, on_paper, open_with, press, totals }
+import ./browsing { first_lines, on_paper, open_at, open_with, press, totals }
 import ./fixtures { concert_job, with_class_piles }
 import ./school { Class }
 import ./topping { has_nothing_listed, open_printed, retype }
@@ -160,8 +160,7 @@ test "the sample school takes one more sheet, and the box stays ticked" {
 }
 
 test "a class that's too thick for the cutter gets more piles, and shares none" {
-  tab = open_with(with_class_piles(concert_job()))
-  tab.click("Paper and cutter")
+  tab = open_at("Paper and cutter", with_class_piles(concert_job()))
   tab.type("Sheets that it cuts at once", "2")
   tab.press("enter")
   expect listed_piles(tab)

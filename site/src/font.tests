@@ -1,7 +1,7 @@
 import test_tabs { css }
 import unicode
 
-import ./browsing { change_to, open_with }
+import ./browsing { change_to, open_at }
 import ./fixtures { small_job }
 import ./job { Job, Setup }
 
@@ -16,8 +16,7 @@ fn slip_job(front: Str, setup: Setup) -> Job {
 }
 
 test "a rule that's made of dashes stays on its slip" {
-  tab = open_with(slip_job("—".repeat(60), Setup {}))
-  tab.click("Trips")
+  tab = open_at("Trips", slip_job("—".repeat(60), Setup {}))
   slip = tab.bounding_boxes(css(".loose"))[0]
   lines = tab.bounding_boxes(css(".wording text"))
   expect not lines.is_empty() and lines.all(line => line.x + line.width <= slip.x + slip.width)
@@ -36,8 +35,7 @@ test "no letter or punctuation mark is drawn wider than it was measured" {
     .filter(char => unicode.is_printable(char) and char != '_')
   is_bold = each(false, true)
   setup = Setup { paper: :a3, slip_width: 280_000, slip_height: 400_000 }
-  tab = open_with(slip_job("", setup))
-  tab.click("Trips")
+  tab = open_at("Trips", slip_job("", setup))
   var too_wide = List<Text>()
   for some_chars in chars.chunks(80) {
     words = some_chars.map(char => "{char}".repeat(30))

@@ -12,7 +12,7 @@ const list_field = "Children, one on each line"
 const front_field = "Wording on the front"
 
 // Asking for the layout moves a test to Chromium, whose undo steps these are about.
-fn open_at(step: Str, job: Job = zoo_job()) -> BrowserTab {
+fn open_in_chromium(step: Str, job: Job = zoo_job()) -> BrowserTab {
   tab = open_with(job)
   _ = tab.bounding_box(css("main"))
   tab.click(step)
@@ -29,7 +29,7 @@ fn paste_for_oak(tab: BrowserTab) {
 }
 
 test "Ctrl+Z doesn't add a list that she typed over to one that she pasted" {
-  tab = open_at("Classes")
+  tab = open_in_chromium("Classes")
   tab.type(list_field, "Flo Abbot")
   paste_for_oak(tab)
   for _ in 0..3 {
@@ -39,7 +39,7 @@ test "Ctrl+Z doesn't add a list that she typed over to one that she pasted" {
 }
 
 test "Ctrl+Z doesn't add wording that she typed over to a field that she inserted" {
-  tab = open_at("Trips")
+  tab = open_in_chromium("Trips")
   tab.type(front_field, "Dear ")
   tab.click("Insert child on the front")
   for _ in 0..2 {
@@ -50,7 +50,7 @@ test "Ctrl+Z doesn't add wording that she typed over to a field that she inserte
 }
 
 test "Ctrl+Z still undoes her typing, as far back as the text that the page put there" {
-  tab = open_at("Classes")
+  tab = open_in_chromium("Classes")
   paste_for_oak(tab)
   tab.type(list_field, "Flo Abbot")
   for _ in 0..3 { tab.press("ctrl+z") }
@@ -110,7 +110,7 @@ test "undoing and redoing give each field text that it has had, whatever changed
   set_time_limit(120s)
   change = Change.all[each(0..Change.all.size)]
   is_retyped = each(false, true)
-  tab = open_at(change.step, job: full_job())
+  tab = open_in_chromium(change.step, job: full_job())
   if change is :unpaste { paste_for_oak(tab) }
   labels = tab.texts(css(any_field))
   var had = Map.of(labels, label => (label, [tab.value(label)] + List<Text>()))

@@ -36,7 +36,7 @@ test "backs and a reprint are for the children on the fronts, though an update r
 }
 
 // The small job, but only Bea goes to the pool.
-fn choir_job() -> Job {
+fn pool_for_bea_job() -> Job {
   var job = small_job()
   job.classes[0].list = "Bea Moss #choir\nAnn Young\nCy Adams"
   job.trips[1] = Trip { ..job.trips[1], audience: :only_group, group: "CHOIR" }
@@ -83,7 +83,7 @@ fn for_main_print(tab: BrowserTab) -> List<List<Text>> {
 test "every kept copy gives what it did before an update, however that reads the same lines" {
   set_time_limit(120s)
   misreading = Misreading.all[each(0..Misreading.all.size)]
-  var job = choir_job()
+  var job = pool_for_bea_job()
   tab = open_with(job)
   press(tab, ["Print", "I reload the paper to print the backs", "Print 2 sheets: fronts"])
 
@@ -242,7 +242,7 @@ test "an earlier version's print can be topped up, with its warning" {
 
 test "what's out goes by the children who were printed, though an update reads them differently" {
   set_time_limit(120s)
-  tab = open_with(choir_job())
+  tab = open_with(pool_for_bea_job())
   press(tab, ["Print", "Print 2 sheets"])
   update(tab, "Cy Adams", "Cyrus Adams")
   tab.click("Top up")

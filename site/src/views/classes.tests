@@ -1,13 +1,12 @@
 import test_tabs { BrowserTab, css }
 
-import ../browsing { open_with, press, totals }
+import ../browsing { open_at, open_with, press, totals }
 import ../fixtures { small_job, zoo_job }
 
 with test_tabs
 
 test "a pasted list is sorted, counted and kept" {
-  tab = open_with(small_job())
-  tab.click("Classes")
+  tab = open_at("Classes", small_job())
   expect totals(tab) == "8 slips, 2 dividers, 3 sheets, 2 piles"
   tab.click("Edit Elm")
   tab.type("Children, one on each line", "Mia Cole\n\nAbbot, Zed\nAl Ward\nJo Best\nKit Dale\n")
@@ -20,8 +19,7 @@ test "a pasted list is sorted, counted and kept" {
 }
 
 test "Undo puts a class back in its place and on its trips, even after another is added" {
-  tab = open_with(small_job())
-  tab.click("Classes")
+  tab = open_at("Classes", small_job())
   tab.click("Remove this class")
   expect totals(tab) == "2 slips, 1 divider, 1 sheet, 1 pile"
   tab.click("Add a class")
@@ -35,8 +33,7 @@ test "Undo puts a class back in its place and on its trips, even after another i
 const rows_field = "A row for each child, with their name and class"
 
 test "a pasted spreadsheet adds one class, and replaces the list of another" {
-  tab = open_with(small_job())
-  tab.click("Classes")
+  tab = open_at("Classes", small_job())
   tab.click("Paste a spreadsheet…")
   expect tab.is_disabled("Use these lists")
   tab.type(rows_field, "Ash\tJo Kim\nelm\tAda Lee")
@@ -53,8 +50,7 @@ test "a pasted spreadsheet adds one class, and replaces the list of another" {
 }
 
 test "a class that's moved is printed in its new place" {
-  tab = open_with(small_job())
-  tab.click("Classes")
+  tab = open_at("Classes", small_job())
   tab.press_in("Move Elm", "space")
   tab.press("up")
   tab.press("space")
@@ -64,8 +60,7 @@ test "a class that's moved is printed in its new place" {
 }
 
 test "a pasted list finds its class, though a space in the name was doubled" {
-  tab = open_with(small_job())
-  tab.click("Classes")
+  tab = open_at("Classes", small_job())
   tab.type("Class name", "3  Oak")
   tab.click("Paste a spreadsheet…")
   tab.type(rows_field, "Jo Kim\t3  Oak")

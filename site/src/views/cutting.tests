@@ -1,19 +1,13 @@
-import test_tabs { BrowserTab, css, open_tab, wait }
+import test_tabs { css, open_tab, wait }
 
-import ../browsing { open_with, press }
+import ../browsing { open_at, open_with, press }
 import ../fixtures { small_job }
 
 with test_tabs
 
-fn open_cutting() -> BrowserTab {
-  tab = open_with(small_job())
-  tab.set_frame_rate(4)
-  tab.click("Cut and stack")
-  tab
-}
-
 test "the mat shows each stack's name and its top card, and keeps its place" {
-  tab = open_cutting()
+  tab = open_at("Cut and stack", small_job())
+  tab.set_frame_rate(4)
   expect tab.is_disabled("Previous step")
   expect tab.texts(css(".tag")) == ["A1", "A2", "A3", "A4"]
   expect tab.texts(css(".mat .owner"))
@@ -28,7 +22,8 @@ test "the mat shows each stack's name and its top card, and keeps its place" {
 }
 
 test "it plays through to the bundles, can be paused, and then starts over" {
-  tab = open_cutting()
+  tab = open_at("Cut and stack", small_job())
+  tab.set_frame_rate(4)
   tab.click("Play")
   wait(2s)
   tab.click("Pause")
@@ -43,7 +38,8 @@ test "it plays through to the bundles, can be paused, and then starts over" {
 }
 
 test "it carries on if another tab shortens the job" {
-  tab = open_cutting()
+  tab = open_at("Cut and stack", small_job())
+  tab.set_frame_rate(4)
   tab.click("Put B1 on top of B2")
   var job = small_job()
   job.trips.truncate(1)
@@ -66,7 +62,8 @@ test "once she prints again, the instructions go back to following the paper" {
 }
 
 test "the instructions for a new print start at their first step" {
-  tab = open_cutting()
+  tab = open_at("Cut and stack", small_job())
+  tab.set_frame_rate(4)
   press(tab, ["Put B1 on top of B2", "Classes"])
   tab.type("Children, one on each line", "Sam\n".repeat(7))
   press(tab, ["Print", "Print 5 sheets", "Cut and stack"])

@@ -1,8 +1,7 @@
 import test_tabs { BrowserTab, css }
 
-import ../browsing { open_with, press, printed_pages }
+import ../browsing { open_at, open_with, press, printed_pages }
 import ../fixtures { small_job }
-import ../job { Job }
 import ../office { describe_printer, is_near, print_backs, print_fronts }
 import ../printer { Printer }
 
@@ -12,14 +11,8 @@ const first = "Oak Cy Bea Ann"
 const second = "Cy Bea Ann Elm"
 const third = "Dev Eli"
 
-fn open_print(job: Job) -> BrowserTab {
-  tab = open_with(job)
-  tab.click("Print")
-  tab
-}
-
 test "each front is followed by its back, in the order that the printer needs" {
-  tab = open_print(small_job())
+  tab = open_at("Print", small_job())
   tab.click("Print 3 sheets")
   expect printed_pages(tab) == [first, first, second, second, third, third]
   tab.click("With the fronts up, its last sheet is on top")
@@ -33,7 +26,7 @@ test "the first card's back is printed where the flip puts it" {
     ("Short edge", "translate(15 148.5) rotate(180 45 60)"),
   )
 
-  tab = open_print(small_job())
+  tab = open_at("Print", small_job())
   tab.type("The paper is flipped on its", flip)
   expect tab.is_visible("Two-sided, flipped on the {flip.lower_ascii()}")
   tab.click("Print 3 sheets")
@@ -49,7 +42,7 @@ test "the first card's back is printed where the flip puts it" {
 }
 
 test "backs match the fronts that were printed, though a child was added in between" {
-  tab = open_print(small_job())
+  tab = open_at("Print", small_job())
   tab.click("I reload the paper to print the backs")
   tab.click("Once reloaded, the last sheet feeds first")
   tab.click("Print 3 sheets: fronts")
@@ -66,7 +59,7 @@ test "backs match the fronts that were printed, though a child was added in betw
 test "slips that have no backs are printed on one side" {
   var job = small_job()
   for edit trip in job.trips { trip.back = "" }
-  tab = open_print(job)
+  tab = open_at("Print", job)
   expect tab.is_visible("One-sided")
   tab.click("Print 3 sheets")
   expect printed_pages(tab) == [first, second, third]
@@ -75,14 +68,14 @@ test "slips that have no backs are printed on one side" {
 test "wording that would be cut off can't be printed" {
   var job = small_job()
   job.trips[1].front = "A line\n".repeat(60)
-  tab = open_print(job)
+  tab = open_at("Print", job)
   expect tab.is_disabled("Print 3 sheets")
   expect tab.has_text(css(".alert"), "The front of Pool is too long for 3 slips.")
 }
 
 // Prints the fronts of the small job, for a printer that's reloaded by hand.
 fn open_between_passes() -> BrowserTab {
-  tab = open_print(small_job())
+  tab = open_at("Print", small_job())
   tab.click("I reload the paper to print the backs")
   tab.click("Print 3 sheets: fronts")
   tab
@@ -131,7 +124,7 @@ test "the backs can still be printed, whatever another tab has done to the job s
 test "backs that were added since the sheets were printed wait for their own fronts" {
   var job = small_job()
   for edit trip in job.trips { trip.back = "" }
-  tab = open_print(job)
+  tab = open_at("Print", job)
   tab.click("Print 3 sheets")
   _ = open_with(small_job())
   tab.click("I reload the paper to print the backs")
@@ -153,7 +146,7 @@ test "backs match the latest fronts, even if the browser had no room to save the
 }
 
 test "the printout outlasts a scroll, and is put away at her next press" {
-  tab = open_print(small_job())
+  tab = open_at("Print", small_job())
   tab.click("Print 3 sheets")
   tab.scroll_by(css(".masthead"), 0.0, 100.0)
   expect printed_pages(tab).size == 6
@@ -165,7 +158,7 @@ test "backs match their fronts, though she corrected the printer's settings in b
   set_time_limit(120s)
   (stacks_backward, refeeds_backward) = each((true, false), (false, true), (true, true))
   printer = Printer { is_manual: true, stacks_backward, refeeds_backward }
-  tab = open_print(small_job())
+  tab = open_at("Print", small_job())
   tab.click("I reload the paper to print the backs")
   fronts = print_fronts(tab, "Print 3 sheets: fronts")
   tab.reload()
@@ -182,7 +175,7 @@ test "backs match their fronts, though she corrected the printer's settings in b
 }
 
 test "a test is printed in the same passes as the job, and isn't taken for it" {
-  tab = open_print(small_job())
+  tab = open_at("Print", small_job())
   press(tab, ["I reload the paper to print the backs", "Once reloaded, the last sheet feeds first"])
 
   tab.click("Print a test: fronts")
@@ -193,14 +186,14 @@ test "a test is printed in the same passes as the job, and isn't taken for it" {
 }
 
 test "the preview shows the backs where the chosen flip puts them" {
-  tab = open_print(small_job())
+  tab = open_at("Print", small_job())
   tab.type("The paper is flipped on its", "Short edge")
   expect tab.attribute(css(`[aria-label="Sheet 1, back"] .cell:first-child`), "transform")
     == "translate(15 148.5) rotate(180 45 60)"
 }
 
 test "a test's backs match its fronts, though she corrected the printer's settings in between" {
-  tab = open_print(small_job())
+  tab = open_at("Print", small_job())
   tab.click("I reload the paper to print the backs")
   tab.click("Print a test: fronts")
   tab.click("With the fronts up, its last sheet is on top")
@@ -210,7 +203,7 @@ test "a test's backs match its fronts, though she corrected the printer's settin
 }
 
 test "she's asked about a print only if it replaces a different one, and until she answers" {
-  tab = open_print(small_job())
+  tab = open_at("Print", small_job())
   press(tab, ["Print 3 sheets", "Print 3 sheets"])
   expect not tab.is_visible("Yes, it printed")
   tab.click("Classes")

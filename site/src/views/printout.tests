@@ -1,5 +1,5 @@
 import test_tabs
-import ../browsing { open_with }
+import ../browsing { open_at }
 import ../fixtures { small_job }
 import ../job { Setup }
 import ../office { describe_printer, is_near, print_on }
@@ -13,8 +13,7 @@ test "cutting on the lines leaves whole slips, each with its own back the right 
   (is_landscape, flip) = (each(false, true), each(Flip.long_edge, :short_edge))
   var job = small_job()
   job.setup = Setup { is_landscape, slip_width: 90_000, slip_height: 60_000 }
-  tab = open_with(job)
-  tab.click("Print")
+  tab = open_at("Print", job)
   describe_printer(tab, Printer { flip })
   sheets = print_on(tab, Printer { flip }, "Print 2 sheets", true)
   slips = sheets[1].slips()
@@ -50,8 +49,7 @@ test "a sheet is drawn at the true size of the paper that she's told to choose" 
   is_landscape = each(false, true)
   var job = small_job()
   job.setup = Setup { paper, is_landscape, slip_width: 60_000, slip_height: 45_000 }
-  tab = open_with(job)
-  tab.click("Print")
+  tab = open_at("Print", job)
   expect tab.is_visible("{label} paper, at 100% scale")
   [sheet] = print_on(tab, Printer {}, "Print 1 sheet", true) else panic("there's one sheet")
   (width, height) = if is_landscape { (long, short) } else { (short, long) }

@@ -1,6 +1,6 @@
 import test_tabs { css }
 
-import ../browsing { open_with, press, printed_pages }
+import ../browsing { open_at, open_with, press, printed_pages }
 import ../fixtures { small_job }
 import ../office { Piece, describe_printer, print_on }
 import ../printer { Printer }
@@ -8,16 +8,14 @@ import ../printer { Printer }
 with test_tabs
 
 test "only the picked sheets are printed, in order and with their backs" {
-  tab = open_with(small_job())
-  tab.click("Reprint")
+  tab = open_at("Reprint", small_job())
   for number in [3, 2, 1, 2] { tab.click("Sheet {number}") }
   tab.click("Print 2 sheets again")
   expect printed_pages(tab) == ["Oak Cy Bea Ann", "Oak Cy Bea Ann", "Dev Eli", "Dev Eli"]
 }
 
 test "a child's sheet can be looked up" {
-  tab = open_with(small_job())
-  tab.click("Reprint")
+  tab = open_at("Reprint", small_job())
   tab.type("Find a child", "bea")
   expect tab.texts(css("tbody td")).join("|")
     == "Bea Moss|Oak|Zoo|4|A2|Sheet 2|Bea Moss|Oak|Pool|5|A3|Sheet 1"
@@ -27,8 +25,7 @@ test "a child's sheet can be looked up" {
 }
 
 test "a reprint and the instructions match what was printed, unless she asks for her changes" {
-  tab = open_with(small_job())
-  tab.click("Print")
+  tab = open_at("Print", small_job())
   tab.click("Print 3 sheets")
   tab.click("Classes")
   tab.type("Children, one on each line", "Bea Moss\nAnn Young")
@@ -66,8 +63,7 @@ test "a reprinted sheet is the same on both sides as the one that it replaces, o
     for edit trip in job.trips { trip.back = "" }
   }
 
-  tab = open_with(job)
-  tab.click("Print")
+  tab = open_at("Print", job)
   describe_printer(tab, printer)
   originals = print_on(tab, printer, "Print 3 sheets", has_backs)
   tab.click("Classes")

@@ -1,15 +1,9 @@
 import test_tabs { BrowserTab, css }
 
-import ../browsing { open_with, totals }
+import ../browsing { open_at, totals }
 import ../fixtures { small_job }
 
 with test_tabs
-
-fn open_setup() -> BrowserTab {
-  tab = open_with(small_job())
-  tab.click("Paper and cutter")
-  tab
-}
 
 fn enter(tab: BrowserTab, field: Str, text: Str) {
   tab.type(field, text)
@@ -17,7 +11,7 @@ fn enter(tab: BrowserTab, field: Str, text: Str) {
 }
 
 test "the slip's size and the cutter decide the piles" {
-  tab = open_setup()
+  tab = open_at("Paper and cutter", small_job())
   tab.click("2 up")
   expect tab.value("Width (mm)") == "194" and tab.value("Height (mm)") == "140.5"
   expect tab.texts(css(".piles li")) == ["Pile A: 2 sheets", "Pile B: 2 sheets", "Pile C: 1 sheet"]
@@ -28,7 +22,7 @@ test "the slip's size and the cutter decide the piles" {
 }
 
 test "inches are exact, so slips that just fit a sheet do fit" {
-  tab = open_setup()
+  tab = open_at("Paper and cutter", small_job())
   tab.click("in")
   tab.type("Paper size", "US Letter")
   enter(tab, "Least margin (in)", "0.25")
@@ -42,7 +36,7 @@ test "inches are exact, so slips that just fit a sheet do fit" {
 }
 
 test "a size that can't be used is explained" {
-  tab = open_setup()
+  tab = open_at("Paper and cutter", small_job())
   enter(tab, "Width (mm)", "9")
   expect tab.is_visible("A slip's side has to be from 38.1 to 419.1 mm.")
   expect tab.value("Width (mm)") == "90"
@@ -53,15 +47,14 @@ test "a size that can't be used is explained" {
 test "it says at once when the slips are too small for their wording" {
   var job = small_job()
   job.trips[1].back = "A line\n".repeat(20)
-  tab = open_with(job)
-  tab.click("Paper and cutter")
+  tab = open_at("Paper and cutter", job)
   expect tab.count(css(".alert")) == 0
   tab.click("10 up")
   expect tab.has_text(css(".alert"), "The back of Pool is too long for 3 slips.")
 }
 
 test "the focus stays at Enter and moves on at Tab, even if the number is rounded or refused" {
-  tab = open_setup()
+  tab = open_at("Paper and cutter", small_job())
 
   // This moves the test to Chromium, where the order of the events is what's in question.
   _ = tab.bounding_box(css("main"))

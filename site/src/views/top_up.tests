@@ -1,7 +1,7 @@
 import json
 import test_tabs { css, open_tab }
 
-import ../browsing { change_to, first_lines, on_paper, open_with, press, printed_pages }
+import ../browsing { change_to, first_lines, on_paper, open_at, open_with, press, printed_pages }
 import ../fixtures { concert_job }
 import ../job { Job }
 import ../school { Class }
@@ -226,8 +226,7 @@ test "a new main print starts afresh, and canceling it brings back the top-ups a
 
 test "the Print tab counts a top-up's slips and points there, but only while it has some" {
   set_time_limit(120s)
-  tab = open_with(concert_job())
-  tab.click("Print")
+  tab = open_at("Print", concert_job())
   expect not tab.is_visible("Go to Top up")
   tab.click("Print 5 sheets")
   expect not tab.is_visible("Go to Top up")

@@ -1,20 +1,14 @@
 import test_tabs { BrowserTab, css }
 
-import ../browsing { open_with, totals }
+import ../browsing { open_at, totals }
 import ../fixtures { small_job }
 
 with test_tabs
 
-fn open_trips() -> BrowserTab {
-  tab = open_with(small_job())
-  tab.click("Trips")
-  tab
-}
-
 fn previewed(tab: BrowserTab) -> List<Text> { tab.texts(css(".preview .wording text")) }
 
 test "the preview merges what's typed, for each child in turn" {
-  tab = open_trips()
+  tab = open_at("Trips", small_job())
   tab.type("Trip name", "Farm")
   tab.type("Date", "3 May")
   tab.type("Cost", "£4")
@@ -27,7 +21,7 @@ test "the preview merges what's typed, for each child in turn" {
 }
 
 test "fields are inserted at the caret" {
-  tab = open_trips()
+  tab = open_at("Trips", small_job())
   tab.type("Wording on the front", "Café !")
   tab.press("left")
   tab.click("Insert class on the front")
@@ -38,8 +32,7 @@ test "fields are inserted at the caret" {
 test "classes and groups decide who gets a slip" {
   var job = small_job()
   job.classes[1].list += " #swim"
-  tab = open_with(job)
-  tab.click("Trips")
+  tab = open_at("Trips", job)
   tab.click("Edit Pool")
   tab.click("Elm")
   expect tab.texts(css(".picker small")) == ["5 slips", "5 slips"]
@@ -54,7 +47,7 @@ test "classes and groups decide who gets a slip" {
 }
 
 test "a new trip is for every class, and a removed one can be brought back" {
-  tab = open_trips()
+  tab = open_at("Trips", small_job())
   tab.click("Add a trip")
   expect totals(tab) == "13 slips, 2 dividers, 4 sheets, 2 piles"
   tab.click("Edit Pool")
@@ -65,7 +58,7 @@ test "a new trip is for every class, and a removed one can be brought back" {
 }
 
 test "a trip that's moved up comes first for each child" {
-  tab = open_trips()
+  tab = open_at("Trips", small_job())
   tab.press_in("Move Pool", "space")
   tab.press("up")
   tab.press("space")

@@ -53,7 +53,7 @@ test "a top-up's own instructions turn its sheets into ordered bundles, with the
 }
 
 // Sends the fronts of the usual top-up, to a printer that's reloaded by hand.
-fn open_between_passes() -> BrowserTab {
+fn open_with_top_up_fronts() -> BrowserTab {
   tab = open_printed()
   make_usual_changes(tab)
   press(tab, ["Print", "I reload the paper to print the backs", "Top up", "Print top-up 1: fronts"])
@@ -62,7 +62,7 @@ fn open_between_passes() -> BrowserTab {
 
 test "a top-up's backs and reprints go by what was after an edit, a reload or an update" {
   set_time_limit(120s)
-  tab = open_between_passes()
+  tab = open_with_top_up_fronts()
   expect printed_pages(tab) == ["Oak Elm", "Flo Ed", "Flo Di"]
   retype(tab, "Oak", "Ada Lee #choir\nBen Cole\nCy Dunn\nFlo Abbot #choir\nGus Able")
   is_updated = each(false, true)
@@ -108,7 +108,7 @@ test "the main print's backs, place in the cutting and unfinished reprint outlas
 
 test "a top-up's backs follow its fronts when the settings change, and outlast a canceled one" {
   set_time_limit(120s)
-  tab = open_between_passes()
+  tab = open_with_top_up_fronts()
   press(tab, ["Yes, it came out", "Lost: Cy Dunn, Oak, Zoo", "Print top-up 2: fronts"])
   expect not tab.is_visible("Print top-up 1: backs")
   var job = concert_job()
