@@ -1,7 +1,7 @@
 // What a press of the main Print button replaces, and what each answer about it brings back.
 import test_tabs { BrowserTab, css, wait }
 
-import ./browsing { change_to, open_with, press, printed_pages }
+import ./browsing { asked_about, change_to, open_with, press, printed_pages }
 import ./fixtures { zoo_job }
 import ./topping { to_print }
 
@@ -68,12 +68,6 @@ test "a reprint of a canceled print's sheet goes with that print" {
   expect second_back(tab) == ["Ben Di"]
 }
 
-// The size of the print that she's being asked about.
-fn asked_about(tab: BrowserTab) -> Text? {
-  question = tab.texts(css(".version span")).filter_map(it => it.strip_prefix("Did your print of "))
-  (try question.first()).cut_text(" come out?").0
-}
-
 // The first print came out, and so did one with Flo, which she hasn't answered for.
 fn open_unanswered() -> BrowserTab {
   tab = open_for_two_passes()
@@ -126,6 +120,41 @@ test "however often she repeats a press and cancels it, she can go back to the p
   }
 
   expect asked_about(tab) is none and second_back(tab) == ["Ben Di"]
+}
+
+test "she can go back through the ten latest prints, and no further" {
+  set_time_limit(120s)
+  fronts = css("button.primary", showing: ": fronts")
+  tab = open_for_two_passes()
+  tab.click(fronts)
+  for _ in 0..11 {
+    add_to_oak(tab, "Sam Young")
+    tab.click(fronts)
+  }
+
+  expect asked_about(tab) == "16 slips on 9 sheets"
+  expect tab.has_text(css(".version"), "This is the latest of 10 presses of Print")
+  for _ in 0..9 { tab.click("No, I canceled it") }
+  expect asked_about(tab) == "7 slips on 5 sheets"
+  press(tab, ["No, I canceled it", "Print all: backs"])
+  expect asked_about(tab) is none
+  expect printed_pages(tab) == ["Oak Sam", "Ben Elm", "Cy Di", "Ada Ed"]
+  tab.click("Top up")
+  expect tab.is_visible("Top-up 1 has 10 slips on 6 sheets")
+}
+
+test "canceling a first print that ended a reprint leaves nothing printed" {
+  set_time_limit(120s)
+  tab = open_for_two_passes()
+  press(tab, ["Reprint", "Sheet 2", "Print 1 sheet again: fronts"])
+  press(tab, ["Print", "Print 4 sheets: fronts", "No, I canceled it"])
+  for _ in 0..2 {
+    tab.click("Print")
+    expect tab.texts(css("button.primary")) == ["Print 4 sheets: fronts"]
+    tab.click("Top up")
+    expect tab.has_text(css(".empty"), "Print the slips first.")
+    tab.reload()
+  }
 }
 
 type Deed = print(is_changed: Bool) | answer(came_out: Bool, is_double: Bool) | reload

@@ -16,6 +16,14 @@ pub fn open_at(step: Str, job: Job) -> BrowserTab {
   tab
 }
 
+// Opens the page in a browser that has these texts saved under these keys.
+pub fn open_saved(slots: [(Str, Str)]) -> BrowserTab {
+  tab = open_tab("/")
+  for (key, text) in slots { tab.store(:local, key, text) }
+  tab.reload()
+  tab
+}
+
 pub fn press(tab: BrowserTab, buttons: [Str]) {
   for button in buttons { tab.click(button) }
 }
@@ -35,6 +43,12 @@ pub fn update(tab: BrowserTab, typed: Str, meant: Str) {
 }
 
 pub fn totals(tab: BrowserTab) -> Text { tab.texts(css(".totals li")).join(", ") }
+
+// The size of the print that she's being asked about.
+pub fn asked_about(tab: BrowserTab) -> Text? {
+  question = tab.texts(css(".version span")).filter_map(it => it.strip_prefix("Did your print of "))
+  (try question.first()).cut_text(" come out?").0
+}
 
 // The texts that match `selector`, on each page that has been sent to the printer.
 fn texts_by_page(tab: BrowserTab, selector: Str) -> List<List<Text>> {

@@ -267,6 +267,14 @@ test "marks after a name only break ties, however it's written and in either ord
     == ["Bo 2", "Bo*", "Bo Adams", "Bo Ann Kim"]
 }
 
+test "numbers, notes and marks on one list each keep to their own rule" {
+  list = "Cy Lee 2\nCy Lee 10\nCy (Junior) Lee\n(1) Al Lee*\n#4 Cher\n(new boy) #choir"
+  expect names(list, :last_name)
+    == ["(new boy)", "Cher", "Al Lee*", "Cy (Junior) Lee", "Cy Lee 10", "Cy Lee 2"]
+  expect names(list, :first_name)
+    == ["(new boy)", "Al Lee*", "Cher", "Cy (Junior) Lee", "Cy Lee 10", "Cy Lee 2"]
+}
+
 // A vowel sign isn't a mark after a name, but part of its last letter.
 expect names("Ada शर्मा\nZoe शर्म", :last_name) == ["Zoe शर्म", "Ada शर्मा"]
 

@@ -1,4 +1,5 @@
 // Ctrl+Z gives text that a field has had, or changes nothing.
+import json
 import test_tabs { BrowserTab, css }
 
 import ./browsing { change_to, open_with, press }
@@ -55,6 +56,20 @@ test "Ctrl+Z still undoes her typing, as far back as the text that the page put 
   tab.type(list_field, "Flo Abbot")
   for _ in 0..3 { tab.press("ctrl+z") }
   expect tab.value(list_field) == "Gus Able\nHal Ito\n"
+}
+
+test "Ctrl+Z doesn't undo a number that she has entered, and the focus stays in its field" {
+  limit_field = "Sheets that it cuts at once"
+  tab = open_in_chromium("Paper and cutter")
+  tab.type("Width (mm)", "95")
+  tab.press("tab")
+  for key in ["8", "5"] { tab.press(key) }
+  tab.click(limit_field)
+  for key in ["ctrl+a", "7", "enter", "ctrl+z"] { tab.press(key) }
+  expect tab.is_focused(limit_field) and tab.value(limit_field) == "7"
+  expect tab.is_visible("6 to a sheet, 2 across and 3 down")
+  expect json.decode<Job>(tab.stored(:local, "job") else "").setup
+    == Setup { ..zoo_job().setup, slip_width: 95_000, slip_height: 85_000, cutter_limit: 7 }
 }
 
 // Every field for text or a number has something in it, and `other_job` has something else.

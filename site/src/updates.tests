@@ -1,7 +1,9 @@
 // What's been printed outlasts an update of the page.
 import test_tabs { BrowserTab, css, open_tab }
 
-import ./browsing { change_to, on_paper, open_with, press, printed_pages, totals, update }
+import ./browsing {
+  change_to, on_paper, open_saved, open_with, press, printed_pages, totals, update,
+}
 import ./fixtures { small_job }
 import ./job { Job, Setup }
 import ./school { Trip }
@@ -118,13 +120,8 @@ const old_job = """
 const old_printer =
   `{"flip":"long_edge","is_manual":true,"stacks_backward":false,"refeeds_backward":false}`
 
-fn open_saved(slots: [(Str, Str)]) -> BrowserTab {
-  tab = open_tab("/")
-  tab.store(:local, "job", old_job)
-  tab.store(:local, "printer", old_printer)
-  for (key, text) in slots { tab.store(:local, key, text) }
-  tab.reload()
-  tab
+fn open_old_job(slots: [(Str, Str)]) -> BrowserTab {
+  open_saved([("job", old_job), ("printer", old_printer)] + slots)
 }
 
 fn steps_with_notice(tab: BrowserTab) -> List<Text> {
@@ -141,7 +138,7 @@ fn steps_with_notice(tab: BrowserTab) -> List<Text> {
 }
 
 test "an earlier version's print opens, and says what it is until the job is printed again" {
-  tab = open_saved([("printed", old_job), ("first_pass", old_printer)])
+  tab = open_old_job([("printed", old_job), ("first_pass", old_printer)])
   expect totals(tab) == "3 slips, 1 divider, 2 sheets, 1 pile"
   expect steps_with_notice(tab) == ["Print", "Cut and stack", "Reprint"]
   press(tab, ["Print", "Print 2 sheets: backs"])
@@ -154,7 +151,7 @@ test "an earlier version's print opens, and says what it is until the job is pri
 }
 
 test "the notice goes with the earlier version's sheets, and not with her changes" {
-  tab = open_saved([("printed", old_job)])
+  tab = open_old_job([("printed", old_job)])
   tab.store(:local, "job", old_job.replace("Cy Dunn", "Di Moss"))
   expect steps_with_notice(tab) == ["Print", "Cut and stack", "Reprint"]
   tab.click("With my changes")
@@ -169,14 +166,14 @@ test "an earlier version's test and reprint say what they are, beside their back
     ("reprint_fronts", "Reprint", "Print 2 sheets again: backs"),
   )
 
-  tab = open_saved([(slot, "\{\"job\":{old_job},\"numbers\":[1,2],\"printer\":{old_printer}}")])
+  tab = open_old_job([(slot, "\{\"job\":{old_job},\"numbers\":[1,2],\"printer\":{old_printer}}")])
   expect steps_with_notice(tab) == [step]
   press(tab, [step, backs])
   expect printed_pages(tab) == ["Oak Cy", "Ben Ada"]
 }
 
 test "an earlier version's print says what it is once she goes back to it" {
-  tab = open_saved([])
+  tab = open_old_job([])
   press(tab, ["Print", "Print 2 sheets: fronts"])
   tab.store(:local, "earlier_prints", "[\{\"job\":{old_job}}]")
   expect steps_with_notice(tab).is_empty()
@@ -185,7 +182,7 @@ test "an earlier version's print says what it is once she goes back to it" {
 }
 
 test "a reprint outlasts going back from a print that an earlier version sent, and didn't end it" {
-  tab = open_saved([
+  tab = open_old_job([
     ("printed", old_job.replace("Cy Dunn", "Di Moss")),
     ("earlier_prints", "[\{\"job\":{old_job}}]"),
     ("reprint_fronts", "\{\"job\":{old_job},\"numbers\":[2],\"printer\":{old_printer}}"),
@@ -196,7 +193,7 @@ test "a reprint outlasts going back from a print that an earlier version sent, a
 }
 
 test "a reprint from an earlier version's copy has its own backs, after a later update" {
-  tab = open_saved([("printed", old_job)])
+  tab = open_old_job([("printed", old_job)])
   press(tab, ["Reprint", "Sheet 2", "Print 1 sheet again: fronts"])
   expect printed_pages(tab) == ["Ben Ada"]
   update(tab, "Ada Lee", "Ada Abbot")
@@ -206,7 +203,7 @@ test "a reprint from an earlier version's copy has its own backs, after a later 
 
 test "an earlier version's sheets keep their order, in which marks after a name counted" {
   marked = old_job.replace("Cy Dunn", "Zoe Lee").replace("Ada Lee", "Ada Lee -")
-  tab = open_saved([("printed", marked), ("job", marked)])
+  tab = open_old_job([("printed", marked), ("job", marked)])
   press(tab, ["Print", "Print all: backs"])
   expect printed_pages(tab) == ["Oak Zoe", "Ben Ada"]
   press(tab, ["Reprint", "Sheet 2", "Print 1 sheet again: fronts"])
@@ -222,7 +219,7 @@ test "a saved reading is followed, though no version would read the list that wa
     \{"first":"Ben","last":"Cole"}]],"cards":[\{"divider":0},\{"slip":[0,0,0]},\{"slip":[0,2,0]}]}
     """
 
-  tab = open_saved([("printed", old_job.replace(`"next_id"`, reading + `,"next_id"`))])
+  tab = open_old_job([("printed", old_job.replace(`"next_id"`, reading + `,"next_id"`))])
   expect steps_with_notice(tab).is_empty()
   press(tab, ["Print", "Print all: backs"])
   expect printed_pages(tab) == ["Oak Ben", "Ada"]
@@ -230,7 +227,7 @@ test "a saved reading is followed, though no version would read the list that wa
 
 test "an earlier version's print can be topped up, with its warning" {
   set_time_limit(120s)
-  tab = open_saved([("printed", old_job), ("job", old_job.replace("Cy Dunn", "Di Moss"))])
+  tab = open_old_job([("printed", old_job), ("job", old_job.replace("Cy Dunn", "Di Moss"))])
   tab.click("Top up")
   expect to_print(tab) == ["Di Moss, Oak, Zoo, new"]
   expect to_take_back(tab) == "Oak | Cy Dunn | Zoo, from the main print"
@@ -263,7 +260,7 @@ test "a saved ledger is followed" {
     "taken_back":[\{"position":3}]}
     """
 
-  tab = open_saved([("printed", old_job), ("top_ups", ledger)])
+  tab = open_old_job([("printed", old_job), ("top_ups", ledger)])
   tab.click("Top up")
   expect to_print(tab) == ["Ben Cole, Oak, Zoo, lost", "Ada Lee, Oak, Zoo, new"]
   expect to_take_back(tab) == "Oak | Di Moss | Zoo, from top-up 1"
@@ -285,7 +282,7 @@ test "a saved copy keeps a pile for each class, and more for one that's too thic
     .replace(`"cutter_limit":10`, `"cutter_limit":2,"has_class_piles":true`)
     .replace(`"next_id"`, reading + `,"next_id"`)
 
-  tab = open_saved([("printed", printed)])
+  tab = open_old_job([("printed", printed)])
   press(tab, ["Print", "Print all: backs"])
   expect printed_pages(tab) == ["Elm Ed", "Di", "Oak Cy", "Ben Ada", "Jo"]
 }

@@ -174,3 +174,47 @@ test "a full name is filed by the surname beside it, wherever in the name that i
     tab.click("Next slip")
   }
 }
+
+test "a full name keeps its notes, marks and groups when it's parted at the surname beside it" {
+  tab = open_pasted([
+    "Name|Surname|Class",
+    "Ada (Addie) Lee|Lee|Oak",
+    "García Ruiz, Inés|García|Oak",
+    "Bo Lee*|LEE|Oak",
+    "Ben|Cole (left)|Oak",
+    "Wang (Sam) Xiaoming #choir|Wang|Oak",
+    "Cher||Oak",
+    "Di Moss|Moss (twin)|Oak",
+  ])
+
+  tab.click("Use these lists")
+  expect tab.value("Children, one on each line").trim().lines() == [
+    "Lee, Ada (Addie)",
+    "García Ruiz, Inés",
+    "Lee*, Bo",
+    "Cole (left), Ben",
+    "Wang, (Sam) Xiaoming #choir",
+    "Cher",
+    "Moss (twin), Di",
+  ]
+
+  expect tab.texts(css(".names li")).join(", ")
+    == "Cher, Ben Cole (left), Inés García Ruiz, Ada (Addie) Lee, Bo Lee*, Di Moss (twin), (Sam) Xiaoming Wang choir"
+}
+
+test "a full name is warned of for a word that's left out, and not for a comma or a note" {
+  tab = open_pasted([
+    "Name|First name|Last name|Class",
+    "Ada Mary Lee|Ada|Lee|Oak",
+    "Cole, Ben|Ben|Cole|Oak",
+    "Cy Dunn|Cy||Oak",
+    "Di Moss (twin)|Di|Moss|Oak",
+  ])
+
+  expect tab.texts(css(".paste .alert")) == [
+    "A row holds one child, and its first and last names are used. That leaves out all or part of “Ada Mary Lee”.",
+  ]
+
+  tab.click("Use these lists")
+  expect tab.value("Children, one on each line") == "Lee, Ada\nCole, Ben\nCy Dunn\nMoss, Di\n"
+}
