@@ -1,21 +1,19 @@
 // What has become of the slips since the main print.
 import json { Json }
 
+import ./fronts { Batch }
 import ./needs { Needs }
 import ./printer { Printer }
 import ./slips { Piece, PieceId }
 import ./snapshot { Snapshot }
 
-// Spoiled sheets whose fronts have been sent again, with the settings of the time.
-pub data Reprint { numbers: List<Int>, printer: Printer }
-
 // `lost` are the pieces that it replaced. `first_pass` has the settings that its fronts were sent
-// by, if their backs take a second pass.
+// by, if their backs take a second pass. `reprint` is one of its own sheets that's unfinished.
 pub data TopUp {
   source: Snapshot,
   lost: List<PieceId>,
   first_pass: Printer?,
-  reprint: Reprint? = none,
+  reprint: Batch? = none,
 }
 
 // The latest top-up counts as out from when it's sent, though she hasn't yet said that it came out.
@@ -26,7 +24,6 @@ pub data Ledger {
   taken_back: List<PieceId> = [],
 }
 
-pub Reprint is Json
 pub TopUp is Json
 pub Ledger is Json
 
@@ -73,7 +70,7 @@ pub fn Ledger.send(edit self, take top_up: TopUp) -> Bool {
   true
 }
 
-pub fn Ledger.set_reprint(edit self, reprint: Reprint?) {
+pub fn Ledger.set_reprint(edit self, reprint: Batch?) {
   if edit @top_ups.last() is some(latest) { latest.reprint = reprint }
 }
 

@@ -2,23 +2,18 @@
 import json { Json }
 import storage
 
+import ./fronts { Batch, Fronts }
 import ./job { Job }
 import ./ledger { Ledger }
 import ./paper { Flip }
 import ./preferences
 import ./printer { Page, Pass, Printer }
-import ./run
+import ./run { Run }
 import ./snapshot { Snapshot }
 import ./state
 import ./top_ups
 
 pub data Request { source: Snapshot, pages: List<Page>, flip: Flip }
-
-// Sheets whose fronts have been sent, with the settings of the time. Backs are made only from
-// these.
-pub data Fronts { source: Snapshot, numbers: List<Int>, printer: Printer }
-
-pub Fronts is Json { source as "job" }
 
 // What the page has drawn for the printer.
 pub var request: Request? = none
@@ -33,17 +28,17 @@ pub live printed: Snapshot? = if @saved.value.job().classes.is_empty() {
   @saved.value
 }
 
-pub live printed_run = if @printed is some(earlier) { run.lay_out(earlier) } else { none }
+// The settings that the copy's fronts were sent by, if their backs take a second pass.
+live saved_first_pass = storage.slot<Printer?>("first_pass", none)
+
+pub live sheets = printed_sheets(@printed, @saved_first_pass.value)
 
 // The job would print differently now if she has edited it, or if an update reads it another way.
 pub live is_edited = @printed is some(earlier) and earlier.job() != state.job
-pub live has_changed = @is_edited or (@printed is not none and @printed_run != state.planned)
+pub live has_changed = @is_edited or (@printed is not none and @sheets.run != state.planned)
 
 // Printing the same job again leaves the copy as it was, but makes new sheets.
 pub var times_printed = 0
-
-// The settings that the copy's fronts were sent by, if their backs take a second pass.
-live saved_first_pass = storage.slot<Printer?>("first_pass", none)
 
 // A page can't tell if printing was canceled. So the copies that later prints replaced are kept,
 // from the oldest on, until she says that the latest one came out.
@@ -69,12 +64,6 @@ pub live is_unconfirmed = @unanswered_presses > 0
 
 live saved_test = storage.slot<Fronts?>("test_fronts", none)
 live saved_reprint = storage.slot<Fronts?>("reprint_fronts", none)
-
-pub live all_fronts: Fronts? = @printed_run.map(planned => Fronts {
-  source: @saved.value,
-  numbers: planned.sheet_numbers(),
-  printer: @saved_first_pass.value else preferences.office_printer,
-})
 
 pub live test_fronts = @saved_test.value
 pub live reprint_fronts = @saved_reprint.value
@@ -157,29 +146,47 @@ fn go_by(print: Replaced) {
 }
 
 pub fn print_test(job: Job, take numbers: List<Int>) {
-  @saved_test.set(start(snapshot.of(job), numbers))
+  source = snapshot.of(job)
+  @saved_test.set(start(source, numbers)?.of(source))
 }
 
 // These fronts are new, so they get a reading even if the copy that they come from has none.
 pub fn reprint(source: Snapshot, take numbers: List<Int>) {
-  @saved_reprint.set(start(Snapshot { ..source, reading: source.as_read() }, numbers))
+  reread = Snapshot { ..source, reading: source.as_read() }
+  @saved_reprint.set(start(reread, numbers)?.of(reread))
+}
+
+// The settings that a run's fronts would be sent by now, if its backs take a second pass.
+pub fn first_pass_of(planned: Run) -> Printer? {
+  chosen = preferences.office_printer
+  if chosen.passes(planned.has_backs()).has(:backs) { chosen } else { none }
 }
 
 // Sends the first pass. If that leaves the backs to print, it returns what they have to match.
-pub fn start(source: Snapshot, numbers: List<Int>) -> Fronts? {
+pub fn start(source: Snapshot, numbers: List<Int>) -> Batch? {
+  planned = try run.lay_out(source)
   chosen = copy preferences.office_printer
-  pass = chosen.passes((try run.lay_out(source)).has_backs())[0]
-  send(source, numbers, pass, chosen)
-  if pass is :fronts { Fronts { source, numbers, printer: chosen } } else { none }
+  send(source, numbers, chosen.passes(planned.has_backs())[0], chosen)
+  Batch { numbers, printer: try first_pass_of(planned) }
 }
 
-pub fn print_backs(take fronts: Fronts) {
-  send(
-    fronts.source,
-    fronts.numbers,
-    :backs,
-    preferences.office_printer.after_fronts(fronts.printer),
-  )
+pub fn print_backs(take sent: Fronts) {
+  send(sent.source, sent.numbers(), :backs, preferences.office_printer.after_fronts(sent.printer()))
+}
+
+// All the sheets of a main print or of a top-up, as they were sent. One that took a single pass
+// kept no settings, so its fronts go by today's.
+pub helper printed_sheets(source: Snapshot?, first_pass: Printer?) {
+  pub live run = if source is some(kept) { run.lay_out(kept) } else { none }
+
+  pub live fronts: Fronts? = if source is some(kept) and @run is some(planned) {
+    Batch {
+      numbers: planned.sheet_numbers(),
+      printer: first_pass else preferences.office_printer,
+    }.of(kept)
+  } else {
+    none
+  }
 }
 
 action send(source: Snapshot, numbers: List<Int>, pass: Pass, chosen: Printer) {

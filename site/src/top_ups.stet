@@ -2,9 +2,8 @@
 import storage
 import widgets/toasts
 
-import ./ledger { Ledger, Reprint, TopUp }
-import ./preferences
-import ./press { Fronts }
+import ./ledger { Ledger, TopUp }
+import ./press
 import ./run
 import ./slips { Piece, PieceId }
 import ./snapshot
@@ -41,11 +40,10 @@ pub live is_held = @record.is_unconfirmed or press.is_unconfirmed
 
 pub fn print_next() {
   planned = @offered_run else return
-  chosen = preferences.office_printer
   top_up = TopUp {
     source: @offer,
     lost: @needed.lost.map(piece => piece.id),
-    first_pass: if chosen.passes(planned.has_backs()).has(:backs) { chosen } else { none },
+    first_pass: press.first_pass_of(planned),
   }
 
   if @saved.change(it => it.send(top_up)) {
@@ -54,27 +52,17 @@ pub fn print_next() {
 }
 
 pub live latest = @record.top_ups.last()
-pub live latest_run = if @latest is some(top_up) { run.lay_out(top_up.source) } else { none }
+pub live sheets = press.printed_sheets(@latest?.source, @latest?.first_pass)
 
-pub live latest_fronts: Fronts? = if @latest is some(top_up) and @latest_run is some(planned) {
-  Fronts {
-    source: top_up.source,
-    numbers: planned.sheet_numbers(),
-    printer: top_up.first_pass else preferences.office_printer,
-  }
-} else {
-  none
-}
-
-pub live reprint_fronts: Fronts? = if @latest is some(top_up) and top_up.reprint is some(sent) {
-  Fronts { source: top_up.source, numbers: sent.numbers, printer: sent.printer }
+pub live reprint_fronts = if @latest is some(top_up) {
+  top_up.reprint?.of(top_up.source)
 } else {
   none
 }
 
 pub fn reprint(numbers: List<Int>) {
   top_up = @latest else return
-  sent = press.start(top_up.source, numbers).map(it => Reprint { numbers, printer: it.printer })
+  sent = press.start(top_up.source, numbers)
   @saved.change(it => it.set_reprint(sent))
 }
 

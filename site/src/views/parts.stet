@@ -3,9 +3,10 @@ import icons { Icon }
 import extra/zoomable { Zoomable }
 
 import ../face
+import ../fronts { Fronts }
 import ../paper { Paper }
 import ../preferences
-import ../press { Fronts }
+import ../press
 import ../problems
 import ../run { NumberedSheet, Run }
 import ../snapshot { Snapshot }
@@ -29,7 +30,7 @@ pub view NothingToPrint() {
 pub view PrintQuestion() {
   if not press.is_unconfirmed { return }
 
-  latest = press.printed_run else return
+  latest = press.sheets.run else return
   slips = latest.slip_count().with_noun("slip", "slips")
 
   <div class="version row">

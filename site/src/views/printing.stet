@@ -1,6 +1,7 @@
 // The step where the printer is described, and the sheets are checked and printed.
+import ../fronts { Fronts }
 import ../preferences { set_printer }
-import ../press { Fronts }
+import ../press
 import ../printer { Printer }
 import ../problems
 import ../run { Run }
@@ -60,8 +61,8 @@ view PrinterFields(run: Run, chosen: Printer) {
   <section class="card stack">
     <h2>"Your printer"</h2>
     if run.has_backs()
-        or press.printed_run?.has_backs() == true
-        or top_ups.latest_run?.has_backs() == true {
+        or press.sheets.run?.has_backs() == true
+        or top_ups.sheets.run?.has_backs() == true {
       <BackFields chosen={chosen}/>
     }
     <label>
@@ -92,7 +93,7 @@ view PrinterFields(run: Run, chosen: Printer) {
 }
 
 fn ends_up_reversed(fronts: Fronts?, chosen: Printer) -> Bool {
-  chosen.is_manual and fronts is some(sent) and chosen.after_fronts(sent.printer) != chosen
+  chosen.is_manual and fronts is some(sent) and chosen.after_fronts(sent.printer()) != chosen
 }
 
 view BackFields(chosen: Printer) {
@@ -120,7 +121,7 @@ view BackFields(chosen: Printer) {
       />
       "Once reloaded, the last sheet feeds first"
     </label>
-    <OrderWarning fronts={press.all_fronts}/>
+    <OrderWarning fronts={press.sheets.fronts}/>
   }
 }
 
@@ -140,7 +141,7 @@ view PrintAll(run: Run) {
     <PrintButtons
       run={run}
       what={run.sheet_count().with_noun("sheet", "sheets")}
-      fronts={if press.has_changed { none } else { press.all_fronts }}
+      fronts={if press.has_changed { none } else { press.sheets.fronts }}
       on.print={press.print_all(state.job)}
     />
   </section>
@@ -148,12 +149,12 @@ view PrintAll(run: Run) {
 
 // The second pass for a job that has changed since its first.
 view EarlierBacks() {
-  if press.has_changed and press.all_fronts is some(fronts) {
+  if press.has_changed and press.sheets.fronts is some(fronts) {
     <WaitingBacks
       label="Earlier backs"
       fronts={fronts}
       what="all"
-      reload="the {fronts.numbers.size.with_noun("sheet", "sheets")} that you printed"
+      reload="the {fronts.numbers().size.with_noun("sheet", "sheets")} that you printed"
     >
       <p class="alert warning">
         "{parts.what_changed} since the fronts were printed. The backs will match those fronts, and leave the changes out."

@@ -1,5 +1,6 @@
 // The step where spoiled sheets are picked out and printed again.
-import ../press { Fronts }
+import ../fronts { Fronts }
+import ../press
 import ../run { NumberedSheet, Run }
 import ../snapshot { Snapshot }
 import ./finder { Finder }
@@ -18,7 +19,7 @@ pub view ReprintStep() {
       key={press.shows_changes}
       run={run}
       source={press.desk}
-      printed={if press.printed == press.desk { press.all_fronts } else { none }}
+      printed={if press.printed == press.desk { press.sheets.fronts } else { none }}
       reprinted={press.reprint_fronts}
       may_differ={press.has_changed and press.shows_changes}
       on.print={press.reprint(press.desk, value)}
@@ -34,8 +35,8 @@ pub view ReprintStep() {
 
 view ReprintedBacks(reprinted: Fronts?, on.finish) {
   fronts = reprinted else return
-  count = fronts.numbers.size
-  numbers = fronts.numbers.map(number => "{number}").join(", ")
+  count = fronts.numbers().size
+  numbers = fronts.numbers().map(number => "{number}").join(", ")
 
   <WaitingBacks
     label="Reprinted backs"
@@ -125,7 +126,7 @@ view Replacements(
   <PrintButtons
     run={run}
     what="{spoiled.size.with_noun("sheet", "sheets")} again"
-    fronts={jammed.map(all => Fronts { ..all, numbers })}
+    fronts={jammed?.only(numbers)}
     on.print={on.print(numbers)}
   />
   if may_differ {

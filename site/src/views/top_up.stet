@@ -44,7 +44,7 @@ pub view TopUpStep() {
 view Chores(printed: Snapshot) {
   var shown = Chore.listing
 
-  if top_ups.latest_run is some(run) and top_ups.latest_fronts is some(fronts) {
+  if top_ups.sheets.run is some(run) and top_ups.sheets.fronts is some(fronts) {
     number = top_ups.record.top_ups.size
     <div class="segmented chores" role="group" aria-label="Top-up tasks">
       for chore in Chore.all {
@@ -94,14 +94,14 @@ view Lists(printed: Snapshot) {
 }
 
 view LatestBacks() {
-  fronts = top_ups.latest_fronts else return
+  fronts = top_ups.sheets.fronts else return
   name = "top-up {top_ups.record.top_ups.size}"
 
   <WaitingBacks
     label="Top-up backs"
     fronts={fronts}
     what={name}
-    reload="the {fronts.numbers.size.with_noun("sheet", "sheets")} of {name}"
+    reload="the {fronts.numbers().size.with_noun("sheet", "sheets")} of {name}"
   >
     <OrderWarning fronts={fronts}/>
   </WaitingBacks>
@@ -114,7 +114,7 @@ fn size_of(run: Run) -> Text {
 view TopUpQuestion() {
   if not top_ups.record.is_unconfirmed { return }
 
-  latest = top_ups.latest_run else return
+  latest = top_ups.sheets.run else return
 
   <div class="version row">
     <span>"Did top-up {top_ups.record.top_ups.size}, of {size_of(latest)}, come out?"</span>
