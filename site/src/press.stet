@@ -1,5 +1,4 @@
 // Sends sheets to the printer, and remembers the job that was last printed.
-import json { Json }
 import storage
 
 import ./fronts { Batch, Fronts }
@@ -8,6 +7,7 @@ import ./ledger { Ledger }
 import ./paper { Flip }
 import ./preferences
 import ./printer { Page, Pass, Printer }
+import ./prints { Print, Replaced }
 import ./run { Run }
 import ./snapshot { Snapshot }
 import ./state
@@ -20,7 +20,10 @@ pub var request: Request? = none
 
 // Adding one child moves nearly every card. So backs and reprints, which have to match paper that's
 // already on the desk, are made from this copy of the job.
-live saved = storage.slot("printed", snapshot.of(Job {}))
+// The slot's saved type isn't optional, so it holds a blank copy while there's no print.
+fn blank_copy() -> Snapshot { snapshot.of(Job {}) }
+
+live saved = storage.slot("printed", blank_copy())
 
 pub live printed: Snapshot? = if @saved.value.job().classes.is_empty() {
   none
@@ -40,26 +43,9 @@ pub live has_changed = @is_edited or (@printed is not none and @sheets.run != st
 // Printing the same job again leaves the copy as it was, but makes new sheets.
 pub var times_printed = 0
 
-// A page can't tell if printing was canceled. So the copies that later prints replaced are kept,
-// from the oldest on, until she says that the latest one came out.
-// - `reprint` is the one that was unfinished then.
-// - `repeats` counts the later presses that only repeated the print that replaced this one. Each
-//   takes an answer, but needs no copy.
-data Replaced {
-  source: Snapshot,
-  first_pass: Printer?,
-  ledger: Ledger = Ledger {},
-  reprint: Fronts? = none,
-  repeats: Size = 0,
-}
-
-Replaced is Json { source as "job" }
-
-const most_replaced = 10
-
 live saved_replaced = storage.slot<List<Replaced>>("earlier_prints", [])
 
-pub live unanswered_presses = @saved_replaced.value.sum(earlier => 1 + earlier.repeats)
+pub live unanswered_presses = prints.unanswered_presses(@saved_replaced.value)
 pub live is_unconfirmed = @unanswered_presses > 0
 
 live saved_test = storage.slot<Fronts?>("test_fronts", none)
@@ -81,13 +67,25 @@ pub live desk_run = run.lay_out(@desk)
 
 pub fn show_changes(is_shown: Bool) { @shows_changes = is_shown }
 
+live current = Print {
+  source: @printed,
+  first_pass: @saved_first_pass.value,
+  ledger: top_ups.record,
+  reprint: @reprint_fronts,
+}
+
+fn go_by(print: Print) {
+  @saved.set(print.source else blank_copy())
+  @saved_first_pass.set(print.first_pass)
+  top_ups.go_by(print.ledger)
+  @saved_reprint.set(print.reprint)
+  @shows_changes = false
+}
+
 pub fn forget() {
-  @saved.set(snapshot.of(Job {}))
-  @saved_first_pass.set(none)
+  go_by(Print {})
   @saved_replaced.set([])
   @saved_test.set(none)
-  top_ups.go_by(Ledger {})
-  finish_reprint()
 }
 
 pub fn finish_reprint() { @saved_reprint.set(none) }
@@ -95,54 +93,20 @@ pub fn finish_reprint() { @saved_reprint.set(none) }
 pub fn print_all(job: Job) {
   source = snapshot.of(job)
   planned = run.lay_out(source) else return
-  first_pass = start(source, planned.sheet_numbers())?.printer
-  earlier = Replaced {
-    source: @saved.value,
-    first_pass: @saved_first_pass.value,
-    ledger: top_ups.record,
-    reprint: @reprint_fronts,
-  }
-
-  latest = Replaced { source, first_pass }
-  if earlier == latest {
-    @saved_replaced.change(it => if edit it.last() is some(newest) { newest.repeats += 1 })
-  } else if @printed is not none or earlier.reprint is not none {
-    @saved_replaced.change(it => {
-      it.push(earlier)
-      if it.size > most_replaced { _ = it.remove(0) }
-    })
-  }
-
-  go_by(latest)
+  sent = Print { source, first_pass: start(source, planned.sheet_numbers())?.printer }
+  before = @current
+  @saved_replaced.change(it => prints.add_press(edit it, before, sent))
+  go_by(sent)
   @times_printed += 1
 }
 
 pub fn confirm_print() { @saved_replaced.set([]) }
 
-// Takes back the latest press.
 pub fn take_back_print() {
-  earlier = @saved_replaced.change(it => take_latest_press(edit it)) else return
-
-  // If the canceled print ended no reprint, one that's unfinished stays, unless it's of that print.
-  is_spent = @reprint_fronts?.source == @saved.value and @saved.value != earlier.source
-  unfinished = if is_spent { none } else { @reprint_fronts }
-  go_by(Replaced { ..earlier, reprint: earlier.reprint else unfinished })
-}
-
-// Returns what that press replaced, unless it was only a repeat.
-fn take_latest_press(edit replaced: List<Replaced>) -> Replaced? {
-  edit newest = try replaced.last()
-  if newest.repeats == 0 { return replaced.pop() }
-  newest.repeats -= 1
-  none
-}
-
-fn go_by(print: Replaced) {
-  @saved.set(print.source)
-  @saved_first_pass.set(print.first_pass)
-  top_ups.go_by(print.ledger)
-  @saved_reprint.set(print.reprint)
-  @shows_changes = false
+  canceled = @current
+  if @saved_replaced.change(it => prints.cancel_press(edit it, canceled)) is some(before) {
+    go_by(before)
+  }
 }
 
 pub fn print_test(job: Job, take numbers: List<Int>) {
