@@ -1,5 +1,6 @@
 // The step that shows how to cut the printed sheets and stack the pieces.
 import ../instructions
+import ../main_print
 import ../playback { Playback }
 import ../press
 import ../run { Run }
@@ -11,7 +12,7 @@ import ./player { Player }
 var playback = Playback {}
 
 task start_over_with_new_sheets {
-  restart on press.printed, press.times_printed
+  restart on main_print.source, main_print.times_printed
 
   @playback = Playback {}
 }
@@ -19,8 +20,8 @@ task start_over_with_new_sheets {
 pub view CuttingStep() {
   <PrintQuestion/>
   <VersionChoice/>
-  <EarlierVersion source={press.desk}/>
-  if press.desk_run is some(run) {
+  <EarlierVersion source={main_print.desk}/>
+  if main_print.desk_run is some(run) {
     <Guide run={run} playback={edit @playback}/>
   } else {
     <NothingToPrint/>

@@ -4,6 +4,7 @@ import extra/zoomable { Zoomable }
 
 import ../face
 import ../fronts { Fronts }
+import ../main_print
 import ../paper { Paper }
 import ../preferences
 import ../press
@@ -28,52 +29,52 @@ pub view NothingToPrint() {
 }
 
 pub view PrintQuestion() {
-  if not press.is_unconfirmed { return }
+  if not main_print.is_unconfirmed { return }
 
-  latest = press.sheets.run else return
+  latest = main_print.sheets.run else return
   slips = latest.slip_count().with_noun("slip", "slips")
 
   <div class="version row">
     <span>
       "Did your print of {slips} on {latest.sheet_count().with_noun("sheet", "sheets")} come out? "
       "Backs, cutting and reprints go by it, in place of the one before."
-      if press.unanswered_presses > 1 {
-        " This is the latest of {press.unanswered_presses} presses of Print that have no answer."
+      if main_print.unanswered_presses > 1 {
+        " This is the latest of {main_print.unanswered_presses} presses of Print that have no answer."
       }
     </span>
     // Each press gets new buttons, so that Stet drops the rest of a double-click on the old ones.
-    <div class="row end" key={press.unanswered_presses}>
-      <button on.click={press.confirm_print()}>"Yes, it printed"</button>
-      <button on.click={press.take_back_print()}>"No, I canceled it"</button>
+    <div class="row end" key={main_print.unanswered_presses}>
+      <button on.click={main_print.confirm()}>"Yes, it printed"</button>
+      <button on.click={main_print.cancel()}>"No, I canceled it"</button>
     </div>
   </div>
 }
 
-pub live what_changed = if press.is_edited {
+pub live what_changed = if main_print.is_edited {
   "You've made changes"
 } else {
   "An update has changed how your lists are read"
 }
 
 pub view VersionChoice() {
-  if not press.has_changed { return }
+  if not main_print.has_changed { return }
 
   <div class="version row">
     <span>
-      if not press.shows_changes {
+      if not main_print.shows_changes {
         "{@what_changed} since you printed. These are the sheets as they were printed."
-      } else if press.is_edited {
+      } else if main_print.is_edited {
         "These sheets have your changes, so they may not match the ones that you printed."
       } else {
         "These sheets have your lists as they're read now, so they may not match the ones that you printed."
       }
     </span>
     <div class="segmented end" role="group" aria-label="Version">
-      <button aria-pressed={not press.shows_changes} on.click={press.show_changes(false)}>
+      <button aria-pressed={not main_print.shows_changes} on.click={main_print.show_changes(false)}>
         "As printed"
       </button>
-      <button aria-pressed={press.shows_changes} on.click={press.show_changes(true)}>
-        if press.is_edited { "With my changes" } else { "As read now" }
+      <button aria-pressed={main_print.shows_changes} on.click={main_print.show_changes(true)}>
+        if main_print.is_edited { "With my changes" } else { "As read now" }
       </button>
     </div>
   </div>

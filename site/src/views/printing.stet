@@ -1,5 +1,6 @@
 // The step where the printer is described, and the sheets are checked and printed.
 import ../fronts { Fronts }
+import ../main_print
 import ../preferences { set_printer }
 import ../press
 import ../printer { Printer }
@@ -61,7 +62,7 @@ view PrinterFields(run: Run, chosen: Printer) {
   <section class="card stack">
     <h2>"Your printer"</h2>
     if run.has_backs()
-        or press.sheets.run?.has_backs() == true
+        or main_print.sheets.run?.has_backs() == true
         or top_ups.sheets.run?.has_backs() == true {
       <BackFields chosen={chosen}/>
     }
@@ -76,15 +77,15 @@ view PrinterFields(run: Run, chosen: Printer) {
     <PrintButtons
       run={run}
       what="a test"
-      fronts={press.test_fronts}
+      fronts={main_print.test_fronts}
       is_main={false}
-      on.print={press.print_test(state.job, test_sheets)}
+      on.print={main_print.print_test(state.job, test_sheets)}
     />
     <small class="muted">
       "A test takes {test_sheets.size.with_noun("sheet", "sheets")}. Sheet 1 should end up on top."
       if run.has_backs() { " Each slip should have the same number on both sides." }
     </small>
-    if ends_up_reversed(press.test_fronts, chosen) {
+    if ends_up_reversed(main_print.test_fronts, chosen) {
       <small class="warning">
         "The last test's fronts were printed with other settings. To check these, start it again."
       </small>
@@ -121,7 +122,7 @@ view BackFields(chosen: Printer) {
       />
       "Once reloaded, the last sheet feeds first"
     </label>
-    <OrderWarning fronts={press.sheets.fronts}/>
+    <OrderWarning fronts={main_print.sheets.fronts}/>
   }
 }
 
@@ -141,15 +142,15 @@ view PrintAll(run: Run) {
     <PrintButtons
       run={run}
       what={run.sheet_count().with_noun("sheet", "sheets")}
-      fronts={if press.has_changed { none } else { press.sheets.fronts }}
-      on.print={press.print_all(state.job)}
+      fronts={if main_print.has_changed { none } else { main_print.sheets.fronts }}
+      on.print={main_print.print_all(state.job)}
     />
   </section>
 }
 
 // The second pass for a job that has changed since its first.
 view EarlierBacks() {
-  if press.has_changed and press.sheets.fronts is some(fronts) {
+  if main_print.has_changed and main_print.sheets.fronts is some(fronts) {
     <WaitingBacks
       label="Earlier backs"
       fronts={fronts}

@@ -1,5 +1,6 @@
 // The step where spoiled sheets are picked out and printed again.
 import ../fronts { Fronts }
+import ../main_print
 import ../press
 import ../run { NumberedSheet, Run }
 import ../snapshot { Snapshot }
@@ -13,22 +14,25 @@ import ./sheet { SheetSide }
 pub view ReprintStep() {
   <PrintQuestion/>
   <VersionChoice/>
-  <EarlierVersion source={press.desk}/>
-  if press.desk_run is some(run) {
+  <EarlierVersion source={main_print.desk}/>
+  if main_print.desk_run is some(run) {
     <Reprint
-      key={press.shows_changes}
+      key={main_print.shows_changes}
       run={run}
-      source={press.desk}
-      printed={if press.printed == press.desk { press.sheets.fronts } else { none }}
-      reprinted={press.reprint_fronts}
-      may_differ={press.has_changed and press.shows_changes}
-      on.print={press.reprint(press.desk, value)}
-      on.finish={press.finish_reprint()}
+      source={main_print.desk}
+      printed={if main_print.source == main_print.desk { main_print.sheets.fronts } else { none }}
+      reprinted={main_print.reprint_fronts}
+      may_differ={main_print.has_changed and main_print.shows_changes}
+      on.print={main_print.reprint(value)}
+      on.finish={main_print.finish_reprint()}
     />
   } else {
     <div class="stack">
       <NothingToPrint/>
-      <ReprintedBacks reprinted={press.reprint_fronts} on.finish={press.finish_reprint()}/>
+      <ReprintedBacks
+        reprinted={main_print.reprint_fronts}
+        on.finish={main_print.finish_reprint()}
+      />
     </div>
   }
 }

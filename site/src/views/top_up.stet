@@ -2,6 +2,7 @@
 import fields
 import extra/data_table
 
+import ../main_print
 import ../needs { Needs }
 import ../playback { Playback }
 import ../press
@@ -31,7 +32,7 @@ task start_over_with_new_sheets {
 
 pub view TopUpStep() {
   <PrintQuestion/>
-  if press.printed is some(printed) {
+  if main_print.source is some(printed) {
     <TopUpQuestion/>
     <Chores key={top_ups.record.top_ups.size} printed={printed}/>
   } else {

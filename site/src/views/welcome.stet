@@ -1,6 +1,7 @@
 // The first screen, which shows the idea by cutting the current job.
 import widgets/dialog
 
+import ../main_print
 import ../playback { Playback }
 import ../press
 import ../run
@@ -18,7 +19,7 @@ pub view Welcome(on.begin) {
 
   fn start_afresh() {
     state.clear()
-    press.forget()
+    main_print.forget()
     on.begin()
   }
 
