@@ -1,10 +1,10 @@
 import ./job { Job }
-import ./names
+import ./lists
 import ./pupils { Club, Pupil }
 import ./school { Audience, Class }
 
 fn roster(id: Int, list: Str) -> Roster {
-  Roster { class: Class { id, list }, children: names.listed(list) }
+  Roster { class: Class { id, list }, children: lists.listed(list) }
 }
 
 test "a class that isn't going anywhere gets no divider" {

@@ -2,8 +2,10 @@
 // asked to check them.
 import unicode
 
-import ./names { Entry }
+import ./groups { cut_at_groups, group_key }
+import ./lists { Entry }
 import ./notes
+import ./spelling { as_seen }
 import ./spreadsheet
 
 pub table Doubt   | reason: Str {
@@ -16,8 +18,8 @@ pub table Doubt   | reason: Str {
 
 // `groups` are the ones that trips go by.
 pub fn about(entry: Entry, groups: [Text]) -> List<Doubt> {
-  seen = names.as_seen(entry.line)
-  unnoted = notes.removed(names.cut_at_groups(seen).0)
+  seen = as_seen(entry.line)
+  unnoted = notes.removed(cut_at_groups(seen).0)
 
   // What comes before the first letter is a number or a mark.
   name = unicode.split_prefix_where(unnoted, char => not unicode.is_letter(char)).1
@@ -25,9 +27,8 @@ pub fn about(entry: Entry, groups: [Text]) -> List<Doubt> {
     :lone_group => begins_with_group(seen)
     :comma => is_parted(name, ',', 2)
     :tab => word_count(name) >= 3 and is_parted(name, '\t', 1)
-    :bracketed_group => notes.insides(seen)
-      .map(inside => names.group_key(inside))
-      .any(key => key != "" and groups.has(key))
+    :bracketed_group =>
+      notes.insides(seen).map(inside => group_key(inside)).any(key => key != "" and groups.has(key))
     :heading => entry.is_first and spreadsheet.is_name_heading(entry.child.name())
   })
 }

@@ -1,7 +1,7 @@
 // All that the secretary has entered about what to print.
 import json { Json }
 
-import ./names { NameOrder }
+import ./name_order { NameOrder }
 import ./paper { Extent, Grid, Paper }
 import ./school { Class, Roster, Trip }
 
@@ -50,14 +50,14 @@ pub fn Setup.slip(self) -> Extent { Extent { width: @slip_width, height: @slip_h
 pub fn Setup.grid(self) -> Grid? { paper.fit(@sheet(), @slip(), @margin) }
 
 pub fn Job.rosters(self) -> List<Roster> {
-  @classes.map(class => Roster { class, children: names.children_in(class.list, @name_order) })
+  @classes.map(class => Roster { class, children: name_order.children_in(class.list, @name_order) })
 }
 
 // For a copy that didn't keep its children.
 pub fn Job.early_rosters(self) -> List<Roster> {
   @classes.map(class => Roster {
     class,
-    children: names.children_in_early_order(class.list, @name_order),
+    children: name_order.children_in_early_order(class.list, @name_order),
   })
 }
 

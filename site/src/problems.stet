@@ -5,7 +5,7 @@ import unicode
 import ./doubts
 import ./face { Side }
 import ./job { Job }
-import ./names { NameOrder }
+import ./name_order { NameOrder }
 import ./run { Run }
 import ./school { Class, Roster, Trip }
 import ./wording { Details, Field }
@@ -45,8 +45,8 @@ pub fn list_warnings(job: Job) -> List<Text> {
 }
 
 fn doubtful_lines(class: Class, order: NameOrder, in_use: [Text]) -> Text? {
-  marked =
-    names.entries_in(class.list, order).filter(entry => not doubts.about(entry, in_use).is_empty())
+  marked = name_order.entries_in(class.list, order)
+    .filter(entry => not doubts.about(entry, in_use).is_empty())
   if marked.is_empty() { return none }
   listed = first_few(marked.map(entry => entry.child.name()))
   "In {class.label()}, check {listed}. The Classes tab says why."

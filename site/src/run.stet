@@ -1,7 +1,7 @@
 // A job worked out into cards, sheets and piles. Everything that's shown or printed comes from one.
 import ./cards { Card }
 import ./job { Job, Setup }
-import ./names
+import ./name_order
 import ./paper { Grid }
 import ./piles { Pile, Sheet }
 import ./school { Roster, Trip }
@@ -53,7 +53,9 @@ pub fn plan(job: Job) -> Run? {
   // The cards are those of the job's own classes, trips and name order.
   claim if result is some(run) {
     run.rosters.map(roster => roster.class) == job.classes
-      and run.rosters.all(it => it.children == names.children_in(it.class.list, job.name_order))
+      and run.rosters.all(
+        it => it.children == name_order.children_in(it.class.list, job.name_order)
+      )
       and run.trips == job.trips
       and run.cards == cards.in_order(run.rosters, run.trips)
   }

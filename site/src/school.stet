@@ -1,7 +1,9 @@
 // The classes and the trips, as the secretary enters them.
 import json { Json }
 
+import ./groups { group_key }
 import ./names { Child }
+import ./spelling { spelling_key }
 
 // `list` is kept as it was pasted, so that it can be edited as text.
 pub data Class { key id: Int, name: Text = "", teacher: Text = "", list: Text = "" }
@@ -37,15 +39,13 @@ pub fn Class.label(self) -> Text {
   if @name.is_blank() { "Unnamed class" } else { @name.trim() }
 }
 
-pub fn Class.is_named(self, name: Str) -> Bool {
-  names.spelling_key(@name) == names.spelling_key(name)
-}
+pub fn Class.is_named(self, name: Str) -> Bool { spelling_key(@name) == spelling_key(name) }
 
 pub fn Trip.label(self) -> Text {
   if @title.is_blank() { "Unnamed trip" } else { @title.trim() }
 }
 
-pub fn Trip.group_key(self) -> Text { names.group_key(@group) }
+pub fn Trip.group_key(self) -> Text { group_key(@group) }
 
 // The groups that decide who goes on any of the trips.
 pub fn groups_in_use(trips: [Trip]) -> List<Text> {

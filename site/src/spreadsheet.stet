@@ -3,9 +3,11 @@ import csv
 import text_search
 import unicode
 
-import ./names
+import ./groups { cut_at_groups, groups_in }
+import ./lists
 import ./notes
 import ./school { Class }
+import ./spelling { cut_at_marks, has_letter, spelling_key, tidied }
 
 // What a column holds.
 pub table Role | label: Str {
@@ -97,7 +99,7 @@ pub fn guess_columns(rows: [List<Text>]) -> Columns {
 pub fn is_name_heading(text: Str) -> Bool { role_for_heading(text).is_a_name() }
 
 fn role_for_heading(heading: Str) -> Role {
-  match names.tidied(heading).lower_ascii() {
+  match tidied(heading).lower_ascii() {
     "name" | "full name" | "child" | "pupil" | "pupil name" | "student" | "student name" =>
       :full_name
     "first" | "first name" | "forename" | "given name" => :first_name
@@ -137,7 +139,7 @@ pub fn Columns.names_left_out(self, rows: [List<Text>]) -> List<Text> {
   for row in @body(rows) {
     if @cell(row, :first_name) == "" or @cell(row, :last_name) == "" { continue }
     (full, used) = (@name(row, :full_name), notes.removed(@name_in(row)))
-    words = unicode.words(notes.removed(full).replace(",", " ")).filter(it => names.has_letter(it))
+    words = unicode.words(notes.removed(full).replace(",", " ")).filter(it => has_letter(it))
     if not words.all(word => has_words(used, word)) { found.push(full) }
   }
 
@@ -184,10 +186,10 @@ spec fn lines_for(entries: [Entry], class_key: Str) -> [u8] {
 
 fn Columns.entry_for(self, row: [Text]) -> Entry? {
   name = @name_in(row)
-  if names.listed(name).is_empty() { return none }
+  if lists.listed(name).is_empty() { return none }
   class_name = @cell(row, :class_name)
   Entry {
-    class_key: names.spelling_key(class_name),
+    class_key: spelling_key(class_name),
     class_name,
     teacher: @cell(row, :teacher),
     line: "{name}{@groups_in(row)}\n",
@@ -208,7 +210,7 @@ fn Columns.name_in(self, row: [Text]) -> Text {
   "{family}{added.keys().join("")}{plain[family.size..]}"
 }
 
-fn unnoted(cell: Str) -> Text { names.tidied(notes.removed(cell)) }
+fn unnoted(cell: Str) -> Text { tidied(notes.removed(cell)) }
 
 fn whole_name(full: Str, first: Str, last: Str) -> Text {
   if first != "" and last != "" { return "{last}, {first}" }
@@ -224,7 +226,7 @@ fn whole_name(full: Str, first: Str, last: Str) -> Text {
 // Rewrites a full name as "Last, First", if it has the words of `last`. One that has a comma is
 // first put in the order that it's printed in.
 fn last_name_first(full: Str, last: Str) -> Text? {
-  name = (try names.listed(full).first()).name()
+  name = (try lists.listed(full).first()).name()
   words = unicode.words(name)
   cell = last.replace(",", " ")
   wanted = unicode.words(cell)
@@ -235,7 +237,7 @@ fn last_name_first(full: Str, last: Str) -> Text? {
   }
 
   earliest = try starts.first()
-  ending = starts.first_where(at => not names.has_letter(words[at + wanted.size..].join("")))
+  ending = starts.first_where(at => not has_letter(words[at + wanted.size..].join("")))
   start = ending else earliest
   if start > 0 {
     return "{words[start..].join(" ")}, {words[..start].join(" ")}"
@@ -248,7 +250,7 @@ fn last_name_first(full: Str, last: Str) -> Text? {
 // Case and accents are ignored, and so are the marks after a word, as in "Lee*".
 fn are_same_words(words: [Str], wanted: [Str]) -> Bool {
   for at, word in words {
-    spellings = [text_search.fold(word), text_search.fold(names.cut_at_marks(word).0)]
+    spellings = [text_search.fold(word), text_search.fold(cut_at_marks(word).0)]
     if not spellings.has(text_search.fold(wanted[at])) { return false }
   }
 
@@ -264,9 +266,8 @@ fn Columns.groups_in(self, row: [Text]) -> Text {
   var groups = List<Text>()
   for at, cell in row {
     match @roles.get(at) else Role.unused {
-      :groups => groups.append(names.groups_in(cell))
-      :full_name | :first_name | :last_name =>
-        groups.append(names.groups_in(names.cut_at_groups(cell).1))
+      :groups => groups.append(groups_in(cell))
+      :full_name | :first_name | :last_name => groups.append(groups_in(cut_at_groups(cell).1))
       else => {}
     }
   }
@@ -276,11 +277,11 @@ fn Columns.groups_in(self, row: [Text]) -> Text {
 
 fn Columns.name(self, row: [Text], role: Role) -> Text {
   cell = @cell(row, role)
-  names.cut_at_groups(cell).0
+  cut_at_groups(cell).0
 }
 
 // A cell may have line breaks in it, which mustn't turn one child into two.
 fn Columns.cell(self, row: [Text], role: Role) -> Text {
   at = @roles.find(role) else return ""
-  names.tidied(row.get(at) else "")
+  tidied(row.get(at) else "")
 }

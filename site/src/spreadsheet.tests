@@ -1,5 +1,8 @@
+import ./lists
+import ./name_order
 import ./names { Child }
 import ./pupils { Note, Pupil }
+import ./spelling { tidied }
 
 fn classes(text: Str) -> List<Text> {
   rows = rows_in(text)
@@ -118,13 +121,13 @@ test "each row becomes exactly one child, in the right class and groups" (
   pasted = rows_in(text)
   found = guess_columns(pasted).classes_in(pasted)
   expect found.map(class => class.name.lower_ascii()) == expected.keys()
-  expect found.map(class => names.listed(class.list)) == expected.values()
+  expect found.map(class => lists.listed(class.list)) == expected.values()
 }
 
 test "a column that's copied alone has a whole name in each row" (pupils: List<Pupil>) {
   lines = pupils.map(pupil => "{pupil.family.text}, {pupil.given.text}\n")
   pasted = rows_in("Name\n{lines.join("")}")
-  expect guess_columns(pasted).classes_in(pasted).flat_map(class => names.listed(class.list))
+  expect guess_columns(pasted).classes_in(pasted).flat_map(class => lists.listed(class.list))
     == pupils.map(pupil => Child { ..pupil.child(), groups: [] })
 }
 
@@ -136,7 +139,7 @@ test "whatever else is in its cells, a row that has a name is one child" (
 ) {
   columns = Columns { roles: [:first_name, :last_name, :groups] }
   found = columns.classes_in([["{before.replace("#", "")}x{after}", last, groups]])
-  [child] = names.listed(found[0].list) else panic("there's one child")
+  [child] = lists.listed(found[0].list) else panic("there's one child")
   expect child.name().has('x')
 }
 
@@ -196,7 +199,7 @@ expect classes("Name\tFirst name\nADA Mary Lee\tAda") == ["//ADA Mary Lee\n"]
 test "a note in a name's cell is kept, and moves no child" (
   rows: List<(Pupil, Note?, Note?)>,
   layout: Layout,
-  order: names.NameOrder,
+  order: name_order.NameOrder,
 ) {
   headings = layout.headings() + ["Group"]
   var plain = [copy headings] + List<List<Text>>(), noted = copy plain
@@ -218,17 +221,17 @@ test "a note in a name's cell is kept, and moves no child" (
       name = name.replace(text, "")
     }
 
-    expect names.tidied(name) == pupil.child().name()
+    expect tidied(name) == pupil.child().name()
   }
 }
 
-fn children_of(rows: [List<Text>], order: names.NameOrder) -> List<Child> {
-  guess_columns(rows).classes_in(rows).flat_map(class => names.children_in(class.list, order))
+fn children_of(rows: [List<Text>], order: name_order.NameOrder) -> List<Child> {
+  guess_columns(rows).classes_in(rows).flat_map(class => name_order.children_in(class.list, order))
 }
 
 fn beside(full: Str, last: Str) -> (Text, Text) {
   found = Columns { roles: [:full_name, :last_name] }.classes_in([[full, last]])
-  [child] = names.listed(found[0].list) else panic("there's one child")
+  [child] = lists.listed(found[0].list) else panic("there's one child")
   (child.first, child.last)
 }
 

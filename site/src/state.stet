@@ -4,7 +4,7 @@ import extra/sortable { Move }
 import widgets/toasts
 
 import ./job { Setup }
-import ./names { NameOrder }
+import ./name_order { NameOrder }
 import ./run
 import ./sample
 import ./school { Class, Trip }

@@ -4,8 +4,9 @@ import test_tabs { BrowserTab, css, open_tab }
 import ./browsing { open_with, printed_pages }
 import ./fixtures { small_job, zoo_job }
 import ./job { Job }
-import ./names { NameOrder }
+import ./name_order { NameOrder }
 import ./school { Audience, Class, Trip }
+import ./spelling { tidied }
 import ./spreadsheet
 
 with test_tabs
@@ -297,7 +298,7 @@ test "just a first child whom the dialog would take for a heading of names is ma
   expect marks(tab).flat_map(reasons => reasons) == if is_heading { [heading] } else { [] }
   expect print_warnings(tab).filter(warning => warning.starts_with("In Oak"))
     == if is_heading {
-      ["In Oak, check “{names.tidied(first.text)}”. The Classes tab says why."]
+      ["In Oak, check “{tidied(first.text)}”. The Classes tab says why."]
     } else {
       []
     }

@@ -3,7 +3,8 @@ import icons { Icon }
 import extra/sortable { Sortable }
 
 import ../doubts
-import ../names { NameOrder }
+import ../lists
+import ../name_order { NameOrder }
 import ../school { Class }
 import ../state
 import ./entry { TextBox, TextField }
@@ -44,7 +45,7 @@ pub view ClassesStep() {
           >
             <Swatch class_at={@classes.find_where(other => other.id == class.id) else 0}/>
             <strong>{class.label()}</strong>
-            <small>{names.listed(class.list).size.with_noun("child", "children")}</small>
+            <small>{lists.listed(class.list).size.with_noun("child", "children")}</small>
           </button>
         }
       </Sortable>
@@ -106,7 +107,7 @@ view ClassForm(shown: Class) {
 }
 
 view NameList(list: Str) {
-  entries = names.entries_in(list, state.job.name_order)
+  entries = name_order.entries_in(list, state.job.name_order)
   in_use = school.groups_in_use(state.job.trips)
 
   <section class="card stack">

@@ -1,7 +1,7 @@
 // The dialog for pasting a whole school's lists at once.
 import widgets/dialog
 
-import ../names
+import ../lists
 import ../problems
 import ../school { Class }
 import ../spreadsheet { Columns, Role }
@@ -91,10 +91,10 @@ view UnreadNames(columns: Columns, rows: [List<Text>]) {
 }
 
 view Found(pasted: Class) {
-  children = names.listed(pasted.list)
+  children = lists.listed(pasted.list)
   replaced = state.job.classes.first_where(class => class.is_named(pasted.name))
-  lost = names.groups_on(replaced?.list else "")
-    .filter(group => not names.groups_on(pasted.list).has(group))
+  lost = lists.groups_on(replaced?.list else "")
+    .filter(group => not lists.groups_on(pasted.list).has(group))
 
   <li>
     <div>

@@ -1,5 +1,8 @@
+// From the lines of a list to its children, and their order.
+import ./name_order { NameOrder, children_in }
 import ./pupils { Note, Pupil }
 import ./school { Class }
+import ./spelling { tidied }
 
 fn names(list: Str, order: NameOrder) -> List<Text> {
   children_in(list, order).map(child => child.name())
