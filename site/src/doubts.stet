@@ -19,7 +19,7 @@ pub table Doubt   | reason: Str {
 // `groups` are the ones that trips go by.
 pub fn about(entry: Entry, groups: [Text]) -> List<Doubt> {
   seen = as_seen(entry.line)
-  unnoted = notes.removed(cut_at_groups(seen).0)
+  unnoted = notes.removed(cut_at_groups(seen).name)
 
   // What comes before the first letter is a number or a mark.
   name = unicode.split_prefix_where(unnoted, char => not unicode.is_letter(char)).1

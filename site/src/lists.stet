@@ -1,9 +1,8 @@
 // Reads a class list, which has a child on each line.
 import unicode
 
-import ./groups { cut_outside_notes, cut_plainly, groups_in }
+import ./groups { cut_at_groups, groups_in }
 import ./names { Child, split_name }
-import ./notes { Piece }
 import ./spelling { as_seen, spelling_key }
 
 // A child, the line that they were read from, and whether they're the first as listed.
@@ -26,16 +25,9 @@ fn lines_in(text: Str) -> List<Str> {
 // brackets within it, and groups such as "#choir" after it.
 fn read_child(line: Str) -> Child? {
   seen = as_seen(line)
-  noted = cut_outside_notes(seen)
-  (name, marked) = noted else cut_plainly(seen)
-  (first, last) =
-    try split_name(if noted is none { [Piece { text: name }] } else { notes.pieces(name) })
-  Child {
-    first: first.typed,
-    last: last.typed,
-    groups: groups_in(marked).map(group => spelling_key(group)),
-    without_notes: if noted is none { none } else { (first.plain, last.plain) },
-  }
+  parted = cut_at_groups(seen)
+  (first, last) = try split_name(parted.name_pieces())
+  Child { first, last, groups: groups_in(parted.marked).map(group => spelling_key(group)) }
 }
 
 // Each group that any child on the list is in, once.

@@ -1,6 +1,8 @@
 // From the lines of a list to its children, and their order.
+import json
+
 import ./name_order { NameOrder, children_in }
-import ./pupils { Note, Pupil }
+import ./pupils { Note, Pupil, child_named }
 import ./school { Class }
 import ./spelling { tidied }
 
@@ -8,17 +10,16 @@ fn names(list: Str, order: NameOrder) -> List<Text> {
   children_in(list, order).map(child => child.name())
 }
 
-expect read_child("Mary Jo Hart") == Child { first: "Mary Jo", last: "Hart" }
-expect read_child(" García Ruiz,  Inés ") == Child { first: "Inés", last: "García Ruiz" }
-expect read_child("Sofia de la Cruz") == Child { first: "Sofia", last: "de la Cruz" }
-expect read_child("Al Green,") == Child { first: "Al", last: "Green" }
-expect read_child("12.\tAda\u{a0}Okafor") == Child { first: "Ada", last: "Okafor" }
-expect read_child("#4 Ada Okafor") == Child { first: "Ada", last: "Okafor" }
+expect read_child("Mary Jo Hart") == child_named("Mary Jo", "Hart")
+expect read_child(" García Ruiz,  Inés ") == child_named("Inés", "García Ruiz")
+expect read_child("Sofia de la Cruz") == child_named("Sofia", "de la Cruz")
+expect read_child("Al Green,") == child_named("Al", "Green")
+expect read_child("12.\tAda\u{a0}Okafor") == child_named("Ada", "Okafor")
+expect read_child("#4 Ada Okafor") == child_named("Ada", "Okafor")
 
-expect read_child("Bo #Choir #chess club")
-  == Child { first: "Bo", last: "", groups: ["choir", "chess club"] }
+expect read_child("Bo #Choir #chess club") == child_named("Bo", "", groups: ["choir", "chess club"])
 
-expect read_child("Sam King, Jr.") == Child { first: "Sam", last: "King Jr." }
+expect read_child("Sam King, Jr.") == child_named("Sam", "King Jr.")
 expect read_child("Bo #choir, #band, chess")?.groups == ["choir", "band", "chess"]
 expect listed("\n  \r\n3.\n").is_empty()
 
@@ -37,10 +38,10 @@ test "a word processor's line breaks part two children" {
   expect names("Ada Lee\u{2028}Bo Kim\u{b}Cy Day", :as_listed) == ["Ada Lee", "Bo Kim", "Cy Day"]
 }
 
-expect read_child("1.Ada Lee") == Child { first: "Ada", last: "Lee" }
-expect read_child("– Di Fox") == Child { first: "Di", last: "Fox" }
-expect read_child("3B Ada")?.first == "3B"
-expect read_child("King, Jr., Sam") == Child { first: "Sam", last: "King Jr." }
+expect read_child("1.Ada Lee") == child_named("Ada", "Lee")
+expect read_child("– Di Fox") == child_named("Di", "Fox")
+expect read_child("3B Ada")?.first.typed == "3B"
+expect read_child("King, Jr., Sam") == child_named("Sam", "King Jr.")
 expect read_child("Bo #choir; chess  club")?.groups == ["choir", "chess club"]
 
 table Marker | text: Str {
@@ -155,7 +156,7 @@ test "a word that has no letter, before or after a name, doesn't change where it
   mark = marks.filter(char => char is not '#' | ',').map(char => "{char}").join("")
   [child] =
     listed("{mark} {pupil.given.text} {pupil.family.text} {mark}") else panic("there's one child")
-  expect child.first == pupil.given.text and child.last.starts_with(pupil.family.text)
+  expect child.first.typed == pupil.given.text and child.last.typed.starts_with(pupil.family.text)
 }
 
 table Unseen    | text: Str {
@@ -185,7 +186,7 @@ test "a class is known by its name, however that's spaced" (space: Space, unseen
 expect names("Bo -\nAl Best\nSAM KING JR\nJo Kane", :last_name)
   == ["Al Best", "Bo -", "Jo Kane", "SAM KING JR"]
 
-expect read_child("علی\u{200c}رضا")?.first == "علی\u{200c}رضا"
+expect read_child("علی\u{200c}رضا")?.first.typed == "علی\u{200c}رضا"
 
 test "a note in brackets is printed as it's typed, and doesn't decide where a child is filed" {
   list =
@@ -217,8 +218,8 @@ test "adding notes anywhere in their names moves no child, and changes nothing e
 ) {
   plain = children_in(lines.map(line => line.0.line()).join(""), order)
   noted = children_in(lines.map(line => with_notes(line.0, line.1)).join(""), order)
-  expect noted.map(child => (unnoted(child.first), unnoted(child.last), child.groups))
-    == plain.map(child => (child.first, child.last, child.groups))
+  expect noted.map(child => (unnoted(child.first.typed), unnoted(child.last.typed), child.groups))
+    == plain.map(child => (child.first.typed, child.last.typed, child.groups))
 
   printed = noted.map(child => child.name()).join(" ")
   for note in Note.all {
@@ -226,6 +227,19 @@ test "adding notes anywhere in their names moves no child, and changes nothing e
       == lines.sum(line => line.1.count(added => added.0 == note))
   }
 }
+
+test "a child who is saved and opened again has the same notes" (
+  written: Written,
+  added: List<(Note, u8)>,
+) {
+  children = listed(with_notes(written, added))
+  expect json.decode<List<Child>>(json.encode(children)) == children
+}
+
+// This is how a child has always been saved.
+expect json.encode(listed("Al Zed (left) #choir\nBo Kim"))
+  == `[{"first":"Al","last":"Zed (left)","groups":["choir"],"without_notes":["Al","Zed"]},`
+    + `{"first":"Bo","last":"Kim","groups":[]}]`
 
 fn unnoted(name: Str) -> Text {
   var rest = "{name}"
@@ -247,15 +261,13 @@ test "a note is printed just where it was typed" (
 }
 
 test "a name that has no letter outside its brackets is read as it stands" {
-  expect read_child("(Sam Young)") == Child { first: "(Sam", last: "Young)" }
-  expect read_child("(Sam) (Young) #choir")
-    == Child { first: "(Sam)", last: "(Young)", groups: ["choir"] }
+  expect read_child("(Sam Young)") == child_named("(Sam", "Young)")
+  expect read_child("(Sam) (Young) #choir") == child_named("(Sam)", "(Young)", groups: ["choir"])
   expect read_child("(#choir)") is none
 }
 
 test "a bracket that has no partner, or is in a group, makes no note" {
-  expect read_child("Sam (Young #choir")
-    == Child { first: "Sam", last: "(Young", groups: ["choir"] }
+  expect read_child("Sam (Young #choir") == child_named("Sam", "(Young", groups: ["choir"])
   expect read_child("Sam Young #choir (alto)")?.groups == ["choir (alto)"]
   expect names("3) Sam ( Young (Sammy)\nAl Zed", :last_name) == ["Sam ( Young (Sammy)", "Al Zed"]
 }

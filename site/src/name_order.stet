@@ -42,12 +42,12 @@ pub fn entries_in(list: Str, order: NameOrder) -> List<Entry> {
 pub fn children_in_early_order(list: Str, order: NameOrder) -> List<Child> {
   claim is_permutation(result, listed(list))
 
-  listed(list).sorted_by(child => filed_as(child.plain_first(), child.plain_last(), order))
+  listed(list).sorted_by(child => filed_as(child.first.plain, child.last.plain, order))
 }
 
 // Notes are ignored, and the marks after a name only break ties.
 fn sort_key(child: Child, order: NameOrder) -> ((Text, Text), (Text, Text)) {
-  (first, last) = (child.plain_first(), child.plain_last())
+  (first, last) = (child.first.plain, child.last.plain)
   (filed_as(cut_at_marks(first).0, cut_at_marks(last).0, order), filed_as(first, last, order))
 }
 
@@ -72,11 +72,11 @@ fn may_follow(earlier: Child, later: Child, order: NameOrder) -> Bool {
 }
 
 fn with_marks(child: Child) -> (Text, Text) {
-  (text_search.fold(child.plain_first()), text_search.fold(child.plain_last()))
+  (text_search.fold(child.first.plain), text_search.fold(child.last.plain))
 }
 
 fn unmarked(child: Child) -> (Text, Text) {
-  (first, last) = (cut_at_marks(child.plain_first()).0, cut_at_marks(child.plain_last()).0)
+  (first, last) = (cut_at_marks(child.first.plain).0, cut_at_marks(child.last.plain).0)
   (text_search.fold(first), text_search.fold(last))
 }
 

@@ -5,17 +5,45 @@ import unicode
 import ./notes { Piece }
 import ./spelling { has_letter, tidied }
 
-// - `first` and `last` are as they're printed, with any notes in brackets.
-// - `groups` are the words that were marked with # on the child's line, in lower case.
-// - `without_notes` has the first and last names again, if there are notes in them.
-pub data Child {
+// A first or a last name, or a word of one. It's printed as `typed`, and is judged by `plain`,
+// which is the same without its notes.
+pub data Name { typed: Text = "", plain: Text = "" }
+
+// `groups` are the words that were marked with # on the child's line, in lower case.
+pub data Child { first: Name, last: Name, groups: List<Text> = [] }
+
+// A child as a copy saves them. Few names have notes, so most needn't be written twice.
+pub data SavedChild {
   first: Text,
   last: Text,
   groups: List<Text> = [],
   without_notes: (Text, Text)? = none,
 }
 
-pub Child is Json
+pub SavedChild is Json
+
+pub Child is StandIn {
+  As = SavedChild
+
+  fn stand_in(self) -> SavedChild {
+    has_notes = @first.typed != @first.plain or @last.typed != @last.plain
+    SavedChild {
+      first: @first.typed,
+      last: @last.typed,
+      groups: @groups,
+      without_notes: if has_notes { (@first.plain, @last.plain) } else { none },
+    }
+  }
+
+  fn from_stand_in(take saved: SavedChild) -> Child? {
+    (first, last) = saved.without_notes else (saved.first, saved.last)
+    Child {
+      first: Name { typed: saved.first, plain: first },
+      last: Name { typed: saved.last, plain: last },
+      groups: saved.groups,
+    }
+  }
+}
 
 // Words that begin a last name, as in "Sofia de la Cruz".
 const particles: List<Text> = [
@@ -23,30 +51,19 @@ const particles: List<Text> = [
   "von",
 ]
 
-pub fn Child.name(self) -> Text { "{@first} {@last}".trim() }
+pub fn Child.name(self) -> Text { "{@first.typed} {@last.typed}".trim() }
 
-pub fn Child.plain_first(self) -> Str {
-  if @without_notes is some(plain) { plain.0 } else { @first }
-}
-
-pub fn Child.plain_last(self) -> Str {
-  if @without_notes is some(plain) { plain.1 } else { @last }
-}
-
-// A word of a name, or several. It's judged by `plain`, which is what was typed without its notes.
-pub data Word { typed: Text = "", plain: Text = "" }
-
-fn joined(words: [Word], gap: Str = " ") -> Word {
-  Word {
+fn joined(words: [Name], gap: Str = " ") -> Name {
+  Name {
     typed: words.map(word => word.typed[..]).filter(text => text != "").join(gap),
     plain: words.map(word => word.plain[..]).filter(text => text != "").join(gap),
   }
 }
 
-pub fn split_name(name: [Piece]) -> (Word, Word)? {
+pub fn split_name(name: [Piece]) -> (Name, Name)? {
   parts = parts_in(name).map(part => name_words(part)).filter(part => not part.is_empty())
   var words = copy (try parts.first())
-  var given = List<Word>()
+  var given = List<Name>()
   for part in parts[1..] {
     if part.all(word => is_suffix(word.plain)) {
       words.extend(part)
@@ -57,15 +74,15 @@ pub fn split_name(name: [Piece]) -> (Word, Word)? {
 
   if not given.is_empty() { return (joined(given, gap: ", "), joined(words)) }
   last_word = words[1..].find_last_where(word => not is_suffix(word.plain))
-    else return (joined(words), Word {})
+    else return (joined(words), Name {})
   start =
     1 + (words[1..].find_where(word => particles.has(word.plain.lower_ascii())) else last_word)
   (joined(words[..start]), joined(words[start..]))
 }
 
 // Splits a name at its commas, and each part at its spaces. A note is never split.
-fn parts_in(name: [Piece]) -> List<List<Word>> {
-  var parts = List<List<Word>>(), part = List<Word>(), word = Word {}, has_begun = false
+fn parts_in(name: [Piece]) -> List<List<Name>> {
+  var parts = List<List<Name>>(), part = List<Name>(), word = Name {}, has_begun = false
   for piece in name {
     // The "(1)" before a name is its number.
     has_begun = has_begun or has_letter(piece.text)
@@ -76,7 +93,7 @@ fn parts_in(name: [Piece]) -> List<List<Word>> {
 
     for char in piece.text.chars {
       if char == ',' or char.is_space() {
-        part.push(replace(edit word, Word {}))
+        part.push(replace(edit word, Name {}))
         if char == ',' and part.any(it => has_letter(it.plain)) {
           parts.push(replace(edit part, []))
         }
@@ -96,7 +113,7 @@ fn is_suffix(word: Str) -> Bool {
 }
 
 // A number or a bullet is left out, unless it's part of a word, as in "3B". A note beside it stays.
-fn name_words(part: [Word]) -> List<Word> {
+fn name_words(part: [Name]) -> List<Name> {
   start = part.find_where(word => has_letter(word.plain)) else part.size
   leading =
     part[..start].map(word => without_start(word, word.plain.size)).filter(word => word.typed != "")
@@ -107,9 +124,9 @@ fn name_words(part: [Word]) -> List<Word> {
 }
 
 // Takes `size` bytes off the start of a word, but none from its notes.
-fn without_start(word: Word, size: Int) -> Word {
+fn without_start(word: Name, size: Int) -> Name {
   if word.typed == word.plain {
-    return Word { typed: word.typed[size..], plain: word.plain[size..] }
+    return Name { typed: word.typed[size..], plain: word.plain[size..] }
   }
 
   var typed = "", left = size
@@ -119,7 +136,7 @@ fn without_start(word: Word, size: Int) -> Word {
     left -= taken
   }
 
-  Word { typed, plain: word.plain[size..] }
+  Name { typed, plain: word.plain[size..] }
 }
 
 // The ranges are arrows and shapes, and the symbols that Word puts on the clipboard as bullets.

@@ -98,7 +98,7 @@ fn class_warnings(roster: Roster, trips: [Trip]) -> List<Text> {
   }
 
   for child in roster.children {
-    if child.plain_first().has(',') or child.plain_first().has(';') {
+    if child.first.plain.has(',') or child.first.plain.has(';') {
       found.push("{roster.class.label()} has “{child.name()}” as one child. Give each a line.")
     }
 

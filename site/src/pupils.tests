@@ -1,5 +1,5 @@
 // Children for generated tests. There are few names, so that they often repeat.
-import ./names { Child }
+import ./names { Child, Name }
 
 // These two are in alphabetical order.
 pub table Given | text: Str {
@@ -40,5 +40,14 @@ pub table Note | text: Str {
 pub data Pupil { given: Given, family: Family, clubs: List<Club> }
 
 pub fn Pupil.child(self) -> Child {
-  Child { first: @given.text, last: @family.text, groups: @clubs.map(club => "{club.group}") }
+  child_named(@given.text, @family.text, groups: @clubs.map(club => "{club.group}"))
+}
+
+// A child whose name has no notes.
+pub fn child_named(first: Str, last: Str, take groups: List<Text> = []) -> Child {
+  Child {
+    first: Name { typed: first, plain: first },
+    last: Name { typed: last, plain: last },
+    groups,
+  }
 }

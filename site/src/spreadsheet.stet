@@ -267,7 +267,7 @@ fn Columns.groups_in(self, row: [Text]) -> Text {
   for at, cell in row {
     match @roles.get(at) else Role.unused {
       :groups => groups.append(groups_in(cell))
-      :full_name | :first_name | :last_name => groups.append(groups_in(cut_at_groups(cell).1))
+      :full_name | :first_name | :last_name => groups.append(groups_in(cut_at_groups(cell).marked))
       else => {}
     }
   }
@@ -277,7 +277,7 @@ fn Columns.groups_in(self, row: [Text]) -> Text {
 
 fn Columns.name(self, row: [Text], role: Role) -> Text {
   cell = @cell(row, role)
-  cut_at_groups(cell).0
+  cut_at_groups(cell).name
 }
 
 // A cell may have line breaks in it, which mustn't turn one child into two.

@@ -232,7 +232,7 @@ fn children_of(rows: [List<Text>], order: name_order.NameOrder) -> List<Child> {
 fn beside(full: Str, last: Str) -> (Text, Text) {
   found = Columns { roles: [:full_name, :last_name] }.classes_in([[full, last]])
   [child] = lists.listed(found[0].list) else panic("there's one child")
-  (child.first, child.last)
+  (child.first.typed, child.last.typed)
 }
 
 test "a surname is found in a full name, whatever else that has" {

@@ -28,7 +28,7 @@ pub fn Field.placeholder(self) -> Text { "\{{@label}}" }
 pub fn Details.value(self, field: Field) -> Text {
   match field {
     :child => @child.name()
-    :first_name => @child.first
+    :first_name => @child.first.typed
     :class => @class.name
     :teacher => @class.teacher
     :trip => @trip.title

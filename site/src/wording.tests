@@ -1,9 +1,11 @@
+import ./pupils { child_named }
+
 const oak = Class { id: 1, name: "Oak", teacher: "Mr Bell" }
 const zoo = Trip { id: 1, title: "The Zoo", date: "3 May", cost: "£4 ", deadline: "Friday" }
 
 // Bold words are shown between stars.
 fn merged(wording: Str, first: Str = "Ada") -> List<Text> {
-  details = Details { child: Child { first, last: "Lee" }, class: oak, trip: zoo }
+  details = Details { child: child_named(first, "Lee"), class: oak, trip: zoo }
   merge(wording, details).map(paragraph => paragraph.tokens.map(token => shown(token)).join(" "))
 }
 

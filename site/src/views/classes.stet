@@ -124,7 +124,7 @@ view NameList(list: Str) {
       for at, entry in entries key at {
         child = entry.child
         <li>
-          "{child.first} "<strong>{child.last}</strong>
+          "{child.first.typed} "<strong>{child.last.typed}</strong>
           for index, group in child.groups key index { " "<span class="badge">{group}</span> }
           for doubt in doubts.about(entry, in_use) {
             <small class="warning doubt">{doubt.reason}</small>
