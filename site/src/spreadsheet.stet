@@ -3,6 +3,7 @@ import csv
 import text_search
 import unicode
 
+import ./cells
 import ./groups { cut_at_groups, groups_in }
 import ./lists
 import ./notes
@@ -28,56 +29,12 @@ pub data Clash { key role: Role, numbers: List<Int> }
 
 fn Role.is_a_name(self) -> Bool { self is :full_name | :first_name | :last_name }
 
-pub fn rows_in(text: Str) -> List<List<Text>> {
-  separator = separator_in(text)
-  var rows = List<List<Text>>(), row = List<Text>(), rest = without_spaces(text)
-  loop {
-    (cell, after) = quoted_cell(rest, separator) else plain_cell(rest, separator)
-    row.push(cell)
-    if after.bytes.first() != separator { rows.push(replace(edit row, [])) }
-    if after == "" { break }
-    rest = after[1..]
-  }
-
-  rows.filter(found => found.any(cell => not cell.is_blank()))
-}
+pub fn rows_in(text: Str) -> List<List<Text>> { cells.rows_in(text, separator_in(text)) }
 
 // In a column that's copied alone, a comma is part of a name.
 fn separator_in(text: Str) -> csv.Separator {
   is_one_column = role_for_heading(text.trim().cut('\n').0) is :full_name
   if is_one_column or text.has('\t') { '\t' } else { csv.guess_separator(text) }
-}
-
-// These two return the first cell, and the text from its end on. Copied cells aren't proper CSV,
-// since a nickname's quotes or a ditto mark are left as they stand. `csv` would refuse the whole
-// text for one of those, or run rows together, so each cell is judged alone.
-fn plain_cell(text: Str, separator: csv.Separator) -> (Text, Str) {
-  (cell, after) = unicode.split_prefix_where(text, char => not ends_cell(char, separator))
-  ("{cell}", after)
-}
-
-fn quoted_cell(text: Str, separator: csv.Separator) -> (Text, Str)? {
-  var rest = try without_spaces(text).strip_prefix("\""), cell = ""
-  loop {
-    (part, some(after)) = rest.cut('"') else return none
-    cell += part
-    rest = after
-    rest = rest.strip_prefix("\"") else break
-    cell += "\""
-  }
-
-  rest = without_spaces(rest)
-  is_whole = rest == "" or ends_cell(Char(rest[0]), separator)
-  spans_rows = cell.has('\t') and cell.has('\n')
-  if is_whole and not spans_rows { (cell, rest) } else { none }
-}
-
-fn ends_cell(char: Char, separator: csv.Separator) -> Bool {
-  char == Char(separator) or char is '\n' | '\r'
-}
-
-fn without_spaces(text: Str) -> Str {
-  unicode.split_prefix_where(text, char => char is ' ' | '\u{feff}').1
 }
 
 pub fn guess_columns(rows: [List<Text>]) -> Columns {
