@@ -1,12 +1,10 @@
 // Reads many classes at once, from rows that were copied out of a spreadsheet or a CSV file.
 import csv
-import text_search
-import unicode
 
 import ./cells
 import ./groups { cut_at_groups, groups_in }
 import ./lists
-import ./notes
+import ./name_cells { NameCells }
 import ./school { Class }
 import ./spelling { cut_at_marks, has_letter, spelling_key, tidied }
 
@@ -95,9 +93,8 @@ pub fn Columns.names_left_out(self, rows: [List<Text>]) -> List<Text> {
   var found = List<Text>()
   for row in @body(rows) {
     if @cell(row, :first_name) == "" or @cell(row, :last_name) == "" { continue }
-    (full, used) = (@name(row, :full_name), notes.removed(@name_in(row)))
-    words = unicode.words(notes.removed(full).replace(",", " ")).filter(it => has_letter(it))
-    if not words.all(word => has_words(used, word)) { found.push(full) }
+    named = @names_in(row)
+    if named.loses_a_word() { found.push(named.full) }
   }
 
   found
@@ -142,7 +139,7 @@ spec fn lines_for(entries: [Entry], class_key: Str) -> [u8] {
 }
 
 fn Columns.entry_for(self, row: [Text]) -> Entry? {
-  name = @name_in(row)
+  name = @names_in(row).line()
   if lists.listed(name).is_empty() { return none }
   class_name = @cell(row, :class_name)
   Entry {
@@ -153,69 +150,12 @@ fn Columns.entry_for(self, row: [Text]) -> Entry? {
   }
 }
 
-fn Columns.name_in(self, row: [Text]) -> Text {
-  (full, first, last) = (@name(row, :full_name), @name(row, :first_name), @name(row, :last_name))
-  typed = whole_name(full, first, last)
-  plain = whole_name(unnoted(full), unnoted(first), unnoted(last))
-  if plain == "" or unnoted(typed).replace(" ,", ",") == plain.replace(" ,", ",") { return typed }
-
-  // A note has hidden how the cells overlap. So they're joined without their notes, which then go
-  // after the last name.
-  found = [full, first, last].flat_map(cell => notes.pieces(cell)).filter(piece => piece.is_note)
-  added = Set.of(found.map(note => " {note.text}"))
-  family = plain.cut(',').0
-  "{family}{added.keys().join("")}{plain[family.size..]}"
-}
-
-fn unnoted(cell: Str) -> Text { tidied(notes.removed(cell)) }
-
-fn whole_name(full: Str, first: Str, last: Str) -> Text {
-  if first != "" and last != "" { return "{last}, {first}" }
-  if full == "" { return first + last }
-  if full.strip_suffix(" {last}") is some(given) { return "{last}, {given}" }
-
-  // Beside a column that has one part of each name, one that's headed "Name" often has just the
-  // other.
-  if last != "" { return last_name_first(full, last) else "{last}, {full}" }
-  if first != "" and not has_words(full, first) { "{full}, {first}" } else { full }
-}
-
-// Rewrites a full name as "Last, First", if it has the words of `last`. One that has a comma is
-// first put in the order that it's printed in.
-fn last_name_first(full: Str, last: Str) -> Text? {
-  name = (try lists.listed(full).first()).name()
-  words = unicode.words(name)
-  cell = last.replace(",", " ")
-  wanted = unicode.words(cell)
-  if wanted.is_empty() { return none }
-  var starts = List<Int>()
-  for at in 0..=words.size - wanted.size {
-    if are_same_words(words[at..at + wanted.size], wanted) { starts.push(at) }
+fn Columns.names_in(self, row: [Text]) -> NameCells {
+  NameCells {
+    full: @name(row, :full_name),
+    first: @name(row, :first_name),
+    last: @name(row, :last_name),
   }
-
-  earliest = try starts.first()
-  ending = starts.first_where(at => not has_letter(words[at + wanted.size..].join("")))
-  start = ending else earliest
-  if start > 0 {
-    return "{words[start..].join(" ")}, {words[..start].join(" ")}"
-  }
-
-  if ending is not none { return full }
-  "{words[..wanted.size].join(" ")}, {words[wanted.size..].join(" ")}"
-}
-
-// Case and accents are ignored, and so are the marks after a word, as in "Lee*".
-fn are_same_words(words: [Str], wanted: [Str]) -> Bool {
-  for at, word in words {
-    spellings = [text_search.fold(word), text_search.fold(cut_at_marks(word).0)]
-    if not spellings.has(text_search.fold(wanted[at])) { return false }
-  }
-
-  true
-}
-
-fn has_words(name: Str, words: Str) -> Bool {
-  " {text_search.fold(name).replace(",", " ")} ".contains(" {text_search.fold(words)} ")
 }
 
 // Groups may have several columns, and may also be marked after a name.

@@ -1,6 +1,10 @@
+import text_search
+import unicode
+
 import ./lists
 import ./name_order
 import ./names { Child }
+import ./notes
 import ./pupils { Note, Pupil }
 import ./spelling { tidied }
 
@@ -255,6 +259,13 @@ test "a full name that has a comma is taken in the order that it's printed in" {
 // The comma is kept, since it's what gets her warned of two children in one cell.
 expect beside("Ann Fox, Bob Fox", "Fox") == ("Ann Fox, Bob", "Fox")
 
+test "a note stays where it was typed, unless it hides how the cells overlap" {
+  expect classes("Name\tSurname\nAda (Addie) Lee\tLee\nAda (see Lee too) Kim\tKim (twin)")
+    == ["//Lee, Ada (Addie)\nKim (see Lee too) (twin), Ada\n"]
+  expect classes("Name\tFirst name\nAda Lee\tAda (Addie)\n(new boy)\t")
+    == ["//Ada Lee (Addie)\n(new boy)\n"]
+}
+
 type Place = at_end | at_start | in_middle
 type Spelling = same | loud | folded
 
@@ -278,6 +289,6 @@ test "a child goes by the last name that she gave, wherever and however the full
   }
 
   found = beside("{full} {note?.text else ""}", cell)
-  expect (unnoted(found.0), unnoted(found.1)) == (given, last)
+  expect (tidied(notes.removed(found.0)), tidied(notes.removed(found.1))) == (given, last)
   expect "{found.0} {found.1}".contains(note?.text else "")
 }
