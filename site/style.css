@@ -78,8 +78,8 @@ p.empty { padding: 5rem 2rem; border: 2px dashed var(--border); border-radius: 0
   background: color-mix(in srgb, var(--marking) 30%, var(--card));
 }
 
-.earlier-version { flex-basis: 100%; margin: 0 }
-.earlier-version:has(+ .step, + .empty, + .stack) { margin-bottom: 1.25rem }
+.early-copy { flex-basis: 100%; margin: 0 }
+.early-copy:has(+ .step, + .empty, + .stack) { margin-bottom: 1.25rem }
 
 .swatch {
   display: inline-block;

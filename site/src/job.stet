@@ -53,7 +53,7 @@ pub fn Job.rosters(self) -> List<Roster> {
   @classes.map(class => Roster { class, children: name_order.children_in(class.list, @name_order) })
 }
 
-// For a copy that didn't keep its children.
+// For an early copy, which didn't keep its children.
 pub fn Job.early_rosters(self) -> List<Roster> {
   @classes.map(class => Roster {
     class,

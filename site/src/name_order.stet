@@ -37,12 +37,23 @@ pub fn entries_in(list: Str, order: NameOrder) -> List<Entry> {
   entries
 }
 
-// The order of the sheets whose copies didn't keep their children. When those were printed, the
-// marks after a name counted as much as its letters.
+// The order of an early copy's sheets. When those were printed, the marks after a name counted as
+// much as its letters.
 pub fn children_in_early_order(list: Str, order: NameOrder) -> List<Child> {
   claim is_permutation(result, listed(list))
+  claim if order is :as_listed { result == listed(list) }
+  claim every at in 1..result.size {
+    if is_in_order(with_marks(result[at - 1]), with_marks(result[at]), order) returns is_right {
+      is_right
+    }
+  }
 
-  listed(list).sorted_by(child => filed_as(child.first.plain, child.last.plain, order))
+  var children = listed(list)
+  if order is not :as_listed {
+    children.sort_by(child => filed_as(child.first.plain, child.last.plain, order))
+  }
+
+  children
 }
 
 // Notes are ignored, and the marks after a name only break ties.

@@ -67,7 +67,7 @@ pub fn plan(job: Job) -> Run? {
   lay_out(snapshot.of(job))
 }
 
-// The run that a copy was printed as. Its lists are read again only if it has no reading.
+// The run that a copy was printed as. Its lists are read again only if it's an early copy.
 pub fn lay_out(kept: Snapshot) -> Run? {
   claim if result is some(run) { follows_setup(run, kept.job().setup) }
 
@@ -84,11 +84,21 @@ pub fn lay_out(kept: Snapshot) -> Run? {
     kept.job().setup.grid() is none or printed.cards.is_empty()
   }
 
-  // Without a reading, they're the job's own, in the order of that time.
+  // An early copy has its job's own classes, trips and cards, in the name order of its time.
   claim if result is some(run) and kept.reading is none {
-    run.rosters == kept.job().early_rosters()
+    run.rosters.map(roster => roster.class) == kept.job().classes
+      and run.rosters.all(
+        it => it.children
+          == name_order.children_in_early_order(it.class.list, kept.job().name_order)
+      )
       and run.trips == kept.job().trips
       and run.cards == cards.in_order(run.rosters, run.trips)
+      and run.top_up is none
+  }
+
+  // So its cards go by class, and no class wastes a whole sheet.
+  claim if result is some(run) and kept.reading is none and kept.job().setup.has_class_piles {
+    piles.wastes_little(run.piles, classes_of(run.cards), run.grid.per_sheet())
   }
 
   claim if result is none and kept.reading is none {
@@ -121,13 +131,6 @@ pub fn lay_out(kept: Snapshot) -> Run? {
     has_class_piles: job.setup.has_class_piles,
     top_up: reading.top_up,
   }
-}
-
-// A copy that has no reading gives what its job would now, wherever the order hasn't changed since.
-pub proof fn earlier_copy_opens(kept: Snapshot) {
-  require kept.reading is none
-  require identical(some(kept.as_read()), snapshot.of(kept.job()).reading)
-  claim lay_out(kept) == plan(kept.job())
 }
 
 // Piles are lettered as a spreadsheet's columns are, so that they aren't confused with stacks.

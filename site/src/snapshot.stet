@@ -12,7 +12,7 @@ import ./school { Class, Roster, Trip }
 // has its number, and just the children and the cards that it printed.
 pub data Reading { children: List<List<Child>>, cards: List<Card>, top_up: Int? = none }
 
-// Earlier versions saved just the job's own fields, so their copies have no reading.
+// An early copy has no reading, since the first versions of the page saved just the job's fields.
 pub data Snapshot { entered: format.Flat<Job>, reading: Reading? }
   where is_reading_of(reading, entered.value)
 
@@ -71,8 +71,8 @@ pub fn Snapshot.top_up(self, number: Int, positions: [Size]) -> Snapshot {
 
 pub fn Snapshot.job(self) -> read Job { @entered.value }
 
-// Such a copy has to be read again, and may not come out as it did on paper.
-pub fn Snapshot.is_from_earlier_version(self) -> Bool { @reading is none }
+// An early copy has to be read again, and may not come out as it did on paper.
+pub fn Snapshot.is_early(self) -> Bool { @reading is none }
 
 pub fn Snapshot.as_read(self) -> Reading {
   @reading else reading_of(@job().early_rosters(), @job().trips)

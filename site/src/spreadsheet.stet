@@ -6,7 +6,7 @@ import ./groups { cut_at_groups, groups_in }
 import ./lists
 import ./name_cells { NameCells }
 import ./school { Class }
-import ./spelling { cut_at_marks, has_letter, spelling_key, tidied }
+import ./spelling { spelling_key, tidied }
 
 // What a column holds.
 pub table Role | label: Str {

@@ -108,8 +108,8 @@ test "every kept copy gives what it did before an update, however that reads the
   expect for_main_print(tab) == earlier
 }
 
-// A job as it was saved before a copy had a reading. A copy of it was just the same text.
-const old_job = """
+// A job as it was saved before a copy had a reading. An early copy is just the same text.
+const early_job = """
   \{"classes":[\{"id":1,"name":"Oak","teacher":"","list":"Cy Dunn\\nAda Lee\\nBen Cole"}],
   "name_order":"last_name","trips":[\{"id":2,"title":"Zoo","date":"","cost":"","deadline":"",
   "front":"Hello","back":"Reply","class_ids":[1],"audience":"everyone","group":""}],
@@ -117,11 +117,11 @@ const old_job = """
   "margin":8000,"cutter_limit":10},"next_id":3}
   """
 
-const old_printer =
+const early_printer =
   `{"flip":"long_edge","is_manual":true,"stacks_backward":false,"refeeds_backward":false}`
 
-fn open_old_job(slots: [(Str, Str)]) -> BrowserTab {
-  open_saved([("job", old_job), ("printer", old_printer)] + slots)
+fn open_early_job(slots: [(Str, Str)]) -> BrowserTab {
+  open_saved([("job", early_job), ("printer", early_printer)] + slots)
 }
 
 fn steps_with_notice(tab: BrowserTab) -> List<Text> {
@@ -129,7 +129,7 @@ fn steps_with_notice(tab: BrowserTab) -> List<Text> {
   for step in ["Print", "Cut and stack", "Reprint"] {
     tab.click(step)
     if tab.has_text(css("main"), "An earlier version of this page printed these sheets") {
-      expect tab.has_text(css(".earlier-version"), "Compare the names with your sheets first.")
+      expect tab.has_text(css(".early-copy"), "Compare the names with your sheets first.")
       found.push(step)
     }
   }
@@ -137,8 +137,8 @@ fn steps_with_notice(tab: BrowserTab) -> List<Text> {
   found
 }
 
-test "an earlier version's print opens, and says what it is until the job is printed again" {
-  tab = open_old_job([("printed", old_job), ("first_pass", old_printer)])
+test "an early copy opens, and says what it is until the job is printed again" {
+  tab = open_early_job([("printed", early_job), ("first_pass", early_printer)])
   expect totals(tab) == "3 slips, 1 divider, 2 sheets, 1 pile"
   expect steps_with_notice(tab) == ["Print", "Cut and stack", "Reprint"]
   press(tab, ["Print", "Print 2 sheets: backs"])
@@ -150,50 +150,52 @@ test "an earlier version's print opens, and says what it is until the job is pri
   expect steps_with_notice(tab).size == 3
 }
 
-test "the notice goes with the earlier version's sheets, and not with her changes" {
-  tab = open_old_job([("printed", old_job)])
-  tab.store(:local, "job", old_job.replace("Cy Dunn", "Di Moss"))
+test "the notice goes with an early copy's sheets, and not with her changes" {
+  tab = open_early_job([("printed", early_job)])
+  tab.store(:local, "job", early_job.replace("Cy Dunn", "Di Moss"))
   expect steps_with_notice(tab) == ["Print", "Cut and stack", "Reprint"]
   tab.click("With my changes")
   expect steps_with_notice(tab) == ["Print"]
-  tab.store(:local, "job", old_job)
+  tab.store(:local, "job", early_job)
   expect steps_with_notice(tab) == ["Print", "Cut and stack", "Reprint"]
 }
 
-test "an earlier version's test and reprint say what they are, beside their backs" {
+test "early copies of a test and a reprint say what they are, beside their backs" {
   (slot, step, backs) = each(
     ("test_fronts", "Print", "Print a test: backs"),
     ("reprint_fronts", "Reprint", "Print 2 sheets again: backs"),
   )
 
-  tab = open_old_job([(slot, "\{\"job\":{old_job},\"numbers\":[1,2],\"printer\":{old_printer}}")])
+  tab = open_early_job([
+    (slot, "\{\"job\":{early_job},\"numbers\":[1,2],\"printer\":{early_printer}}"),
+  ])
   expect steps_with_notice(tab) == [step]
   press(tab, [step, backs])
   expect printed_pages(tab) == ["Oak Cy", "Ben Ada"]
 }
 
-test "an earlier version's print says what it is once she goes back to it" {
-  tab = open_old_job([])
+test "an early copy says what it is once she goes back to it" {
+  tab = open_early_job([])
   press(tab, ["Print", "Print 2 sheets: fronts"])
-  tab.store(:local, "earlier_prints", "[\{\"job\":{old_job}}]")
+  tab.store(:local, "earlier_prints", "[\{\"job\":{early_job}}]")
   expect steps_with_notice(tab).is_empty()
   tab.click("No, I canceled it")
   expect steps_with_notice(tab) == ["Print", "Cut and stack", "Reprint"]
 }
 
 test "a reprint outlasts going back from a print that an earlier version sent, and didn't end it" {
-  tab = open_old_job([
-    ("printed", old_job.replace("Cy Dunn", "Di Moss")),
-    ("earlier_prints", "[\{\"job\":{old_job}}]"),
-    ("reprint_fronts", "\{\"job\":{old_job},\"numbers\":[2],\"printer\":{old_printer}}"),
+  tab = open_early_job([
+    ("printed", early_job.replace("Cy Dunn", "Di Moss")),
+    ("earlier_prints", "[\{\"job\":{early_job}}]"),
+    ("reprint_fronts", "\{\"job\":{early_job},\"numbers\":[2],\"printer\":{early_printer}}"),
   ])
 
   press(tab, ["Reprint", "No, I canceled it", "Print 1 sheet again: backs"])
   expect printed_pages(tab) == ["Ben Ada"]
 }
 
-test "a reprint from an earlier version's copy has its own backs, after a later update" {
-  tab = open_old_job([("printed", old_job)])
+test "a reprint from an early copy has its own backs, after a later update" {
+  tab = open_early_job([("printed", early_job)])
   press(tab, ["Reprint", "Sheet 2", "Print 1 sheet again: fronts"])
   expect printed_pages(tab) == ["Ben Ada"]
   update(tab, "Ada Lee", "Ada Abbot")
@@ -201,9 +203,9 @@ test "a reprint from an earlier version's copy has its own backs, after a later 
   expect printed_pages(tab) == ["Ben Ada"]
 }
 
-test "an earlier version's sheets keep their order, in which marks after a name counted" {
-  marked = old_job.replace("Cy Dunn", "Zoe Lee").replace("Ada Lee", "Ada Lee -")
-  tab = open_old_job([("printed", marked), ("job", marked)])
+test "an early copy's sheets keep their order, in which marks after a name counted" {
+  marked = early_job.replace("Cy Dunn", "Zoe Lee").replace("Ada Lee", "Ada Lee -")
+  tab = open_early_job([("printed", marked), ("job", marked)])
   press(tab, ["Print", "Print all: backs"])
   expect printed_pages(tab) == ["Oak Zoe", "Ben Ada"]
   press(tab, ["Reprint", "Sheet 2", "Print 1 sheet again: fronts"])
@@ -219,21 +221,21 @@ test "a saved reading is followed, though no version would read the list that wa
     \{"first":"Ben","last":"Cole"}]],"cards":[\{"divider":0},\{"slip":[0,0,0]},\{"slip":[0,2,0]}]}
     """
 
-  tab = open_old_job([("printed", old_job.replace(`"next_id"`, reading + `,"next_id"`))])
+  tab = open_early_job([("printed", early_job.replace(`"next_id"`, reading + `,"next_id"`))])
   expect steps_with_notice(tab).is_empty()
   press(tab, ["Print", "Print all: backs"])
   expect printed_pages(tab) == ["Oak Ben", "Ada"]
 }
 
-test "an earlier version's print can be topped up, with its warning" {
+test "an early copy can be topped up, with its warning" {
   set_time_limit(120s)
-  tab = open_old_job([("printed", old_job), ("job", old_job.replace("Cy Dunn", "Di Moss"))])
+  tab = open_early_job([("printed", early_job), ("job", early_job.replace("Cy Dunn", "Di Moss"))])
   tab.click("Top up")
   expect to_print(tab) == ["Di Moss, Oak, Zoo, new"]
   expect to_take_back(tab) == "Oak | Cy Dunn | Zoo, from the main print"
   tab.click("Print top-up 1: fronts")
   expect printed_pages(tab) == ["Oak Di"]
-  expect tab.has_text(css(".earlier-version"), "Compare the names with your sheets first.")
+  expect tab.has_text(css(".early-copy"), "Compare the names with your sheets first.")
   expect steps_with_notice(tab) == ["Print", "Cut and stack", "Reprint"]
 }
 
@@ -243,7 +245,7 @@ test "what's out goes by the children who were printed, though an update reads t
   press(tab, ["Print", "Print 2 sheets"])
   update(tab, "Cy Adams", "Cyrus Adams")
   tab.click("Top up")
-  expect to_print(tab) == ["Cyrus Adams, Oak, Zoo, new"] and tab.count(css(".earlier-version")) == 0
+  expect to_print(tab) == ["Cyrus Adams, Oak, Zoo, new"] and tab.count(css(".early-copy")) == 0
   expect to_take_back(tab) == "Oak | Cy Adams | Zoo, from the main print"
 }
 
@@ -255,12 +257,12 @@ test "a saved ledger is followed" {
     "cards":[\{"divider":0},\{"slip":[0,0,0]},\{"slip":[0,1,0]}],"top_up":1}
     """
   ledger = """
-    \{"top_ups":[\{"source":{old_job.replace(`"next_id"`, reading + `,"next_id"`)},
+    \{"top_ups":[\{"source":{early_job.replace(`"next_id"`, reading + `,"next_id"`)},
     "lost":[\{"position":1}]}],"is_unconfirmed":false,"ticks":[\{"top_up":1,"position":1}],
     "taken_back":[\{"position":3}]}
     """
 
-  tab = open_old_job([("printed", old_job), ("top_ups", ledger)])
+  tab = open_early_job([("printed", early_job), ("top_ups", ledger)])
   tab.click("Top up")
   expect to_print(tab) == ["Ben Cole, Oak, Zoo, lost", "Ada Lee, Oak, Zoo, new"]
   expect to_take_back(tab) == "Oak | Di Moss | Zoo, from top-up 1"
@@ -277,12 +279,12 @@ test "a saved copy keeps a pile for each class, and more for one that's too thic
     \{"first":"Jo","last":"Wu"}]],"cards":[\{"divider":0},\{"slip":[0,0,0]},\{"slip":[0,1,0]},
     \{"divider":1},\{"slip":[1,0,0]},\{"slip":[1,1,0]},\{"slip":[1,2,0]},\{"slip":[1,3,0]}]}
     """
-  printed = old_job
+  printed = early_job
     .replace(`"classes":[`, `"classes":[{"id":3,"name":"Elm"},`)
     .replace(`"cutter_limit":10`, `"cutter_limit":2,"has_class_piles":true`)
     .replace(`"next_id"`, reading + `,"next_id"`)
 
-  tab = open_old_job([("printed", printed)])
+  tab = open_early_job([("printed", printed)])
   press(tab, ["Print", "Print all: backs"])
   expect printed_pages(tab) == ["Elm Ed", "Di", "Oak Cy", "Ben Ada", "Jo"]
 }

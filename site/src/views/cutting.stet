@@ -5,7 +5,7 @@ import ../playback { Playback }
 import ../press
 import ../run { Run }
 import ../state
-import ./parts { EarlierVersion, NothingToPrint, PrintQuestion, VersionChoice }
+import ./parts { EarlyCopyWarning, NothingToPrint, PrintQuestion, VersionChoice }
 import ./player { Player }
 
 // This outlasts the view, so that she keeps her place while she reprints a sheet.
@@ -20,7 +20,7 @@ task start_over_with_new_sheets {
 pub view CuttingStep() {
   <PrintQuestion/>
   <VersionChoice/>
-  <EarlierVersion source={main_print.desk}/>
+  <EarlyCopyWarning source={main_print.desk}/>
   if main_print.desk_run is some(run) {
     <Guide run={run} playback={edit @playback}/>
   } else {

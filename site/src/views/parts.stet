@@ -81,10 +81,10 @@ pub view VersionChoice() {
 }
 
 // This goes with whatever is made from a kept copy.
-pub view EarlierVersion(source: Snapshot) {
-  if not source.is_from_earlier_version() { return }
+pub view EarlyCopyWarning(source: Snapshot) {
+  if not source.is_early() { return }
 
-  <p class="alert warning earlier-version">
+  <p class="alert warning early-copy">
     "An earlier version of this page printed these sheets, and may have read your lists differently. Compare the names with your sheets first."
   </p>
 }
@@ -135,7 +135,7 @@ pub view PrintButtons(
 }
 
 view BacksButton(fronts: Fronts, what: Str, is_main: Bool = true) {
-  <EarlierVersion source={fronts.source}/>
+  <EarlyCopyWarning source={fronts.source}/>
   <button class.primary={is_main} on.click={press.print_backs(fronts)}>
     <Icon name={icons.printer}/>"Print {what}: backs"
   </button>

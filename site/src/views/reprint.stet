@@ -6,7 +6,7 @@ import ../run { NumberedSheet, Run }
 import ../snapshot { Snapshot }
 import ./finder { Finder }
 import ./parts {
-  DialogSettings, EarlierVersion, NothingToPrint, Overflows, PrintButtons, PrintQuestion,
+  DialogSettings, EarlyCopyWarning, NothingToPrint, Overflows, PrintButtons, PrintQuestion,
   VersionChoice, WaitingBacks,
 }
 import ./sheet { SheetSide }
@@ -14,7 +14,7 @@ import ./sheet { SheetSide }
 pub view ReprintStep() {
   <PrintQuestion/>
   <VersionChoice/>
-  <EarlierVersion source={main_print.desk}/>
+  <EarlyCopyWarning source={main_print.desk}/>
   if main_print.desk_run is some(run) {
     <Reprint
       key={main_print.shows_changes}

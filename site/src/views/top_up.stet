@@ -13,7 +13,7 @@ import ../top_ups
 import ./cutting { Guide }
 import ./lost { LostSlips }
 import ./parts {
-  DialogSettings, EarlierVersion, NothingToPrint, Overflows, PrintButtons, PrintQuestion,
+  DialogSettings, EarlyCopyWarning, NothingToPrint, Overflows, PrintButtons, PrintQuestion,
   WaitingBacks,
 }
 import ./printing { OrderWarning, Sheets, Warnings }
@@ -77,7 +77,7 @@ view Chores(printed: Snapshot) {
 }
 
 view Lists(printed: Snapshot) {
-  <EarlierVersion source={printed}/>
+  <EarlyCopyWarning source={printed}/>
   <div class="step two-up">
     <div class="stack">
       <LatestBacks/>
