@@ -6,7 +6,7 @@ import ../preferences
 import ../run { Run }
 import ../sizing { Unit }
 import ../state
-import ./entry { number_entry }
+import ./entry { NumberField, renewal }
 import ./parts { Overflows }
 import ./sheet { SheetSide }
 
@@ -126,48 +126,36 @@ view SlipFields(setup: Setup) {
 }
 
 view LimitField(setup: Setup) {
-  live field = number_entry()
+  live field = renewal()
 
   <label>
     "Sheets that it cuts at once"
-    <input
-      key={@field.version}
-      autofocus={@field.has_focus}
+    <NumberField
+      field={@field}
       inputmode="numeric"
       value={setup.cutter_limit}
       on.change={
-        @field.finish()
+        @field.renew_soon()
         state.set_setup(Setup { ..setup, cutter_limit: value })
-      }
-      on.focus={@field.set_focus(true)}
-      on.blur={
-        @field.set_focus(false)
-        @field.finish()
       }
     />
   </label>
 }
 
 view LengthField(label: Str, length: Int, on.enter: Int) {
-  live field = number_entry()
+  live field = renewal()
 
   unit = preferences.unit
 
   <label>
     "{label} ({unit.label})"
-    <input
-      key={@field.version}
-      autofocus={@field.has_focus}
+    <NumberField
+      field={@field}
       inputmode="decimal"
       value={unit.measure(length)}
       on.change={
-        @field.finish()
+        @field.renew_soon()
         if unit.to_length(value) is some(entered) { on.enter(entered) }
-      }
-      on.focus={@field.set_focus(true)}
-      on.blur={
-        @field.set_focus(false)
-        @field.finish()
       }
     />
   </label>

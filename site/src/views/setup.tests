@@ -1,4 +1,4 @@
-import test_tabs { BrowserTab, css }
+import test_tabs { BrowserTab, css, wait }
 
 import ../browsing { open_at, totals }
 import ../fixtures { small_job }
@@ -42,6 +42,18 @@ test "a size that can't be used is explained" {
   expect tab.value("Width (mm)") == "90"
   enter(tab, "Width (mm)", "195")
   expect tab.is_visible("A slip of this size doesn't fit inside the margins.")
+}
+
+test "text that isn't a number stays for her to mend, until she leaves its field" {
+  (field, typed, number) =
+    each(("Sheets that it cuts at once", "0", "2"), ("Width (mm)", "9o", "90"))
+  tab = open_at("Paper and cutter", small_job())
+  enter(tab, field, typed)
+  wait(1s)
+  expect tab.value(field) == typed
+  tab.press("tab")
+  wait(1s)
+  expect tab.value(field) == number
 }
 
 test "it says at once when the slips are too small for their wording" {
