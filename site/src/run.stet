@@ -245,6 +245,11 @@ pub fn Run.slip_count(self) -> Int { @cards.count(card => card is :slip(_, _, _)
 
 pub fn Run.sheet_count(self) -> Int { @piles.sum(pile => pile.sheets.size) }
 
+// As in "6 slips on 4 sheets".
+pub fn Run.size_in_words(self) -> Text {
+  "{@slip_count().with_noun("slip", "slips")} on {@sheet_count().with_noun("sheet", "sheets")}"
+}
+
 pub fn Run.sheet_numbers(self) -> List<Int> {
   claim result == range_list(1, sheets_before(@piles, @piles.size) + 1)
 

@@ -1,5 +1,5 @@
 // What's been printed outlasts an update of the page.
-import test_tabs { BrowserTab, css, open_tab }
+import test_tabs { BrowserTab, css }
 
 import ./browsing {
   change_to, on_paper, open_saved, open_with, press, printed_pages, totals, update,

@@ -2,10 +2,10 @@
 import ../instructions
 import ../main_print
 import ../playback { Playback }
-import ../press
 import ../run { Run }
 import ../state
-import ./parts { EarlyCopyWarning, NothingToPrint, PrintQuestion, VersionChoice }
+import ./notices { EarlyCopyWarning, PrintQuestion, VersionChoice }
+import ./parts { NothingToPrint }
 import ./player { Player }
 
 // This outlasts the view, so that she keeps her place while she reprints a sheet.

@@ -2,16 +2,14 @@
 import ../fronts { Fronts }
 import ../main_print
 import ../preferences { set_printer }
-import ../press
 import ../printer { Printer }
 import ../problems
 import ../run { Run }
 import ../state
 import ../top_ups
-import ./parts {
-  BothSides, DialogSettings, NothingToPrint, Overflows, Pager, PrintButtons, PrintQuestion,
-  WaitingBacks,
-}
+import ./notices { PrintQuestion }
+import ./parts { BothSides, NothingToPrint, Overflows, Pager }
+import ./print_controls { DialogSettings, PrintButtons, WaitingBacks }
 
 pub view PrintStep(on.top_up) {
   <PrintQuestion/>
@@ -158,7 +156,7 @@ view EarlierBacks() {
       reload="the {fronts.numbers().size.with_noun("sheet", "sheets")} that you printed"
     >
       <p class="alert warning">
-        "{parts.what_changed} since the fronts were printed. The backs will match those fronts, and leave the changes out."
+        "{notices.what_changed} since the fronts were printed. The backs will match those fronts, and leave the changes out."
       </p>
     </WaitingBacks>
   }

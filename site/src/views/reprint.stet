@@ -1,14 +1,12 @@
 // The step where spoiled sheets are picked out and printed again.
 import ../fronts { Fronts }
 import ../main_print
-import ../press
 import ../run { NumberedSheet, Run }
 import ../snapshot { Snapshot }
 import ./finder { Finder }
-import ./parts {
-  DialogSettings, EarlyCopyWarning, NothingToPrint, Overflows, PrintButtons, PrintQuestion,
-  VersionChoice, WaitingBacks,
-}
+import ./notices { EarlyCopyWarning, PrintQuestion, VersionChoice }
+import ./parts { NothingToPrint, Overflows }
+import ./print_controls { DialogSettings, PrintButtons, WaitingBacks }
 import ./sheet { SheetSide }
 
 pub view ReprintStep() {

@@ -5,17 +5,15 @@ import extra/data_table
 import ../main_print
 import ../needs { Needs }
 import ../playback { Playback }
-import ../press
 import ../run { Run }
 import ../snapshot { Snapshot }
 import ../state
 import ../top_ups
 import ./cutting { Guide }
 import ./lost { LostSlips }
-import ./parts {
-  DialogSettings, EarlyCopyWarning, NothingToPrint, Overflows, PrintButtons, PrintQuestion,
-  WaitingBacks,
-}
+import ./notices { EarlyCopyWarning, PrintQuestion }
+import ./parts { NothingToPrint, Overflows }
+import ./print_controls { DialogSettings, PrintButtons, WaitingBacks }
 import ./printing { OrderWarning, Sheets, Warnings }
 import ./reprint { Reprint }
 
@@ -108,17 +106,13 @@ view LatestBacks() {
   </WaitingBacks>
 }
 
-fn size_of(run: Run) -> Text {
-  "{run.slip_count().with_noun("slip", "slips")} on {run.sheet_count().with_noun("sheet", "sheets")}"
-}
-
 view TopUpQuestion() {
   if not top_ups.record.is_unconfirmed { return }
 
   latest = top_ups.sheets.run else return
 
   <div class="version row">
-    <span>"Did top-up {top_ups.record.top_ups.size}, of {size_of(latest)}, come out?"</span>
+    <span>"Did top-up {top_ups.record.top_ups.size}, of {latest.size_in_words()}, come out?"</span>
     <div class="row end">
       <button on.click={top_ups.confirm()}>"Yes, it came out"</button>
       <button on.click={top_ups.cancel()}>"No, it was canceled"</button>
@@ -168,7 +162,7 @@ view Send(run: Run) {
 
   <Overflows run={run}/>
   <hgroup>
-    <h3>"Top-up {number} has {size_of(run)}"</h3>
+    <h3>"Top-up {number} has {run.size_in_words()}"</h3>
     <p>"In the print window, choose"</p>
   </hgroup>
   <DialogSettings run={run} paper={state.job.setup.paper}/>

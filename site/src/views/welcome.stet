@@ -3,7 +3,6 @@ import widgets/dialog
 
 import ../main_print
 import ../playback { Playback }
-import ../press
 import ../run
 import ../sample
 import ../state
