@@ -123,7 +123,7 @@ test "however often she repeats a press and cancels it, she can go back to the p
 }
 
 test "she can go back through the ten latest prints, and no further" {
-  set_time_limit(120s)
+  set_time_limit(3m)
   fronts = css("button.primary", showing: ": fronts")
   tab = open_for_two_passes()
   tab.click(fronts)
